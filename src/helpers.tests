@@ -1,0 +1,33 @@
+// What the scenes share. Each runs the real server beside an empty database, on a simulated network
+// and clock, starting on 2027-03-01.
+import json
+import keys { FakeKeys }
+import server/db { Schema }
+import server/scenarios { Reply, TestClient, as_user }
+import server/test_db
+import ./database
+import ./main
+
+const admin_token: Str = "the admin's token for tests"
+
+// The test database accepts any client, so its password is empty.
+pub fn test_keys() -> FakeKeys {
+  FakeKeys.with_keys([("DATABASE_URL", "".bytes), ("ADMIN_TOKEN", admin_token.bytes)])
+}
+
+pub fn with_server(scene: fn()) { test_db.run(main.main, database.Migrations.steps, scene) }
+
+// A refusal's code if it has one, and otherwise the reply's status.
+pub fn outcome(reply: Reply) -> Text {
+  if reply.status() == 409 { reply.text_at("code") } else { "{reply.status()}" }
+}
+
+pub fn with_token(name: Str, token: Str) -> TestClient {
+  as_user(name).with_header("authorization", "Bearer {token}")
+}
+
+pub fn curator() -> TestClient { with_token("curator", admin_token) }
+
+pub fn add_lab(name: Str) -> Reply {
+  curator().post("/labs", json.object().put("name", name).finish())
+}
