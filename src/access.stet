@@ -1,13 +1,16 @@
 // Who is calling, and which rows they may reach. A statement takes each table from one of these
 // functions, which add the caller's condition, so a handler can't forget it.
 
+import error
 import json { Json }
 import keys
 import sql { Row }
 import server/auth
-import server/http { Staff }
+import server/db { Tx }
+import server/http { SignedIn, Staff }
 import server/row_ids
 import server/tables
+import server/verbs
 
 // ## Callers
 
@@ -18,8 +21,22 @@ pub Role is Row
 
 pub type Curator = Staff<Text>
 
+// A curator or a researcher. A researcher reaches only their own lab's rows.
+pub check Member { pub readonly lab_id: Int? }  // A curator has no lab.
+
+data Affiliation is Row { lab_id: Int? }
+
+pub Member is verbs.Caller<Text> {
+  checks = ["member"]
+  fn admit(take by: SignedIn<Text>, _: (), edit tx: Tx) -> Member {
+    account = tx.one<Affiliation>("select lab_id from {Accounts.readable(by.owner())}")
+      else fail error.forbidden()
+    Member { lab_id: account.lab_id }
+  }
+}
+
 // The first migration adds this account, which is a curator.
-const admin_id: Str = "1"
+pub const admin_id = 1
 
 data TokenOwner is Row { id: Int, role: Role }
 
@@ -30,7 +47,7 @@ pub fn sign_in(request: http.SignInRequest, admin_token: keys.Key) -> auth.SignI
   }
 
   if proof is not none {
-    return auth.by_proof_lookup(proof, _ => :found(copy admin_id, Int(Role.curator)))
+    return auth.by_proof_lookup(proof, _ => :found("{admin_id}", Int(Role.curator)))
   }
 
   auth.by_hash(request.bearer(), hash => {
@@ -54,6 +71,11 @@ pub fn all_accounts(curator: Curator) -> sql.Writable<Accounts, sql.Everyone> {
   Accounts.whole().for_staff(curator)
 }
 
+pub Accounts is row_ids.Table {
+  Key = Int
+  fn column() -> row_ids.Column { Accounts.whole().ids_in("id") }
+}
+
 pub type Labs {}
 Labs is tables.Shared { name = "lab" }
 
@@ -63,3 +85,8 @@ pub Labs is row_ids.Table {
 }
 
 pub fn all_labs(_: Curator) -> sql.Writable<Labs, sql.Everyone> { Labs.rows() }
+
+pub fn Member.labs(self) -> sql.Rows<Labs> {
+  lab_id = @lab_id else return Labs.rows().read_only()
+  Labs.rows().where("id = {lab_id}").read_only()
+}

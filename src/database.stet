@@ -23,5 +23,13 @@ pub Migrations is db.Schema {
         """,
     ),
     db.step("create_lab", "create table lab (id bigserial primary key, name text not null unique)"),
+    db.step(
+      "add_lab_to_account",
+      """
+        alter table account
+          add column lab_id bigint references lab,
+          add constraint researcher_has_lab check ((role = 'researcher') = (lab_id is not null))
+        """,
+    ),
   ]
 }

@@ -31,3 +31,14 @@ pub fn curator() -> TestClient { with_token("curator", admin_token) }
 pub fn add_lab(name: Str) -> Reply {
   curator().post("/labs", json.object().put("name", name).finish())
 }
+
+pub data Lab { id: Int, researcher: TestClient, account_id: Int }
+
+// Adds a lab that has one researcher.
+pub fn Lab.new(name: Str) -> Lab {
+  id = add_lab(name).int_at("id")
+  account = json.object().put("name", name).put("role", "researcher").put("lab_id", id)
+  account_id = curator().post("/accounts", account.finish()).int_at("id")
+  token = curator().post("/accounts/{account_id}/token", "").text_at("token")
+  Lab { id, researcher: with_token(name, token), account_id }
+}

@@ -2,14 +2,17 @@
 import error
 import json { Json }
 import sql { Row }
-import server/db { Tx }
+import server/db { Page, Tx }
 import server/http { Created }
 import server/row_ids { Id }
 import server/verbs { Verbs }
-import ./access { Curator, Labs }
-import ./fields { Name }
+import ./access { Curator, Labs, Member }
+import ./fields { Name, Paging }
 
-pub fn add_routes(edit router: http.Router<Text>) { router.change("POST /labs", add_lab) }
+pub fn add_routes(edit router: http.Router<Text>) {
+  router.change("POST /labs", add_lab)
+  router.query("GET /labs", list_labs)
+}
 
 data Lab is Json, Row { id: Id<Labs>, name: Text }
 data NewLab is Json { name: Name }
@@ -22,4 +25,13 @@ fn add_lab(curator: Curator, edit tx: Tx, new: NewLab) -> Created<Lab> {
     else fail error.conflict("Another lab has that name.", code: "name_taken")
 
   Created(added)
+}
+
+fn list_labs(member: Member, edit tx: Tx, paging: Paging) -> Page<Lab> {
+  tx.page<Lab>(member.labs(), "id", paging.page())
+}
+
+// Fails with 404 if there's no such lab.
+pub fn check_exists(curator: Curator, edit tx: Tx, id: Int) {
+  _ = error.found(tx.find<Lab>(access.all_labs(curator), id))
 }

@@ -1,18 +1,50 @@
 import keys
 import server/scenarios { anonymous }
-import ./helpers { add_lab, curator, outcome, with_server, with_token }
+import ./helpers { Lab, add_lab, curator, outcome, with_server }
 
 with scenarios
 with Keys, keys.KeyChecks = helpers.test_keys()
 
 test "only a curator adds labs, and each has its own name" {
   with_server(() => {
-    id = curator().post("/accounts", `{"name":"ann","role":"researcher"}`).int_at("id")
-    ann = with_token("ann", curator().post("/accounts/{id}/token", "").text_at("token"))
+    ann = Lab("Wits").researcher
     expect outcome(anonymous().post("/labs", `{"name":"Oxford"}`)) == "401"
     expect outcome(ann.post("/labs", `{"name":"Oxford"}`)) == "403"
     expect add_lab("Oxford").text_at("name") == "Oxford"
     expect outcome(add_lab("Oxford")) == "name_taken"
     expect outcome(add_lab(" ")) == "400"
+  })
+}
+
+test "a researcher belongs to one lab, and sees only that" {
+  with_server(() => {
+    (wits, _) = (Lab("Wits"), Lab("Oxford"))
+    expect wits.researcher.get("/labs").json_at("items") == `[{"id":1,"name":"Wits"}]`
+    expect curator().get("/labs").int_at("items.size") == 2
+
+    for (account, expected) in [
+      (`{"name":"ann","role":"researcher"}`, "400"),
+      (`{"name":"ann","role":"curator","lab_id":1}`, "400"),
+      (`{"name":"ann","role":"researcher","lab_id":9}`, "404"),
+      (`{"name":"ann","role":"curator"}`, "201"),
+    ] {
+      expect outcome(curator().post("/accounts", account)) == expected
+    }
+
+    expect curator().get("/accounts").int_at("items.size") == 4
+  })
+}
+
+test "only a curator hands out tokens, and replacing or revoking one ends it" {
+  with_server(() => {
+    wits = Lab("Wits")
+    path = "/accounts/{wits.account_id}/token"
+    expect outcome(wits.researcher.post(path, "")) == "403"
+
+    renewed = helpers.with_token("renewed", curator().post(path, "").text_at("token"))
+    expect outcome(wits.researcher.get("/labs")) == "401" and outcome(renewed.get("/labs")) == "200"
+    expect outcome(curator().delete(path)) == "204"
+    expect outcome(renewed.get("/labs")) == "401"
+    expect outcome(curator().delete("/accounts/1/token")) == "404"
   })
 }
