@@ -90,3 +90,19 @@ pub fn Member.labs(self) -> sql.Rows<Labs> {
   lab_id = @lab_id else return Labs.rows().read_only()
   Labs.rows().where("id = {lab_id}").read_only()
 }
+
+pub type Permits {}
+Permits is tables.Shared { name = "permit" }
+
+pub Permits is row_ids.Table {
+  Key = Int
+  fn column() -> row_ids.Column { Permits.whole().ids_in("id") }
+}
+
+pub fn all_permits(_: Curator) -> sql.Writable<Permits, sql.Everyone> { Permits.rows() }
+
+// The specimens that each permit names.
+pub type Specimens {}
+Specimens is tables.Shared { name = "specimen" }
+
+pub fn all_specimens(_: Curator) -> sql.Writable<Specimens, sql.Everyone> { Specimens.rows() }

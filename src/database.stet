@@ -31,5 +31,23 @@ pub Migrations is db.Schema {
           add constraint researcher_has_lab check ((role = 'researcher') = (lab_id is not null))
         """,
     ),
+    db.step(
+      "create_permit",
+      """
+        create table permit (
+          id bigserial primary key,
+          number text not null unique,
+          valid_from date not null,
+          expires_on date not null check (expires_on >= valid_from),
+          max_days_away integer not null check (max_days_away > 0),
+          allowance_mg bigint not null check (allowance_mg >= 0),
+          tolerance_percent numeric(4, 2) not null check (tolerance_percent >= 0));
+        create table specimen (
+          permit_id bigint not null references permit on delete cascade,
+          key text not null,
+          label text not null,
+          primary key (permit_id, key))
+        """,
+    ),
   ]
 }

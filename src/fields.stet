@@ -1,8 +1,23 @@
 // The kinds of value that several routes read, with their limits.
+import time { Date }
 import server/owned
+import ./rules/labels
 
 pub type Name = Text
   where not it.is_blank() and it.char_count() <= 200, "must have 1 to 200 characters"
+
+// A specimen's catalogue number, or a fragment's.
+pub type Label = Text
+  where it.char_count() <= 100 and labels.key(it).bytes.any(b => b != '/'),
+    "must have a letter or a digit, and at most 100 characters"
+
+// The most specimens or fragments in one request.
+pub const max_items = 2000
+
+pub type Labels = List<Label> where 1 <= it.size <= max_items
+
+// Postgres has no year 0.
+pub type Day = Date where it.year >= 1, "must be in the year 1 or later"
 
 // Reads a list's `after` and `limit` from the query string.
 pub type Paging = owned.Wanted<100>

@@ -1,12 +1,13 @@
 // What the scenes share. Each runs the real server beside an empty database, on a simulated network
 // and clock, starting on 2027-03-01.
-import json
+import json { Json }
 import keys { FakeKeys }
 import server/db { Schema }
 import server/scenarios { Reply, TestClient, as_user }
 import server/test_db
 import ./database
 import ./main
+import ./rules/weights { Percent }
 
 const admin_token: Str = "the admin's token for tests"
 
@@ -42,3 +43,15 @@ pub fn Lab.new(name: Str) -> Lab {
   token = curator().post("/accounts/{account_id}/token", "").text_at("token")
   Lab { id, researcher: with_token(name, token), account_id }
 }
+
+pub data Terms is Json {
+  number: Text = "SAHRA 1",
+  valid_from: Text = "2027-01-01",
+  expires_on: Text = "2027-12-31",
+  max_days_away: Int = 30,
+  allowance_mg: Int = 1000,
+  tolerance_percent: Percent = 1,
+  specimens: List<Text> = ["SK 1", "SK 2", "SK 3"],
+}
+
+pub fn Terms.post(self) -> Reply { curator().post("/permits", json.encode(self)) }

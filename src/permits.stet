@@ -1,0 +1,87 @@
+// Permits, which say which specimens may leave, for how long, and how much of them may be
+// destroyed.
+import error
+import format { Flat }
+import json { Json }
+import sql { Row }
+import time { Date }
+import server/db { Page, Tx }
+import server/http { Created }
+import server/row_ids { Id }
+import server/verbs { Verbs }
+import ./access { Curator, Member, Permits }
+import ./fields { Day, Labels, Name, Paging }
+import ./rules/labels
+import ./rules/weights { Milligrams, Tolerance }
+
+pub fn add_routes(edit router: http.Router<Text>) {
+  router.change("POST /permits", add_permit)
+  router.query("GET /permits", list_permits)
+  router.query("GET /permits/:id", show_permit)
+  router.change("DELETE /permits/:id", delete_permit)
+}
+
+type Days = Int where 1 <= it <= 36_500
+
+pub data Permit is Json, Row {
+  id: Id<Permits>,
+  number: Text,
+  valid_from: Date,
+  expires_on: Date,
+  max_days_away: Days,
+  allowance_mg: Milligrams,
+  tolerance_percent: Tolerance,
+}
+
+data NewPermit is Json {
+  number: Name,
+  valid_from: Day,
+  expires_on: Day,
+  max_days_away: Days,
+  allowance_mg: Milligrams,
+  tolerance_percent: Tolerance = 1,
+  specimens: Labels,
+}
+
+data NamedSpecimen is Row { permit_id: Int, key: Text, label: Text }
+
+fn add_permit(curator: Curator, edit tx: Tx, new: NewPermit) -> Created<Permit> {
+  error.check(new.valid_from <= new.expires_on, "A permit can't expire before it's valid.")
+  keys = new.specimens.map(label => labels.key(label))
+  error.check(not labels.has_repeats(keys), "A specimen is named twice.")
+
+  permit = tx.execute_one<Permit>("""
+    insert into {access.all_permits(curator)}
+      (number, valid_from, expires_on, max_days_away, allowance_mg, tolerance_percent)
+    values ({new.number}, {new.valid_from}, {new.expires_on}, {new.max_days_away},
+      {new.allowance_mg}, {new.tolerance_percent})
+    on conflict (number) do nothing returning *
+    """)
+    else fail error.conflict("Another permit has that number.", code: "number_taken")
+
+  named = List.filled_by(keys.size, at => {
+    NamedSpecimen { permit_id: permit.id.value, key: keys[at], label: new.specimens[at] }
+  })
+
+  _ = tx.insert_all(access.all_specimens(curator), named)
+  Created(permit)
+}
+
+fn list_permits(curator: Curator, edit tx: Tx, paging: Paging) -> Page<Permit> {
+  tx.page<Permit>(access.all_permits(curator), "id", paging.page())
+}
+
+data PermitInFull is Json { terms: Flat<Permit>, specimens: List<Text> }
+
+fn show_permit(curator: Curator, edit tx: Tx, id: Int) -> PermitInFull {
+  permit = error.found(tx.find<Permit>(access.all_permits(curator), id))
+  specimens = tx.all<Text>(
+    "select label from {access.all_specimens(curator)} where permit_id = {id} order by key"
+  )
+  PermitInFull { terms: Flat(permit), specimens }
+}
+
+// For a permit that was entered by mistake.
+fn delete_permit(curator: Curator, edit tx: Tx, id: Int) {
+  tx.must_change("delete from {access.all_permits(curator)} where id = {id}")
+}

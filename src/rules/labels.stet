@@ -1,0 +1,24 @@
+// Catalogue numbers, as people write them on bags and in reports.
+import unicode
+
+// Returns the form in which labels are compared, so that "U.W. 101-12" and "uw101 12" are the same
+// specimen. Case and punctuation are dropped, but for a slash, which marks a fragment, and a break
+// between two numbers, since 101-12 isn't 10-112.
+pub fn key(label: Str) -> Text {
+  var compact = "", follows_digit = false, follows_break = false
+  for c in unicode.lower(label).chars {
+    if not (c == '/' or unicode.is_letter(c) or unicode.is_digit(c)) {
+      follows_break = true
+      continue
+    }
+
+    if follows_digit and follows_break and unicode.is_digit(c) { compact.push('-') }
+    compact.push_char(c)
+    follows_digit = unicode.is_digit(c)
+    follows_break = false
+  }
+
+  compact
+}
+
+pub fn has_repeats(keys: [Text]) -> Bool { Set.of(keys).size < keys.size }
