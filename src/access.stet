@@ -35,6 +35,8 @@ pub Member is verbs.Caller<Text> {
   }
 }
 
+pub fn as_member(_: Curator) -> Member { Member { lab_id: none } }
+
 // The first migration adds this account, which is a curator.
 pub const admin_id = 1
 
@@ -101,8 +103,48 @@ pub Permits is row_ids.Table {
 
 pub fn all_permits(_: Curator) -> sql.Writable<Permits, sql.Everyone> { Permits.rows() }
 
+// A researcher sees the permits under which something was sent to their lab.
+pub fn Member.permits(self) -> sql.Rows<Permits> {
+  if @lab_id is none { return Permits.rows().read_only() }
+  Permits.rows().where("id in (select dispatch.permit_id from {@dispatches()})").read_only()
+}
+
 // The specimens that each permit names.
 pub type Specimens {}
 Specimens is tables.Shared { name = "specimen" }
 
 pub fn all_specimens(_: Curator) -> sql.Writable<Specimens, sql.Everyone> { Specimens.rows() }
+
+pub fn Member.specimens(self) -> sql.Rows<Specimens> {
+  Specimens.rows().where("permit_id in (select permit.id from {@permits()})").read_only()
+}
+
+pub type Dispatches {}
+Dispatches is tables.Shared { name = "dispatch" }
+
+pub fn all_dispatches(_: Curator) -> sql.Writable<Dispatches, sql.Everyone> { Dispatches.rows() }
+
+pub fn Member.dispatches(self) -> sql.Rows<Dispatches> {
+  lab_id = @lab_id else return Dispatches.rows().read_only()
+  Dispatches.rows().where("lab_id = {lab_id}").read_only()
+}
+
+pub type Lines {}
+
+Lines is tables.Shared {
+  name = "line"
+  fixed = [
+    "dispatch_id", "permit_id", "lab_id", "specimen_key", "sent_mg", "tolerance_mg",
+    "promised_results",
+  ]
+}
+
+pub Lines is row_ids.Table {
+  Key = Int
+  fn column() -> row_ids.Column { Lines.whole().ids_in("id") }
+}
+
+pub fn Member.lines(self) -> sql.Writable<Lines, sql.Everyone> {
+  lab_id = @lab_id else return Lines.rows()
+  Lines.rows().restrict_to("lab_id = {lab_id}")
+}

@@ -49,5 +49,34 @@ pub Migrations is db.Schema {
           primary key (permit_id, key))
         """,
     ),
+    db.step(
+      "create_dispatch",
+      """
+        create table dispatch (
+          id bigserial primary key,
+          permit_id bigint not null references permit,
+          lab_id bigint not null references lab,
+          sent_on date not null,
+          due_on date not null check (due_on >= sent_on),
+          unique (permit_id, lab_id, id));
+        create index dispatch_by_lab on dispatch (lab_id, id);
+        create table line (
+          id bigserial primary key,
+          dispatch_id bigint not null,
+          permit_id bigint not null,
+          lab_id bigint not null,
+          specimen_key text not null,
+          specimen text not null,
+          sent_mg bigint not null,
+          tolerance_mg bigint not null check (0 <= tolerance_mg and tolerance_mg < sent_mg),
+          promised_results text[] not null,
+          foreign key (permit_id, lab_id, dispatch_id) references dispatch (permit_id, lab_id, id)
+            on delete cascade,
+          foreign key (permit_id, specimen_key) references specimen,
+          unique (dispatch_id, specimen_key),
+          unique (lab_id, id));
+        create index line_by_specimen on line (specimen_key, permit_id)
+        """,
+    ),
   ]
 }

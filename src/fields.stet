@@ -11,6 +11,14 @@ pub type Label = Text
   where it.char_count() <= 100 and labels.key(it).bytes.any(b => b != '/'),
     "must have a letter or a digit, and at most 100 characters"
 
+const analysis_letters = ascii_set("abcdefghijklmnopqrstuvwxyz0123456789-")
+
+// A kind of test, such as "radiocarbon" or "micro-ct". A report is matched to a promise by this, so
+// it can only be spelled one way.
+pub type Analysis = Text
+  where 1 <= it.size <= 60 and it.bytes.all(b => analysis_letters.has(b)),
+    "must be 1 to 60 lower-case letters, digits and hyphens"
+
 // The most specimens or fragments in one request.
 pub const max_items = 2000
 

@@ -55,3 +55,27 @@ pub data Terms is Json {
 }
 
 pub fn Terms.post(self) -> Reply { curator().post("/permits", json.encode(self)) }
+
+data SentLine {
+  specimen: Text,
+  weight_mg: Int = 10_000,
+  promised_results: List<Text> = ["micro-ct"],
+}
+
+data Sending is Json { permit_id: Int, lab_id: Int, sent_on: Text, lines: List<SentLine> }
+
+// Each specimen weighs 10 g, and the lab promises a micro-CT scan of it.
+pub fn send(permit_id: Int, lab: Lab, specimens: [Text], sent_on: Str = "2027-02-20") -> Reply {
+  lines = specimens.map(specimen => SentLine { specimen })
+  curator().post("/dispatches", json.encode(Sending { permit_id, lab_id: lab.id, sent_on, lines }))
+}
+
+// SK 1 and SK 2 are at a lab, and are due back on 2027-03-22. SK 3 is still at home.
+pub data Loan { lab: Lab, permit_id: Int, dispatch_id: Int, line_ids: List<Int> }
+
+pub fn Loan.new(terms: Terms = Terms {}) -> Loan {
+  (lab, permit_id) = (Lab("Wits"), terms.post().int_at("id"))
+  sent = send(permit_id, lab, ["SK 1", "SK 2"])
+  line_ids: List<Int> = [sent.int_at("lines.0.id"), sent.int_at("lines.1.id")]
+  Loan { lab, permit_id, dispatch_id: sent.int_at("id"), line_ids }
+}

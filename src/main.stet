@@ -12,13 +12,17 @@ import server/http
 import ./access { Role }
 import ./accounts
 import ./database
+import ./dispatches
 import ./labs
+import ./lines
 import ./permits
 
 fn add_routes(edit router: http.Router<Text>) {
   accounts.add_routes(edit router)
   labs.add_routes(edit router)
   permits.add_routes(edit router)
+  dispatches.add_routes(edit router)
+  lines.add_routes(edit router)
   router.health("/healthz", () => true)
 }
 

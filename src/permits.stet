@@ -11,6 +11,7 @@ import server/row_ids { Id }
 import server/verbs { Verbs }
 import ./access { Curator, Member, Permits }
 import ./fields { Day, Labels, Name, Paging }
+import ./rules/deadlines { Days }
 import ./rules/labels
 import ./rules/weights { Milligrams, Tolerance }
 
@@ -20,8 +21,6 @@ pub fn add_routes(edit router: http.Router<Text>) {
   router.query("GET /permits/:id", show_permit)
   router.change("DELETE /permits/:id", delete_permit)
 }
-
-type Days = Int where 1 <= it <= 36_500
 
 pub data Permit is Json, Row {
   id: Id<Permits>,
@@ -67,21 +66,32 @@ fn add_permit(curator: Curator, edit tx: Tx, new: NewPermit) -> Created<Permit> 
   Created(permit)
 }
 
-fn list_permits(curator: Curator, edit tx: Tx, paging: Paging) -> Page<Permit> {
-  tx.page<Permit>(access.all_permits(curator), "id", paging.page())
+fn list_permits(member: Member, edit tx: Tx, paging: Paging) -> Page<Permit> {
+  tx.page<Permit>(member.permits(), "id", paging.page())
 }
 
 data PermitInFull is Json { terms: Flat<Permit>, specimens: List<Text> }
 
-fn show_permit(curator: Curator, edit tx: Tx, id: Int) -> PermitInFull {
-  permit = error.found(tx.find<Permit>(access.all_permits(curator), id))
-  specimens = tx.all<Text>(
-    "select label from {access.all_specimens(curator)} where permit_id = {id} order by key"
-  )
+fn show_permit(member: Member, edit tx: Tx, id: Int) -> PermitInFull {
+  permit = error.found(tx.find<Permit>(member.permits(), id))
+  specimens =
+    tx.all<Text>("select label from {member.specimens()} where permit_id = {id} order by key")
   PermitInFull { terms: Flat(permit), specimens }
+}
+
+// The specimens that a permit names, as it spells them.
+pub fn labels_by_key(curator: Curator, edit tx: Tx, id: Int) -> Map<Text, Text> {
+  named =
+    tx.all<NamedSpecimen>("select * from {access.all_specimens(curator)} where permit_id = {id}")
+  Map.of(named, specimen => (specimen.key, specimen.label))
 }
 
 // For a permit that was entered by mistake.
 fn delete_permit(curator: Curator, edit tx: Tx, id: Int) {
+  dispatches = access.all_dispatches(curator)
+  if tx.one<Int>("select id from {dispatches} where permit_id = {id} limit 1") is not none {
+    fail error.conflict("Specimens have left under this permit.", code: "in_use")
+  }
+
   tx.must_change("delete from {access.all_permits(curator)} where id = {id}")
 }

@@ -1,0 +1,60 @@
+import keys
+import server/scenarios
+import ./helpers { Lab, Loan, Terms, curator, outcome, send, with_server }
+
+with scenarios
+with Keys, keys.KeyChecks = helpers.test_keys()
+
+test "a line has the permit's spelling, tolerance and time limit" {
+  with_server(() => {
+    (lab, permit_id) = (Lab("Wits"), Terms {}.post().int_at("id"))
+    sent = send(permit_id, lab, ["sk-2"], sent_on: "2027-02-01")
+    expect sent.text_at("due_on") == "2027-03-03"
+
+    line = lab.researcher.get("/lines/{sent.int_at("lines.0.id")}")
+    expect line.text_at("specimen") == "SK 2" and line.text_at("due_on") == "2027-03-03"
+    expect line.int_at("sent_mg") == 10_000 and line.int_at("tolerance_mg") == 100
+    expect line.json_at("promised_results") == `["micro-ct"]`
+  })
+}
+
+test "a specimen leaves only under a valid permit that names it" {
+  with_server(() => {
+    (lab, permit_id) = (Lab("Wits"), Terms { expires_on: "2027-02-20" }.post().int_at("id"))
+    expect outcome(send(permit_id, lab, ["SK 1"], "2026-12-31")) == "permit_not_valid"
+    expect outcome(send(permit_id, lab, ["SK 1"], "2027-02-21")) == "permit_not_valid"
+    expect outcome(send(permit_id, lab, ["SK 1"], "2027-03-02")) == "400"
+    expect outcome(send(permit_id, lab, ["SK 1", "sk1"], "2027-02-20")) == "400"
+    expect outcome(send(99, lab, ["SK 1"], "2027-02-20")) == "404"
+
+    unnamed = send(permit_id, lab, ["SK 1", "SK 9"], "2027-02-20")
+    expect outcome(unnamed) == "not_on_permit" and unnamed.text_at("field") == "lines[1].specimen"
+    expect curator().get("/dispatches").int_at("items.size") == 0
+
+    expect send(permit_id, lab, ["SK 1"], "2027-02-20").text_at("due_on") == "2027-02-20"
+  })
+}
+
+test "a lab sees only its own lines, and the permits that they left under" {
+  with_server(() => {
+    (loan, other) = (Loan(), Lab("Oxford").researcher)
+    for path in ["/lines", "/dispatches", "/permits"] {
+      expect other.get(path).int_at("items.size") == 0
+      expect loan.lab.researcher.get(path).int_at("items.size") > 0
+    }
+
+    for path in ["/lines/{loan.line_ids[0]}", "/permits/{loan.permit_id}"] {
+      expect outcome(other.get(path)) == "404" and outcome(loan.lab.researcher.get(path)) == "200"
+    }
+  })
+}
+
+test "a permit can't be deleted while it has a dispatch" {
+  with_server(() => {
+    loan = Loan()
+    expect outcome(curator().delete("/permits/{loan.permit_id}")) == "in_use"
+    expect outcome(curator().delete("/dispatches/{loan.dispatch_id}")) == "204"
+    expect curator().get("/lines").int_at("items.size") == 0
+    expect outcome(curator().delete("/permits/{loan.permit_id}")) == "204"
+  })
+}
