@@ -148,3 +148,18 @@ pub fn Member.lines(self) -> sql.Writable<Lines, sql.Everyone> {
   lab_id = @lab_id else return Lines.rows()
   Lines.rows().restrict_to("lab_id = {lab_id}")
 }
+
+pub type Extensions {}
+Extensions is tables.Shared { name = "extension" }
+
+pub Extensions is row_ids.Table {
+  Key = Int
+  fn column() -> row_ids.Column { Extensions.whole().ids_in("id") }
+}
+
+pub fn all_extensions(_: Curator) -> sql.Writable<Extensions, sql.Everyone> { Extensions.rows() }
+
+pub fn Member.extensions(self) -> sql.Rows<Extensions> {
+  if @lab_id is none { return Extensions.rows().read_only() }
+  Extensions.rows().where("line_id in (select line.id from {@lines()})").read_only()
+}

@@ -78,5 +78,16 @@ pub Migrations is db.Schema {
         create index line_by_specimen on line (specimen_key, permit_id)
         """,
     ),
+    db.step(
+      "create_extension",
+      """
+        create table extension (
+          id bigserial primary key,
+          line_id bigint not null references line on delete cascade,
+          reference text not null,
+          until date not null,
+          unique (line_id, until))
+        """,
+    ),
   ]
 }

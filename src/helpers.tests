@@ -79,3 +79,8 @@ pub fn Loan.new(terms: Terms = Terms {}) -> Loan {
   line_ids: List<Int> = [sent.int_at("lines.0.id"), sent.int_at("lines.1.id")]
   Loan { lab, permit_id, dispatch_id: sent.int_at("id"), line_ids }
 }
+
+pub fn Loan.extend(self, specimens: [Text], until: Str) -> Reply {
+  body = json.object().put("permit_id", @permit_id).put("reference", "letter 7").put("until", until)
+  curator().post("/extensions", body.put("specimens", specimens).finish())
+}

@@ -21,8 +21,9 @@ pub data Line is Json, Row {
   permit_id: Int,
   lab_id: Int,
   specimen: Text,
+  specimen_key: Text,
   sent_on: Date,
-  due_on: Date,
+  due_on: Date,  // With its extensions.
   sent_mg: Int,
   tolerance_mg: Int,
   promised_results: List<Text>,
@@ -30,8 +31,10 @@ pub data Line is Json, Row {
 
 pub fn visible_to(member: Member) -> sql.Rows<Line> {
   """
-    select line.id, dispatch_id, line.permit_id, line.lab_id, specimen, sent_on, due_on, sent_mg,
-      tolerance_mg, promised_results
+    select line.id, dispatch_id, line.permit_id, line.lab_id, specimen, specimen_key, sent_on,
+      sent_mg, tolerance_mg, promised_results,
+      greatest(due_on, (select max(until) from {member.extensions()} where line_id = line.id))
+        as due_on
     from {member.lines()} join {member.dispatches()} on dispatch.id = line.dispatch_id
     """
 }

@@ -13,6 +13,7 @@ import ./access { Role }
 import ./accounts
 import ./database
 import ./dispatches
+import ./extensions
 import ./labs
 import ./lines
 import ./permits
@@ -23,6 +24,7 @@ fn add_routes(edit router: http.Router<Text>) {
   permits.add_routes(edit router)
   dispatches.add_routes(edit router)
   lines.add_routes(edit router)
+  extensions.add_routes(edit router)
   router.health("/healthz", () => true)
 }
 

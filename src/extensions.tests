@@ -1,0 +1,50 @@
+import keys
+import server/scenarios
+import ./helpers { Loan, Terms, curator, outcome, send, with_server }
+
+with scenarios
+with Keys, keys.KeyChecks = helpers.test_keys()
+
+fn due_dates() -> List<Text> {
+  listed = curator().get("/lines")
+  List.filled_by(listed.int_at("items.size"), at => listed.text_at("items.{at}.due_on"))
+}
+
+test "an extension covers only the specimens that it names, even past the permit's end" {
+  with_server(() => {
+    loan = Loan()
+    granted = loan.extend(["sk2"], "2028-02-01")
+    expect granted.int_at("items.size") == 1
+      and granted.int_at("items.0.line_id") == loan.line_ids[1]
+    expect due_dates() == ["2027-03-22", "2028-02-01"]
+    expect loan.lab.researcher.get("/extensions").text_at("items.0.reference") == "letter 7"
+
+    _ = send(loan.permit_id, loan.lab, ["SK 3"])
+    expect due_dates() == ["2027-03-22", "2028-02-01", "2027-03-22"]
+  })
+}
+
+test "an extension is refused whole if one of its specimens can't be extended" {
+  with_server(() => {
+    loan = Loan()
+    other_permit = Terms { number: "SAHRA 2" }.post().int_at("id")
+    _ = send(other_permit, loan.lab, ["SK 3"])
+
+    refused = loan.extend(["SK 1", "SK 3"], "2027-06-01")
+    expect outcome(refused) == "not_sent" and refused.text_at("field") == "specimens[1]"
+    expect outcome(loan.extend(["SK 1"], "2027-03-22")) == "not_later"
+    expect outcome(loan.extend([], "2027-06-01")) == "400"
+    expect due_dates() == ["2027-03-22", "2027-03-22", "2027-03-22"]
+  })
+}
+
+test "deleting an extension brings back the due date before it" {
+  with_server(() => {
+    loan = Loan()
+    _ = loan.extend(["SK 1"], "2027-04-01")
+    path = "/extensions/{loan.extend(["SK 1"], "2027-05-01").int_at("items.0.id")}"
+    expect outcome(loan.lab.researcher.delete(path)) == "403"
+    expect outcome(curator().delete(path)) == "204"
+    expect due_dates() == ["2027-04-01", "2027-03-22"]
+  })
+}
