@@ -1,0 +1,99 @@
+// How much of a permit's allowance has been promised or destroyed, and what may still be approved.
+import maps
+import sql { Row }
+import ./weights { Milligrams, Weight }
+
+pub type Status = pending | approved | refused | withdrawn
+pub Status is Row
+
+// A lab's request to destroy part of a specimen.
+pub data Request is Row {
+  line_id: Int,
+  lab_id: Int,
+  analysis: Text,
+  weight_mg: Weight,
+  status: Status = :pending,
+}
+
+fn Request.reserved_mg(self) -> Milligrams {
+  if @status == :approved { @weight_mg } else { 0 }
+}
+
+pub data Terms is Row { allowance_mg: Milligrams = 0 }
+
+// One permit's allowance, and every lab's requests under it, by their ids.
+pub data Ledger { terms: Terms = Terms {}, requests: Map<Int, Request> = Map() }
+
+pub type Refusal = over_allowance(remaining_mg: Milligrams) | already_decided
+
+// ## The rule
+
+spec fn approved_total(ledger: Ledger) -> Int {
+  ledger.requests.values()
+    .sum(request => if request.status == :approved { request.weight_mg } else { 0 })
+}
+
+spec fn is_within_allowance(ledger: Ledger) -> Bool {
+  approved_total(ledger) <= ledger.terms.allowance_mg
+}
+
+// The same rule, to test what's loaded and saved.
+pub fn Ledger.is_sound(self) -> Bool {
+  claim result == is_within_allowance(self)
+
+  @reserved_mg() <= @terms.allowance_mg
+}
+
+// ## Totals
+
+pub fn Ledger.reserved_mg(self) -> i128 { maps.sum(@requests, request => request.reserved_mg()) }
+
+pub fn Ledger.remaining_mg(self) -> Milligrams {
+  claim result == max(@terms.allowance_mg - approved_total(self), 0)
+
+  Int(max(@terms.allowance_mg - @reserved_mg(), 0))
+}
+
+// ## Changes
+
+fn Ledger.check_room(self, weight_mg: Weight) {
+  if weight_mg > @remaining_mg() { fail Refusal.over_allowance(@remaining_mg()) }
+}
+
+// Adds a pending request, unless it couldn't be approved as things stand.
+pub fn Ledger.ask(edit self, line_id: Int, lab_id: Int, analysis: Str, weight_mg: Weight) {
+  claim succeeds == (approved_total(old self) + weight_mg <= (old @terms).allowance_mg)
+
+  @check_room(weight_mg)
+  maps.add(edit @requests, Request { line_id, lab_id, analysis, weight_mg })
+}
+
+pub fn Ledger.approve(edit self, id: Int) {
+  require @requests.has(id)
+
+  // A request that fits is never turned down.
+  spec asked = (old @requests)[id]
+  claim succeeds
+    == (asked.status == :pending
+      and approved_total(old self) + asked.weight_mg <= (old @terms).allowance_mg)
+  claim if succeeds { @requests[id].status == :approved }
+
+  if @requests[id].status != :pending { fail Refusal.already_decided }
+  @check_room(@requests[id].weight_mg)
+  @requests[id].status = :approved
+}
+
+pub fn Ledger.refuse(edit self, id: Int) {
+  require @requests.has(id)
+
+  if @requests[id].status != :pending { fail Refusal.already_decided }
+  @requests[id].status = :refused
+}
+
+// If it was approved, its weight is free again.
+pub fn Ledger.withdraw(edit self, id: Int) {
+  require @requests.has(id)
+
+  if @requests[id].status is not (:pending | :approved) { fail Refusal.already_decided }
+  @requests[id].status = :withdrawn
+}

@@ -1,0 +1,30 @@
+// An allowance of 1000 mg, and pending requests whose ids count from 0.
+fn pending(weights: [Weight]) -> Ledger {
+  var ledger = Ledger { terms: Terms { allowance_mg: 1000 } }
+  for id, weight_mg in weights {
+    ledger.requests[id] = Request { line_id: 1, lab_id: 1, analysis: "dna", weight_mg }
+  }
+
+  ledger
+}
+
+test "an approval holds allowance before it's carried out, to the last milligram" {
+  var ledger = pending([600, 401, 400])
+  expect ledger.remaining_mg() == 1000
+  ledger.approve(0)
+  expect ledger.approve(1) fails :over_allowance(400)
+  expect ledger.ask(1, 1, "dna", 401) fails :over_allowance(400)
+  ledger.approve(2)
+  expect ledger.remaining_mg() == 0
+}
+
+test "withdrawing an approval frees its weight, and a decision isn't made twice" {
+  var ledger = pending([600, 100])
+  ledger.approve(0)
+  expect ledger.approve(0) fails :already_decided
+  expect ledger.refuse(0) fails :already_decided
+  ledger.withdraw(0)
+  ledger.refuse(1)
+  expect ledger.remaining_mg() == 1000
+  expect ledger.approve(each(0, 1)) fails :already_decided
+}
