@@ -7,4 +7,6 @@ limits src/main.stet
 
   // One file says which rows a statement can reach.
   only src/access may use server/tables
-  nobody may use db.unchecked
+
+  // A permit's requests belong to several labs, and are changed together.
+  only src/ledgers may use db.unchecked, src/access.Member.requests_of_all_labs

@@ -163,3 +163,22 @@ pub fn Member.extensions(self) -> sql.Rows<Extensions> {
   if @lab_id is none { return Extensions.rows().read_only() }
   Extensions.rows().where("line_id in (select line.id from {@lines()})").read_only()
 }
+
+// These are only ever read from here. ledgers.stet writes them.
+pub type Requests {}
+Requests is tables.Shared { name = "request" }
+
+pub Requests is row_ids.Table {
+  Key = Int
+  fn column() -> row_ids.Column { Requests.whole().ids_in("id") }
+}
+
+pub fn Member.requests(self) -> sql.Rows<Requests> {
+  lab_id = @lab_id else return Requests.rows().read_only()
+  Requests.rows().where("lab_id = {lab_id}").read_only()
+}
+
+// Labs share a permit's allowance, so its totals count them all. Show nothing else of these rows.
+pub fn Member.requests_of_all_labs(self) -> sql.Rows<Requests> {
+  Requests.rows().where("permit_id in (select permit.id from {@permits()})").read_only()
+}

@@ -1,5 +1,6 @@
 // The tables, and the rules that the database checks at every commit.
 import server/db
+import server/db_group
 import server/idempotency_sql
 
 pub type Migrations {}
@@ -87,6 +88,25 @@ pub Migrations is db.Schema {
           reference text not null,
           until date not null,
           unique (line_id, until))
+        """,
+    ),
+    db_group.create_table,
+    db.step(
+      "create_request",
+      """
+        alter table line add unique (permit_id, lab_id, id);
+        create table request (
+          id bigserial primary key,
+          permit_id bigint not null,
+          lab_id bigint not null,
+          line_id bigint not null,
+          analysis text not null,
+          weight_mg bigint not null check (weight_mg > 0),
+          status text not null,
+          foreign key (permit_id, lab_id, line_id) references line (permit_id, lab_id, id));
+        create index request_by_permit on request (permit_id, id);
+        create index request_by_lab on request (lab_id, id);
+        create index request_by_line on request (line_id)
         """,
     ),
   ]

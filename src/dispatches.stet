@@ -95,5 +95,15 @@ fn list_dispatches(member: Member, edit tx: Tx, paging: Paging) -> Page<Dispatch
 
 // For a dispatch that was entered by mistake.
 fn delete_dispatch(curator: Curator, edit tx: Tx, id: Int) {
+  member = access.as_member(curator)
+  used = tx.one<Int>("""
+    select id from {member.lines()}
+    where dispatch_id = {id} and exists (select from {member.requests()} where line_id = line.id)
+    limit 1
+    """)
+  if used is not none {
+    fail error.conflict("The lab has acted on it.", code: "in_use")
+  }
+
   tx.must_change("delete from {access.all_dispatches(curator)} where id = {id}")
 }

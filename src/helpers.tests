@@ -84,3 +84,15 @@ pub fn Loan.extend(self, specimens: [Text], until: Str) -> Reply {
   body = json.object().put("permit_id", @permit_id).put("reference", "letter 7").put("until", until)
   curator().post("/extensions", body.put("specimens", specimens).finish())
 }
+
+pub fn Lab.ask(self, line_id: Int, weight_mg: Int) -> Reply {
+  body = json.object().put("line_id", line_id).put("analysis", "dna").put("weight_mg", weight_mg)
+  @researcher.post("/requests", body.finish())
+}
+
+// Asks to sample SK 1.
+pub fn Loan.ask(self, weight_mg: Int) -> Reply { @lab.ask(@line_ids[0], weight_mg) }
+
+pub fn decide(request_id: Int, decision: Str) -> Reply {
+  curator().post("/requests/{request_id}/{decision}", "")
+}

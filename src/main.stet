@@ -17,6 +17,7 @@ import ./extensions
 import ./labs
 import ./lines
 import ./permits
+import ./sampling
 
 fn add_routes(edit router: http.Router<Text>) {
   accounts.add_routes(edit router)
@@ -25,6 +26,7 @@ fn add_routes(edit router: http.Router<Text>) {
   dispatches.add_routes(edit router)
   lines.add_routes(edit router)
   extensions.add_routes(edit router)
+  sampling.add_routes(edit router)
   router.health("/healthz", () => true)
 }
 

@@ -11,6 +11,7 @@ import server/row_ids { Id }
 import server/verbs { Verbs }
 import ./access { Curator, Member, Permits }
 import ./fields { Day, Labels, Name, Paging }
+import ./ledgers
 import ./rules/deadlines { Days }
 import ./rules/labels
 import ./rules/weights { Milligrams, Tolerance }
@@ -70,13 +71,13 @@ fn list_permits(member: Member, edit tx: Tx, paging: Paging) -> Page<Permit> {
   tx.page<Permit>(member.permits(), "id", paging.page())
 }
 
-data PermitInFull is Json { terms: Flat<Permit>, specimens: List<Text> }
+data PermitInFull is Json { terms: Flat<Permit>, specimens: List<Text>, sampling: ledgers.Totals }
 
 fn show_permit(member: Member, edit tx: Tx, id: Int) -> PermitInFull {
   permit = error.found(tx.find<Permit>(member.permits(), id))
   specimens =
     tx.all<Text>("select label from {member.specimens()} where permit_id = {id} order by key")
-  PermitInFull { terms: Flat(permit), specimens }
+  PermitInFull { terms: Flat(permit), specimens, sampling: ledgers.totals(member, edit tx, id) }
 }
 
 // The specimens that a permit names, as it spells them.

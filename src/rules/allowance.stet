@@ -1,9 +1,11 @@
 // How much of a permit's allowance has been promised or destroyed, and what may still be approved.
+import json { Json }
 import maps
 import sql { Row }
 import ./weights { Milligrams, Weight }
 
 pub type Status = pending | approved | refused | withdrawn
+pub Status is Json
 pub Status is Row
 
 // A lab's request to destroy part of a specimen.
@@ -35,6 +37,15 @@ spec fn approved_total(ledger: Ledger) -> Int {
 
 spec fn is_within_allowance(ledger: Ledger) -> Bool {
   approved_total(ledger) <= ledger.terms.allowance_mg
+}
+
+// Every change to a stored ledger goes through here, so these are proved of each route that makes
+// one.
+pub fn keep_rules<E>(edit ledger: Ledger, change: pure fn(edit Ledger) fails E) {
+  claim if succeeds and is_within_allowance(old ledger) { is_within_allowance(ledger) }
+  claim if succeeds { ledger.terms == (old ledger).terms }
+
+  change(edit ledger)
 }
 
 // The same rule, to test what's loaded and saved.

@@ -1,0 +1,48 @@
+// Loads and saves a permit's ledger of sampling requests. Nothing else may write those rows.
+import error
+import json { Json }
+import sql { Row }
+import server/db { Tx }
+import server/db_group
+import ./access { Member }
+import ./rules/allowance { Ledger, Refusal, Request, Terms }
+
+fn tables(edit ledger: Ledger, edit group: db_group.Tables) {
+  group.required_row("permit (id)", edit ledger.terms)
+  group.rows("request (permit_id, id)", edit ledger.requests)
+}
+
+// Returns the ledger as it's now stored. Changes to one permit's take turns. This reaches every
+// lab's requests, so find the line or the request as the caller first.
+pub fn update(edit tx: Tx, permit_id: Int, change: pure fn(edit Ledger) fails Refusal) -> Ledger {
+  key = db_group.key(["{permit_id}"])
+  (_, saved) = db_group.update(edit tx, key, Ledger {}, tables, Ledger.is_sound, ledger => {
+    allowance.keep_rules(edit ledger, change) catch refusal { fail to_error(refusal) }
+  })
+
+  saved
+}
+
+fn to_error(refusal: Refusal) -> error.Error {
+  match refusal {
+    :over_allowance(remaining_mg) => error.conflict(
+      "Only {remaining_mg} mg of the permit's allowance remains.",
+      code: "over_allowance",
+    )
+    :already_decided => error.conflict("That request has been decided.", code: "already_decided")
+  }
+}
+
+pub data Totals is Json { reserved_mg: Int, remaining_mg: Int }
+
+data StoredRequest is Row { id: Int, request: Request }
+
+// How much of a permit's allowance all of its labs have used.
+pub fn totals(member: Member, edit tx: Tx, permit_id: Int) -> Totals {
+  terms = error.found(tx.one<Terms>("select * from {member.permits()} where id = {permit_id}"))
+  rows = tx.all<StoredRequest>(
+    "select * from {member.requests_of_all_labs()} where permit_id = {permit_id}"
+  )
+  ledger = Ledger { terms, requests: Map.of(rows, stored => (stored.id, stored.request)) }
+  Totals { reserved_mg: Int(ledger.reserved_mg()), remaining_mg: ledger.remaining_mg() }
+}

@@ -1,0 +1,113 @@
+// Labs ask to destroy part of a specimen for a test, and the curator decides.
+import error
+import json { Json }
+import maps
+import sql { Row }
+import server/db { Page, Tx }
+import server/http { Created }
+import server/row
+import server/row_ids { Id }
+import server/verbs { Verbs }
+import ./access { Curator, Member, Requests }
+import ./calendar
+import ./fields { Analysis, Paging }
+import ./ledgers
+import ./lines { Line }
+import ./rules/allowance { Ledger, Refusal, Status }
+import ./rules/weights { Weight }
+
+pub fn add_routes(edit router: http.Router<Text>) {
+  router.change("POST /requests", ask)
+  router.query("GET /requests", list_requests)
+  router.change("POST /requests/:id/approve", approve)
+  router.change("POST /requests/:id/refuse", refuse)
+  router.change("POST /requests/:id/withdraw", withdraw)
+}
+
+data Request is Json, Row {
+  id: Id<Requests>,
+  permit_id: Int,
+  line_id: Int,
+  analysis: Text,
+  weight_mg: Weight,
+  status: Status,
+}
+
+fn find(member: Member, edit tx: Tx, id: Int) -> Request {
+  error.found(tx.find<Request>(member.requests(), id))
+}
+
+// Changes one of the caller's requests, and returns it as it then is.
+fn update(
+  member: Member,
+  edit tx: Tx,
+  id: Int,
+  change: pure fn(edit Ledger) fails Refusal,
+) -> Request {
+  _ = ledgers.update(edit tx, find(member, edit tx, id).permit_id, change)
+  find(member, edit tx, id)
+}
+
+// What's checked of the line, both when a request is made and when it's approved.
+fn check_line(line: Line, weight_mg: Weight) {
+  if calendar.today() > line.due_on {
+    fail error.conflict("The specimen's time away is over.", code: "past_due")
+  }
+
+  free_mg = line.sent_mg - line.reserved_mg
+  if weight_mg > free_mg {
+    fail error.conflict("The lab doesn't have that much of it to sample.", code: "not_held")
+  }
+}
+
+// Each change loads all of a permit's requests, so no lab may make that slow for the others.
+const max_requests_per_lab = 2000
+
+data NewRequest is Json { line_id: Int, analysis: Analysis, weight_mg: Weight }
+
+fn ask(member: Member, edit tx: Tx, new: NewRequest) -> Created<Request> {
+  line = lines.find(member, edit tx, new.line_id)
+  check_line(line, new.weight_mg)
+  made = row.required(tx.one<Int>("""
+    select count(*) from {member.requests()}
+    where permit_id = {line.permit_id} and lab_id = {line.lab_id}
+    """))
+  if made >= max_requests_per_lab {
+    fail error.conflict("The lab can't make more requests under this permit.", code: "too_many")
+  }
+
+  saved = ledgers.update(edit tx, line.permit_id, ledger => {
+    ledger.ask(new.line_id, line.lab_id, new.analysis, new.weight_mg)
+  })
+
+  Created(find(member, edit tx, maps.last_key(saved.requests)))
+}
+
+fn approve(curator: Curator, edit tx: Tx, id: Int) -> Request {
+  member = access.as_member(curator)
+  request = find(member, edit tx, id)
+  line = lines.find(member, edit tx, request.line_id)
+  approved = update(member, edit tx, id, ledger => ledger.approve(id))
+
+  // This comes second so that approving twice says so. A failure rolls the approval back.
+  check_line(line, request.weight_mg)
+  approved
+}
+
+fn refuse(curator: Curator, edit tx: Tx, id: Int) -> Request {
+  update(access.as_member(curator), edit tx, id, ledger => ledger.refuse(id))
+}
+
+fn withdraw(member: Member, edit tx: Tx, id: Int) -> Request {
+  update(member, edit tx, id, ledger => ledger.withdraw(id))
+}
+
+data Filter is http.Query { permit_id: Int?, line_id: Int?, status: Status? }
+
+fn list_requests(member: Member, edit tx: Tx, filter: Filter, paging: Paging) -> Page<Request> {
+  var rows = member.requests()
+  if filter.permit_id is some(id) { rows = rows.where("permit_id = {id}") }
+  if filter.line_id is some(id) { rows = rows.where("line_id = {id}") }
+  if filter.status is some(status) { rows = rows.where("status = {status}") }
+  tx.page<Request>(rows, "id", paging.page())
+}

@@ -1,0 +1,93 @@
+import keys
+import tasks
+import server/scenarios { day, kill, start, wait }
+import ./helpers { Lab, Loan, Terms, curator, decide, outcome, send, with_server }
+
+with scenarios
+with Keys, keys.KeyChecks = helpers.test_keys()
+
+fn Loan.remaining_mg(self) -> Int {
+  @lab.researcher.get("/permits/{@permit_id}").int_at("sampling.remaining_mg")
+}
+
+test "a request is checked against what remains when it's made, and again when it's approved" {
+  with_server(() => {
+    loan = Loan()
+    (first, second) = (loan.ask(600).int_at("id"), loan.ask(401).int_at("id"))
+    expect loan.remaining_mg() == 1000
+    expect decide(first, "approve").text_at("status") == "approved"
+    expect loan.remaining_mg() == 400
+    expect outcome(decide(second, "approve")) == "over_allowance"
+    expect loan.ask(401).text_at("error") == "Only 400 mg of the permit's allowance remains."
+
+    expect outcome(loan.lab.researcher.post("/requests/{first}/withdraw", "")) == "200"
+    expect outcome(decide(second, "approve")) == "200" and loan.remaining_mg() == 599
+    expect outcome(decide(second, "refuse")) == "already_decided"
+    expect curator().get("/requests?status=withdrawn").int_at("items.0.id") == first
+  })
+}
+
+test "labs share one allowance, and neither approves nor touches the other's requests" {
+  with_server(() => {
+    loan = Loan()
+    other = Lab("Oxford")
+    line_id = send(loan.permit_id, other, ["SK 3"]).int_at("lines.0.id")
+    id = loan.ask(900).int_at("id")
+    expect outcome(loan.lab.researcher.post("/requests/{id}/approve", "")) == "403"
+    expect outcome(other.researcher.post("/requests/{id}/withdraw", "")) == "404"
+    expect outcome(other.ask(loan.line_ids[0], 1)) == "404"
+    expect other.researcher.get("/requests").int_at("items.size") == 0
+
+    _ = decide(id, "approve")
+    expect outcome(other.ask(line_id, 101)) == "over_allowance"
+    expect other.researcher.get("/permits/{loan.permit_id}").int_at("sampling.remaining_mg") == 100
+  })
+}
+
+test "approvals that are made at once never overdraw the permit" {
+  with_server(() => {
+    loan = Loan()
+    ids = List.filled_by(6, at => loan.lab.ask(loan.line_ids[at % 2], 300).int_at("id"))
+    outcomes = tasks.map_index(ids.size, at => outcome(decide(ids[at], "approve")))
+    expect outcomes.count(it => it == "200") == 3
+      and outcomes.count(it => it == "over_allowance") == 3
+    expect loan.remaining_mg() == 100
+  })
+}
+
+test "a lab can't be promised more of a specimen than it has" {
+  with_server(() => {
+    loan = Loan(Terms { allowance_mg: 50_000 })
+    expect outcome(loan.ask(10_001)) == "not_held"
+    (first, second) = (loan.ask(6000).int_at("id"), loan.ask(4001).int_at("id"))
+    expect outcome(decide(first, "approve")) == "200"
+    expect outcome(decide(second, "approve")) == "not_held" and loan.remaining_mg() == 44_000
+  })
+}
+
+test "sampling ends with the time away, and an extension renews it for the named specimen alone" {
+  with_server(() => {
+    loan = Loan()
+    id = loan.ask(100).int_at("id")
+    kill()
+    wait(day * 21)
+    start([])
+    expect outcome(loan.ask(100)) == "201"  // It's the due date.
+
+    kill()
+    wait(day)
+    start([])
+    expect outcome(decide(id, "approve")) == "past_due"
+    _ = loan.extend(["SK 1"], "2027-04-01")
+    expect outcome(decide(id, "approve")) == "200"
+    expect outcome(loan.lab.ask(loan.line_ids[1], 100)) == "past_due"
+  })
+}
+
+test "a dispatch can't be deleted once its lab has made a request" {
+  with_server(() => {
+    loan = Loan()
+    _ = loan.ask(100)
+    expect outcome(curator().delete("/dispatches/{loan.dispatch_id}")) == "in_use"
+  })
+}
