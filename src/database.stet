@@ -109,5 +109,15 @@ pub Migrations is db.Schema {
         create index request_by_line on request (line_id)
         """,
     ),
+    db.step(
+      "add_sample_to_request",
+      """
+        alter table request
+          add column taken_mg bigint not null default 0 check (taken_mg >= 0),
+          add column taken_on date,
+          add check ((status = 'taken') = (taken_on is not null)),
+          add check (status = 'taken' or taken_mg = 0)
+        """,
+    ),
   ]
 }

@@ -96,3 +96,19 @@ pub fn Loan.ask(self, weight_mg: Int) -> Reply { @lab.ask(@line_ids[0], weight_m
 pub fn decide(request_id: Int, decision: Str) -> Reply {
   curator().post("/requests/{request_id}/{decision}", "")
 }
+
+// Returns the id of an approved request to sample SK 1.
+pub fn Loan.get_approval(self, weight_mg: Int) -> Int {
+  id = @ask(weight_mg).int_at("id")
+  expect outcome(decide(id, "approve")) == "200"
+  id
+}
+
+pub fn Lab.report_sample(self, request_id: Int, weight_mg: Int) -> Reply {
+  @researcher.post(
+    "/requests/{request_id}/sample",
+    json.object().put("weight_mg", weight_mg).finish(),
+  )
+}
+
+pub fn Loan.line(self, at: Int = 0) -> Reply { curator().get("/lines/{@line_ids[at]}") }

@@ -30,10 +30,18 @@ fn to_error(refusal: Refusal) -> error.Error {
       code: "over_allowance",
     )
     :already_decided => error.conflict("That request has been decided.", code: "already_decided")
+    :not_approved => error.conflict(
+      "That request isn't an open approval. If a sample was taken, the curator has to record it.",
+      code: "not_approved",
+    )
+    :beyond_approval => error.conflict(
+      "That's more than was approved, so the curator has to record it.",
+      code: "beyond_approval",
+    )
   }
 }
 
-pub data Totals is Json { reserved_mg: Int, remaining_mg: Int }
+pub data Totals is Json { destroyed_mg: Int, reserved_mg: Int, remaining_mg: Int }
 
 data StoredRequest is Row { id: Int, request: Request }
 
@@ -44,5 +52,9 @@ pub fn totals(member: Member, edit tx: Tx, permit_id: Int) -> Totals {
     "select * from {member.requests_of_all_labs()} where permit_id = {permit_id}"
   )
   ledger = Ledger { terms, requests: Map.of(rows, stored => (stored.id, stored.request)) }
-  Totals { reserved_mg: Int(ledger.reserved_mg()), remaining_mg: ledger.remaining_mg() }
+  Totals {
+    destroyed_mg: Int(ledger.destroyed_mg()),
+    reserved_mg: Int(ledger.reserved_mg()),
+    remaining_mg: ledger.remaining_mg(),
+  }
 }

@@ -26,6 +26,7 @@ pub data Line is Json, Row {
   due_on: Date,  // With its extensions.
   sent_mg: Int,
   tolerance_mg: Int,
+  destroyed_mg: Int,
   reserved_mg: Int,  // Approved for sampling, and not taken yet.
   promised_results: List<Text>,
 }
@@ -33,12 +34,14 @@ pub data Line is Json, Row {
 pub fn visible_to(member: Member) -> sql.Rows<Line> {
   """
     select line.id, dispatch_id, line.permit_id, line.lab_id, specimen, specimen_key, sent_on,
-      sent_mg, tolerance_mg, promised_results,
+      sent_mg, tolerance_mg, promised_results, sampled.*,
       greatest(due_on, (select max(until) from {member.extensions()} where line_id = line.id))
-        as due_on,
-      (select coalesce(sum(weight_mg), 0)::bigint from {member.requests()}
-        where line_id = line.id and status = 'approved') as reserved_mg
-    from {member.lines()} join {member.dispatches()} on dispatch.id = line.dispatch_id
+        as due_on
+    from {member.lines()} join {member.dispatches()} on dispatch.id = line.dispatch_id,
+      lateral (
+        select coalesce(sum(taken_mg), 0)::bigint as destroyed_mg,
+          coalesce(sum(weight_mg) filter (where status = 'approved'), 0)::bigint as reserved_mg
+        from {member.requests()} where line_id = line.id) sampled
     """
 }
 

@@ -3,6 +3,7 @@ import error
 import json { Json }
 import maps
 import sql { Row }
+import time { Date }
 import server/db { Page, Tx }
 import server/http { Created }
 import server/row
@@ -10,7 +11,7 @@ import server/row_ids { Id }
 import server/verbs { Verbs }
 import ./access { Curator, Member, Requests }
 import ./calendar
-import ./fields { Analysis, Paging }
+import ./fields { Analysis, Day, Paging }
 import ./ledgers
 import ./lines { Line }
 import ./rules/allowance { Ledger, Refusal, Status }
@@ -22,6 +23,7 @@ pub fn add_routes(edit router: http.Router<Text>) {
   router.change("POST /requests/:id/approve", approve)
   router.change("POST /requests/:id/refuse", refuse)
   router.change("POST /requests/:id/withdraw", withdraw)
+  router.change("POST /requests/:id/sample", report_sample)
 }
 
 data Request is Json, Row {
@@ -31,6 +33,8 @@ data Request is Json, Row {
   analysis: Text,
   weight_mg: Weight,
   status: Status,
+  taken_mg: Int,
+  taken_on: Date?,
 }
 
 fn find(member: Member, edit tx: Tx, id: Int) -> Request {
@@ -54,7 +58,7 @@ fn check_line(line: Line, weight_mg: Weight) {
     fail error.conflict("The specimen's time away is over.", code: "past_due")
   }
 
-  free_mg = line.sent_mg - line.reserved_mg
+  free_mg = line.sent_mg - line.destroyed_mg - line.reserved_mg
   if weight_mg > free_mg {
     fail error.conflict("The lab doesn't have that much of it to sample.", code: "not_held")
   }
@@ -100,6 +104,31 @@ fn refuse(curator: Curator, edit tx: Tx, id: Int) -> Request {
 
 fn withdraw(member: Member, edit tx: Tx, id: Int) -> Request {
   update(member, edit tx, id, ledger => ledger.withdraw(id))
+}
+
+// The day of a sample can't be before its specimen left, or in the future.
+fn day_taken(line: Line, given: Day?) -> Date {
+  taken_on = calendar.past_or_today("taken_on", given)
+  if taken_on < line.sent_on {
+    fail error.with_field(error.bad_request("The specimen hadn't left by then."), "taken_on")
+  }
+
+  taken_on
+}
+
+data Sample is Json { weight_mg: Weight, taken_on: Day? }
+
+fn report_sample(member: Member, edit tx: Tx, id: Int, sample: Sample) -> Request {
+  line = lines.find(member, edit tx, find(member, edit tx, id).line_id)
+  taken_on = day_taken(line, sample.taken_on)
+  if taken_on > line.due_on {
+    fail error.conflict(
+      "The approval had ended with the time away, so the curator has to record the sample.",
+      code: "past_due",
+    )
+  }
+
+  update(member, edit tx, id, ledger => ledger.report(id, sample.weight_mg, taken_on))
 }
 
 data Filter is http.Query { permit_id: Int?, line_id: Int?, status: Status? }

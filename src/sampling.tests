@@ -1,3 +1,4 @@
+import json
 import keys
 import tasks
 import server/scenarios { day, kill, start, wait }
@@ -89,5 +90,40 @@ test "a dispatch can't be deleted once its lab has made a request" {
     loan = Loan()
     _ = loan.ask(100)
     expect outcome(curator().delete("/dispatches/{loan.dispatch_id}")) == "in_use"
+  })
+}
+
+test "a sample uses the allowance that it weighed, and frees the rest of its approval" {
+  with_server(() => {
+    loan = Loan()
+    expect outcome(loan.lab.report_sample(loan.ask(600).int_at("id"), 450)) == "not_approved"
+
+    id = loan.get_approval(600)
+    expect outcome(loan.lab.report_sample(id, 601)) == "beyond_approval"
+    expect loan.lab.report_sample(id, 450).text_at("taken_on") == "2027-03-01"
+    expect loan.remaining_mg() == 550
+    expect loan.line().int_at("destroyed_mg") == 450 and loan.line().int_at("reserved_mg") == 0
+
+    expect outcome(loan.lab.report_sample(id, 1)) == "not_approved"
+    expect outcome(loan.lab.researcher.post("/requests/{id}/withdraw", "")) == "already_decided"
+  })
+}
+
+test "a sample may be reported late, if it was taken in time" {
+  with_server(() => {
+    loan = Loan()
+    path = "/requests/{loan.get_approval(600)}/sample"
+    kill()
+    wait(day * 30)
+    start([])
+    for (taken_on, expected) in [
+      ("2027-02-19", "400"),
+      ("2027-04-01", "400"),
+      ("2027-03-23", "past_due"),
+      ("2027-03-22", "200"),
+    ] {
+      sample = json.object().put("weight_mg", 600).put("taken_on", taken_on).finish()
+      expect outcome(loan.lab.researcher.post(path, sample)) == expected
+    }
   })
 }
