@@ -119,5 +119,15 @@ pub Migrations is db.Schema {
           add check (status = 'taken' or taken_mg = 0)
         """,
     ),
+    db.step(
+      "add_unapproved_to_request",
+      """
+        alter table request
+          add column was_approved boolean not null default false,
+          add column unapproved_mg bigint not null default 0
+            check (unapproved_mg between 0 and taken_mg);
+        update request set was_approved = true where status in ('approved', 'taken')
+        """,
+    ),
   ]
 }

@@ -112,3 +112,7 @@ pub fn Lab.report_sample(self, request_id: Int, weight_mg: Int) -> Reply {
 }
 
 pub fn Loan.line(self, at: Int = 0) -> Reply { curator().get("/lines/{@line_ids[at]}") }
+
+pub fn correct_sample(request_id: Int, weight_mg: Int) -> Reply {
+  curator().put("/requests/{request_id}/sample", json.object().put("weight_mg", weight_mg).finish())
+}

@@ -41,7 +41,13 @@ fn to_error(refusal: Refusal) -> error.Error {
   }
 }
 
-pub data Totals is Json { destroyed_mg: Int, reserved_mg: Int, remaining_mg: Int }
+pub data Totals is Json {
+  destroyed_mg: Int,
+  unapproved_mg: Int,
+  reserved_mg: Int,
+  remaining_mg: Int,
+  is_overdrawn: Bool,
+}
 
 data StoredRequest is Row { id: Int, request: Request }
 
@@ -54,7 +60,9 @@ pub fn totals(member: Member, edit tx: Tx, permit_id: Int) -> Totals {
   ledger = Ledger { terms, requests: Map.of(rows, stored => (stored.id, stored.request)) }
   Totals {
     destroyed_mg: Int(ledger.destroyed_mg()),
+    unapproved_mg: Int(ledger.unapproved_mg()),
     reserved_mg: Int(ledger.reserved_mg()),
     remaining_mg: ledger.remaining_mg(),
+    is_overdrawn: ledger.is_overdrawn(),
   }
 }

@@ -15,7 +15,7 @@ import ./fields { Analysis, Day, Paging }
 import ./ledgers
 import ./lines { Line }
 import ./rules/allowance { Ledger, Refusal, Status }
-import ./rules/weights { Weight }
+import ./rules/weights { Milligrams, Weight }
 
 pub fn add_routes(edit router: http.Router<Text>) {
   router.change("POST /requests", ask)
@@ -24,6 +24,8 @@ pub fn add_routes(edit router: http.Router<Text>) {
   router.change("POST /requests/:id/refuse", refuse)
   router.change("POST /requests/:id/withdraw", withdraw)
   router.change("POST /requests/:id/sample", report_sample)
+  router.change("PUT /requests/:id/sample", record_sample)
+  router.change("POST /lines/:id/samples", record_unasked_sample)
 }
 
 data Request is Json, Row {
@@ -34,6 +36,7 @@ data Request is Json, Row {
   weight_mg: Weight,
   status: Status,
   taken_mg: Int,
+  unapproved_mg: Int,
   taken_on: Date?,
 }
 
@@ -107,7 +110,7 @@ fn withdraw(member: Member, edit tx: Tx, id: Int) -> Request {
 }
 
 // The day of a sample can't be before its specimen left, or in the future.
-fn day_taken(line: Line, given: Day?) -> Date {
+fn day_taken(line: Line, given: Date?) -> Date {
   taken_on = calendar.past_or_today("taken_on", given)
   if taken_on < line.sent_on {
     fail error.with_field(error.bad_request("The specimen hadn't left by then."), "taken_on")
@@ -128,7 +131,54 @@ fn report_sample(member: Member, edit tx: Tx, id: Int, sample: Sample) -> Reques
     )
   }
 
-  update(member, edit tx, id, ledger => ledger.report(id, sample.weight_mg, taken_on))
+  reported = update(member, edit tx, id, ledger => ledger.report(id, sample.weight_mg, taken_on))
+  check_destroyed(member, edit tx, line.id.value)
+  reported
+}
+
+// Call this after saving a sample. A failure rolls that back.
+fn check_destroyed(member: Member, edit tx: Tx, line_id: Int) {
+  line = lines.find(member, edit tx, line_id)
+  if line.destroyed_mg > line.sent_mg {
+    fail error.conflict("The samples would weigh more than was sent.", code: "not_held")
+  }
+}
+
+// A weight of 0 says that a sample which was reported was never taken.
+data Correction is Json { weight_mg: Milligrams, taken_on: Day? }
+
+// Corrects a lab's report, or records a sample that went beyond its request.
+fn record_sample(curator: Curator, edit tx: Tx, id: Int, sample: Correction) -> Request {
+  member = access.as_member(curator)
+  request = find(member, edit tx, id)
+  line = lines.find(member, edit tx, request.line_id)
+  taken_on = day_taken(line, sample.taken_on else request.taken_on)
+  is_in_time = taken_on <= line.due_on
+  recorded = update(member, edit tx, id, ledger => {
+    ledger.record(id, sample.weight_mg, taken_on, is_in_time)
+  })
+
+  check_destroyed(member, edit tx, request.line_id)
+  recorded
+}
+
+data UnaskedSample is Json { analysis: Analysis, weight_mg: Weight, taken_on: Day? }
+
+fn record_unasked_sample(
+  curator: Curator,
+  edit tx: Tx,
+  id: Int,
+  sample: UnaskedSample,
+) -> Created<Request> {
+  member = access.as_member(curator)
+  line = lines.find(member, edit tx, id)
+  taken_on = day_taken(line, sample.taken_on)
+  saved = ledgers.update(edit tx, line.permit_id, ledger => {
+    ledger.record_unasked(id, line.lab_id, sample.analysis, sample.weight_mg, taken_on)
+  })
+
+  check_destroyed(member, edit tx, id)
+  Created(find(member, edit tx, maps.last_key(saved.requests)))
 }
 
 data Filter is http.Query { permit_id: Int?, line_id: Int?, status: Status? }

@@ -2,7 +2,7 @@ import json
 import keys
 import tasks
 import server/scenarios { day, kill, start, wait }
-import ./helpers { Lab, Loan, Terms, curator, decide, outcome, send, with_server }
+import ./helpers { Lab, Loan, Terms, curator, decide, outcome, correct_sample, send, with_server }
 
 with scenarios
 with Keys, keys.KeyChecks = helpers.test_keys()
@@ -125,5 +125,35 @@ test "a sample may be reported late, if it was taken in time" {
       sample = json.object().put("weight_mg", 600).put("taken_on", taken_on).finish()
       expect outcome(loan.lab.researcher.post(path, sample)) == expected
     }
+  })
+}
+
+test "an overrun is recorded as unapproved, and suspends approvals that no longer fit" {
+  with_server(() => {
+    loan = Loan()
+    (overrun, other) = (loan.get_approval(500), loan.get_approval(300))
+    expect correct_sample(overrun, 700).int_at("unapproved_mg") == 200
+    expect loan.line().int_at("reserved_mg") == 300 and loan.remaining_mg() == 0
+
+    expect correct_sample(overrun, 701).int_at("unapproved_mg") == 201
+    expect curator().get("/requests?status=suspended").int_at("items.0.id") == other
+    expect outcome(loan.lab.report_sample(other, 300)) == "not_approved"
+    expect outcome(decide(other, "approve")) == "over_allowance"
+
+    expect outcome(correct_sample(overrun, 10_001)) == "not_held"
+    expect correct_sample(overrun, 70).int_at("unapproved_mg") == 0
+    expect outcome(decide(other, "approve")) == "200" and loan.remaining_mg() == 630
+  })
+}
+
+test "only the curator records a sample that was never asked for, even past the allowance" {
+  with_server(() => {
+    loan = Loan()
+    (path, sample) = ("/lines/{loan.line_ids[0]}/samples", `{"analysis":"dna","weight_mg":1500}`)
+    expect outcome(loan.lab.researcher.post(path, sample)) == "403"
+    expect curator().post(path, sample).int_at("unapproved_mg") == 1500
+    expect curator().get("/permits/{loan.permit_id}").json_at("sampling")
+      == `{"destroyed_mg":1500,"unapproved_mg":1500,"reserved_mg":0,"remaining_mg":0,"is_overdrawn":true}`
+    expect outcome(loan.ask(1)) == "over_allowance"
   })
 }

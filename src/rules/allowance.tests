@@ -28,3 +28,24 @@ test "withdrawing an approval frees its weight, and a decision isn't made twice"
   expect ledger.remaining_mg() == 1000
   expect ledger.approve(each(0, 1)) fails :already_decided
 }
+
+const day = Date.from_day_number(0)
+
+test "a correction isn't covered by allowance that has gone to another request since" {
+  var ledger = pending([600, 800])
+  ledger.approve(0)
+  ledger.report(0, 60, day)
+  ledger.approve(1)
+  ledger.report(1, 800, day)
+  ledger.record(0, 600, day, is_in_time: true)
+  expect ledger.requests[0].unapproved_mg == 400 and ledger.is_sound()
+}
+
+test "a late sample is unapproved, until its date is corrected" {
+  var ledger = pending([900])
+  ledger.approve(0)
+  ledger.record(0, 900, day, is_in_time: false)
+  expect ledger.unapproved_mg() == 900
+  ledger.record(0, 900, day, is_in_time: true)
+  expect ledger.unapproved_mg() == 0
+}
