@@ -1,0 +1,84 @@
+// What a lab owes on one line, and whether it has met each obligation.
+import json { Json }
+import sql { Row }
+import time { Date }
+import ./weights { Milligrams, Weight }
+
+// A sum of weights. This is as much as a million of the heaviest.
+type Total = Int where 0 <= it <= 1_000_000_000_000_000_000
+
+pub data Account is Row {
+  sent_mg: Weight,
+  tolerance_mg: Milligrams,
+  returned_mg: Total,  // As the curator weighed it. What's still in transit doesn't count.
+  destroyed_mg: Total,
+  open_requests: Size,  // Sampling requests that haven't been carried out, refused or withdrawn.
+  promised_results: List<Text>,
+  reported_results: List<Text>,
+} where tolerance_mg < sent_mg
+
+// ## Weight
+
+pub type Balance = short | balanced | surplus
+pub Balance is Json
+
+// It's negative if more has been counted than was sent.
+pub fn Account.unaccounted_mg(self) -> Int { @sent_mg - @returned_mg - @destroyed_mg }
+
+pub fn Account.balance(self) -> Balance {
+  claim (result == :short) == (@returned_mg + @destroyed_mg < @sent_mg - @tolerance_mg)
+  claim (result == :surplus) == (@returned_mg + @destroyed_mg > @sent_mg + @tolerance_mg)
+
+  if @unaccounted_mg() > @tolerance_mg { return :short }
+  if @unaccounted_mg() < -@tolerance_mg { :surplus } else { :balanced }
+}
+
+// What's missing within the tolerance isn't owed.
+pub fn Account.owed_mg(self) -> Int {
+  if @balance() == :short { @unaccounted_mg() } else { 0 }
+}
+
+// ## Results
+
+pub fn Account.results_owed(self) -> List<Text> {
+  claim every analysis: Text {
+    result.has(analysis)
+      == (@promised_results.has(analysis) and not @reported_results.has(analysis))
+  }
+
+  reported = Set.of(@reported_results)
+  @promised_results.filter(analysis => not reported.has(analysis))
+}
+
+// ## Time
+
+pub type Timing = away | overdue | in_time | late
+pub Timing is Json
+
+// `last_on` is the day of the line's latest receipt or sample, or else the day that it left.
+pub fn Account.timing(self, due_on: Date, last_on: Date, today: Date) -> Timing {
+  claim (result == :overdue) == (@balance() == :short and today > due_on)
+  claim (result == :in_time) == (@balance() != :short and last_on <= due_on)
+
+  if @balance() == :short {
+    return if today > due_on { :overdue } else { :away }
+  }
+
+  if last_on > due_on { :late } else { :in_time }
+}
+
+// ## Closing
+
+// An open request keeps a line open, since a sample within the tolerance could otherwise be taken
+// and never reported.
+pub fn Account.can_close(self) -> Bool {
+  claim result
+    == (@sent_mg - @tolerance_mg <= @returned_mg + @destroyed_mg <= @sent_mg + @tolerance_mg
+      and (every analysis in @promised_results { @reported_results.has(analysis) })
+      and @open_requests == 0)
+
+  // A lab can't keep the whole specimen and owe nothing, however many reports it sends.
+  claim if result { @returned_mg > 0 or @destroyed_mg > 0 }
+
+  @balance() == :balanced and @results_owed().is_empty() and @open_requests == 0
+}
