@@ -22,3 +22,17 @@ pub fn key(label: Str) -> Text {
 }
 
 pub fn has_repeats(keys: [Text]) -> Bool { Set.of(keys).size < keys.size }
+
+// Returns the keys of the specimens that a label could belong to, nearest first. A fragment has its
+// specimen's number and then a slash and anything, a letter, or both, as in "SK 847a/2".
+pub fn readings(label: Str) -> List<Text> {
+  var keys: List<Text> = [key(label)]
+  if keys[0].cut_last('/') is (piece, some(_)) { keys.push(copy piece) }
+
+  piece = copy keys[keys.size - 1]
+  if piece.bytes.last_items(2) is [digit, letter] and digit.is_digit() and letter.is_letter() {
+    keys.push(piece.first_bytes(piece.size - 1))
+  }
+
+  keys
+}
