@@ -119,6 +119,11 @@ pub fn Member.specimens(self) -> sql.Rows<Specimens> {
   Specimens.rows().where("permit_id in (select permit.id from {@permits()})").read_only()
 }
 
+// Which of these keys some permit names, whether or not the caller may see that permit.
+pub fn catalogued(edit tx: Tx, wanted: [Text]) -> Set<Text> {
+  Set.of(tx.all<Text>("select distinct key from {Specimens.rows()} where key = any({wanted})"))
+}
+
 pub type Dispatches {}
 Dispatches is tables.Shared { name = "dispatch" }
 
@@ -181,4 +186,21 @@ pub fn Member.requests(self) -> sql.Rows<Requests> {
 // Labs share a permit's allowance, so its totals count them all. Show nothing else of these rows.
 pub fn Member.requests_of_all_labs(self) -> sql.Rows<Requests> {
   Requests.rows().where("permit_id in (select permit.id from {@permits()})").read_only()
+}
+
+pub type Fragments {}
+
+Fragments is tables.Shared {
+  name = "fragment"
+  fixed = ["lab_id", "label", "reported_mg"]
+}
+
+pub Fragments is row_ids.Table {
+  Key = Int
+  fn column() -> row_ids.Column { Fragments.whole().ids_in("id") }
+}
+
+pub fn Member.fragments(self) -> sql.Writable<Fragments, sql.Everyone> {
+  lab_id = @lab_id else return Fragments.rows()
+  Fragments.rows().restrict_to("lab_id = {lab_id}")
 }

@@ -129,5 +129,25 @@ pub Migrations is db.Schema {
         update request set was_approved = true where status in ('approved', 'taken')
         """,
     ),
+    db.step(
+      "create_fragment",
+      """
+        create table fragment (
+          id bigserial primary key,
+          lab_id bigint not null references lab,
+          line_id bigint,
+          label text not null,
+          reported_on date not null,
+          reported_mg bigint not null check (reported_mg > 0),
+          received_on date,
+          received_mg bigint check (received_mg > 0),
+          difference_mg bigint generated always as (received_mg - reported_mg) stored,
+          check ((received_on is null) = (received_mg is null)),
+          foreign key (lab_id, line_id) references line (lab_id, id));
+        create index fragment_by_lab on fragment (lab_id, id);
+        create index fragment_by_line on fragment (line_id);
+        create index specimen_by_key on specimen (key)
+        """,
+    ),
   ]
 }

@@ -12,7 +12,7 @@ import ./access { Curator, Member }
 import ./calendar
 import ./fields { Analysis, Day, Label, Paging }
 import ./labs
-import ./lines { Line }
+import ./lines { Line, Standing }
 import ./permits { Permit }
 import ./rules/deadlines
 import ./rules/labels
@@ -31,7 +31,7 @@ type NewLines = List<NewLine> where 1 <= it.size <= fields.max_items
 data NewDispatch is Json { permit_id: Int, lab_id: Int, sent_on: Day?, lines: NewLines }
 
 data Dispatch is Json, Row { id: Int, permit_id: Int, lab_id: Int, sent_on: Date, due_on: Date }
-data DispatchInFull is Json { dispatch: Flat<Dispatch>, lines: List<Line> }
+data DispatchInFull is Json { dispatch: Flat<Dispatch>, lines: List<Standing> }
 
 data LineRow is Row {
   dispatch_id: Int,
@@ -79,9 +79,10 @@ fn add_dispatch(curator: Curator, edit tx: Tx, new: NewDispatch) -> Created<Disp
 
   _ = tx.insert_all(access.as_member(curator).lines(), rows)
   sent = lines.visible_to(access.as_member(curator)).where("dispatch_id = {dispatch.id}")
+  today = calendar.today()
   Created(DispatchInFull {
     dispatch: Flat(dispatch),
-    lines: tx.all<Line>("select * from {sent} order by id"),
+    lines: tx.all<Line>("select * from {sent} order by id").map(line => line.standing(today)),
   })
 }
 
@@ -98,7 +99,9 @@ fn delete_dispatch(curator: Curator, edit tx: Tx, id: Int) {
   member = access.as_member(curator)
   used = tx.one<Int>("""
     select id from {member.lines()}
-    where dispatch_id = {id} and exists (select from {member.requests()} where line_id = line.id)
+    where dispatch_id = {id}
+      and (exists (select from {member.requests()} where line_id = line.id)
+        or exists (select from {member.fragments()} where line_id = line.id))
     limit 1
     """)
   if used is not none {

@@ -116,3 +116,16 @@ pub fn Loan.line(self, at: Int = 0) -> Reply { curator().get("/lines/{@line_ids[
 pub fn correct_sample(request_id: Int, weight_mg: Int) -> Reply {
   curator().put("/requests/{request_id}/sample", json.object().put("weight_mg", weight_mg).finish())
 }
+
+data SentBack { label: Text, weight_mg: Int }
+data Parcel is Json { items: List<SentBack> }
+
+pub fn Lab.send_back(self, items: [(Text, Int)]) -> Reply {
+  parcel = Parcel { items: items.map(((label, weight_mg)) => SentBack { label, weight_mg }) }
+  @researcher.post("/returns", json.encode(parcel))
+}
+
+pub fn weigh_in(fragment_id: Int, weight_mg: Int) -> Reply {
+  receipt = json.object().put("weight_mg", weight_mg).finish()
+  curator().put("/fragments/{fragment_id}/receipt", receipt)
+}

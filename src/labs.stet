@@ -35,3 +35,9 @@ fn list_labs(member: Member, edit tx: Tx, paging: Paging) -> Page<Lab> {
 pub fn check_exists(curator: Curator, edit tx: Tx, id: Int) {
   _ = error.found(tx.find<Lab>(access.all_labs(curator), id))
 }
+
+// The lab that a return or a report comes from. A researcher can only name their own, so needn't.
+pub fn acting_for(member: Member, edit tx: Tx, named: Int?) -> Int {
+  id = error.check_field("lab_id", named else member.lab_id, "is needed from a curator")
+  error.found(tx.find<Lab>(member.labs(), id)).id.value
+}

@@ -8,14 +8,16 @@ import server/http
 import server/row_ids { Id }
 import server/verbs { Verbs }
 import ./access { Lines, Member }
+import ./calendar
 import ./fields { Paging }
+import ./rules/obligations { Account, Balance, Timing }
 
 pub fn add_routes(edit router: http.Router<Text>) {
   router.query("GET /lines", list_lines)
   router.query("GET /lines/:id", show_line)
 }
 
-pub data Line is Json, Row {
+pub data Line is Row {
   id: Id<Lines>,
   dispatch_id: Int,
   permit_id: Int,
@@ -23,26 +25,81 @@ pub data Line is Json, Row {
   specimen: Text,
   specimen_key: Text,
   sent_on: Date,
-  due_on: Date,  // With its extensions.
-  sent_mg: Int,
-  tolerance_mg: Int,
-  destroyed_mg: Int,
-  reserved_mg: Int,  // Approved for sampling, and not taken yet.
-  promised_results: List<Text>,
+  due_on: Date,   // With its extensions.
+  last_on: Date,  // The day of its latest receipt or sample, or else the day that it left.
+  account: Account,
+  reserved_mg: Int,    // Approved for sampling, and not taken yet.
+  in_transit_mg: Int,  // Sent back, by the lab's own weighing, and not received yet.
 }
 
 pub fn visible_to(member: Member) -> sql.Rows<Line> {
   """
     select line.id, dispatch_id, line.permit_id, line.lab_id, specimen, specimen_key, sent_on,
-      sent_mg, tolerance_mg, promised_results, sampled.*,
+      sent_mg, tolerance_mg, returned_mg, in_transit_mg, destroyed_mg, reserved_mg, open_requests,
+      promised_results, array[]::text[] as reported_results,
       greatest(due_on, (select max(until) from {member.extensions()} where line_id = line.id))
-        as due_on
+        as due_on,
+      greatest(sent_on, sampled_on, received_on) as last_on
     from {member.lines()} join {member.dispatches()} on dispatch.id = line.dispatch_id,
       lateral (
         select coalesce(sum(taken_mg), 0)::bigint as destroyed_mg,
-          coalesce(sum(weight_mg) filter (where status = 'approved'), 0)::bigint as reserved_mg
-        from {member.requests()} where line_id = line.id) sampled
+          coalesce(sum(weight_mg) filter (where status = 'approved'), 0)::bigint as reserved_mg,
+          count(*) filter (where status in ('pending', 'approved', 'suspended')) as open_requests,
+          max(taken_on) filter (where taken_mg > 0) as sampled_on
+        from {member.requests()} where line_id = line.id) sampled,
+      lateral (
+        select coalesce(sum(received_mg), 0)::bigint as returned_mg,
+          coalesce(sum(reported_mg) filter (where received_mg is null), 0)::bigint as in_transit_mg,
+          max(received_on) as received_on
+        from {member.fragments()} where line_id = line.id) returned
     """
+}
+
+// A line as callers see it, with the verdict on each obligation.
+pub data Standing is Json {
+  id: Id<Lines>,
+  dispatch_id: Int,
+  permit_id: Int,
+  lab_id: Int,
+  specimen: Text,
+  sent_on: Date,
+  due_on: Date,
+  sent_mg: Int,
+  tolerance_mg: Int,
+  returned_mg: Int,
+  in_transit_mg: Int,
+  destroyed_mg: Int,
+  reserved_mg: Int,
+  unaccounted_mg: Int,
+  owed_mg: Int,
+  weight: Balance,
+  time: Timing,
+  open_requests: Int,
+  promised_results: List<Text>,
+}
+
+pub fn Line.standing(self, today: Date) -> Standing {
+  Standing {
+    id: @id,
+    dispatch_id: @dispatch_id,
+    permit_id: @permit_id,
+    lab_id: @lab_id,
+    specimen: @specimen,
+    sent_on: @sent_on,
+    due_on: @due_on,
+    sent_mg: @account.sent_mg,
+    tolerance_mg: @account.tolerance_mg,
+    returned_mg: @account.returned_mg,
+    in_transit_mg: @in_transit_mg,
+    destroyed_mg: @account.destroyed_mg,
+    reserved_mg: @reserved_mg,
+    unaccounted_mg: @account.unaccounted_mg(),
+    owed_mg: @account.owed_mg(),
+    weight: @account.balance(),
+    time: @account.timing(@due_on, @last_on, today),
+    open_requests: @account.open_requests,
+    promised_results: @account.promised_results,
+  }
 }
 
 // Another lab's line gets 404, as if it didn't exist.
@@ -50,14 +107,18 @@ pub fn find(member: Member, edit tx: Tx, id: Int) -> Line {
   error.found(tx.find<Line>(visible_to(member), id))
 }
 
-fn show_line(member: Member, edit tx: Tx, id: Int) -> Line { find(member, edit tx, id) }
+fn show_line(member: Member, edit tx: Tx, id: Int) -> Standing {
+  find(member, edit tx, id).standing(calendar.today())
+}
 
 data Filter is http.Query { lab_id: Int?, permit_id: Int?, dispatch_id: Int? }
 
-fn list_lines(member: Member, edit tx: Tx, filter: Filter, paging: Paging) -> Page<Line> {
+fn list_lines(member: Member, edit tx: Tx, filter: Filter, paging: Paging) -> Page<Standing> {
   var rows = visible_to(member)
   if filter.lab_id is some(id) { rows = rows.where("lab_id = {id}") }
   if filter.permit_id is some(id) { rows = rows.where("permit_id = {id}") }
   if filter.dispatch_id is some(id) { rows = rows.where("dispatch_id = {id}") }
-  tx.page<Line>(rows, "id", paging.page())
+  page = tx.page<Line>(rows, "id", paging.page())
+  today = calendar.today()
+  Page { items: page.items.map(line => line.standing(today)), next: page.next }
 }

@@ -17,6 +17,7 @@ import ./extensions
 import ./labs
 import ./lines
 import ./permits
+import ./returns
 import ./sampling
 
 fn add_routes(edit router: http.Router<Text>) {
@@ -27,6 +28,7 @@ fn add_routes(edit router: http.Router<Text>) {
   lines.add_routes(edit router)
   extensions.add_routes(edit router)
   sampling.add_routes(edit router)
+  returns.add_routes(edit router)
   router.health("/healthz", () => true)
 }
 

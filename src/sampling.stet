@@ -61,7 +61,7 @@ fn check_line(line: Line, weight_mg: Weight) {
     fail error.conflict("The specimen's time away is over.", code: "past_due")
   }
 
-  free_mg = line.sent_mg - line.destroyed_mg - line.reserved_mg
+  free_mg = line.account.unaccounted_mg() - line.in_transit_mg - line.reserved_mg
   if weight_mg > free_mg {
     fail error.conflict("The lab doesn't have that much of it to sample.", code: "not_held")
   }
@@ -139,7 +139,7 @@ fn report_sample(member: Member, edit tx: Tx, id: Int, sample: Sample) -> Reques
 // Call this after saving a sample. A failure rolls that back.
 fn check_destroyed(member: Member, edit tx: Tx, line_id: Int) {
   line = lines.find(member, edit tx, line_id)
-  if line.destroyed_mg > line.sent_mg {
+  if line.account.destroyed_mg > line.account.sent_mg {
     fail error.conflict("The samples would weigh more than was sent.", code: "not_held")
   }
 }

@@ -1,0 +1,73 @@
+import keys
+import server/scenarios { day, kill, start, wait }
+import ./helpers { Lab, Loan, Terms, curator, outcome, send, weigh_in, with_server }
+
+with scenarios
+with Keys, keys.KeyChecks = helpers.test_keys()
+
+test "fragments are matched to their lines by label, and the rest wait for the curator" {
+  with_server(() => {
+    loan = Loan()
+    _ = send(loan.permit_id, Lab("Oxford"), ["SK 3"])
+    _ = Terms { number: "SAHRA 2", specimens: ["SK 1b"] }.post()
+
+    written: List<Text> = ["sk-2", "SK 1a", "SK 1/tip", "SK 1b", "SK 3", "SK 11"]
+    returned = loan.lab.send_back(written.map(label => (label, 100)))
+    expect List.filled_by(6, at => returned.json_at("items.{at}.line_id"))
+      == ["2", "1", "1", "null", "null", "null"]
+    expect curator().get("/fragments?matched=false").int_at("items.size") == 3
+  })
+}
+
+test "only the curator's weight counts, and partial returns add up" {
+  with_server(() => {
+    loan = Loan()
+    _ = loan.lab.report_sample(loan.get_approval(500), 500)
+    returned = loan.lab.send_back([("SK 1a", 6000), ("SK 1b", 3500)])
+    (first, second) = (returned.int_at("items.0.id"), returned.int_at("items.1.id"))
+    expect loan.line().int_at("in_transit_mg") == 9500 and loan.line().int_at("owed_mg") == 9500
+    expect outcome(loan.ask(1)) == "not_held"
+    expect outcome(loan.lab.researcher.put("/fragments/{first}/receipt", `{"weight_mg":1}`))
+      == "403"
+
+    expect weigh_in(first, 5900).int_at("difference_mg") == -100
+    expect loan.line().int_at("in_transit_mg") == 3500 and loan.line().int_at("owed_mg") == 3600
+    for (weight_mg, balance) in [(3499, "short"), (3500, "balanced"), (3701, "surplus")] {
+      _ = weigh_in(second, weight_mg)
+      expect loan.line().text_at("weight") == balance
+    }
+  })
+}
+
+test "material is overdue after its due date, and is in time if it was received by then" {
+  with_server(() => {
+    loan = Loan()
+    path = "/fragments/{loan.lab.send_back([("SK 1", 10_000)]).int_at("items.0.id")}/receipt"
+    expect loan.line().text_at("time") == "away"
+    kill()
+    wait(day * 22)
+    start([])
+    expect loan.line().text_at("time") == "overdue"
+
+    _ = curator().put(path, `{"weight_mg":10000}`)
+    expect loan.line().text_at("time") == "late"
+    _ = curator().put(path, `{"weight_mg":10000,"received_on":"2027-03-22"}`)
+    expect loan.line().text_at("time") == "in_time"
+    expect outcome(curator().put(path, `{"weight_mg":1,"received_on":"2027-02-19"}`))
+      == "before_dispatch"
+  })
+}
+
+test "a return is for the caller's own lab, unless the curator enters it" {
+  with_server(() => {
+    loan = Loan()
+    other = Lab("Oxford").researcher
+    for_wits = `{"lab_id":1,"items":[{"label":"SK 1","weight_mg":5}]}`
+    expect outcome(other.post("/returns", for_wits)) == "404"
+    expect outcome(curator().post("/returns", `{"items":[{"label":"SK 1","weight_mg":5}]}`))
+      == "400"
+    expect curator().post("/returns", for_wits).int_at("items.0.line_id") == loan.line_ids[0]
+    expect other.get("/fragments").int_at("items.size") == 0
+    expect outcome(curator().delete("/dispatches/{loan.dispatch_id}")) == "in_use"
+  })
+}
