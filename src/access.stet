@@ -35,6 +35,8 @@ pub Member is verbs.Caller<Text> {
   }
 }
 
+pub fn Member.is_curator(self) -> Bool { @lab_id is none }
+
 pub fn as_member(_: Curator) -> Member { Member { lab_id: none } }
 
 // The first migration adds this account, which is a curator.
@@ -105,7 +107,7 @@ pub fn all_permits(_: Curator) -> sql.Writable<Permits, sql.Everyone> { Permits.
 
 // A researcher sees the permits under which something was sent to their lab.
 pub fn Member.permits(self) -> sql.Rows<Permits> {
-  if @lab_id is none { return Permits.rows().read_only() }
+  if @is_curator() { return Permits.rows().read_only() }
   Permits.rows().where("id in (select dispatch.permit_id from {@dispatches()})").read_only()
 }
 
@@ -165,7 +167,7 @@ pub Extensions is row_ids.Table {
 pub fn all_extensions(_: Curator) -> sql.Writable<Extensions, sql.Everyone> { Extensions.rows() }
 
 pub fn Member.extensions(self) -> sql.Rows<Extensions> {
-  if @lab_id is none { return Extensions.rows().read_only() }
+  if @is_curator() { return Extensions.rows().read_only() }
   Extensions.rows().where("line_id in (select line.id from {@lines()})").read_only()
 }
 

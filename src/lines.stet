@@ -107,6 +107,15 @@ pub fn find(member: Member, edit tx: Tx, id: Int) -> Line {
   error.found(tx.find<Line>(visible_to(member), id))
 }
 
+// The line that a curator chooses for something that a lab has sent.
+pub data Choice is Json { line_id: Int }
+
+pub fn Line.check_lab(self, lab_id: Int) {
+  if @lab_id != lab_id {
+    fail error.conflict("That line went to another lab.", code: "other_lab")
+  }
+}
+
 fn show_line(member: Member, edit tx: Tx, id: Int) -> Standing {
   find(member, edit tx, id).standing(calendar.today())
 }

@@ -21,6 +21,8 @@ pub fn add_routes(edit router: http.Router<Text>) {
   router.change("POST /returns", report_return)
   router.query("GET /fragments", list_fragments)
   router.change("PUT /fragments/:id/receipt", receive)
+  router.change("PUT /fragments/:id/line", assign)
+  router.change("DELETE /fragments/:id", delete_fragment)
 }
 
 data Fragment is Row {
@@ -81,6 +83,7 @@ fn find(member: Member, edit tx: Tx, id: Int) -> Fragment {
 fn save(member: Member, edit tx: Tx, before: Fragment, after: Fragment) -> Fragment {
   if after.line_id is some(line_id) {
     line = lines.find(member, edit tx, line_id)
+    line.check_lab(after.lab_id)
     if after.received_on is some(day) and day < line.sent_on {
       fail error.conflict("It can't have come back before it left.", code: "before_dispatch")
     }
@@ -102,6 +105,23 @@ fn receive(curator: Curator, edit tx: Tx, id: Int, receipt: Receipt) -> Fragment
     received_on,
     received_mg: receipt.weight_mg,
   })
+}
+
+// For a fragment that wasn't matched, or was matched wrongly.
+fn assign(curator: Curator, edit tx: Tx, id: Int, choice: lines.Choice) -> Fragment {
+  member = access.as_member(curator)
+  fragment = find(member, edit tx, id)
+  save(member, edit tx, fragment, Fragment { ..fragment, line_id: choice.line_id })
+}
+
+// For one that was reported by mistake.
+fn delete_fragment(member: Member, edit tx: Tx, id: Int) {
+  fragment = find(member, edit tx, id)
+  if fragment.received_on is not none and not member.is_curator() {
+    fail error.forbidden("Only the curator can delete a fragment that has been received.")
+  }
+
+  tx.delete(member.fragments(), fragment)
 }
 
 data Filter is http.Query { line_id: Int?, matched: Bool?, received: Bool? }

@@ -1,6 +1,6 @@
 import keys
 import server/scenarios { day, kill, start, wait }
-import ./helpers { Lab, Loan, Terms, curator, outcome, send, weigh_in, with_server }
+import ./helpers { Lab, Loan, Terms, assign_to, curator, outcome, send, weigh_in, with_server }
 
 with scenarios
 with Keys, keys.KeyChecks = helpers.test_keys()
@@ -69,5 +69,34 @@ test "a return is for the caller's own lab, unless the curator enters it" {
     expect curator().post("/returns", for_wits).int_at("items.0.line_id") == loan.line_ids[0]
     expect other.get("/fragments").int_at("items.size") == 0
     expect outcome(curator().delete("/dispatches/{loan.dispatch_id}")) == "in_use"
+  })
+}
+
+test "the curator matches a fragment by hand, but only to a line of the lab that sent it" {
+  with_server(() => {
+    loan = Loan()
+    foreign = send(loan.permit_id, Lab("Oxford"), ["SK 3"]).int_at("lines.0.id")
+    id = loan.lab.send_back([("small bag", 700)]).int_at("items.0.id")
+    _ = weigh_in(id, 700)
+    expect outcome(assign_to("/fragments/{id}", foreign)) == "other_lab"
+
+    for chosen in [0, 1] {
+      expect outcome(assign_to("/fragments/{id}", loan.line_ids[chosen])) == "200"
+      expect loan.line(chosen).int_at("returned_mg") == 700
+      expect loan.line(1 - chosen).int_at("returned_mg") == 0
+    }
+  })
+}
+
+test "a lab can take back a mistaken report of a fragment, until it has been received" {
+  with_server(() => {
+    loan = Loan()
+    _ = loan.lab.send_back([("SK 1a", 100), ("SK 1b", 200)])
+    _ = weigh_in(2, 200)
+    expect outcome(Lab("Oxford").researcher.delete("/fragments/1")) == "404"
+    expect outcome(loan.lab.researcher.delete("/fragments/1")) == "204"
+    expect outcome(loan.lab.researcher.delete("/fragments/2")) == "403"
+    expect outcome(curator().delete("/fragments/2")) == "204"
+    expect loan.line().int_at("in_transit_mg") == 0 and loan.line().int_at("returned_mg") == 0
   })
 }
