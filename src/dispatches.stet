@@ -61,10 +61,15 @@ fn add_dispatch(curator: Curator, edit tx: Tx, new: NewDispatch) -> Created<Disp
     """))
 
   permitted = permits.labels_by_key(curator, edit tx, new.permit_id)
+  away = still_away(curator, edit tx, keys)
   var rows = List<LineRow>()
   for at, line in new.lines {
     specimen = permitted.get(keys[at])
       else fail at_line(at, error.conflict("The permit doesn't name it.", code: "not_on_permit"))
+    if away.has(keys[at]) {
+      fail at_line(at, error.conflict("A lab still has it.", code: "still_away"))
+    }
+
     rows.push(LineRow {
       dispatch_id: dispatch.id,
       permit_id: new.permit_id,
@@ -84,6 +89,14 @@ fn add_dispatch(curator: Curator, edit tx: Tx, new: NewDispatch) -> Created<Disp
     dispatch: Flat(dispatch),
     lines: tx.all<Line>("select * from {sent} order by id").map(line => line.standing(today)),
   })
+}
+
+// Which of these specimens haven't come back from an earlier dispatch, under any permit.
+fn still_away(curator: Curator, edit tx: Tx, keys: [Text]) -> Set<Text> {
+  earlier = tx.all<Line>(
+    "select * from {lines.visible_to(access.as_member(curator))} where specimen_key = any({keys})"
+  )
+  Set.of(earlier.filter(line => line.account.balance() == :short).map(line => line.specimen_key))
 }
 
 fn at_line(at: Int, take refusal: error.Error) -> error.Error {

@@ -1,4 +1,5 @@
 import keys
+import tasks
 import server/scenarios
 import ./helpers { Lab, Loan, Terms, curator, outcome, send, with_server }
 
@@ -56,5 +57,18 @@ test "a permit can't be deleted while it has a dispatch" {
     expect outcome(curator().delete("/dispatches/{loan.dispatch_id}")) == "204"
     expect curator().get("/lines").int_at("items.size") == 0
     expect outcome(curator().delete("/permits/{loan.permit_id}")) == "204"
+  })
+}
+
+test "a specimen can't leave again until it's back, even under another permit" {
+  with_server(() => {
+    loan = Loan()
+    (lab, permit_id) = (Lab("Oxford"), Terms { number: "SAHRA 2" }.post().int_at("id"))
+    _ = loan.lab.return_piece("SK 1a", 9000)
+    expect outcome(send(permit_id, lab, ["SK 1"], "2027-03-01")) == "still_away"
+
+    _ = loan.lab.return_piece("SK 1b", 1000)
+    outcomes = tasks.map_index(3, _ => outcome(send(permit_id, lab, ["SK 1"], "2027-03-01")))
+    expect outcomes.sorted() == ["201", "still_away", "still_away"]
   })
 }

@@ -48,3 +48,15 @@ test "deleting an extension brings back the due date before it" {
     expect due_dates() == ["2027-04-01", "2027-03-22"]
   })
 }
+
+test "an extension covers a specimen's latest trip, and no earlier or later one" {
+  with_server(() => {
+    loan = Loan()
+    _ = loan.extend(["SK 1"], "2027-09-01")
+    _ = loan.lab.return_piece("SK 1", 10_000)
+    _ = send(loan.permit_id, loan.lab, ["SK 1"], "2027-03-01")
+    expect due_dates() == ["2027-09-01", "2027-03-22", "2027-03-31"]
+    _ = loan.extend(["SK 1"], "2027-10-01")
+    expect due_dates() == ["2027-09-01", "2027-03-22", "2027-10-01"]
+  })
+}

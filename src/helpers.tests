@@ -134,3 +134,8 @@ pub fn weigh_in(fragment_id: Int, weight_mg: Int) -> Reply {
 pub fn assign_to(path: Str, line_id: Int) -> Reply {
   curator().put("{path}/line", json.object().put("line_id", line_id).finish())
 }
+
+// Returns a fragment, and has the curator find the same weight.
+pub fn Lab.return_piece(self, label: Str, weight_mg: Int) -> Reply {
+  weigh_in(@send_back([(label, weight_mg)]).int_at("items.0.id"), weight_mg)
+}

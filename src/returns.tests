@@ -100,3 +100,17 @@ test "a lab can take back a mistaken report of a fragment, until it has been rec
     expect loan.line().int_at("in_transit_mg") == 0 and loan.line().int_at("returned_mg") == 0
   })
 }
+
+test "of two trips to one lab, a fragment goes to the one that's short, or to the one that's named" {
+  with_server(() => {
+    loan = Loan()
+    _ = loan.lab.return_piece("SK 1", 9950)
+    second = send(loan.permit_id, loan.lab, ["SK 1"], "2027-03-01").int_at("lines.0.id")
+    expect loan.lab.return_piece("SK 1", 10_000).int_at("line_id") == second
+    expect loan.lab.return_piece("SK 1/crumb", 50).json_at("line_id") == "null"
+
+    from_first = `{"dispatch_id":1,"items":[{"label":"SK 1/crumb","weight_mg":50}]}`
+    expect loan.lab.researcher.post("/returns", from_first).int_at("items.0.line_id")
+      == loan.line_ids[0]
+  })
+}
