@@ -206,3 +206,20 @@ pub fn Member.fragments(self) -> sql.Writable<Fragments, sql.Everyone> {
   lab_id = @lab_id else return Fragments.rows()
   Fragments.rows().restrict_to("lab_id = {lab_id}")
 }
+
+pub type Reports {}
+
+Reports is tables.Shared {
+  name = "report"
+  fixed = ["lab_id", "label", "analysis", "findings"]
+}
+
+pub Reports is row_ids.Table {
+  Key = Int
+  fn column() -> row_ids.Column { Reports.whole().ids_in("id") }
+}
+
+pub fn Member.reports(self) -> sql.Writable<Reports, sql.Everyone> {
+  lab_id = @lab_id else return Reports.rows()
+  Reports.rows().restrict_to("lab_id = {lab_id}")
+}

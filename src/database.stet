@@ -149,5 +149,21 @@ pub Migrations is db.Schema {
         create index specimen_by_key on specimen (key)
         """,
     ),
+    db.step(
+      "create_report",
+      """
+        create table report (
+          id bigserial primary key,
+          lab_id bigint not null references lab,
+          line_id bigint,
+          label text not null,
+          analysis text not null,
+          findings text not null,
+          reported_on date not null,
+          foreign key (lab_id, line_id) references line (lab_id, id));
+        create index report_by_lab on report (lab_id, id);
+        create index report_by_line on report (line_id, analysis)
+        """,
+    ),
   ]
 }

@@ -139,3 +139,8 @@ pub fn assign_to(path: Str, line_id: Int) -> Reply {
 pub fn Lab.return_piece(self, label: Str, weight_mg: Int) -> Reply {
   weigh_in(@send_back([(label, weight_mg)]).int_at("items.0.id"), weight_mg)
 }
+
+pub fn Lab.report(self, label: Str, analysis: Str) -> Reply {
+  body = json.object().put("label", label).put("analysis", analysis)
+  @researcher.post("/reports", body.put("findings", "Found by {@researcher.name}.").finish())
+}

@@ -32,11 +32,17 @@ pub data Line is Row {
   in_transit_mg: Int,  // Sent back, by the lab's own weighing, and not received yet.
 }
 
+// A line promises the results that its dispatch listed, and one for each kind of sample taken.
 pub fn visible_to(member: Member) -> sql.Rows<Line> {
   """
     select line.id, dispatch_id, line.permit_id, line.lab_id, specimen, specimen_key, sent_on,
       sent_mg, tolerance_mg, returned_mg, in_transit_mg, destroyed_mg, reserved_mg, open_requests,
-      promised_results, array[]::text[] as reported_results,
+      array(
+        select unnest(line.promised_results)
+        union select analysis from {member.requests()} where line_id = line.id and taken_mg > 0
+        order by 1) as promised_results,
+      array(select distinct analysis from {member.reports()} where line_id = line.id)
+        as reported_results,
       greatest(due_on, (select max(until) from {member.extensions()} where line_id = line.id))
         as due_on,
       greatest(sent_on, sampled_on, received_on) as last_on
@@ -76,6 +82,7 @@ pub data Standing is Json {
   time: Timing,
   open_requests: Int,
   promised_results: List<Text>,
+  results_owed: List<Text>,
 }
 
 pub fn Line.standing(self, today: Date) -> Standing {
@@ -99,6 +106,7 @@ pub fn Line.standing(self, today: Date) -> Standing {
     time: @account.timing(@due_on, @last_on, today),
     open_requests: @account.open_requests,
     promised_results: @account.promised_results,
+    results_owed: @account.results_owed(),
   }
 }
 

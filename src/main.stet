@@ -17,6 +17,7 @@ import ./extensions
 import ./labs
 import ./lines
 import ./permits
+import ./reports
 import ./returns
 import ./sampling
 
@@ -29,6 +30,7 @@ fn add_routes(edit router: http.Router<Text>) {
   extensions.add_routes(edit router)
   sampling.add_routes(edit router)
   returns.add_routes(edit router)
+  reports.add_routes(edit router)
   router.health("/healthz", () => true)
 }
 
