@@ -1,6 +1,7 @@
 // The tables, and the rules that the database checks at every commit.
 import server/db
 import server/db_group
+import server/db_rules
 import server/idempotency_sql
 
 pub type Migrations {}
@@ -163,6 +164,26 @@ pub Migrations is db.Schema {
           foreign key (lab_id, line_id) references line (lab_id, id));
         create index report_by_lab on report (lab_id, id);
         create index report_by_line on report (line_id, analysis)
+        """,
+    ),
+    db.step("add_closed_on_to_line", "alter table line add column closed_on date"),
+
+    // This holds in both directions, so a route that forgets `lines.settle` fails.
+    db_rules.always(
+      "line_closes_when_settled",
+      "line",
+      """
+        (closed_on is not null) = (
+          abs(sent_mg
+            - (select coalesce(sum(received_mg), 0) from fragment where line_id = line.id)
+            - (select coalesce(sum(taken_mg), 0) from request where line_id = line.id)
+          ) <= tolerance_mg
+          and not exists (
+            select from request
+            where line_id = line.id and status in ('pending', 'approved', 'suspended'))
+          and promised_results
+            || array(select analysis from request where line_id = line.id and taken_mg > 0)
+            <@ array(select analysis from report where line_id = line.id))
         """,
     ),
   ]

@@ -27,6 +27,7 @@ pub data Line is Row {
   sent_on: Date,
   due_on: Date,   // With its extensions.
   last_on: Date,  // The day of its latest receipt or sample, or else the day that it left.
+  closed_on: Date?,
   account: Account,
   reserved_mg: Int,    // Approved for sampling, and not taken yet.
   in_transit_mg: Int,  // Sent back, by the lab's own weighing, and not received yet.
@@ -36,7 +37,8 @@ pub data Line is Row {
 pub fn visible_to(member: Member) -> sql.Rows<Line> {
   """
     select line.id, dispatch_id, line.permit_id, line.lab_id, specimen, specimen_key, sent_on,
-      sent_mg, tolerance_mg, returned_mg, in_transit_mg, destroyed_mg, reserved_mg, open_requests,
+      closed_on, sent_mg, tolerance_mg, returned_mg, in_transit_mg, destroyed_mg, reserved_mg,
+      open_requests,
       array(
         select unnest(line.promised_results)
         union select analysis from {member.requests()} where line_id = line.id and taken_mg > 0
@@ -61,6 +63,9 @@ pub fn visible_to(member: Member) -> sql.Rows<Line> {
     """
 }
 
+pub type Status = open | closed
+pub Status is Json
+
 // A line as callers see it, with the verdict on each obligation.
 pub data Standing is Json {
   id: Id<Lines>,
@@ -68,8 +73,10 @@ pub data Standing is Json {
   permit_id: Int,
   lab_id: Int,
   specimen: Text,
+  status: Status,
   sent_on: Date,
   due_on: Date,
+  closed_on: Date?,
   sent_mg: Int,
   tolerance_mg: Int,
   returned_mg: Int,
@@ -92,8 +99,10 @@ pub fn Line.standing(self, today: Date) -> Standing {
     permit_id: @permit_id,
     lab_id: @lab_id,
     specimen: @specimen,
+    status: if @closed_on is none { :open } else { :closed },
     sent_on: @sent_on,
     due_on: @due_on,
+    closed_on: @closed_on,
     sent_mg: @account.sent_mg,
     tolerance_mg: @account.tolerance_mg,
     returned_mg: @account.returned_mg,
@@ -115,6 +124,20 @@ pub fn find(member: Member, edit tx: Tx, id: Int) -> Line {
   error.found(tx.find<Line>(visible_to(member), id))
 }
 
+// Closes or reopens a line. Call it after changing anything that counts toward one. What isn't
+// matched has no line.
+pub fn settle(member: Member, edit tx: Tx, line_id: Int?) {
+  id = line_id else return
+  line = find(member, edit tx, id)
+  closed_on: Date? = if line.account.can_close() {
+    line.closed_on else calendar.today()
+  } else {
+    none
+  }
+
+  tx.must_change("update {member.lines()} set closed_on = {closed_on} where id = {id}")
+}
+
 // The line that a curator chooses for something that a lab has sent.
 pub data Choice is Json { line_id: Int }
 
@@ -128,13 +151,15 @@ fn show_line(member: Member, edit tx: Tx, id: Int) -> Standing {
   find(member, edit tx, id).standing(calendar.today())
 }
 
-data Filter is http.Query { lab_id: Int?, permit_id: Int?, dispatch_id: Int? }
+data Filter is http.Query { lab_id: Int?, permit_id: Int?, dispatch_id: Int?, status: Status? }
 
 fn list_lines(member: Member, edit tx: Tx, filter: Filter, paging: Paging) -> Page<Standing> {
   var rows = visible_to(member)
   if filter.lab_id is some(id) { rows = rows.where("lab_id = {id}") }
   if filter.permit_id is some(id) { rows = rows.where("permit_id = {id}") }
   if filter.dispatch_id is some(id) { rows = rows.where("dispatch_id = {id}") }
+  if filter.status is some(status) { rows = rows.where("(closed_on is null) = {status == :open}") }
+
   page = tx.page<Line>(rows, "id", paging.page())
   today = calendar.today()
   Page { items: page.items.map(line => line.standing(today)), next: page.next }

@@ -90,6 +90,8 @@ fn save(member: Member, edit tx: Tx, before: Fragment, after: Fragment) -> Fragm
   }
 
   tx.save(member.fragments(), before, after)
+  lines.settle(member, edit tx, after.line_id)
+  if before.line_id != after.line_id { lines.settle(member, edit tx, before.line_id) }
   find(member, edit tx, before.id.value)
 }
 
@@ -122,6 +124,7 @@ fn delete_fragment(member: Member, edit tx: Tx, id: Int) {
   }
 
   tx.delete(member.fragments(), fragment)
+  lines.settle(member, edit tx, fragment.line_id)
 }
 
 data Filter is http.Query { line_id: Int?, matched: Bool?, received: Bool? }

@@ -51,12 +51,18 @@ fn update(
   id: Int,
   change: pure fn(edit Ledger) fails Refusal,
 ) -> Request {
-  _ = ledgers.update(edit tx, find(member, edit tx, id).permit_id, change)
+  request = find(member, edit tx, id)
+  _ = ledgers.update(edit tx, request.permit_id, change)
+  lines.settle(member, edit tx, request.line_id)
   find(member, edit tx, id)
 }
 
 // What's checked of the line, both when a request is made and when it's approved.
 fn check_line(line: Line, weight_mg: Weight) {
+  if line.closed_on is not none {
+    fail error.conflict("That line is closed.", code: "line_closed")
+  }
+
   if calendar.today() > line.due_on {
     fail error.conflict("The specimen's time away is over.", code: "past_due")
   }
@@ -178,6 +184,7 @@ fn record_unasked_sample(
   })
 
   check_destroyed(member, edit tx, id)
+  lines.settle(member, edit tx, id)
   Created(find(member, edit tx, maps.last_key(saved.requests)))
 }
 
