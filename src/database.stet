@@ -186,5 +186,9 @@ pub Migrations is db.Schema {
             <@ array(select analysis from report where line_id = line.id))
         """,
     ),
+    db.step(
+      "index_open_lines",
+      "create index open_line on line (lab_id, id) where closed_on is null",
+    ),
   ]
 }

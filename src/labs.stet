@@ -14,7 +14,7 @@ pub fn add_routes(edit router: http.Router<Text>) {
   router.query("GET /labs", list_labs)
 }
 
-data Lab is Json, Row { id: Id<Labs>, name: Text }
+pub data Lab is Json, Row { id: Id<Labs>, name: Text }
 data NewLab is Json { name: Name }
 
 fn add_lab(curator: Curator, edit tx: Tx, new: NewLab) -> Created<Lab> {

@@ -16,6 +16,7 @@ import ./dispatches
 import ./extensions
 import ./labs
 import ./lines
+import ./owed
 import ./permits
 import ./reports
 import ./returns
@@ -31,6 +32,7 @@ fn add_routes(edit router: http.Router<Text>) {
   sampling.add_routes(edit router)
   returns.add_routes(edit router)
   reports.add_routes(edit router)
+  owed.add_routes(edit router)
   router.health("/healthz", () => true)
 }
 
