@@ -57,5 +57,9 @@ test "each route keeps labs apart" {
 
 test "no run of requests breaks a rule or gets a 500" (seed: request_search.Seed) {
   set_time_limit(10m)
-  request_search.run(with_server, seed, set_up_lab, requests: 200)
+
+  // The search still sends these. It can't make up a specimen that's free to leave, or a dispatch
+  // that's unused, and would spend minutes trying. dispatches.tests has both.
+  never_save = ["POST /dispatches", "DELETE /dispatches/:id"]
+  request_search.run(with_server, seed, set_up_lab, except: never_save, requests: 200)
 }

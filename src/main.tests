@@ -1,6 +1,6 @@
 import keys
 import server/scenarios { anonymous }
-import ./helpers { Lab, add_lab, curator, outcome, with_server }
+import ./helpers { Lab, Loan, add_lab, curator, outcome, with_server }
 
 with scenarios
 with Keys, keys.KeyChecks = helpers.test_keys()
@@ -46,5 +46,26 @@ test "only a curator hands out tokens, and replacing or revoking one ends it" {
     expect outcome(curator().delete(path)) == "204"
     expect outcome(renewed.get("/labs")) == "401"
     expect outcome(curator().delete("/accounts/1/token")) == "404"
+  })
+}
+
+fn Lab.with_key(self, key: Str) -> Lab {
+  Lab { ..self, researcher: @researcher.with_header("idempotency-key", key) }
+}
+
+test "a retry doesn't count a return or a sample twice, whatever fails" {
+  set_time_limit(5m)
+  with_server(() => {
+    loan = Loan()
+    id = loan.get_approval(500)
+    (sampler, sender) = (loan.lab.with_key("sample"), loan.lab.with_key("return"))
+    simulate(() => {
+      _ = sampler.report_sample(id, 400)
+      _ = sender.send_back([("SK 1", 9600)])
+    })
+
+    expect outcome(sampler.report_sample(id, 400)) == "200"
+    expect outcome(sender.send_back([("SK 1", 9600)])) == "201"
+    expect loan.line().int_at("destroyed_mg") == 400 and loan.line().int_at("in_transit_mg") == 9600
   })
 }
