@@ -1,0 +1,117 @@
+#!/usr/bin/env python3
+"""Runs two copies of the built server on one database. Races approvals between them, and sends
+the largest requests that the limits allow."""
+import concurrent.futures
+import json
+import os
+import subprocess
+import time
+import urllib.error
+import urllib.request
+
+CURATOR = "a token for this test only"
+PORTS = [int(os.environ["PORT"]), int(os.environ["PORT"]) + 1]
+MOST_ITEMS = 2000
+HEAVIEST = 10**12
+
+
+def call(method, path, body=None, token=CURATOR, copy=0):
+    request = urllib.request.Request(
+        f"http://127.0.0.1:{PORTS[copy]}{path}",
+        data=None if body is None else json.dumps(body).encode(),
+        headers={"Authorization": f"Bearer {token}", "Content-Type": "application/json"},
+        method=method,
+    )
+    try:
+        with urllib.request.urlopen(request, timeout=60) as reply:
+            return reply.status, reply.read()
+    except urllib.error.HTTPError as refusal:
+        return refusal.code, refusal.read()
+
+
+def ok(method, path, body=None, token=CURATOR):
+    began = time.monotonic()
+    status, reply = call(method, path, body, token)
+    assert status < 300, (method, path, status, reply)
+    if (seconds := time.monotonic() - began) > 0.2:
+        print(f"{method} {path} took {seconds:.1f} s")
+    return json.loads(reply) if reply else None
+
+
+def wait_until_up(copy):
+    for _ in range(600):
+        try:
+            if call("GET", "/healthz", copy=copy)[0] == 200:
+                return
+        except OSError:
+            pass
+        time.sleep(0.1)
+    raise TimeoutError("the server didn't start")
+
+
+def lend(name, specimens, weight_mg, promised=()):
+    """Returns a researcher's token, and a dispatch under a permit that allows 1000 mg."""
+    lab = ok("POST", "/labs", {"name": name})["id"]
+    account = ok("POST", "/accounts", {"name": name, "role": "researcher", "lab_id": lab})["id"]
+    permit = ok("POST", "/permits", {
+        "number": name, "valid_from": "2000-01-01", "expires_on": "9999-12-31",
+        "max_days_away": 90, "allowance_mg": 1000, "specimens": specimens,
+    })["id"]
+    lines = [{"specimen": s, "weight_mg": weight_mg, "promised_results": promised} for s in specimens]
+    dispatch = ok("POST", "/dispatches", {"permit_id": permit, "lab_id": lab, "lines": lines})
+    return ok("POST", f"/accounts/{account}/token")["token"], dispatch
+
+
+def race_approvals():
+    token, dispatch = lend("Wits", [f"SK {n}" for n in range(16)], 10_000)
+    ids = [
+        ok("POST", "/requests", {"line_id": line["id"], "analysis": "dna", "weight_mg": 300}, token)["id"]
+        for line in dispatch["lines"]
+    ]
+    with concurrent.futures.ThreadPoolExecutor(len(ids)) as pool:
+        replies = pool.map(lambda id: call("POST", f"/requests/{id}/approve", copy=id % 2), ids)
+    statuses = sorted(status for status, _ in replies)
+    assert statuses == [200] * 3 + [409] * 13, statuses
+    assert ok("GET", f"/permits/{dispatch['permit_id']}")["sampling"]["remaining_mg"] == 100
+
+
+def send_largest():
+    specimens = [f"U.W. {n:093}" for n in range(MOST_ITEMS)]
+    promised = [f"analysis-{n:04}" for n in range(50)]  # This fills most of the 2 MiB of a body.
+    token, dispatch = lend("Oxford", specimens, HEAVIEST, promised)
+    permit = dispatch["permit_id"]
+    assert len(ok("GET", f"/permits/{permit}", token=token)["specimens"]) == MOST_ITEMS
+
+    extension = {"permit_id": permit, "reference": "x", "until": "9999-12-31", "specimens": specimens}
+    assert len(ok("POST", "/extensions", extension)["items"]) == MOST_ITEMS
+
+    parcel = {"items": [{"label": f"{s}/a", "weight_mg": HEAVIEST} for s in specimens]}
+    for _ in range(10):
+        fragments = ok("POST", "/returns", parcel, token)["items"]
+        assert [f["line_id"] for f in fragments] == [line["id"] for line in dispatch["lines"]]
+    status, refusal = call("POST", "/returns", parcel, token)
+    assert (status, json.loads(refusal)["code"]) == (409, "too_many")
+
+    ok("PUT", f"/fragments/{fragments[0]['id']}/receipt", {"weight_mg": HEAVIEST})
+    for analysis in promised:
+        ok("POST", "/reports", {"label": specimens[0], "analysis": analysis, "findings": "x" * 20_000}, token)
+    assert len(ok("GET", "/reports", token=token)["items"]) == len(promised)
+    assert len(ok("GET", "/lines?status=closed", token=token)["items"]) == 1
+
+    [debt] = ok("GET", "/owed", token=token)["items"]
+    assert debt["owed_mg"] == (MOST_ITEMS - 1) * HEAVIEST
+    assert debt["results_owed"] == (MOST_ITEMS - 1) * len(promised)
+
+
+servers = []
+try:
+    for copy, port in enumerate(PORTS):
+        settings = {**os.environ, "PORT": str(port), "ADMIN_TOKEN": CURATOR}
+        servers.append(subprocess.Popen([os.environ["PROGRAM"]], env=settings))
+        wait_until_up(copy)
+    race_approvals()
+    send_largest()
+finally:
+    for server in servers:
+        server.terminate()
+        server.wait()
