@@ -22,7 +22,8 @@ pub fn add_routes(edit router: http.Router<Text>) {
 }
 
 data NewAccount is Json { name: Name, role: Role, lab_id: Int? }
-data Account is Json, Row { id: Id<Accounts>, name: Text, role: Role, lab_id: Int? }
+data Account is Row { id: Id<Accounts>, name: Text, role: Role, lab_id: Int? }
+Account is Json { writes_null = true }
 
 fn add_account(curator: Curator, edit tx: Tx, new: NewAccount) -> Created<Account> {
   error.check(

@@ -67,7 +67,7 @@ pub type Status = open | closed
 pub Status is Json
 
 // A line as callers see it, with the verdict on each obligation.
-pub data Standing is Json {
+pub data Standing {
   id: Id<Lines>,
   dispatch_id: Int,
   permit_id: Int,
@@ -91,6 +91,8 @@ pub data Standing is Json {
   promised_results: List<Text>,
   results_owed: List<Text>,
 }
+
+pub Standing is Json { writes_null = true }
 
 pub fn Line.standing(self, today: Date) -> Standing {
   Standing {

@@ -19,7 +19,7 @@ test "a line closes when the last of its weight and results is in, and not befor
     _ = loan.lab.report_sample(loan.get_approval(500), 500)
     _ = loan.lab.report("SK 1", "micro-ct")
     _ = loan.lab.return_piece("SK 1a", 9400)
-    expect not loan.is_closed()
+    expect not loan.is_closed() and loan.line().json_at("closed_on") == "null"
     _ = loan.lab.report("SK 1", "dna")
     expect loan.is_closed() and loan.line().text_at("closed_on") == "2027-03-01"
     expect outcome(loan.ask(1)) == "line_closed"

@@ -67,6 +67,8 @@ test "a return is for the caller's own lab, unless the curator enters it" {
     expect outcome(curator().post("/returns", `{"items":[{"label":"SK 1","weight_mg":5}]}`))
       == "400"
     expect curator().post("/returns", for_wits).int_at("items.0.line_id") == loan.line_ids[0]
+    from_wits = `{"dispatch_id":1,"items":[{"label":"SK 1","weight_mg":5}]}`
+    expect outcome(other.post("/returns", from_wits)) == "404"
     expect other.get("/fragments").int_at("items.size") == 0
     expect outcome(curator().delete("/dispatches/{loan.dispatch_id}")) == "in_use"
   })

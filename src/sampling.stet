@@ -28,7 +28,7 @@ pub fn add_routes(edit router: http.Router<Text>) {
   router.change("POST /lines/:id/samples", record_unasked_sample)
 }
 
-data Request is Json, Row {
+data Request is Row {
   id: Id<Requests>,
   permit_id: Int,
   line_id: Int,
@@ -39,6 +39,8 @@ data Request is Json, Row {
   unapproved_mg: Int,
   taken_on: Date?,
 }
+
+Request is Json { writes_null = true }
 
 fn find(member: Member, edit tx: Tx, id: Int) -> Request {
   error.found(tx.find<Request>(member.requests(), id))

@@ -1,4 +1,5 @@
 // Finds the lines that a lab's labels refer to.
+import error
 import server/db { Tx }
 import ./access { Member }
 import ./lines { Line }
@@ -18,7 +19,11 @@ pub fn match_labels(
   keys = catalogue_keys(edit tx, written)
   var rows = lines.visible_to(member)
     .where("lab_id = {lab_id} and specimen_key = any({keys.filter_map(key => key)})")
-  if dispatch_id is some(id) { rows = rows.where("dispatch_id = {id}") }
+  if dispatch_id is some(id) {
+    dispatches = member.dispatches().where("lab_id = {lab_id}")
+    _ = error.found(tx.one<Int>("select id from {dispatches} where id = {id}"))
+    rows = rows.where("dispatch_id = {id}")
+  }
 
   var candidates = Map<Text, List<Candidate>>()
   for line in tx.all<Line>("select * from {rows}") {
