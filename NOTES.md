@@ -12,6 +12,7 @@ SPEC.md is silent on these. Each says what the program does until the owner deci
 - **Is the allowance for a permit, or for each specimen?** For the whole permit, across all labs.
 - **Is the time away for one trip, or for all of a specimen's trips together?** For one trip.
 - **Do results have a deadline?** No. They're owed until they're in, but only material is overdue.
+- **Must the curator accept a report?** No. It counts once it's matched, until the curator deletes it.
 
 ## Rules that must always hold
 1. Approved sampling never exceeds a permit's allowance, counting approved requests that haven't
@@ -21,6 +22,39 @@ SPEC.md is silent on these. Each says what the program does until the owner deci
 3. An extension covers only the specimens that it names.
 4. A specimen leaves only under a permit that names it, and without an extension it's due back
    within that permit's limits.
-5. A fragment or a report is never credited to a line by guesswork. If its label could mean two
-   lines, or none, it waits for the curator.
+5. A fragment or a report is never credited to a line by guesswork. If its label fits no line, or
+   fits several with no single one waiting for it, the curator decides.
 6. A lab sees and reports on only its own lines. Only the curator issues, approves and weighs in.
+
+## Other rules
+- Days are South African days, and a due date is itself in time.
+- A dispatch has to leave while its permit is valid. Nothing can be dated in the future, but for a
+  permit or an extension.
+- A specimen can't leave, under any permit, while an earlier line of it is short of weight. A part
+  that's to travel separately needs a catalogue number of its own.
+- Labels are compared without case, spaces or punctuation, except for a slash and for a break
+  between two numbers. A fragment is labelled with its specimen's number, and then one letter after
+  a digit, a slash and anything, or both. A label that some permit names is always that specimen.
+- Only the curator's weighing counts as returned. The lab's weight is kept beside it, and is shown
+  as in transit until then.
+- The tolerance works both ways, so a line with too much weight stays open too. It's under 100%.
+- A sample promises a result for its analysis. One report meets all of a line's promises of that
+  analysis. An analysis is spelled in lower-case letters, digits and hyphens.
+- A pending, approved or suspended request keeps its line open.
+- A line closes by itself, and reopens if a correction or a later fragment unsettles it. A closed
+  line takes no new requests.
+- Sampling can't be asked for or approved after a line's due date, or for more than the lab still
+  has. A sample taken after that date is unapproved, and the curator has to record it.
+- An approval holds its allowance, even after the due date, until it's carried out, withdrawn or
+  suspended. What a sample didn't use is free again. A suspended request can be approved again.
+- A line's samples can't weigh more than was sent. Correcting one to 0 mg cancels it and its promise.
+- When the curator corrects a sample or a receipt and gives no day, it keeps the one that it had.
+- An extension applies to each named specimen's latest trip under that permit, has to move its due
+  date later, and may go past the permit's expiry. It adds no allowance.
+- Permits and dispatches can't be edited. A permit can be deleted until it has a dispatch, and a
+  dispatch until one of its lines has a request, a fragment or a report.
+- A researcher sees the terms, the specimens and the sampling totals of each permit under which
+  their lab was sent something, but no other lab's lines or requests.
+- A body has at most 2 MiB and 2,000 specimens or fragments, a line lists at most 50 results, findings
+  have at most 20,000 bytes, a weight is at most 1,000 tonnes, and `max_days_away` at most 36,500. A lab
+  may have 2,000 requests under a permit, 20,000 fragments in transit and 100,000 reports.
