@@ -35,6 +35,7 @@ SPEC.md is silent on these. Each says what the program does until the owner deci
 - Labels are compared without case, spaces or punctuation, except for a slash and for a break
   between two numbers. A fragment is labelled with its specimen's number, and then one letter after
   a digit, a slash and anything, or both. A label that some permit names is always that specimen.
+  Of several numbers that permits name and that a label could be from, it's the longest.
 - Only the curator's weighing counts as returned. The lab's weight is kept beside it, and is shown
   as in transit until then.
 - The tolerance works both ways, so a line with too much weight stays open too. It's under 100%.

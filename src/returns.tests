@@ -19,6 +19,28 @@ test "fragments are matched to their lines by label, and the rest wait for the c
   })
 }
 
+test "a label may have any number of slashes, and means the longest number that a permit names" {
+  with_server(() => {
+    specimens: List<Text> = ["UW 101-12", "2027", "2027/15"]
+    lab = Lab("Wits")
+    _ = send(Terms { specimens }.post().int_at("id"), lab, specimens)
+    _ = Terms { number: "SAHRA 2", specimens: ["UW 101-12/9"] }.post()
+
+    for (label, line_id) in [
+      ("UW 101-12/1", "1"),
+      ("UW 101-12/1/2", "1"),
+      ("UW 101-12a/2/b", "1"),
+      ("UW 101-12/9/1/2", "null"),
+      ("2027/16/1", "2"),
+      ("2027/15a", "3"),
+      ("2027/15/1/2", "3"),
+    ] {
+      expect lab.send_back([(label, 100)]).json_at("items.0.line_id") == line_id
+      expect lab.report(label, "dna").json_at("line_id") == line_id
+    }
+  })
+}
+
 test "only the curator's weight counts, and partial returns add up" {
   with_server(() => {
     loan = Loan()

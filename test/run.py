@@ -103,6 +103,15 @@ def send_largest():
     assert debt["results_owed"] == (MOST_ITEMS - 1) * len(promised)
 
 
+def send_most_slashes():
+    """Each slash gives a label another reading to look up, and these letters take four bytes."""
+    specimens = [f"{n:04}" + "\U00020000" * 46 for n in range(MOST_ITEMS)]
+    token, dispatch = lend("Leipzig", specimens, 10_000)
+    parcel = {"items": [{"label": s + "/" * 50, "weight_mg": 1} for s in specimens]}
+    fragments = ok("POST", "/returns", parcel, token)["items"]
+    assert [f["line_id"] for f in fragments] == [line["id"] for line in dispatch["lines"]]
+
+
 servers = []
 try:
     for copy, port in enumerate(PORTS):
@@ -111,6 +120,7 @@ try:
         wait_until_up(copy)
     race_approvals()
     send_largest()
+    send_most_slashes()
 finally:
     for server in servers:
         server.terminate()

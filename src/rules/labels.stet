@@ -23,16 +23,24 @@ pub fn key(label: Str) -> Text {
 
 pub fn has_repeats(keys: [Text]) -> Bool { Set.of(keys).size < keys.size }
 
-// Returns the keys of the specimens that a label could belong to, nearest first. A fragment has its
-// specimen's number and then a slash and anything, a letter, or both, as in "SK 847a/2".
+// Returns the keys of the specimens that a label could belong to, longest first. A fragment has its
+// specimen's number and then a slash and anything, a letter, or both, as in "SK 847a/2". That
+// number may have slashes of its own, so it could end at any of them.
 pub fn readings(label: Str) -> List<Text> {
-  var keys: List<Text> = [key(label)]
-  if keys[0].cut_last('/') is (piece, some(_)) { keys.push(copy piece) }
-
-  piece = copy keys[keys.size - 1]
-  if piece.bytes.last_items(2) is [digit, letter] and digit.is_digit() and letter.is_letter() {
-    keys.push(piece.first_bytes(piece.size - 1))
+  whole = key(label)
+  var keys = List<Text>(), piece = whole[..]
+  loop {
+    keys.push(piece)
+    if without_letter(piece) is some(number) { keys.push(number) }
+    (before, some(_)) = piece.cut_last('/') else return keys
+    piece = before
   }
+}
 
-  keys
+// Returns none unless it ends in a digit and then one letter.
+fn without_letter(piece: Str) -> Str? {
+  var rest = piece
+  letter = try rest.next_back()
+  number = rest
+  if unicode.is_letter(letter) and unicode.is_digit(try rest.next_back()) { number } else { none }
 }
