@@ -13,6 +13,10 @@ SPEC.md is silent on these. Each says what the program does until the owner deci
 - **Is the time away for one trip, or for all of a specimen's trips together?** For one trip.
 - **Do results have a deadline?** No. They're owed until they're in, but only material is overdue.
 - **Must the curator accept a report?** No. It counts once it's matched, until the curator deletes it.
+- **Can a specimen's trips be entered out of order?** No. A dispatch that's dated before another of
+  the same specimen gets `left_since`, because its line would be short when that one left.
+- **What if a correction shows that a specimen wasn't all back when it left again?** The correction
+  and the later dispatch both stand. While the earlier line is short, it stops any further dispatch.
 
 ## Rules that must always hold
 1. Approved sampling never exceeds a permit's allowance, counting approved requests that haven't
@@ -30,8 +34,9 @@ SPEC.md is silent on these. Each says what the program does until the owner deci
 - Days are South African days, and a due date is itself in time.
 - A dispatch has to leave while its permit is valid. Nothing can be dated in the future, but for a
   permit or an extension.
-- A specimen can't leave, under any permit, while an earlier line of it is short of weight. A part
-  that's to travel separately needs a catalogue number of its own.
+- A specimen can't leave, under any permit, while an earlier line of it is short of weight. Only the
+  receipts and samples that are dated up to the day of the dispatch count, so it may leave again on
+  the day that it's back. A part that's to travel separately needs a catalogue number of its own.
 - Labels are compared without case, spaces or punctuation, except for a slash and for a break
   between two numbers. A fragment is labelled with its specimen's number, and then one letter after
   a digit, a slash and anything, or both. A label that some permit names is always that specimen.

@@ -61,14 +61,12 @@ fn add_dispatch(curator: Curator, edit tx: Tx, new: NewDispatch) -> Created<Disp
     """))
 
   permitted = permits.labels_by_key(curator, edit tx, new.permit_id)
-  away = still_away(curator, edit tx, keys)
+  away = not_back_by(curator, edit tx, keys, sent_on)
   var rows = List<LineRow>()
   for at, line in new.lines {
     specimen = permitted.get(keys[at])
       else fail at_line(at, error.conflict("The permit doesn't name it.", code: "not_on_permit"))
-    if away.has(keys[at]) {
-      fail at_line(at, error.conflict("A lab still has it.", code: "still_away"))
-    }
+    if away.get(keys[at]) is some(left_on) { fail at_line(at, not_home(left_on, sent_on)) }
 
     rows.push(LineRow {
       dispatch_id: dispatch.id,
@@ -91,12 +89,32 @@ fn add_dispatch(curator: Curator, edit tx: Tx, new: NewDispatch) -> Created<Disp
   })
 }
 
-// Which of these specimens haven't come back from an earlier dispatch, under any permit.
-fn still_away(curator: Curator, edit tx: Tx, keys: [Text]) -> Set<Text> {
-  earlier = tx.all<Line>(
-    "select * from {lines.visible_to(access.as_member(curator))} where specimen_key = any({keys})"
-  )
-  Set.of(earlier.filter(line => line.account.balance() == :short).map(line => line.specimen_key))
+data Absence is Row { specimen_key: Text, left_on: Date }
+
+// Which of these specimens have a line, under any permit, that's short if nothing dated after `day`
+// is counted, and when each left on the last such line. That includes a line that left after `day`.
+fn not_back_by(curator: Curator, edit tx: Tx, keys: [Text], day: Date) -> Map<Text, Date> {
+  member = access.as_member(curator)
+  absences = tx.all<Absence>("""
+    select distinct on (specimen_key) specimen_key, sent_on as left_on
+    from {member.lines()} join {member.dispatches()} on dispatch.id = line.dispatch_id
+    where specimen_key = any({keys})
+      and sent_mg - tolerance_mg
+        > (select coalesce(sum(received_mg), 0) from {member.fragments()}
+            where line_id = line.id and received_on <= {day})
+        + (select coalesce(sum(taken_mg), 0) from {member.requests()}
+            where line_id = line.id and taken_on <= {day})
+    order by specimen_key, sent_on desc
+    """)
+  Map.of(absences, absence => (absence.specimen_key, absence.left_on))
+}
+
+fn not_home(left_on: Date, sent_on: Date) -> error.Error {
+  if left_on > sent_on {
+    error.conflict("It has left again since that day.", code: "left_since")
+  } else {
+    error.conflict("A lab still had it on that day.", code: "still_away")
+  }
 }
 
 fn at_line(at: Int, take refusal: error.Error) -> error.Error {

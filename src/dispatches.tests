@@ -1,7 +1,7 @@
 import keys
 import tasks
 import server/scenarios
-import ./helpers { Lab, Loan, Terms, curator, outcome, send, with_server }
+import ./helpers { Lab, Loan, Terms, curator, outcome, send, weigh_in_on, with_server }
 
 with scenarios
 with Keys, keys.KeyChecks = helpers.test_keys()
@@ -70,5 +70,50 @@ test "a specimen can't leave again until it's back, even under another permit" {
     _ = loan.lab.return_piece("SK 1b", 1000)
     outcomes = tasks.map_index(3, _ => outcome(send(permit_id, lab, ["SK 1"], "2027-03-01")))
     expect outcomes.sorted() == ["201", "still_away", "still_away"]
+  })
+}
+
+test "a dispatch can't be dated before its specimen came back" {
+  with_server(() => {
+    (wits, oxford) = (Lab("Wits"), Lab("Oxford"))
+    _ = send(Terms {}.post().int_at("id"), wits, ["SK 1"], "2027-01-10")
+    _ = wits.send_back([("SK 1", 10_000)])
+    _ = weigh_in_on("2027-02-19", 1, 10_000)
+
+    permit_id = Terms { number: "SAHRA 2" }.post().int_at("id")
+    for (sent_on, expected) in [
+      ("2027-01-09", "left_since"),
+      ("2027-01-10", "still_away"),
+      ("2027-01-30", "still_away"),
+      ("2027-02-18", "still_away"),
+      ("2027-02-19", "201"),
+    ] {
+      expect outcome(send(permit_id, oxford, ["SK 2", "SK 1"], sent_on)) == expected
+    }
+  })
+}
+
+test "a specimen is back from the day that its samples and receipts came within tolerance" {
+  with_server(() => {
+    loan = Loan()
+    _ = loan.lab.send_back([("SK 1", 9899), ("SK 1/crumb", 100)])
+    _ = (weigh_in_on("2027-02-22", 1, 9899), weigh_in_on("2027-02-28", 2, 100))
+    sample = `{"analysis":"dna","weight_mg":1,"taken_on":"2027-02-24"}`
+    _ = curator().post("/lines/{loan.line_ids[0]}/samples", sample)
+
+    expect outcome(send(loan.permit_id, loan.lab, ["SK 1"], "2027-02-23")) == "still_away"
+    expect outcome(send(loan.permit_id, loan.lab, ["SK 1"], "2027-02-24")) == "201"
+  })
+}
+
+test "a correction that leaves an earlier trip short stands, and stops the next dispatch" {
+  with_server(() => {
+    loan = Loan()
+    first = loan.lab.return_piece("SK 1", 10_000).int_at("id")
+    _ = send(loan.permit_id, loan.lab, ["SK 1"], "2027-03-01")
+    _ = loan.lab.return_piece("SK 1", 10_000)
+
+    expect outcome(helpers.weigh_in(first, 9000)) == "200"
+    expect outcome(send(loan.permit_id, loan.lab, ["SK 1"], "2027-03-01")) == "still_away"
   })
 }

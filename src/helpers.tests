@@ -130,6 +130,11 @@ pub fn weigh_in(fragment_id: Int, weight_mg: Int) -> Reply {
   curator().put("/fragments/{fragment_id}/receipt", receipt)
 }
 
+pub fn weigh_in_on(day: Str, fragment_id: Int, weight_mg: Int) -> Reply {
+  receipt = json.object().put("weight_mg", weight_mg).put("received_on", day).finish()
+  curator().put("/fragments/{fragment_id}/receipt", receipt)
+}
+
 // `path` is a fragment's or a report's.
 pub fn assign_to(path: Str, line_id: Int) -> Reply {
   curator().put("{path}/line", json.object().put("line_id", line_id).finish())
