@@ -190,5 +190,46 @@ pub Migrations is db.Schema {
       "index_open_lines",
       "create index open_line on line (lab_id, id) where closed_on is null",
     ),
+    db_rules.always(
+      "dispatch_is_within_permit",
+      "dispatch",
+      """
+        exists (
+          select from permit
+          where permit.id = dispatch.permit_id and valid_from <= dispatch.sent_on
+            and dispatch.due_on <= least(expires_on, dispatch.sent_on + max_days_away))
+        """,
+    ),
+
+    // These two are only about new rows, since a correction or another trip may rightly follow.
+    db_rules.on_insert(
+      "specimen_leaves_when_back",
+      "line",
+      """
+        not exists (
+          select from line other join dispatch on dispatch.id = new.dispatch_id
+          where other.specimen_key = new.specimen_key and other.id <> new.id
+            and other.sent_mg
+              - (select coalesce(sum(received_mg), 0) from fragment
+                  where line_id = other.id and received_on <= dispatch.sent_on)
+              - (select coalesce(sum(taken_mg), 0) from request
+                  where line_id = other.id and taken_on <= dispatch.sent_on)
+              > other.tolerance_mg)
+        """,
+    ),
+    db_rules.on_insert(
+      "extension_prolongs_latest_trip",
+      "extension",
+      """
+        exists (
+          select from line join dispatch on dispatch.id = line.dispatch_id
+          where line.id = new.line_id and new.until > dispatch.due_on
+            and not exists (
+              select from line other join dispatch sent on sent.id = other.dispatch_id
+              where other.specimen_key = line.specimen_key and other.permit_id = line.permit_id
+                and (sent.sent_on, other.id) > (dispatch.sent_on, line.id)))
+        and not exists (select from extension where line_id = new.line_id and until > new.until)
+        """,
+    ),
   ]
 }

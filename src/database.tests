@@ -1,0 +1,74 @@
+// No route should be able to break the database's rules, so these send statements of their own.
+import error
+import keys
+import sql
+import server/db { Db }
+import server/scenarios
+import server/test_db
+import ./helpers { Loan, send, weigh_in_on, with_server }
+
+with scenarios
+with Keys, keys.KeyChecks = helpers.test_keys()
+
+fn is_saved(statement: sql.Statement) -> Bool {
+  with db.Pool = db.new_pool(), Db = test_db.of_scene() {
+    db.transaction(tx => tx.execute(statement)) catch error.Error { status: 500, .. } {
+      return false
+    }
+  }
+
+  true
+}
+
+test "the database refuses a dispatch that's outside its permit's limits" {
+  with_server(() => {
+    _ = Loan()
+    for (sent_on, due_on, expected) in [
+      ("2026-12-31", "2027-01-01", false),
+      ("2027-01-01", "2027-01-31", true),
+      ("2027-01-01", "2027-02-01", false),
+      ("2027-12-31", "2027-12-31", true),
+      ("2027-12-31", "2028-01-01", false),
+    ] {
+      expect expected == is_saved("""
+        insert into dispatch (permit_id, lab_id, sent_on, due_on)
+        values (1, 1, {sent_on}::date, {due_on}::date)
+        """)
+    }
+  })
+}
+
+test "the database refuses a line whose specimen wasn't back on the day" {
+  with_server(() => {
+    loan = Loan()
+    _ = loan.lab.send_back([("SK 1", 9900), ("SK 2", 9900)])
+    _ = (weigh_in_on("2027-02-25", 1, 9900), weigh_in_on("2027-02-26", 2, 9900))
+    dispatch_id = send(loan.permit_id, loan.lab, ["SK 3"], "2027-02-25").int_at("id")
+    for (key, expected) in [("sk1", true), ("sk2", false)] {
+      expect expected == is_saved("""
+        insert into line (dispatch_id, permit_id, lab_id, specimen_key, specimen, sent_mg,
+          tolerance_mg, promised_results)
+        values ({dispatch_id}, 1, 1, {key}, {key}, 9900, 99, array['dna'])
+        """)
+    }
+  })
+}
+
+test "the database refuses an extension of an earlier trip, or one that adds no time" {
+  with_server(() => {
+    loan = Loan()
+    _ = loan.lab.send_back([("SK 1", 10_000)])
+    _ = weigh_in_on("2027-02-20", 1, 10_000)
+    latest = send(loan.permit_id, loan.lab, ["SK 1"], "2027-02-20").int_at("lines.0.id")
+    for (line_id, until, expected) in [
+      (loan.line_ids[0], "2027-06-01", false),
+      (latest, "2027-03-22", false),
+      (latest, "2027-06-01", true),
+      (latest, "2027-05-31", false),
+    ] {
+      expect expected == is_saved(
+        "insert into extension (line_id, reference, until) values ({line_id}, 'x', {until}::date)"
+      )
+    }
+  })
+}
