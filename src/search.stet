@@ -34,10 +34,19 @@ pub fn match_labels(
   keys.map(key => matching.choose(try candidates.get(try key)))
 }
 
+// A label can have 100 readings, and a whole return of those at once would come close to the time
+// for which a request may hold its core.
+const labels_per_query = 200
+
 // The specimen that each label means. This looks at every permit, because if "SK 847a" is a
 // specimen in its own right, it isn't a fragment of the "SK 847" that this lab has.
 fn catalogue_keys(edit tx: Tx, written: [Text]) -> List<Text?> {
-  readings = written.map(label => labels.readings(label))
-  known = access.catalogued(edit tx, readings.flat_map(keys => keys))
-  readings.map(keys => keys.first_where(key => known.has(key)))
+  var found = List<Text?>()
+  for batch in written.chunks(labels_per_query) {
+    readings = batch.map(label => labels.readings(label))
+    known = access.catalogued(edit tx, readings.flat_map(keys => keys))
+    for keys in readings { found.push(keys.first_where(key => known.has(key))) }
+  }
+
+  found
 }
