@@ -1,29 +1,37 @@
 import keys
 import server/access_test { Customer }
 import server/request_search
-import server/scenarios
+import server/scenarios { Reply }
 import server/test_db
-import ./helpers { Lab, Loan, Terms, curator, send, with_server }
+import ./helpers {
+  Lab, Loan, Terms, assign_to, correct_sample, curator, decide, lend, send, with_server,
+}
 
 with scenarios
 with Keys, keys.KeyChecks = helpers.test_keys()
 
+fn add_deputy() -> Reply {
+  curator().post("/accounts", `{"name":"deputy","role":"curator"}`)
+}
+
+fn read_second_pages(lab: Lab) {
+  for list in ["/lines", "/requests", "/fragments"] {
+    _ = lab.researcher.get("{list}?after={lab.researcher.get("{list}?limit=1").text_at("next")}")
+  }
+}
+
 // A lab with a permit of its own, and one of each kind of row.
 fn set_up_lab(name: Str) -> Customer {
   (lab, specimens) = (Lab(name), List.filled_by(2, at => "{name} {at}"))
-  permit_id = Terms { number: "{name} permit", specimens }.post().int_at("id")
-  sent = send(permit_id, lab, specimens)
-  line_ids: List<Int> = [sent.int_at("lines.0.id"), sent.int_at("lines.1.id")]
-  loan = Loan { lab, permit_id, dispatch_id: sent.int_at("id"), line_ids }
+  loan = lend(lab, Terms { number: "{name} permit", specimens }.post().int_at("id"), specimens)
 
-  _ = loan.extend([specimens[0]], "2027-06-01")
+  _ = add_deputy()
+  _ = (loan.extend(specimens, "2027-05-01"), loan.extend([specimens[0]], "2027-06-01"))
   _ = lab.report_sample(loan.get_approval(200), 200)
   _ = (loan.get_approval(300), loan.ask(400))
   _ = lab.send_back([(specimens[0], 100), ("{name} bag", 100)])
   _ = (lab.return_piece(specimens[1], 10_000), lab.report(specimens[1], "micro-ct"))
-  for list in ["/lines", "/requests", "/fragments"] {
-    _ = lab.researcher.get("{list}?after={lab.researcher.get("{list}?limit=1").text_at("next")}")
-  }
+  read_second_pages(lab)
 
   Customer {
     people: [lab.researcher],
@@ -55,14 +63,52 @@ test "each route keeps labs apart" {
   access_test.run(with_server, set_up_lab, read_rows: test_db.rows)
 }
 
-// Each seed takes up to a minute, so all 128 would take half an hour.
+// The search replays and varies a set-up's requests. This one sends every write, or the search
+// would begin with examples of its own, which use up the specimens that are free to leave.
+fn set_up_search(name: Str) -> Customer {
+  (lab, specimens) = (Lab(name), List.filled_by(4, at => "{name} {at}"))
+  permit_id = Terms { number: "{name} permit", specimens }.post().int_at("id")
+
+  // A dispatch or an extension only works a second time if the first has been deleted, and only a
+  // dispatch that the lab hasn't acted on can be deleted.
+  _ = curator().delete("/dispatches/{send(permit_id, lab, [specimens[3]]).int_at("id")}")
+  _ = send(permit_id, lab, [specimens[2]])
+  loan = lend(lab, permit_id, specimens[..2])
+  granted = loan.extend([specimens[0]], "2027-09-01")
+  _ = curator().delete("/extensions/{granted.int_at("items.0.id")}")
+  _ = loan.extend(specimens[..2], "2027-06-01")
+
+  sample = loan.get_approval(200)
+  _ = (lab.report_sample(sample, 200), correct_sample(sample, 250))
+  _ = curator().post("/lines/{loan.line_ids[0]}/samples", `{"analysis":"dna","weight_mg":50}`)
+  for decision in ["refuse", "withdraw"] { _ = decide(loan.ask(100).int_at("id"), decision) }
+  _ = (loan.get_approval(300), loan.ask(400))
+
+  parcel = lab.send_back([("{name} bag", 100), (specimens[0], 100)])
+  report = lab.report("{name} bag", "dna")
+  for path in ["/fragments/{parcel.int_at("items.0.id")}", "/reports/{report.int_at("id")}"] {
+    _ = (assign_to(path, loan.line_ids[0]), curator().delete(path))
+  }
+
+  _ = (lab.return_piece(specimens[1], 10_000), lab.report(specimens[1], "micro-ct"))
+  second_trip = send(permit_id, lab, [specimens[1]], "2027-03-01")
+  _ = curator().delete("/dispatches/{second_trip.int_at("id")}")
+
+  spare = Terms { number: "{name} spare", specimens }.post()
+  _ = curator().delete("/permits/{spare.int_at("id")}")
+  _ = curator().delete("/accounts/{add_deputy().int_at("id")}/token")
+  read_second_pages(lab)
+
+  // Only `people` send the search's requests.
+  Customer { people: [curator(), lab.researcher] }
+}
+
+// Each seed takes 10 to 30 s, which is too long for all 128.
 type Seed = request_search.Seed where it < 12
 
 test "no run of requests breaks a rule or gets a 500" (seed: Seed) {
   set_time_limit(10m)
 
-  // The search still sends these. It can't make up a specimen that's free to leave, or a dispatch
-  // that's unused, and would spend minutes trying. dispatches.tests has both.
-  never_save = ["POST /dispatches", "DELETE /dispatches/:id"]
-  request_search.run(with_server, seed, set_up_lab, except: never_save, requests: 200)
+  // With far fewer requests, a seed misses some of the routes, and the test's report says which.
+  request_search.run(with_server, seed, set_up_search, requests: 2000)
 }

@@ -74,8 +74,11 @@ pub fn send(permit_id: Int, lab: Lab, specimens: [Text], sent_on: Str = "2027-02
 pub data Loan { lab: Lab, permit_id: Int, dispatch_id: Int, line_ids: List<Int> }
 
 pub fn Loan.new(terms: Terms = Terms {}) -> Loan {
-  (lab, permit_id) = (Lab("Wits"), terms.post().int_at("id"))
-  sent = send(permit_id, lab, ["SK 1", "SK 2"])
+  lend(Lab("Wits"), terms.post().int_at("id"), ["SK 1", "SK 2"])
+}
+
+pub fn lend(lab: Lab, permit_id: Int, two_specimens: [Text]) -> Loan {
+  sent = send(permit_id, lab, two_specimens)
   line_ids: List<Int> = [sent.int_at("lines.0.id"), sent.int_at("lines.1.id")]
   Loan { lab, permit_id, dispatch_id: sent.int_at("id"), line_ids }
 }
