@@ -26,27 +26,30 @@ data Extension is Json, Row { id: Id<Extensions>, line_id: Int, reference: Text,
 data Granted is Json { items: List<Extension> }
 
 fn extend(curator: Curator, edit tx: Tx, new: NewExtension) -> Created<Granted> {
+  // What's stored is the day that was asked for, on just the lines that were picked.
+  claim before db.Tx.insert_all<Extensions, sql.Everyone, ExtensionRow>(_, _, items, _) {
+    any deadlines.covered_lines(_, _, until) returned picked {
+      until == new.until
+        and items.map(item => item.line_id) == picked
+        and every item in items { item.until == until }
+    }
+  }
+
+  claim if succeeds {
+    db.Tx.insert_all<Extensions, sql.Everyone, ExtensionRow> returned _
+  }
+
   keys = new.specimens.map(label => labels.key(label))
   error.check(not labels.has_repeats(keys), "A specimen is named twice.")
   _ = error.found(tx.find<Permit>(access.all_permits(curator), new.permit_id))
   trips = tx.all<Trip>("""
-    select id as line_id, specimen_key, sent_on, due_on
+    select id as line_id, specimen_key, sent_on, first_due_on, extended_until
     from {lines.visible_to(access.as_member(curator))}
     where permit_id = {new.permit_id} and specimen_key = any({keys})
     """)
 
-  covered = deadlines.covered_trips(trips, Set.of(keys))
-  var line_ids = List<Int>()
-  for at, key in keys {
-    trip = covered.get(key) else fail at_specimen(
-      at,
-      error.conflict("It hasn't left under this permit.", code: "not_sent"),
-    )
-    if new.until <= trip.due_on {
-      fail at_specimen(at, error.conflict("It already has until then.", code: "not_later"))
-    }
-
-    line_ids.push(trip.line_id)
+  line_ids = deadlines.covered_lines(trips, keys, new.until) catch refusal {
+    fail to_error(refusal)
   }
 
   extensions = access.all_extensions(curator)
@@ -63,8 +66,13 @@ fn extend(curator: Curator, edit tx: Tx, new: NewExtension) -> Created<Granted> 
 
 data ExtensionRow is Row { line_id: Int, reference: Text, until: Date }
 
-fn at_specimen(at: Int, take refusal: error.Error) -> error.Error {
-  error.with_field(refusal, "specimens[{at}]")
+fn to_error(refusal: deadlines.Refusal) -> error.Error {
+  (at, conflict) = match refusal {
+    :not_sent(at) => (at, error.conflict("It hasn't left under this permit.", code: "not_sent"))
+    :not_later(at) => (at, error.conflict("It already has until then.", code: "not_later"))
+  }
+
+  error.with_field(conflict, "specimens[{at}]")
 }
 
 data Filter is http.Query { line_id: Int? }

@@ -60,3 +60,23 @@ test "an extension covers a specimen's latest trip, and no earlier or later one"
     expect due_dates() == ["2027-09-01", "2027-03-22", "2027-10-01"]
   })
 }
+
+test "of two trips on one day, an extension covers the one that was entered last" {
+  with_server(() => {
+    loan = Loan()
+    _ = loan.lab.send_back([("SK 1", 10_000)])
+    _ = helpers.weigh_in_on("2027-02-20", 1, 10_000)
+    _ = send(loan.permit_id, loan.lab, ["SK 1"], "2027-02-20")
+    _ = loan.extend(["SK 1"], "2027-10-01")
+    expect due_dates() == ["2027-03-22", "2027-03-22", "2027-10-01"]
+  })
+}
+
+test "a lab can't give itself an extension" {
+  with_server(() => {
+    extension = `{"permit_id":1,"reference":"ours","until":"2027-10-01","specimens":["SK 1"]}`
+    expect outcome(Loan().lab.researcher.post("/extensions", extension)) == "403"
+    expect due_dates() == ["2027-03-22", "2027-03-22"]
+    expect outcome(curator().post("/extensions", extension)) == "201"
+  })
+}

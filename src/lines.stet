@@ -10,6 +10,7 @@ import server/verbs { Verbs }
 import ./access { Lines, Member }
 import ./calendar
 import ./fields { Paging }
+import ./rules/deadlines { Deadline }
 import ./rules/obligations { Account, Balance, Timing }
 
 pub fn add_routes(edit router: http.Router<Text>) {
@@ -25,7 +26,7 @@ pub data Line is Row {
   specimen: Text,
   specimen_key: Text,
   sent_on: Date,
-  due_on: Date,   // With its extensions.
+  deadline: Deadline,
   last_on: Date,  // The day of its latest receipt or sample, or else the day that it left.
   closed_on: Date?,
   account: Account,
@@ -45,8 +46,8 @@ pub fn visible_to(member: Member) -> sql.Rows<Line> {
         order by 1) as promised_results,
       array(select distinct analysis from {member.reports()} where line_id = line.id)
         as reported_results,
-      greatest(due_on, (select max(until) from {member.extensions()} where line_id = line.id))
-        as due_on,
+      due_on as first_due_on,
+      array(select until from {member.extensions()} where line_id = line.id) as extended_until,
       greatest(sent_on, sampled_on, received_on) as last_on
     from {member.lines()} join {member.dispatches()} on dispatch.id = line.dispatch_id,
       lateral (
@@ -95,6 +96,10 @@ pub data Standing {
 pub Standing is Json { writes_null = true }
 
 pub fn Line.standing(self, today: Date) -> Standing {
+  claim result.due_on == @deadline.due_on()
+  claim (result.time == :overdue) == (result.weight == :short and today > result.due_on)
+
+  due_on = @deadline.due_on()
   Standing {
     id: @id,
     dispatch_id: @dispatch_id,
@@ -103,7 +108,7 @@ pub fn Line.standing(self, today: Date) -> Standing {
     specimen: @specimen,
     status: if @closed_on is none { :open } else { :closed },
     sent_on: @sent_on,
-    due_on: @due_on,
+    due_on,
     closed_on: @closed_on,
     sent_mg: @account.sent_mg,
     tolerance_mg: @account.tolerance_mg,
@@ -114,7 +119,7 @@ pub fn Line.standing(self, today: Date) -> Standing {
     unaccounted_mg: @account.unaccounted_mg(),
     owed_mg: @account.owed_mg(),
     weight: @account.balance(),
-    time: @account.timing(@due_on, @last_on, today),
+    time: @account.timing(due_on, @last_on, today),
     open_requests: @account.open_requests,
     promised_results: @account.promised_results,
     results_owed: @account.results_owed(),

@@ -65,7 +65,7 @@ fn check_line(line: Line, weight_mg: Weight) {
     fail error.conflict("That line is closed.", code: "line_closed")
   }
 
-  if calendar.today() > line.due_on {
+  if calendar.today() > line.deadline.due_on() {
     fail error.conflict("The specimen's time away is over.", code: "past_due")
   }
 
@@ -132,7 +132,7 @@ data Sample is Json { weight_mg: Weight, taken_on: Day? }
 fn report_sample(member: Member, edit tx: Tx, id: Int, sample: Sample) -> Request {
   line = lines.find(member, edit tx, find(member, edit tx, id).line_id)
   taken_on = day_taken(line, sample.taken_on)
-  if taken_on > line.due_on {
+  if taken_on > line.deadline.due_on() {
     fail error.conflict(
       "The approval had ended with the time away, so the curator has to record the sample.",
       code: "past_due",
@@ -161,7 +161,7 @@ fn record_sample(curator: Curator, edit tx: Tx, id: Int, sample: Correction) -> 
   request = find(member, edit tx, id)
   line = lines.find(member, edit tx, request.line_id)
   taken_on = day_taken(line, sample.taken_on else request.taken_on)
-  is_in_time = taken_on <= line.due_on
+  is_in_time = taken_on <= line.deadline.due_on()
   recorded = update(member, edit tx, id, ledger => {
     ledger.record(id, sample.weight_mg, taken_on, is_in_time)
   })
