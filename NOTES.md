@@ -8,6 +8,12 @@ SPEC.md is silent on these. Each says what the program does until the owner deci
 - **What if a lab has destroyed more than was approved?** The lab can't report that itself. The
   curator records it, since it has happened, and it's shown as unapproved and counts against the
   permit. If the approvals that are still open then no longer fit, all of them are suspended.
+- **Does an approval still cover a sample once it's been reported or suspended?** In part. When the
+  curator records the sample, it keeps the cover that it had, and gets more, up to the weight that was
+  approved, only from what the permit has left. So recording it again can lower what's unapproved, if
+  allowance has come free since, even by the suspensions that the first recording caused.
+- **Does an extension change a sample that's already recorded?** No, whether it's granted or deleted.
+  A sample is judged by the due date that its line had when it was last reported or recorded.
 - **Can lost material be written off?** No. Its line stays open, and the lab goes on owing it.
 - **Is the allowance for a permit, or for each specimen?** For the whole permit, across all labs.
 - **Is the time away for one trip, or for all of a specimen's trips together?** For one trip.

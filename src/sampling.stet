@@ -161,10 +161,9 @@ fn record_sample(curator: Curator, edit tx: Tx, id: Int, sample: Correction) -> 
   request = find(member, edit tx, id)
   line = lines.find(member, edit tx, request.line_id)
   taken_on = day_taken(line, sample.taken_on else request.taken_on)
-  is_in_time = taken_on <= line.deadline.due_on()
-  recorded = update(member, edit tx, id, ledger => {
-    ledger.record(id, sample.weight_mg, taken_on, is_in_time)
-  })
+  due_on = line.deadline.due_on()
+  recorded =
+    update(member, edit tx, id, ledger => { ledger.record(id, sample.weight_mg, taken_on, due_on) })
 
   check_destroyed(member, edit tx, request.line_id)
   recorded

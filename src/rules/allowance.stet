@@ -69,16 +69,41 @@ spec fn is_within_allowance(ledger: Ledger) -> Bool {
     and (room(ledger) >= 0 or still_to_take(ledger) == 0)
 }
 
+// A sample counts as approved only as far as its request was, and never after that was withdrawn or
+// refused.
+spec fn is_within_approval(request: Request) -> Bool {
+  match request.status {
+    :pending | :refused | :withdrawn => not request.was_approved and request.taken_mg == 0
+    :approved | :suspended => request.was_approved and request.taken_mg == 0
+    :taken => request.taken_mg - request.unapproved_mg
+      <= if request.was_approved { request.weight_mg } else { 0 }
+  }
+}
+
+spec fn is_within_approvals(ledger: Ledger) -> Bool {
+  every _, request in ledger.requests { is_within_approval(request) }
+}
+
 // Every change to a stored ledger goes through here, so these are proved of each route that makes
 // one.
 pub fn keep_rules<E>(edit ledger: Ledger, change: pure fn(edit Ledger) fails E) {
   claim if succeeds and is_within_allowance(old ledger) { is_within_allowance(ledger) }
+  claim if succeeds and is_within_approvals(old ledger) { is_within_approvals(ledger) }
   claim if succeeds { ledger.terms == (old ledger).terms }
 
   // No request is lost, and a sample can't be withdrawn to get its allowance back.
   claim every id: Int {
     if succeeds and (old ledger).requests.get(id) is some(was) {
       ledger.requests.get(id) is some(now) and (was.status != :taken or now.status == :taken)
+    }
+  }
+
+  // Nor can what was asked for be changed to fit what was taken.
+  claim every id: Int {
+    if succeeds
+        and (old ledger).requests.get(id) is some(was)
+        and ledger.requests.get(id) is some(now) {
+      now.weight_mg == was.weight_mg and now.line_id == was.line_id and now.analysis == was.analysis
     }
   }
 
@@ -111,6 +136,27 @@ pub fn Ledger.remaining_mg(self) -> Milligrams {
 
 // ## Changes
 
+spec fn leaves_others(before: Ledger, after: Ledger, id: Int) -> Bool {
+  every other: Int {
+    other == id or after.requests.get(other) == before.requests.get(other)
+  }
+}
+
+// The same, but that their open approvals are suspended.
+spec fn suspends_others(before: Ledger, after: Ledger, id: Int) -> Bool {
+  every other: Int {
+    other == id or after.requests.get(other) == suspended(before.requests.get(other))
+  }
+}
+
+spec fn suspended(request: Request?) -> Request? {
+  if request is some(open) and open.status == :approved {
+    Request { ..open, status: :suspended }
+  } else {
+    request
+  }
+}
+
 fn Ledger.check_room(self, weight_mg: Weight) {
   if weight_mg > @remaining_mg() { fail Refusal.over_allowance(@remaining_mg()) }
 }
@@ -118,6 +164,13 @@ fn Ledger.check_room(self, weight_mg: Weight) {
 // Adds a pending request, unless it couldn't be approved as things stand.
 pub fn Ledger.ask(edit self, line_id: Int, lab_id: Int, analysis: Str, weight_mg: Weight) {
   claim succeeds == (weight_mg <= room(old self))
+  claim if succeeds {
+    any id, added in @requests {
+      not (old @requests).has(id)
+        and leaves_others(old self, self, id)
+        and added == Request { line_id, lab_id, analysis, weight_mg }
+    }
+  }
 
   @check_room(weight_mg)
   maps.add(edit @requests, Request { line_id, lab_id, analysis, weight_mg })
@@ -130,6 +183,7 @@ pub fn Ledger.approve(edit self, id: Int) {
   spec asked = (old @requests)[id]
   claim succeeds == (asked.status is :pending | :suspended and asked.weight_mg <= room(old self))
   claim if succeeds { @requests[id].status == :approved }
+  claim leaves_others(old self, self, id)
 
   if not @requests[id].awaits_decision() { fail Refusal.already_decided }
   @check_room(@requests[id].weight_mg)
@@ -140,6 +194,10 @@ pub fn Ledger.approve(edit self, id: Int) {
 pub fn Ledger.refuse(edit self, id: Int) {
   require @requests.has(id)
 
+  claim succeeds == ((old @requests)[id].status is :pending | :suspended)
+  claim if succeeds { @requests[id].status == :refused }
+  claim leaves_others(old self, self, id)
+
   if not @requests[id].awaits_decision() { fail Refusal.already_decided }
   @requests[id].status = :refused
   @requests[id].was_approved = false
@@ -148,6 +206,10 @@ pub fn Ledger.refuse(edit self, id: Int) {
 // If it was approved, its weight is free again.
 pub fn Ledger.withdraw(edit self, id: Int) {
   require @requests.has(id)
+
+  claim succeeds == ((old @requests)[id].status is :pending | :approved | :suspended)
+  claim if succeeds { @requests[id].status == :withdrawn }
+  claim leaves_others(old self, self, id)
 
   if @requests[id].status is not (:pending | :approved | :suspended) {
     fail Refusal.already_decided
@@ -167,6 +229,9 @@ pub fn Ledger.report(edit self, id: Int, taken_mg: Weight, taken_on: Date) {
     @requests[id].status == :taken and @requests[id].taken_mg == taken_mg
   }
 
+  claim if succeeds { @requests[id].unapproved_mg == 0 }
+  claim leaves_others(old self, self, id)
+
   request = @requests[id]
   if request.status != :approved { fail Refusal.not_approved }
   if taken_mg > request.weight_mg { fail Refusal.beyond_approval }
@@ -175,24 +240,59 @@ pub fn Ledger.report(edit self, id: Int, taken_mg: Weight, taken_on: Date) {
 
 // The curator records what was really taken, whatever was approved or reported before. An approval
 // doesn't cover a sample that was taken after the specimen was due back.
-pub fn Ledger.record(edit self, id: Int, taken_mg: Milligrams, taken_on: Date, is_in_time: Bool) {
+pub fn Ledger.record(edit self, id: Int, taken_mg: Milligrams, taken_on: Date, due_on: Date) {
   require @requests.has(id)
 
   spec asked = (old @requests)[id]
+  spec has_approval = asked.was_approved and taken_on <= due_on
+  spec beyond_request = max(taken_mg - asked.weight_mg, 0)
+
+  // How far the sample takes the permit past its allowance, in place of what its request held.
+  spec held = asked.taken_mg + if asked.status == :approved { asked.weight_mg } else { 0 }
+  spec overdraft = taken_mg - held - room(old self)
+
   claim @requests[id].status == :taken and @requests[id].taken_mg == taken_mg
+  claim @requests[id].taken_on == taken_on
   claim if is_within_allowance(old self) { is_within_allowance(self) }
+  claim if not has_approval { @requests[id].unapproved_mg == taken_mg }
 
   // An open approval covers the weight that it names, and nothing covers more.
-  claim if asked.status == :approved and asked.was_approved and is_in_time {
-    @requests[id].unapproved_mg == max(taken_mg - asked.weight_mg, 0)
+  claim if has_approval and asked.status == :approved {
+    @requests[id].unapproved_mg == beyond_request
   }
 
-  claim if not (asked.was_approved and is_in_time) { @requests[id].unapproved_mg == taken_mg }
+  // A correction keeps the cover that the sample had, and gets more only while the permit has room.
+  claim if has_approval and asked.status == :taken {
+    @requests[id].unapproved_mg
+      == max(beyond_request, min(overdraft, taken_mg - (asked.taken_mg - asked.unapproved_mg)))
+  }
+
+  // A suspended approval holds nothing, so it covers only what the permit still has room for.
+  claim if has_approval and asked.status == :suspended and is_within_approval(asked) {
+    @requests[id].unapproved_mg == max(beyond_request, taken_mg - max(room(old self), 0))
+  }
+
+  claim if overdraft > 0 {
+    suspends_others(old self, self, id)
+  } else {
+    leaves_others(old self, self, id)
+  }
+
+  // No lab loses its approval to a sample that's shown as wholly approved.
+  claim every other, was in old @requests {
+    if is_within_allowance(old self) and @requests[id].unapproved_mg == 0 and other != id {
+      @requests.get(other) == was
+    }
+  }
 
   request = @requests[id]
-  covered_mg = if is_in_time { @cover_for(id) } else { 0 }
+  covered_mg = if taken_on <= due_on { @cover_for(id) } else { 0 }
   unapproved_mg = max(taken_mg - covered_mg, 0)
   @requests[id] = Request { ..request, status: :taken, taken_mg, unapproved_mg, taken_on }
+  prove room(self) == -overdraft
+  prove approved_total(self)
+    == approved_total(old self) - (held - asked.unapproved_mg) + (taken_mg - unapproved_mg)
+  prove destroyed_unapproved(self) >= unapproved_mg
   @suspend_if_overdrawn()
 }
 
@@ -220,6 +320,25 @@ pub fn Ledger.record_unasked(
 ) {
   claim if is_within_allowance(old self) { is_within_allowance(self) }
 
+  // All of it counts against the permit, and none of it as approved.
+  claim destroyed(self) == destroyed(old self) + taken_mg
+  claim destroyed_unapproved(self) == destroyed_unapproved(old self) + taken_mg
+  claim any id, added in @requests {
+    not (old @requests).has(id)
+      and added.status == :taken
+      and added.line_id == line_id
+      and added.lab_id == lab_id
+      and added.analysis == analysis
+      and added.taken_on == taken_on
+      and added.taken_mg == taken_mg
+      and added.unapproved_mg == taken_mg
+      and if taken_mg > room(old self) {
+        suspends_others(old self, self, id)
+      } else {
+        leaves_others(old self, self, id)
+      }
+  }
+
   maps.add(edit @requests, Request {
     line_id,
     lab_id,
@@ -241,9 +360,12 @@ fn Ledger.suspend_if_overdrawn(edit self) {
   claim destroyed_unapproved(self) == destroyed_unapproved(old self)
   claim still_to_take(self) == if room(old self) < 0 { 0 } else { still_to_take(old self) }
   claim every id: Int {
-    if (old @requests).get(id) is some(was) {
-      @requests.get(id) is some(now) and (was.status == :approved or now == was)
-    }
+    @requests.get(id)
+      == if room(old self) < 0 {
+        suspended((old @requests).get(id))
+      } else {
+        (old @requests).get(id)
+      }
   }
 
   if not @is_overdrawn() { return }

@@ -37,15 +37,46 @@ test "a correction isn't covered by allowance that has gone to another request s
   ledger.report(0, 60, day)
   ledger.approve(1)
   ledger.report(1, 800, day)
-  ledger.record(0, 600, day, is_in_time: true)
+  ledger.record(0, 600, day, due_on: day)
   expect ledger.requests[0].unapproved_mg == 400 and ledger.is_sound()
 }
 
 test "a late sample is unapproved, until its date is corrected" {
   var ledger = pending([900])
   ledger.approve(0)
-  ledger.record(0, 900, day, is_in_time: false)
+  ledger.record(0, 900, Date.from_day_number(1), due_on: day)
   expect ledger.unapproved_mg() == 900
-  ledger.record(0, 900, day, is_in_time: true)
+  ledger.record(0, 900, day, due_on: day)
   expect ledger.unapproved_mg() == 0
+}
+
+test "a suspended approval covers only what the permit still has room for" {
+  for (unasked_mg, unapproved_mg) in [(401, 1), (900, 500), (1500, 600)] {
+    var ledger = pending([600])
+    ledger.approve(0)
+    ledger.record_unasked(1, 1, "dna", unasked_mg, day)
+    expect ledger.requests[0].status == :suspended
+    ledger.record(0, 600, day, due_on: day)
+    expect ledger.requests[0].unapproved_mg == unapproved_mg
+  }
+}
+
+test "a reported sample keeps its cover when someone else overdraws the permit" {
+  var ledger = pending([600])
+  ledger.approve(0)
+  ledger.report(0, 500, day)
+  ledger.record_unasked(1, 1, "dna", 2000, day)
+  ledger.record(0, 550, day, due_on: day)
+  expect ledger.requests[0].unapproved_mg == 50
+}
+
+test "recording a sample again covers more of it, if allowance has come free since" {
+  var ledger = pending([600, 800])
+  ledger.approve(0)
+  ledger.report(0, 60, day)
+  ledger.approve(1)
+  ledger.record(0, 600, day, due_on: day)
+  expect ledger.requests[0].unapproved_mg == 400 and ledger.requests[1].status == :suspended
+  ledger.record(0, 600, day, due_on: day)
+  expect ledger.requests[0].unapproved_mg == 0 and ledger.is_sound()
 }
