@@ -1,0 +1,154 @@
+// Plays each history on the server and on the model, and compares them after every action.
+import json { Json }
+import keys
+import time { Date }
+import server/scenarios { Reply, TestClient, move_clock }
+import ../helpers { Lab, Terms, curator, outcome, with_server }
+import ../rules/weights { Percent }
+import ./draw { Seed }
+import ./model { Action, Model }
+
+with scenarios
+with Keys, keys.KeyChecks = helpers.test_keys()
+
+const first_day = Date { year: 2027, month: 3, day: 1 }
+
+fn date(day: Int) -> Text { "{Date.from_day_number(first_day.day_number() + day)}" }
+
+// The server's names for the model's labs, permits and rows.
+data Server { labs: List<Lab>, permit_ids: List<Int>, ids: List<Int> = [] }
+
+fn Server.new() -> Server {
+  permit_ids = List.filled_by(model.permits.size, at => {
+    permit = model.permits[at]
+    terms = Terms {
+      number: "SAHRA {at}",
+      valid_from: date(permit.valid_from),
+      expires_on: date(permit.expires_on),
+      max_days_away: permit.max_days_away,
+      allowance_mg: permit.allowance_mg,
+      tolerance_percent: Percent(permit.tolerance_percent),
+      specimens: permit.specimens,
+    }
+
+    terms.post().int_at("id")
+  })
+
+  Server { labs: model.labs.map(name => Lab(name)), permit_ids }
+}
+
+// ## Writing
+
+data NewLine is Json { specimen: Text, weight_mg: Int, promised_results: List<Text> }
+
+// Returns none for an action that isn't a request.
+fn Server.play(self, action: Action) -> Reply? {
+  match action {
+    :wait(days) => {
+      move_clock(scenarios.day * days)
+      none
+    }
+    :send(dispatch, specimens, weight_mg, promised_results) => {
+      body = json.object()
+        .put("permit_id", @permit_ids[dispatch.permit])
+        .put("lab_id", @labs[dispatch.lab].id)
+        .put("sent_on", date(dispatch.sent_on))
+        .put("lines", specimens.map(specimen => NewLine { specimen, weight_mg, promised_results }))
+      curator().post("/dispatches", body.finish())
+    }
+    :delete_dispatch(dispatch) => curator().delete("/dispatches/{@ids[dispatch]}")
+    :extend(permit, specimens, until) => {
+      body = json.object()
+        .put("permit_id", @permit_ids[permit])
+        .put("reference", "letter 7")
+        .put("until", date(until))
+        .put("specimens", specimens)
+      curator().post("/extensions", body.finish())
+    }
+    :delete_extension(extension) => curator().delete("/extensions/{@ids[extension]}")
+  }
+}
+
+fn ids_in(reply: Reply, list: Str) -> List<Int> {
+  List.filled_by(reply.int_at("{list}.size"), at => reply.int_at("{list}.{at}.id"))
+}
+
+// The ids of the rows that an action added, in the order in which the model adds them.
+fn added_ids(action: Action, reply: Reply) -> List<Int> {
+  match action {
+    :send(_, _, _, _) => [reply.int_at("id")] + ids_in(reply, "lines")
+    :extend(_, _, _) => ids_in(reply, "items")
+    else => []
+  }
+}
+
+// ## Reading
+
+fn list<T: Json + Owned>(client: TestClient, path: Str) -> List<T> {
+  json.decode<List<T>>(client.get(path).json_at("items"))
+}
+
+data ShownLine is Json {
+  id: Int,
+  dispatch_id: Int,
+  permit_id: Int,
+  lab_id: Int,
+  specimen: Text,
+  sent_on: Text,
+  due_on: Text,
+  sent_mg: Int,
+  tolerance_mg: Int,
+}
+
+fn Server.expected_line(self, state: Model, line: Int) -> ShownLine {
+  (sent, trip) = (state.lines[line], state.trip(line))
+  ShownLine {
+    id: @ids[line],
+    dispatch_id: @ids[sent.dispatch],
+    permit_id: @permit_ids[trip.permit],
+    lab_id: @labs[trip.lab].id,
+    specimen: sent.specimen,
+    sent_on: date(trip.sent_on),
+    due_on: date(state.due_on(line)),
+    sent_mg: sent.sent_mg,
+    tolerance_mg: state.tolerance_mg(line),
+  }
+}
+
+data ShownExtension is Json { id: Int, line_id: Int, until: Text }
+
+// Expects a client to be shown all that the model has of these labs, and nothing else.
+fn Server.compare(self, state: Model, client: TestClient, labs: [Int]) {
+  lines = state.lines.keys().filter(line => labs.has(state.trip(line).lab))
+  expect list<ShownLine>(client, "/lines") == lines.map(line => @expected_line(state, line))
+
+  extensions = state.extensions.filter((_, extension) => lines.has(extension.line))
+  expect list<ShownExtension>(client, "/extensions") == extensions.map((key, extension) => {
+    ShownExtension { id: @ids[key], line_id: @ids[extension.line], until: date(extension.until) }
+  })
+}
+
+test "the server agrees with a plain model of two labs and two permits" (seed: Seed) {
+  set_time_limit(10m)
+  with_server(() => {
+    var server = Server(), state = Model {}
+    every_lab = List.filled_by(model.labs.size, lab => lab)
+    for step, action in draw.history(seed) {
+      objections = state.objections(action)
+      if server.play(action) is some(reply) {
+        if objections.is_empty() {
+          expect reply.status() is 200 | 201 | 204
+          server.ids += added_ids(action, reply)
+        } else {
+          expect objections.has(outcome(reply))
+        }
+      }
+
+      if objections.is_empty() { state.apply(action) }
+      server.compare(state, curator(), every_lab)
+      if step % 20 == 19 {
+        for lab in every_lab { server.compare(state, server.labs[lab].researcher, [lab]) }
+      }
+    }
+  })
+}
