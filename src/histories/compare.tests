@@ -3,10 +3,10 @@ import json { Json }
 import keys
 import time { Date }
 import server/scenarios { Reply, TestClient, move_clock }
-import ../helpers { Lab, Terms, curator, outcome, with_server }
+import ../helpers { Lab, Terms, assign_to, curator, outcome, with_server }
 import ../rules/weights { Percent }
 import ./draw { Seed }
-import ./model { Action, Model }
+import ./model { Action, Model, Tag }
 
 with scenarios
 with Keys, keys.KeyChecks = helpers.test_keys()
@@ -37,12 +37,17 @@ fn Server.new() -> Server {
   Server { labs: model.labs.map(name => Lab(name)), permit_ids }
 }
 
+fn Server.id_of(self, key: Int?) -> Int? { @ids[try key] }
+
 // ## Writing
 
 data NewLine is Json { specimen: Text, weight_mg: Int, promised_results: List<Text> }
+data Item is Json { label: Text, weight_mg: Int }
+data NewReturn is Json { dispatch_id: Int?, items: List<Item> }
+data NewReceipt is Json { weight_mg: Int, received_on: Text? }
 
 // Returns none for an action that isn't a request.
-fn Server.play(self, action: Action) -> Reply? {
+fn Server.play(self, state: Model, action: Action) -> Reply? {
   match action {
     :wait(days) => {
       move_clock(scenarios.day * days)
@@ -66,6 +71,20 @@ fn Server.play(self, action: Action) -> Reply? {
       curator().post("/extensions", body.finish())
     }
     :delete_extension(extension) => curator().delete("/extensions/{@ids[extension]}")
+    :send_back(tag, weight_mg) => {
+      items: List<Item> = [Item { label: tag.label, weight_mg }]
+      body = NewReturn { dispatch_id: @id_of(tag.dispatch), items }
+      @labs[tag.lab].researcher.post("/returns", json.encode(body))
+    }
+    :weigh_in(fragment, weight_mg, day) => {
+      body = NewReceipt { weight_mg, received_on: day.map(date) }
+      curator().put("/fragments/{@ids[fragment]}/receipt", json.encode(body))
+    }
+    :match_fragment(fragment, line) => assign_to("/fragments/{@ids[fragment]}", @ids[line])
+    :delete_fragment(fragment, by_curator) => {
+      client = if by_curator { curator() } else { @labs[state.fragments[fragment].lab].researcher }
+      client.delete("/fragments/{@ids[fragment]}")
+    }
   }
 }
 
@@ -77,7 +96,7 @@ fn ids_in(reply: Reply, list: Str) -> List<Int> {
 fn added_ids(action: Action, reply: Reply) -> List<Int> {
   match action {
     :send(_, _, _, _) => [reply.int_at("id")] + ids_in(reply, "lines")
-    :extend(_, _, _) => ids_in(reply, "items")
+    :extend(_, _, _) | :send_back(_, _) => ids_in(reply, "items")
     else => []
   }
 }
@@ -98,6 +117,12 @@ data ShownLine is Json {
   due_on: Text,
   sent_mg: Int,
   tolerance_mg: Int,
+  returned_mg: Int,
+  in_transit_mg: Int,
+  unaccounted_mg: Int,
+  owed_mg: Int,
+  weight: Text,
+  time: Text,
 }
 
 fn Server.expected_line(self, state: Model, line: Int) -> ShownLine {
@@ -112,10 +137,36 @@ fn Server.expected_line(self, state: Model, line: Int) -> ShownLine {
     due_on: date(state.due_on(line)),
     sent_mg: sent.sent_mg,
     tolerance_mg: state.tolerance_mg(line),
+    returned_mg: state.returned_mg(line),
+    in_transit_mg: state.in_transit_mg(line),
+    unaccounted_mg: state.missing_mg(line),
+    owed_mg: if state.is_short(line) { state.missing_mg(line) } else { 0 },
+    weight: state.weight(line),
+    time: state.time(line),
   }
 }
 
 data ShownExtension is Json { id: Int, line_id: Int, until: Text }
+
+data ShownFragment is Json {
+  id: Int,
+  line_id: Int?,
+  reported_mg: Int,
+  received_on: Text?,
+  received_mg: Int?,
+  difference_mg: Int?,
+}
+
+fn Server.expected_fragment(self, key: Int, fragment: model.Fragment) -> ShownFragment {
+  ShownFragment {
+    id: @ids[key],
+    line_id: @id_of(fragment.line),
+    reported_mg: fragment.reported_mg,
+    received_on: fragment.receipt.map(receipt => date(receipt.day)),
+    received_mg: fragment.receipt?.mg,
+    difference_mg: fragment.receipt.map(receipt => receipt.mg - fragment.reported_mg),
+  }
+}
 
 // Expects a client to be shown all that the model has of these labs, and nothing else.
 fn Server.compare(self, state: Model, client: TestClient, labs: [Int]) {
@@ -126,6 +177,10 @@ fn Server.compare(self, state: Model, client: TestClient, labs: [Int]) {
   expect list<ShownExtension>(client, "/extensions") == extensions.map((key, extension) => {
     ShownExtension { id: @ids[key], line_id: @ids[extension.line], until: date(extension.until) }
   })
+
+  fragments = state.fragments.filter((_, fragment) => labs.has(fragment.lab))
+  expect list<ShownFragment>(client, "/fragments")
+    == fragments.map((key, fragment) => @expected_fragment(key, fragment))
 }
 
 test "the server agrees with a plain model of two labs and two permits" (seed: Seed) {
@@ -135,7 +190,7 @@ test "the server agrees with a plain model of two labs and two permits" (seed: S
     every_lab = List.filled_by(model.labs.size, lab => lab)
     for step, action in draw.history(seed) {
       objections = state.objections(action)
-      if server.play(action) is some(reply) {
+      if server.play(state, action) is some(reply) {
         if objections.is_empty() {
           expect reply.status() is 200 | 201 | 204
           server.ids += added_ids(action, reply)
