@@ -45,6 +45,7 @@ data NewLine is Json { specimen: Text, weight_mg: Int, promised_results: List<Te
 data Item is Json { label: Text, weight_mg: Int }
 data NewReturn is Json { dispatch_id: Int?, items: List<Item> }
 data NewReceipt is Json { weight_mg: Int, received_on: Text? }
+data NewReport is Json { dispatch_id: Int?, label: Text, analysis: Text, findings: Text = "None." }
 
 // Returns none for an action that isn't a request.
 fn Server.play(self, state: Model, action: Action) -> Reply? {
@@ -85,6 +86,12 @@ fn Server.play(self, state: Model, action: Action) -> Reply? {
       client = if by_curator { curator() } else { @labs[state.fragments[fragment].lab].researcher }
       client.delete("/fragments/{@ids[fragment]}")
     }
+    :report(tag, analysis) => {
+      body = NewReport { dispatch_id: @id_of(tag.dispatch), label: tag.label, analysis }
+      @labs[tag.lab].researcher.post("/reports", json.encode(body))
+    }
+    :match_report(report, line) => assign_to("/reports/{@ids[report]}", @ids[line])
+    :delete_report(report) => curator().delete("/reports/{@ids[report]}")
   }
 }
 
@@ -97,6 +104,7 @@ fn added_ids(action: Action, reply: Reply) -> List<Int> {
   match action {
     :send(_, _, _, _) => [reply.int_at("id")] + ids_in(reply, "lines")
     :extend(_, _, _) | :send_back(_, _) => ids_in(reply, "items")
+    :report(_, _) => [reply.int_at("id")]
     else => []
   }
 }
@@ -123,6 +131,9 @@ data ShownLine is Json {
   owed_mg: Int,
   weight: Text,
   time: Text,
+  results_owed: List<Text>,
+  status: Text,
+  closed_on: Text?,
 }
 
 fn Server.expected_line(self, state: Model, line: Int) -> ShownLine {
@@ -143,10 +154,38 @@ fn Server.expected_line(self, state: Model, line: Int) -> ShownLine {
     owed_mg: if state.is_short(line) { state.missing_mg(line) } else { 0 },
     weight: state.weight(line),
     time: state.time(line),
+    results_owed: state.results_owed(line),
+    status: if sent.closed_on is none { "open" } else { "closed" },
+    closed_on: sent.closed_on.map(date),
+  }
+}
+
+data ShownDebt is Json {
+  lab_id: Int,
+  open_lines: Int,
+  owed_mg: Int,
+  results_owed: Int,
+  overdue_lines: Int,
+  surplus_lines: Int,
+  earliest_due_on: Text?,
+}
+
+// This adds up the closed lines too, since nothing should be owed on one.
+fn expected_debt(lab_id: Int, all_lines: [ShownLine]) -> ShownDebt {
+  lines = all_lines.filter(line => line.lab_id == lab_id)
+  ShownDebt {
+    lab_id,
+    open_lines: lines.count(line => line.status == "open"),
+    owed_mg: lines.sum(line => line.owed_mg),
+    results_owed: lines.sum(line => line.results_owed.size),
+    overdue_lines: lines.count(line => line.time == "overdue"),
+    surplus_lines: lines.count(line => line.weight == "surplus"),
+    earliest_due_on: lines.filter(line => line.owed_mg > 0).map(line => line.due_on).min(),
   }
 }
 
 data ShownExtension is Json { id: Int, line_id: Int, until: Text }
+data ShownReport is Json { id: Int, line_id: Int?, analysis: Text }
 
 data ShownFragment is Json {
   id: Int,
@@ -171,7 +210,10 @@ fn Server.expected_fragment(self, key: Int, fragment: model.Fragment) -> ShownFr
 // Expects a client to be shown all that the model has of these labs, and nothing else.
 fn Server.compare(self, state: Model, client: TestClient, labs: [Int]) {
   lines = state.lines.keys().filter(line => labs.has(state.trip(line).lab))
-  expect list<ShownLine>(client, "/lines") == lines.map(line => @expected_line(state, line))
+  standings = lines.map(line => @expected_line(state, line))
+  expect list<ShownLine>(client, "/lines") == standings
+  expect list<ShownDebt>(client, "/owed")
+    == labs.map(lab => expected_debt(@labs[lab].id, standings))
 
   extensions = state.extensions.filter((_, extension) => lines.has(extension.line))
   expect list<ShownExtension>(client, "/extensions") == extensions.map((key, extension) => {
@@ -181,6 +223,11 @@ fn Server.compare(self, state: Model, client: TestClient, labs: [Int]) {
   fragments = state.fragments.filter((_, fragment) => labs.has(fragment.lab))
   expect list<ShownFragment>(client, "/fragments")
     == fragments.map((key, fragment) => @expected_fragment(key, fragment))
+
+  reports = state.reports.filter((_, report) => labs.has(report.lab))
+  expect list<ShownReport>(client, "/reports") == reports.map((key, report) => {
+    ShownReport { id: @ids[key], line_id: @id_of(report.line), analysis: report.analysis }
+  })
 }
 
 test "the server agrees with a plain model of two labs and two permits" (seed: Seed) {

@@ -18,7 +18,10 @@ table Kind         | weight: F64 {
   send_back        | 14.0
   weigh_in         | 16.0
   match_fragment   | 4.0
-  delete_fragment  | 3.0
+  delete_fragment  | 5.0
+  report           | 10.0
+  match_report     | 3.0
+  delete_report    | 2.0
 }
 
 pub fn history(seed: Seed) -> List<Action> {
@@ -39,6 +42,11 @@ fn pick(keys: [Int], edit rng: Rng) -> Int? {
   if rng.chance(0.7) { rng.choice(keys.last_items(3)) } else { rng.choice(keys) }
 }
 
+// Usually one for which the action makes sense.
+fn prefer(keys: [Int], edit rng: Rng, suits: fn(Int) -> Bool) -> Int? {
+  if rng.chance(0.8) { pick(keys.filter(suits), edit rng) } else { pick(keys, edit rng) }
+}
+
 // One or two, which are usually on the permit.
 fn some_specimens(permit: Int, edit rng: Rng) -> List<Text> {
   named_by = if rng.chance(0.85) { permit } else { rng.below(permits.size) }
@@ -56,12 +64,6 @@ fn some_day(line: Int?, state: Model, edit rng: Rng) -> Int? {
   (try rng.choice(days)) + rng.below(3) - 1
 }
 
-// Usually one on which the lab still has something.
-fn some_line(state: Model, edit rng: Rng) -> Int? {
-  wants_short = rng.chance(0.75)
-  pick(state.lines.keys().filter(line => state.is_short(line) or not wants_short), edit rng)
-}
-
 // Usually a label of the line's specimen, from the lab that has it.
 fn some_tag(line: Int, state: Model, edit rng: Rng) -> Tag? {
   own = labels.filter(label => label.1 == state.lines[line].specimen)
@@ -75,8 +77,13 @@ fn some_tag(line: Int, state: Model, edit rng: Rng) -> Tag? {
   Tag { lab: state.trip(line).lab, label, dispatch }
 }
 
+fn some_analysis(edit rng: Rng) -> Text {
+  if rng.chance(0.5) { "dna" } else { "micro-ct" }
+}
+
 // Returns none if there's nothing yet to do this to.
 fn draw(kind: Kind, state: Model, edit rng: Rng) -> Action? {
+  (lines, fragments) = (state.lines.keys(), state.fragments.keys())
   match kind {
     :wait => :wait(try rng.choice([1, 1, 2, 5, 11]))
     :send => {
@@ -91,7 +98,7 @@ fn draw(kind: Kind, state: Model, edit rng: Rng) -> Action? {
     }
     :delete_dispatch => :delete_dispatch(try pick(state.dispatches.keys(), edit rng))
     :extend => {
-      line = try pick(state.lines.keys(), edit rng)
+      line = try pick(lines, edit rng)
       permit = state.trip(line).permit
       var specimens = if rng.chance(0.3) { some_specimens(permit, edit rng) } else { [] }
       specimens.push_unique(state.lines[line].specimen)
@@ -99,56 +106,88 @@ fn draw(kind: Kind, state: Model, edit rng: Rng) -> Action? {
     }
     :delete_extension => :delete_extension(try pick(state.extensions.keys(), edit rng))
     :send_back => {
-      line = try some_line(state, edit rng)
+      line = try prefer(lines, edit rng, key => state.is_short(key))
       (rest, slack) = (state.missing_mg(line) - state.in_transit_mg(line), state.tolerance_mg(line))
       off_by = try rng.choice([0, 0, 0, slack, -slack, slack + 1, -slack - 1, -rest / 2])
       :send_back(try some_tag(line, state, edit rng), max(rest + off_by, 1))
     }
     :weigh_in => {
-      wants_new = rng.chance(0.8)
-      keys = state.fragments.keys()
-      key = try pick(
-        keys.filter(at => (state.fragments[at].receipt is none) == wants_new),
-        edit rng,
-      )
+      key = try prefer(fragments, edit rng, at => state.fragments[at].receipt is none)
       fragment = state.fragments[key]
       mg = max(fragment.reported_mg + (try rng.choice([0, 0, 0, 0, 1, -1, -200])), 1)
       :weigh_in(key, mg, some_day(fragment.line, state, edit rng))
     }
-    :match_fragment => :match_fragment(
-      try pick(state.fragments.keys(), edit rng),
-      try pick(state.lines.keys(), edit rng),
-    )
-    :delete_fragment =>
-      :delete_fragment(try pick(state.fragments.keys(), edit rng), rng.chance(0.5))
+    :match_fragment => :match_fragment(try pick(fragments, edit rng), try pick(lines, edit rng))
+    :delete_fragment => {
+      key = try prefer(fragments, edit rng, at => {
+        state.fragments[at].line is some(line) and not state.is_short(line)
+      })
+
+      :delete_fragment(key, rng.chance(0.7))
+    }
+    :report => {
+      analysis = some_analysis(edit rng)
+      line = try prefer(lines, edit rng, key => state.results_owed(key).has(analysis))
+      :report(try some_tag(line, state, edit rng), analysis)
+    }
+    :match_report => {
+      report = try pick(state.reports.keys(), edit rng)
+      analysis = state.reports[report].analysis
+      line = try prefer(lines, edit rng, key => state.results_owed(key).has(analysis))
+      :match_report(report, line)
+    }
+    :delete_report => :delete_report(try pick(state.reports.keys(), edit rng))
   }
 }
 
 // ## What the histories reach
 
-// A refusal only counts if there's no other reason for it, which would hide a missing check.
-fn verdict(before: Model, action: Action) -> Text? {
-  shown = "{action}"
-  name = shown.cut('(').0.trim_prefix(":")
-  match before.objections(action) {
-    [] => "{name}"
-    [reason] => "{name}: {reason}"
-    else => none
+// Plays an action on the model, and says what came of it. A refusal only counts if there's no other
+// reason for it, which would hide a missing check.
+fn play(edit state: Model, action: Action) -> List<Text> {
+  objections = state.objections(action)
+  if not objections.is_empty() {
+    return if objections.size == 1 { objections } else { [] }
+  }
+
+  before = copy state.lines
+  state.apply(action)
+  var results: List<Text> = ["accepted"]
+  for key, was in before {
+    if state.lines.get(key) is some(line) and line.closed_on != was.closed_on {
+      results.push(if was.closed_on is none { "closes" } else { "reopens" })
+    }
+  }
+
+  results
+}
+
+// What should come of each kind of action at some time, besides its being accepted.
+fn Kind.results(self) -> List<Text> {
+  match self {
+    :wait | :delete_extension => []
+    :send => ["400", "permit_not_valid", "not_on_permit", "still_away", "left_since"]
+    :delete_dispatch => ["in_use"]
+    :extend => ["not_sent", "not_later"]
+    :send_back => ["404"]
+    :weigh_in => ["400", "before_dispatch", "closes", "reopens"]
+    :match_fragment => ["other_lab", "before_dispatch", "closes", "reopens"]
+    :delete_fragment => ["403", "closes", "reopens"]
+    :report => ["404", "closes"]
+    :match_report => ["other_lab", "closes", "reopens"]
+    :delete_report => ["reopens"]
   }
 }
 
-const refusals: List<(Text, List<Text>)> = [
-  ("send", ["400", "permit_not_valid", "not_on_permit", "still_away", "left_since"]),
-  ("delete_dispatch", ["in_use"]),
-  ("extend", ["not_sent", "not_later"]),
-  ("send_back", ["404"]),
-  ("weigh_in", ["400", "before_dispatch"]),
-  ("match_fragment", ["other_lab", "before_dispatch"]),
-  ("delete_fragment", ["403"]),
-]
-
 // These take several actions to bring about.
-type Situation = second_trip_on_one_day | overdue | late | surplus | in_transit | unmatched_fragment
+type Situation =
+  | second_trip_on_one_day
+  | overdue
+  | late
+  | surplus
+  | in_transit
+  | unmatched_fragment
+  | unmatched_report
 
 fn Situation.holds(self, state: Model) -> Bool {
   lines = state.lines.keys()
@@ -161,24 +200,26 @@ fn Situation.holds(self, state: Model) -> Bool {
     :surplus => lines.any(line => state.weight(line) == @name)
     :in_transit => lines.any(line => state.in_transit_mg(line) > 0)
     :unmatched_fragment => state.fragments.any((_, fragment) => fragment.line is none)
+    :unmatched_report => state.reports.any((_, report) => report.line is none)
   }
 }
 
-test "the histories reach every action, refusal and situation" {
-  var verdicts = Kind.all.map(kind => Text(kind.name))
-  for (name, reasons) in refusals { verdicts += reasons.map(reason => "{name}: {reason}") }
-  var situations = copy Situation.all[..]
-
+test "the histories reach every result of every action, and every situation" {
+  var reached = Set<Text>(), missed = copy Situation.all[..]
   for seed in 0..seeds {
     var state = Model {}
     for action in history(seed) {
-      given = verdict(state, action)
-      verdicts.retain(wanted => wanted != given)
-      if state.objections(action).is_empty() { state.apply(action) }
-      situations.retain(wanted => not wanted.holds(state))
+      shown = "{action}"
+      (name, _) = shown.trim_prefix(":").cut('(')
+      for result in play(edit state, action) { reached.add("{name}: {result}") }
+      missed.retain(situation => not situation.holds(state))
     }
   }
 
-  expect verdicts == []
-  expect situations == []
+  wanted = Kind.all.flat_map(kind => {
+    (kind.results() + ["accepted"]).map(result => "{kind.name}: {result}")
+  })
+
+  expect wanted.filter(result => not reached.has(result)) == []
+  expect missed == []
 }

@@ -52,10 +52,19 @@ pub const labels: List<(Text, Text)> = [
 
 // A lab or a permit is a position in its list. Other rows are known by their keys in the Model.
 pub data Dispatch { permit: Int, lab: Int, sent_on: Int }
-pub data Line { dispatch: Int, specimen: Text, sent_mg: Int, promised: List<Text> }
+
+pub data Line {
+  dispatch: Int,
+  specimen: Text,
+  sent_mg: Int,
+  promised: List<Text>,
+  closed_on: Int? = none,
+}
+
 pub data Extension { line: Int, until: Int }
 pub data Receipt { mg: Int, day: Int }
 pub data Fragment { lab: Int, line: Int?, reported_mg: Int, receipt: Receipt? = none }
+pub data Report { lab: Int, line: Int?, analysis: Text }
 
 pub data Model {
   today: Int = 0,
@@ -64,6 +73,7 @@ pub data Model {
   lines: Map<Int, Line> = Map(),
   extensions: Map<Int, Extension> = Map(),
   fragments: Map<Int, Fragment> = Map(),
+  reports: Map<Int, Report> = Map(),
 }
 
 // How a lab says what something is from.
@@ -79,6 +89,9 @@ pub type Action =
   | weigh_in(fragment: Int, mg: Int, day: Int?)
   | match_fragment(fragment: Int, line: Int)
   | delete_fragment(fragment: Int, by_curator: Bool)
+  | report(tag: Tag, analysis: Text)
+  | match_report(report: Int, line: Int)
+  | delete_report(report: Int)
 
 // ## What follows from it
 
@@ -146,6 +159,16 @@ pub fn Model.time(self, line: Int) -> Text {
   if @receipts(line).all(part => part.day <= @due_on(line)) { "in_time" } else { "late" }
 }
 
+pub fn Model.results_owed(self, line: Int) -> List<Text> {
+  @lines[line].promised.filter(analysis => {
+    not @reports.any((_, report) => report.line == line and report.analysis == analysis)
+  })
+}
+
+fn Model.is_settled(self, line: Int) -> Bool {
+  @weight(line) == "balanced" and @results_owed(line).is_empty()
+}
+
 fn Model.match_tag(self, tag: Tag, is_waiting: fn(Int) -> Bool) -> Int? {
   (_, specimen) = try labels.first_where(label => label.0 == tag.label)
   fitting = @lines_of(specimen).filter(line => {
@@ -180,6 +203,7 @@ pub fn Model.objections(self, action: Action) -> List<Text> {
     }
     :delete_dispatch(dispatch) => {
       used = @fragments.filter_map((_, fragment) => fragment.line)
+        + @reports.filter_map((_, report) => report.line)
       those_that_hold([("in_use", used.any(line => @lines[line].dispatch == dispatch))])
     }
     :extend(permit, specimens, until) => {
@@ -189,7 +213,7 @@ pub fn Model.objections(self, action: Action) -> List<Text> {
         ("not_later", latest.any(line => until <= @due_on(line))),
       ])
     }
-    :send_back(tag, _) => those_that_hold([
+    :send_back(tag, _) | :report(tag, _) => those_that_hold([
       ("404", tag.dispatch is some(dispatch) and @dispatches[dispatch].lab != tag.lab),
     ])
     :weigh_in(fragment, _, given) => {
@@ -208,7 +232,9 @@ pub fn Model.objections(self, action: Action) -> List<Text> {
     }
     :delete_fragment(fragment, by_curator) =>
       those_that_hold([("403", @fragments[fragment].receipt is not none and not by_curator)])
-    :wait(_) | :delete_extension(_) => []
+    :match_report(report, line) =>
+      those_that_hold([("other_lab", @reports[report].lab != @trip(line).lab)])
+    :wait(_) | :delete_extension(_) | :delete_report(_) => []
   }
 }
 
@@ -255,5 +281,16 @@ pub fn Model.apply(edit self, action: Action) {
     }
     :match_fragment(fragment, line) => @fragments[fragment].line = line
     :delete_fragment(fragment, _) => @fragments.retain((key, _) => key != fragment)
+    :report(tag, analysis) => {
+      line = @match_tag(tag, candidate => @results_owed(candidate).has(analysis))
+      @reports.put(@new_key(), Report { lab: tag.lab, line, analysis })
+    }
+    :match_report(report, line) => @reports[report].line = line
+    :delete_report(report) => @reports.retain((key, _) => key != report)
+  }
+
+  for line in @lines.keys() {
+    closed_on = @lines[line].closed_on else @today
+    @lines[line].closed_on = if @is_settled(line) { closed_on } else { none }
   }
 }
