@@ -3,7 +3,7 @@ import json { Json }
 import keys
 import time { Date }
 import server/scenarios { Reply, TestClient, move_clock }
-import ../helpers { Lab, Terms, assign_to, curator, outcome, with_server }
+import ../helpers { Lab, Terms, assign_to, curator, decide, outcome, with_server }
 import ../rules/weights { Percent }
 import ./draw { Seed }
 import ./model { Action, Model, Tag }
@@ -39,6 +39,10 @@ fn Server.new() -> Server {
 
 fn Server.id_of(self, key: Int?) -> Int? { @ids[try key] }
 
+fn Server.holder(self, state: Model, line: Int) -> TestClient {
+  @labs[state.trip(line).lab].researcher
+}
+
 // ## Writing
 
 data NewLine is Json { specimen: Text, weight_mg: Int, promised_results: List<Text> }
@@ -46,6 +50,8 @@ data Item is Json { label: Text, weight_mg: Int }
 data NewReturn is Json { dispatch_id: Int?, items: List<Item> }
 data NewReceipt is Json { weight_mg: Int, received_on: Text? }
 data NewReport is Json { dispatch_id: Int?, label: Text, analysis: Text, findings: Text = "None." }
+data NewRequest is Json { line_id: Int, analysis: Text, weight_mg: Int }
+data NewSample is Json { analysis: Text? = none, weight_mg: Int, taken_on: Text? }
 
 // Returns none for an action that isn't a request.
 fn Server.play(self, state: Model, action: Action) -> Reply? {
@@ -92,6 +98,27 @@ fn Server.play(self, state: Model, action: Action) -> Reply? {
     }
     :match_report(report, line) => assign_to("/reports/{@ids[report]}", @ids[line])
     :delete_report(report) => curator().delete("/reports/{@ids[report]}")
+    :ask(line, analysis, weight_mg) => {
+      body = NewRequest { line_id: @ids[line], analysis, weight_mg }
+      @holder(state, line).post("/requests", json.encode(body))
+    }
+    :approve(request) => decide(@ids[request], "approve")
+    :refuse(request) => decide(@ids[request], "refuse")
+    :withdraw(request) => {
+      @holder(state, state.requests[request].line).post("/requests/{@ids[request]}/withdraw", "")
+    }
+    :report_sample(request, weight_mg, day) => {
+      body = json.encode(NewSample { weight_mg, taken_on: day.map(date) })
+      @holder(state, state.requests[request].line).post("/requests/{@ids[request]}/sample", body)
+    }
+    :record_sample(request, weight_mg, day) => {
+      body = NewSample { weight_mg, taken_on: day.map(date) }
+      curator().put("/requests/{@ids[request]}/sample", json.encode(body))
+    }
+    :record_unasked(line, analysis, weight_mg, day) => {
+      body = NewSample { analysis, weight_mg, taken_on: day.map(date) }
+      curator().post("/lines/{@ids[line]}/samples", json.encode(body))
+    }
   }
 }
 
@@ -104,7 +131,7 @@ fn added_ids(action: Action, reply: Reply) -> List<Int> {
   match action {
     :send(_, _, _, _) => [reply.int_at("id")] + ids_in(reply, "lines")
     :extend(_, _, _) | :send_back(_, _) => ids_in(reply, "items")
-    :report(_, _) => [reply.int_at("id")]
+    :report(_, _) | :ask(_, _, _) | :record_unasked(_, _, _, _) => [reply.int_at("id")]
     else => []
   }
 }
@@ -131,6 +158,10 @@ data ShownLine is Json {
   owed_mg: Int,
   weight: Text,
   time: Text,
+  destroyed_mg: Int,
+  reserved_mg: Int,
+  open_requests: Int,
+  promised_results: List<Text>,
   results_owed: List<Text>,
   status: Text,
   closed_on: Text?,
@@ -154,6 +185,10 @@ fn Server.expected_line(self, state: Model, line: Int) -> ShownLine {
     owed_mg: if state.is_short(line) { state.missing_mg(line) } else { 0 },
     weight: state.weight(line),
     time: state.time(line),
+    destroyed_mg: state.destroyed_mg(line),
+    reserved_mg: state.reserved_mg(line),
+    open_requests: state.requests_on(line).count(request => request.is_open()),
+    promised_results: state.promised(line),
     results_owed: state.results_owed(line),
     status: if sent.closed_on is none { "open" } else { "closed" },
     closed_on: sent.closed_on.map(date),
@@ -165,6 +200,7 @@ data ShownDebt is Json {
   open_lines: Int,
   owed_mg: Int,
   results_owed: Int,
+  open_requests: Int,
   overdue_lines: Int,
   surplus_lines: Int,
   earliest_due_on: Text?,
@@ -178,6 +214,7 @@ fn expected_debt(lab_id: Int, all_lines: [ShownLine]) -> ShownDebt {
     open_lines: lines.count(line => line.status == "open"),
     owed_mg: lines.sum(line => line.owed_mg),
     results_owed: lines.sum(line => line.results_owed.size),
+    open_requests: lines.sum(line => line.open_requests),
     overdue_lines: lines.count(line => line.time == "overdue"),
     surplus_lines: lines.count(line => line.weight == "surplus"),
     earliest_due_on: lines.filter(line => line.owed_mg > 0).map(line => line.due_on).min(),
@@ -207,6 +244,49 @@ fn Server.expected_fragment(self, key: Int, fragment: model.Fragment) -> ShownFr
   }
 }
 
+data ShownRequest is Json {
+  id: Int,
+  line_id: Int,
+  analysis: Text,
+  weight_mg: Int,
+  status: Text,
+  taken_mg: Int,
+  unapproved_mg: Int,
+  taken_on: Text?,
+}
+
+fn Server.expected_request(self, key: Int, request: model.Request) -> ShownRequest {
+  ShownRequest {
+    id: @ids[key],
+    line_id: @ids[request.line],
+    analysis: request.analysis,
+    weight_mg: request.asked_mg,
+    status: request.status.name,
+    taken_mg: request.taken_mg,
+    unapproved_mg: request.unapproved_mg(),
+    taken_on: request.taken_on.map(date),
+  }
+}
+
+data ShownTotals is Json {
+  destroyed_mg: Int,
+  unapproved_mg: Int,
+  reserved_mg: Int,
+  remaining_mg: Int,
+  is_overdrawn: Bool,
+}
+
+fn expected_totals(state: Model, permit: Int) -> ShownTotals {
+  requests = state.requests_under(permit)
+  ShownTotals {
+    destroyed_mg: requests.sum(request => request.taken_mg),
+    unapproved_mg: requests.sum(request => request.unapproved_mg()),
+    reserved_mg: requests.sum(request => request.reserved_mg()),
+    remaining_mg: max(state.allowance_left_mg(permit), 0),
+    is_overdrawn: state.allowance_left_mg(permit) < 0,
+  }
+}
+
 // Expects a client to be shown all that the model has of these labs, and nothing else.
 fn Server.compare(self, state: Model, client: TestClient, labs: [Int]) {
   lines = state.lines.keys().filter(line => labs.has(state.trip(line).lab))
@@ -228,6 +308,19 @@ fn Server.compare(self, state: Model, client: TestClient, labs: [Int]) {
   expect list<ShownReport>(client, "/reports") == reports.map((key, report) => {
     ShownReport { id: @ids[key], line_id: @id_of(report.line), analysis: report.analysis }
   })
+
+  requests = state.requests.filter((_, request) => lines.has(request.line))
+  expect list<ShownRequest>(client, "/requests")
+    == requests.map((key, request) => @expected_request(key, request))
+
+  for permit, id in @permit_ids {
+    reply = client.get("/permits/{id}")
+    if labs.size == @labs.size or lines.any(line => state.trip(line).permit == permit) {
+      expect json.decode<ShownTotals>(reply.json_at("sampling")) == expected_totals(state, permit)
+    } else {
+      expect reply.status() == 404
+    }
+  }
 }
 
 test "the server agrees with a plain model of two labs and two permits" (seed: Seed) {

@@ -7,30 +7,46 @@ import ./model { Action, Dispatch, Model, Tag, labels, labs, permits }
 const seeds = 24
 pub type Seed = Int where 0 <= it < seeds
 
-const actions_per_history = 200
+const actions_per_history = 400
 
 table Kind         | weight: F64 {
-  wait             | 5.0
-  send             | 14.0
+  wait             | 4.0
+  send             | 30.0
   delete_dispatch  | 2.0
-  extend           | 6.0
+  extend           | 5.0
   delete_extension | 2.0
-  send_back        | 14.0
+  send_back        | 12.0
   weigh_in         | 16.0
   match_fragment   | 4.0
-  delete_fragment  | 5.0
-  report           | 10.0
+  delete_fragment  | 4.0
+  report           | 7.0
   match_report     | 3.0
   delete_report    | 2.0
+  ask              | 24.0
+  approve          | 24.0
+  refuse           | 3.0
+  withdraw         | 3.0
+  report_sample    | 14.0
+  record_sample    | 7.0
+  record_unasked   | 2.0
 }
 
 pub fn history(seed: Seed) -> List<Action> {
   var rng = random.new(seed), state = Model {}, actions = List<Action>()
+  var refusals = Map<(Int, List<Text>), Int>()
   weights = Kind.all.map(kind => kind.weight)
   while actions.size < actions_per_history {
     at = rng.weighted(weights) else panic("the kinds have weights")
     action = draw(Kind.all[at], state, edit rng) else continue
-    if state.objections(action).is_empty() { state.apply(action) }
+    objections = state.objections(action)
+    if objections.is_empty() {
+      state.apply(action)
+    } else {
+      // Without a limit, the commonest refusals would fill the history.
+      refusals.increment((at, objections))
+      if refusals[(at, objections)] > 4 { continue }
+    }
+
     actions.push(action)
   }
 
@@ -81,9 +97,19 @@ fn some_analysis(edit rng: Rng) -> Text {
   if rng.chance(0.5) { "dna" } else { "micro-ct" }
 }
 
+// Often a modest weight, and otherwise one of the limits, or just over it.
+fn some_weight(limits: [Int], edit rng: Rng) -> Int? {
+  if rng.chance(0.5) { return rng.choice([4, 100, 250]) }
+  max((try rng.choice(limits)) + rng.below(2), 1)
+}
+
+fn limits_on(line: Int, state: Model) -> List<Int> {
+  [state.held_mg(line), state.missing_mg(line), state.allowance_left_mg(state.trip(line).permit)]
+}
+
 // Returns none if there's nothing yet to do this to.
 fn draw(kind: Kind, state: Model, edit rng: Rng) -> Action? {
-  (lines, fragments) = (state.lines.keys(), state.fragments.keys())
+  (lines, fragments, requests) = (state.lines.keys(), state.fragments.keys(), state.requests.keys())
   match kind {
     :wait => :wait(try rng.choice([1, 1, 2, 5, 11]))
     :send => {
@@ -127,7 +153,10 @@ fn draw(kind: Kind, state: Model, edit rng: Rng) -> Action? {
     }
     :report => {
       analysis = some_analysis(edit rng)
-      line = try prefer(lines, edit rng, key => state.results_owed(key).has(analysis))
+      line = try prefer(lines, edit rng, key => {
+        state.results_owed(key).has(analysis) or state.requests_on(key).any(r => r.is_open())
+      })
+
       :report(try some_tag(line, state, edit rng), analysis)
     }
     :match_report => {
@@ -137,6 +166,37 @@ fn draw(kind: Kind, state: Model, edit rng: Rng) -> Action? {
       :match_report(report, line)
     }
     :delete_report => :delete_report(try pick(state.reports.keys(), edit rng))
+    :ask => {
+      line = try prefer(
+        lines,
+        edit rng,
+        key => state.held_mg(key) > 0 and state.today <= state.due_on(key),
+      )
+      :ask(line, some_analysis(edit rng), try some_weight(limits_on(line, state), edit rng))
+    }
+    :approve => :approve(try prefer(requests, edit rng, key => {
+      state.requests[key].status is :pending | :suspended
+    }))
+    :refuse => :refuse(try prefer(requests, edit rng, key => state.requests[key].is_open()))
+    :withdraw => :withdraw(try prefer(requests, edit rng, key => state.requests[key].is_open()))
+    :report_sample => {
+      key = try prefer(requests, edit rng, at => state.requests[at].status == :approved)
+      (line, asked_mg) = (state.requests[key].line, state.requests[key].asked_mg)
+      mg = try rng.choice([asked_mg, asked_mg, asked_mg + 1, asked_mg.ceil_div(2)])
+      :report_sample(key, mg, some_day(line, state, edit rng))
+    }
+    :record_sample => {
+      key = try prefer(requests, edit rng, at => state.requests[at].approved_mg > 0)
+      request = state.requests[key]
+      limits = limits_on(request.line, state) + [request.asked_mg]
+      mg = if rng.chance(0.2) { 0 } else { try some_weight(limits, edit rng) }
+      :record_sample(key, mg, some_day(request.line, state, edit rng))
+    }
+    :record_unasked => {
+      line = try pick(lines, edit rng)
+      mg = try some_weight(limits_on(line, state), edit rng)
+      :record_unasked(line, some_analysis(edit rng), mg, some_day(line, state, edit rng))
+    }
   }
 }
 
@@ -176,6 +236,11 @@ fn Kind.results(self) -> List<Text> {
     :report => ["404", "closes"]
     :match_report => ["other_lab", "closes", "reopens"]
     :delete_report => ["reopens"]
+    :ask => ["line_closed", "past_due", "not_held", "over_allowance"]
+    :approve => ["already_decided", "past_due", "not_held", "over_allowance"]
+    :refuse | :withdraw => ["already_decided", "closes"]
+    :report_sample => ["400", "past_due", "not_held", "not_approved", "beyond_approval", "closes"]
+    :record_sample | :record_unasked => ["400", "not_held", "closes", "reopens"]
   }
 }
 
@@ -188,6 +253,9 @@ type Situation =
   | in_transit
   | unmatched_fragment
   | unmatched_report
+  | suspended
+  | taken_too_late
+  | partly_covered
 
 fn Situation.holds(self, state: Model) -> Bool {
   lines = state.lines.keys()
@@ -201,6 +269,13 @@ fn Situation.holds(self, state: Model) -> Bool {
     :in_transit => lines.any(line => state.in_transit_mg(line) > 0)
     :unmatched_fragment => state.fragments.any((_, fragment) => fragment.line is none)
     :unmatched_report => state.reports.any((_, report) => report.line is none)
+    :suspended => state.requests.any((_, request) => request.status == :suspended)
+    :taken_too_late => state.requests.any((_, request) => {
+      request.approved_mg > 0 and request.taken_on is some(day) and day > state.due_on(request.line)
+    })
+    :partly_covered => state.requests.any((_, request) => {
+      0 < request.covered_mg < min(request.approved_mg, request.taken_mg)
+    })
   }
 }
 

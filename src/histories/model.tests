@@ -62,9 +62,22 @@ pub data Line {
 }
 
 pub data Extension { line: Int, until: Int }
-pub data Receipt { mg: Int, day: Int }
-pub data Fragment { lab: Int, line: Int?, reported_mg: Int, receipt: Receipt? = none }
+pub data Part { mg: Int, day: Int }
+pub data Fragment { lab: Int, line: Int?, reported_mg: Int, receipt: Part? = none }
 pub data Report { lab: Int, line: Int?, analysis: Text }
+
+pub type Status = pending | approved | suspended | refused | withdrawn | taken
+
+pub data Request {
+  line: Int,
+  analysis: Text,
+  asked_mg: Int,
+  status: Status = :pending,
+  approved_mg: Int = 0,  // The most that its approval could ever cover.
+  covered_mg: Int = 0,   // What its approval covers now, whether that's been taken or not.
+  taken_mg: Int = 0,
+  taken_on: Int? = none,
+}
 
 pub data Model {
   today: Int = 0,
@@ -74,6 +87,7 @@ pub data Model {
   extensions: Map<Int, Extension> = Map(),
   fragments: Map<Int, Fragment> = Map(),
   reports: Map<Int, Report> = Map(),
+  requests: Map<Int, Request> = Map(),
 }
 
 // How a lab says what something is from.
@@ -92,6 +106,13 @@ pub type Action =
   | report(tag: Tag, analysis: Text)
   | match_report(report: Int, line: Int)
   | delete_report(report: Int)
+  | ask(line: Int, analysis: Text, mg: Int)
+  | approve(request: Int)
+  | refuse(request: Int)
+  | withdraw(request: Int)
+  | report_sample(request: Int, mg: Int, day: Int?)
+  | record_sample(request: Int, mg: Int, day: Int?)
+  | record_unasked(line: Int, analysis: Text, mg: Int, day: Int?)
 
 // ## What follows from it
 
@@ -118,7 +139,7 @@ pub fn Model.tolerance_mg(self, line: Int) -> Int {
   @lines[line].sent_mg * permits[@trip(line).permit].tolerance_percent / 100
 }
 
-fn Model.receipts(self, line: Int) -> List<Receipt> {
+fn Model.receipts(self, line: Int) -> List<Part> {
   @fragments.filter_map((_, fragment) => if fragment.line == line {
     fragment.receipt
   } else {
@@ -134,10 +155,55 @@ pub fn Model.in_transit_mg(self, line: Int) -> Int {
     .sum(fragment => fragment.reported_mg)
 }
 
+pub fn Request.is_open(self) -> Bool { @status is :pending | :approved | :suspended }
+
+pub fn Request.reserved_mg(self) -> Int {
+  if @status == :approved { @asked_mg } else { 0 }
+}
+
+pub fn Request.unapproved_mg(self) -> Int { max(@taken_mg - @covered_mg, 0) }
+
+pub fn Model.requests_on(self, line: Int) -> List<Request> {
+  @requests.values().filter(request => request.line == line)
+}
+
+pub fn Model.requests_under(self, permit: Int) -> List<Request> {
+  @requests.values().filter(request => @trip(request.line).permit == permit)
+}
+
+// It's negative if the permit is overdrawn.
+pub fn Model.allowance_left_mg(self, permit: Int) -> Int {
+  permits[permit].allowance_mg
+    - @requests_under(permit).sum(request => request.taken_mg + request.reserved_mg())
+}
+
+pub fn Model.destroyed_mg(self, line: Int) -> Int {
+  @requests_on(line).sum(request => request.taken_mg)
+}
+
+pub fn Model.reserved_mg(self, line: Int) -> Int {
+  @requests_on(line).sum(request => request.reserved_mg())
+}
+
+// What the lab has, and isn't already to sample.
+pub fn Model.held_mg(self, line: Int) -> Int {
+  @missing_mg(line) - @in_transit_mg(line) - @reserved_mg(line)
+}
+
+fn Model.samples(self, line: Int) -> List<Request> {
+  @requests_on(line).filter(request => request.taken_mg > 0)
+}
+
+// All that's been weighed in or destroyed.
+fn Model.accounted(self, line: Int) -> List<Part> {
+  @receipts(line)
+    + @samples(line).filter_map(sample => Part { mg: sample.taken_mg, day: try sample.taken_on })
+}
+
 pub fn Model.missing_mg(self, line: Int) -> Int { @missing_mg_on(line, @today) }
 
 fn Model.missing_mg_on(self, line: Int, day: Int) -> Int {
-  @lines[line].sent_mg - @receipts(line).filter(part => part.day <= day).sum(part => part.mg)
+  @lines[line].sent_mg - @accounted(line).filter(part => part.day <= day).sum(part => part.mg)
 }
 
 fn Model.is_short_on(self, line: Int, day: Int) -> Bool {
@@ -156,17 +222,23 @@ pub fn Model.time(self, line: Int) -> Text {
     return if @today <= @due_on(line) { "away" } else { "overdue" }
   }
 
-  if @receipts(line).all(part => part.day <= @due_on(line)) { "in_time" } else { "late" }
+  if @accounted(line).all(part => part.day <= @due_on(line)) { "in_time" } else { "late" }
+}
+
+pub fn Model.promised(self, line: Int) -> List<Text> {
+  Set.of(@lines[line].promised + @samples(line).map(sample => sample.analysis)).keys().sorted()
 }
 
 pub fn Model.results_owed(self, line: Int) -> List<Text> {
-  @lines[line].promised.filter(analysis => {
+  @promised(line).filter(analysis => {
     not @reports.any((_, report) => report.line == line and report.analysis == analysis)
   })
 }
 
 fn Model.is_settled(self, line: Int) -> Bool {
-  @weight(line) == "balanced" and @results_owed(line).is_empty()
+  @weight(line) == "balanced"
+    and @results_owed(line).is_empty()
+    and not @requests_on(line).any(request => request.is_open())
 }
 
 fn Model.match_tag(self, tag: Tag, is_waiting: fn(Int) -> Bool) -> Int? {
@@ -204,6 +276,7 @@ pub fn Model.objections(self, action: Action) -> List<Text> {
     :delete_dispatch(dispatch) => {
       used = @fragments.filter_map((_, fragment) => fragment.line)
         + @reports.filter_map((_, report) => report.line)
+        + @requests.map((_, request) => request.line)
       those_that_hold([("in_use", used.any(line => @lines[line].dispatch == dispatch))])
     }
     :extend(permit, specimens, until) => {
@@ -234,8 +307,52 @@ pub fn Model.objections(self, action: Action) -> List<Text> {
       those_that_hold([("403", @fragments[fragment].receipt is not none and not by_curator)])
     :match_report(report, line) =>
       those_that_hold([("other_lab", @reports[report].lab != @trip(line).lab)])
+    :ask(line, _, mg) => @objections_to_request(line, mg)
+    :approve(key) => {
+      request = @requests[key]
+      if request.status is not (:pending | :suspended) { return ["already_decided"] }
+      @objections_to_request(request.line, request.asked_mg)
+    }
+    :refuse(request) => those_that_hold([
+      ("already_decided", @requests[request].status is not (:pending | :suspended)),
+    ])
+    :withdraw(request) => those_that_hold([("already_decided", not @requests[request].is_open())])
+    :report_sample(key, mg, given) => {
+      (request, day) = (@requests[key], given else @today)
+      @objections_to_sample(request.line, mg - request.taken_mg, day) + those_that_hold([
+        ("past_due", day > @due_on(request.line)),
+        ("not_approved", request.status != :approved),
+        ("beyond_approval", mg > request.asked_mg),
+      ])
+    }
+    :record_sample(key, mg, day) => {
+      request = @requests[key]
+      @objections_to_sample(request.line, mg - request.taken_mg, @sample_day(key, day))
+    }
+    :record_unasked(line, _, mg, day) => @objections_to_sample(line, mg, day else @today)
     :wait(_) | :delete_extension(_) | :delete_report(_) => []
   }
+}
+
+fn Model.objections_to_request(self, line: Int, mg: Int) -> List<Text> {
+  those_that_hold([
+    ("line_closed", @is_settled(line)),
+    ("past_due", @today > @due_on(line)),
+    ("not_held", mg > @held_mg(line)),
+    ("over_allowance", mg > @allowance_left_mg(@trip(line).permit)),
+  ])
+}
+
+// These apply to the curator too.
+fn Model.objections_to_sample(self, line: Int, more_mg: Int, day: Int) -> List<Text> {
+  those_that_hold([
+    ("400", day < @trip(line).sent_on or day > @today),
+    ("not_held", @destroyed_mg(line) + more_mg > @lines[line].sent_mg),
+  ])
+}
+
+fn Model.sample_day(self, request: Int, given: Int?) -> Int {
+  given else @requests[request].taken_on else @today
 }
 
 fn Model.receipt_day(self, fragment: Int, given: Int?) -> Int {
@@ -277,7 +394,7 @@ pub fn Model.apply(edit self, action: Action) {
       @fragments.put(@new_key(), Fragment { lab: tag.lab, line, reported_mg })
     }
     :weigh_in(fragment, mg, day) => {
-      @fragments[fragment].receipt = Receipt { mg, day: @receipt_day(fragment, day) }
+      @fragments[fragment].receipt = Part { mg, day: @receipt_day(fragment, day) }
     }
     :match_fragment(fragment, line) => @fragments[fragment].line = line
     :delete_fragment(fragment, _) => @fragments.retain((key, _) => key != fragment)
@@ -287,10 +404,43 @@ pub fn Model.apply(edit self, action: Action) {
     }
     :match_report(report, line) => @reports[report].line = line
     :delete_report(report) => @reports.retain((key, _) => key != report)
+    :ask(line, analysis, asked_mg) =>
+      @requests.put(@new_key(), Request { line, analysis, asked_mg })
+    :approve(request) => @decide(request, :approved, @requests[request].asked_mg)
+    :refuse(request) => @decide(request, :refused, 0)
+    :withdraw(request) => @decide(request, :withdrawn, 0)
+    :report_sample(request, mg, day) | :record_sample(request, mg, day) => @sample(request, mg, day)
+    :record_unasked(line, analysis, mg, day) => {
+      request = @new_key()
+      @requests.put(request, Request { line, analysis, asked_mg: mg })
+      @sample(request, mg, day)
+    }
   }
 
   for line in @lines.keys() {
     closed_on = @lines[line].closed_on else @today
     @lines[line].closed_on = if @is_settled(line) { closed_on } else { none }
+  }
+}
+
+fn Model.decide(edit self, key: Int, status: Status, approved_mg: Int) {
+  @requests[key] = Request { ..@requests[key], status, approved_mg, covered_mg: approved_mg }
+}
+
+fn Model.sample(edit self, key: Int, mg: Int, given: Int?) {
+  (was, day) = (@requests[key], @sample_day(key, given))
+  permit = @trip(was.line).permit
+
+  // Take the request out of the count, to see what the permit has left for it.
+  @requests[key] = Request { ..was, status: :taken, taken_mg: 0, taken_on: day }
+  cover_mg = @allowance_left_mg(permit).clamp(was.covered_mg, was.approved_mg)
+  @requests[key].covered_mg = if day <= @due_on(was.line) { min(cover_mg, mg) } else { 0 }
+  @requests[key].taken_mg = mg
+
+  if @allowance_left_mg(permit) >= 0 { return }
+  for other, request in copy @requests {
+    if request.status == :approved and @trip(request.line).permit == permit {
+      @requests[other] = Request { ..request, status: :suspended, covered_mg: 0 }
+    }
   }
 }
