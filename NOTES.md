@@ -66,7 +66,9 @@ SPEC.md is silent on these. Each says what the program does until the owner deci
 - Permits and dispatches can't be edited. A permit can be deleted until it has a dispatch, and a
   dispatch until one of its lines has a request, a fragment or a report.
 - A researcher sees the terms, the specimens and the sampling totals of each permit under which
-  their lab was sent something, but no other lab's lines or requests.
+  their lab was sent something, but no other lab's lines or requests. Ids run in order across
+  all labs, so their gaps show how many rows others have added. And a label that goes unmatched can show
+  that some permit names it as a specimen.
 - A body has at most 2 MiB and 2,000 specimens or fragments, a line lists at most 50 results, findings
   have at most 20,000 bytes, a weight is at most 1,000 tonnes, and `max_days_away` at most 36,500. A lab
   may have 2,000 requests under a permit, 20,000 fragments in transit and 100,000 reports.

@@ -1,8 +1,9 @@
 import keys
 import server/access_test { Customer }
 import server/request_search
-import server/scenarios { Reply }
+import server/scenarios { Reply, anonymous }
 import server/test_db
+import server/two_worlds
 import ./helpers {
   Lab, Loan, Terms, assign_to, correct_sample, curator, decide, lend, send, with_server,
 }
@@ -61,6 +62,44 @@ fn set_up_lab(name: Str) -> Customer {
 test "each route keeps labs apart" {
   set_time_limit(10m)
   access_test.run(with_server, set_up_lab, read_rows: test_db.rows)
+}
+
+// A lab's work on a specimen. Whatever the arguments, it adds as many rows and uses as much of the
+// allowance, since other labs may learn those from the gaps in their ids and the permit's totals.
+fn study(lab: Lab, permit_id: Int, specimen: Str, month: Str, mg: Int) -> Reply {
+  sent = send(permit_id, lab, [specimen])
+  line_ids: List<Int> = [sent.int_at("lines.0.id")]
+  loan = Loan { lab, permit_id, dispatch_id: sent.int_at("id"), line_ids }
+  replies = [
+    loan.extend([specimen], "{month}-01"),
+    lab.report_sample(loan.get_approval(mg), 100),
+    loan.ask(mg),
+    lab.send_back([("{specimen}a", mg), ("bag {mg}", mg)]),
+    lab.return_piece(specimen, mg),
+    lab.report(specimen, "test-{mg}"),
+  ]
+
+  expect replies.all(reply => reply.status() is 200 | 201)
+  sent
+}
+
+test "a lab can't tell what another has had or done under the permit that they share" {
+  set_time_limit(10m)
+  two_worlds.run(with_server, worlds => {
+    loan = Loan(Terms { specimens: ["SK 1", "SK 2", "SK 3", "SK 4"] })
+    other = Lab("Leipzig")
+    _ = worlds.secretly_either(
+      owner: other.researcher,
+      outsiders: [loan.lab.researcher, anonymous()],
+      () => study(other, loan.permit_id, "SK 3", "2027-05", 200),
+      () => study(other, loan.permit_id, "SK 4", "2027-08", 700),
+    )
+
+    // These are the writes whose replies could depend on the other lab's rows.
+    _ = (loan.ask(900), loan.ask(901))
+    _ = (loan.lab.send_back([("SK 3a", 100), ("SK 4a", 100)]), loan.lab.report("SK 3", "dna"))
+    worlds.also_get(["/lines?lab_id={other.id}", "/requests?permit_id={loan.permit_id}"])
+  })
 }
 
 // The search replays and varies a set-up's requests. This one sends every write, or the search
