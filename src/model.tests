@@ -1,5 +1,6 @@
 // Runs generated histories of one loan on the server and on a plain model, which is written from
-// the rules in NOTES.md and README.md, and calls none of the server's code.
+// the rules in NOTES.md and README.md, and calls none of the server's code. These are short, and
+// one that fails is shrunk. The long ones, with every kind of action, are in histories/.
 import keys
 import server/scenarios
 import ./helpers { Loan, correct_sample, curator, decide, with_server }
