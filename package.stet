@@ -8,5 +8,8 @@ limits src/main.stet
   // One file says which rows a statement can reach.
   only src/access may use server/tables
 
+  // A handler takes a Member or a Curator, since the library's callers don't check a token again.
+  only src/access may use http.SignedIn.admit, http.Staff.admit, http.MaybeStaff.admit, http.IfSignedIn.admit, verbs.HasRole.admit
+
   // A permit's requests belong to several labs, and are changed together.
   only src/ledgers may use db.unchecked, src/access.Member.requests_of_all_labs

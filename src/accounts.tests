@@ -29,3 +29,57 @@ test "a curator whose token is revoked during a request can't give themselves an
     expect outcomes == ["401", "204"]
   })
 }
+
+const members_writes: List<Text> = [
+  "POST /requests",
+  "POST /requests/1/withdraw",
+  "POST /requests/1/sample",
+  "POST /returns",
+  "DELETE /fragments/1",
+  "POST /reports",
+]
+
+const curators_writes: List<Text> = [
+  "POST /labs",
+  "POST /accounts",
+  "POST /accounts/2/token",
+  "DELETE /accounts/2/token",
+  "POST /permits",
+  "DELETE /permits/1",
+  "POST /dispatches",
+  "DELETE /dispatches/1",
+  "POST /extensions",
+  "DELETE /extensions/1",
+  "POST /requests/1/approve",
+  "POST /requests/1/refuse",
+  "PUT /requests/1/sample",
+  "POST /lines/1/samples",
+  "PUT /fragments/1/receipt",
+  "PUT /fragments/1/line",
+  "PUT /reports/1/line",
+  "DELETE /reports/1",
+]
+
+// A caller is refused before their body is read, so one body does for every route.
+test "no write goes ahead once its token has been revoked or replaced" {
+  (is_curator, ending) = (each(true, false), each("DELETE", "POST"))
+  writes = if is_curator { members_writes + curators_writes } else { members_writes }
+  with_server(() => {
+    lab = helpers.Lab("Wits")
+    id = if is_curator { add_deputy() } else { lab.account_id }
+    client = slow_client(id)
+    (outcomes, ended) = tasks.all(
+      () => tasks.map(writes, write => {
+        (method, some(path)) = write.cut(' ') else panic("a write has a path")
+        outcome(client.call(method, path, `{        }`))
+      }),
+      () => {
+        wait(500ms)
+        curator().call(ending, "/accounts/{id}/token", "")
+      },
+    )
+
+    expect ended.status() == if ending == "POST" { 201 } else { 204 }
+    expect outcomes == writes.map(_ => Text("401"))
+  })
+}
