@@ -35,6 +35,8 @@ SPEC.md is silent on these. Each says what the program does until the owner deci
 5. A fragment or a report is never credited to a line by guesswork. If its label fits no line, or
    fits several with no single one waiting for it, the curator decides.
 6. A lab sees and reports on only its own lines. Only the curator issues, approves and weighs in.
+7. A token is checked in the same transaction as the work that it asks for, so a request that was
+   under way can't undo a revocation, or start its work after one.
 
 ## Other rules
 - Days are South African days, and a due date is itself in time.

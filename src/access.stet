@@ -19,23 +19,44 @@ pub type Role = researcher | curator
 pub Role is Json
 pub Role is Row
 
-pub type Curator = Staff<Text>
+// What a request signed in with. The admin's token isn't stored, so it has no hash.
+pub type Login { account_id: Int, token_hash: [u8; 32]? }
+
+pub type Router = http.Router<Login>
 
 // A curator or a researcher. A researcher reaches only their own lab's rows.
 pub check Member { pub readonly lab_id: Int? }  // A curator has no lab.
 
 data Affiliation is Row { lab_id: Int? }
 
-pub Member is verbs.Caller<Text> {
+// The token may have been revoked or replaced since the request signed in, so this looks it up
+// again in the handler's own transaction.
+fn current_member(by: SignedIn<Login>, edit tx: Tx) -> Member {
+  account = tx.one<Affiliation>("""
+    select lab_id from {Accounts.readable(by.owner())}
+    where token_hash is not distinct from {by.id.token_hash}
+    """)
+    else fail error.new(401, "That token no longer works.")
+
+  Member { lab_id: account.lab_id }
+}
+
+pub Member is verbs.Caller<Login> {
   checks = ["member"]
-  fn admit(take by: SignedIn<Text>, _: (), edit tx: Tx) -> Member {
-    account = tx.one<Affiliation>("select lab_id from {Accounts.readable(by.owner())}")
-      else fail error.forbidden()
-    Member { lab_id: account.lab_id }
-  }
+  fn admit(take by: SignedIn<Login>, _: (), edit tx: Tx) -> Member { current_member(by, edit tx) }
 }
 
 pub fn Member.is_curator(self) -> Bool { @lab_id is none }
+
+pub check Curator { staff: Staff<Login> }
+
+pub Curator is verbs.Caller<Login> {
+  checks = ["member"]
+  fn admit(take by: Staff<Login>, _: (), edit tx: Tx) -> Curator {
+    _ = current_member(http.caller_of_staff(by), edit tx)
+    Curator { staff: by }
+  }
+}
 
 pub fn as_member(_: Curator) -> Member { Member { lab_id: none } }
 
@@ -44,20 +65,23 @@ pub const admin_id = 1
 
 data TokenOwner is Row { id: Int, role: Role }
 
+fn account_name(login: Login) -> Text { "{login.account_id}" }
+
 // The admin's token is a setting. Every other is stored, as its hash.
-pub fn sign_in(request: http.SignInRequest, admin_token: keys.Key) -> auth.SignIn<Text> {
+pub fn sign_in(request: http.SignInRequest, admin_token: keys.Key) -> auth.SignIn<Login> {
   proof = auth.verify_key("ADMIN_TOKEN", request.bearer(), admin_token) catch e {
     return auth.key_unavailable(e)
   }
 
   if proof is not none {
-    return auth.by_proof_lookup(proof, _ => :found("{admin_id}", Int(Role.curator)))
+    admin = Login { account_id: admin_id, token_hash: none }
+    return auth.by_proof_lookup_with_id(proof, _ => :found(admin, Int(Role.curator)), account_name)
   }
 
-  auth.by_hash(request.bearer(), hash => {
+  auth.by_hash_with_id(request.bearer(), hash => {
     owner = Accounts.whole().find_by_token<TokenOwner>("token_hash", hash) else return :unknown
-    :found("{owner.id}", Int(owner.role))
-  })
+    :found(Login { account_id: owner.id, token_hash: hash }, Int(owner.role))
+  }, account_name)
 }
 
 // ## Tables
@@ -72,7 +96,7 @@ Accounts is tables.OfMember {
 }
 
 pub fn all_accounts(curator: Curator) -> sql.Writable<Accounts, sql.Everyone> {
-  Accounts.whole().for_staff(curator)
+  Accounts.whole().for_staff(curator.staff)
 }
 
 pub Accounts is row_ids.Table {

@@ -12,7 +12,7 @@ import ./access { Accounts, Curator, Role }
 import ./fields { Name, Paging }
 import ./labs
 
-pub fn add_routes(edit router: http.Router<Text>) {
+pub fn add_routes(edit router: access.Router) {
   router.change("POST /accounts", add_account)
   router.query("GET /accounts", list_accounts)
 

@@ -18,7 +18,7 @@ import ./rules/deadlines
 import ./rules/labels
 import ./rules/weights { Weight }
 
-pub fn add_routes(edit router: http.Router<Text>) {
+pub fn add_routes(edit router: access.Router) {
   router.change("POST /dispatches", add_dispatch)
   router.query("GET /dispatches", list_dispatches)
   router.change("DELETE /dispatches/:id", delete_dispatch)

@@ -15,7 +15,7 @@ import ./permits { Permit }
 import ./rules/deadlines { Trip }
 import ./rules/labels
 
-pub fn add_routes(edit router: http.Router<Text>) {
+pub fn add_routes(edit router: access.Router) {
   router.change("POST /extensions", extend)
   router.query("GET /extensions", list_extensions)
   router.change("DELETE /extensions/:id", delete_extension)

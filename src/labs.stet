@@ -9,7 +9,7 @@ import server/verbs { Verbs }
 import ./access { Curator, Labs, Member }
 import ./fields { Name, Paging }
 
-pub fn add_routes(edit router: http.Router<Text>) {
+pub fn add_routes(edit router: access.Router) {
   router.change("POST /labs", add_lab)
   router.query("GET /labs", list_labs)
 }

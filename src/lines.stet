@@ -13,7 +13,7 @@ import ./fields { Paging }
 import ./rules/deadlines { Deadline }
 import ./rules/obligations { Account, Balance, Timing }
 
-pub fn add_routes(edit router: http.Router<Text>) {
+pub fn add_routes(edit router: access.Router) {
   router.query("GET /lines", list_lines)
   router.query("GET /lines/:id", show_line)
 }

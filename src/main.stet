@@ -22,7 +22,7 @@ import ./reports
 import ./returns
 import ./sampling
 
-fn add_routes(edit router: http.Router<Text>) {
+fn add_routes(edit router: access.Router) {
   accounts.add_routes(edit router)
   labs.add_routes(edit router)
   permits.add_routes(edit router)

@@ -2,7 +2,6 @@
 import json { Json }
 import time { Date }
 import server/db { Page, Tx }
-import server/http
 import server/verbs { Verbs }
 import ./access { Member }
 import ./calendar
@@ -10,7 +9,7 @@ import ./fields { Paging }
 import ./labs { Lab }
 import ./lines { Line }
 
-pub fn add_routes(edit router: http.Router<Text>) { router.query("GET /owed", list_debts) }
+pub fn add_routes(edit router: access.Router) { router.query("GET /owed", list_debts) }
 
 data Debt {
   lab_id: Int,

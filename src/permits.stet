@@ -16,7 +16,7 @@ import ./rules/deadlines { Days }
 import ./rules/labels
 import ./rules/weights { Milligrams, Tolerance }
 
-pub fn add_routes(edit router: http.Router<Text>) {
+pub fn add_routes(edit router: access.Router) {
   router.change("POST /permits", add_permit)
   router.query("GET /permits", list_permits)
   router.query("GET /permits/:id", show_permit)

@@ -15,7 +15,7 @@ import ./labs
 import ./lines
 import ./search
 
-pub fn add_routes(edit router: http.Router<Text>) {
+pub fn add_routes(edit router: access.Router) {
   router.change("POST /reports", add_report)
   router.query("GET /reports", list_reports)
   router.change("PUT /reports/:id/line", assign)

@@ -17,7 +17,7 @@ import ./lines
 import ./rules/weights { Weight }
 import ./search
 
-pub fn add_routes(edit router: http.Router<Text>) {
+pub fn add_routes(edit router: access.Router) {
   router.change("POST /returns", report_return)
   router.query("GET /fragments", list_fragments)
   router.change("PUT /fragments/:id/receipt", receive)

@@ -17,7 +17,7 @@ import ./lines { Line }
 import ./rules/allowance { Ledger, Refusal, Status }
 import ./rules/weights { Milligrams, Weight }
 
-pub fn add_routes(edit router: http.Router<Text>) {
+pub fn add_routes(edit router: access.Router) {
   router.change("POST /requests", ask)
   router.query("GET /requests", list_requests)
   router.change("POST /requests/:id/approve", approve)
