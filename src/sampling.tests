@@ -157,3 +157,15 @@ test "only the curator records a sample that was never asked for, even past the 
     expect outcome(loan.ask(1)) == "over_allowance"
   })
 }
+
+test "sending a correction twice doesn't make an overrun approved" {
+  with_server(() => {
+    loan = Loan()
+    id = loan.get_approval(600)
+    _ = (loan.lab.report_sample(id, 60), loan.get_approval(800))
+    for _ in 0..2 {
+      expect correct_sample(id, 600).int_at("unapproved_mg") == 400
+      expect curator().get("/requests?status=suspended").int_at("items.size") == 1
+    }
+  })
+}
