@@ -296,6 +296,25 @@ pub fn Ledger.record(edit self, id: Int, taken_mg: Milligrams, taken_on: Date, d
   @suspend_if_overdrawn()
 }
 
+// Recording the same sample a second time never changes how much of it is unapproved. Nothing calls
+// this. It's here to be proved.
+pub fn is_repeatable(
+  take ledger: Ledger,
+  id: Int,
+  mg: Milligrams,
+  day: Date,
+  due_on: Date,
+) -> Bool {
+  require ledger.requests.has(id)
+
+  claim result
+
+  ledger.record(id, mg, day, due_on)
+  first_mg = ledger.requests[id].unapproved_mg
+  ledger.record(id, mg, day, due_on)
+  ledger.requests[id].unapproved_mg == first_mg
+}
+
 // How much a request's approval can still cover. That may be less than its weight, since what a
 // report or a suspension gave back may have been approved for another request.
 fn Ledger.cover_for(self, id: Int) -> Milligrams {
