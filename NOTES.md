@@ -10,8 +10,9 @@ SPEC.md is silent on these. Each says what the program does until the owner deci
   permit. If the approvals that are still open then no longer fit, all of them are suspended.
 - **Does an approval still cover a sample once it's been reported or suspended?** In part. When the
   curator records the sample, it keeps the cover that it had, and gets more, up to the weight that was
-  approved, only from what the permit has left. So recording it again can lower what's unapproved, if
-  allowance has come free since, even by the suspensions that the first recording caused.
+  approved, only from what the permit has left. A correction also leaves room for the suspended
+  approvals. So recording a sample again lowers what's unapproved only if something else has changed,
+  such as a withdrawal. The alternative is that a report ends its approval for good.
 - **Does an extension change a sample that's already recorded?** No, whether it's granted or deleted.
   A sample is judged by the due date that its line had when it was last reported or recorded.
 - **Can lost material be written off?** No. Its line stays open, and the lab goes on owing it.

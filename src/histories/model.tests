@@ -433,7 +433,9 @@ fn Model.sample(edit self, key: Int, mg: Int, given: Int?) {
 
   // Take the request out of the count, to see what the permit has left for it.
   @requests[key] = Request { ..was, status: :taken, taken_mg: 0, taken_on: day }
-  cover_mg = @allowance_left_mg(permit).clamp(was.covered_mg, was.approved_mg)
+  suspended = @requests_under(permit).filter(request => request.status == :suspended)
+  kept_mg = if was.status == :taken { suspended.sum(request => request.asked_mg) } else { 0 }
+  cover_mg = (@allowance_left_mg(permit) - kept_mg).clamp(was.covered_mg, was.approved_mg)
   @requests[key].covered_mg = if day <= @due_on(was.line) { min(cover_mg, mg) } else { 0 }
   @requests[key].taken_mg = mg
 

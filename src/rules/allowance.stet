@@ -55,6 +55,11 @@ spec fn still_to_take(ledger: Ledger) -> Int {
     .sum(request => if request.status == :approved { request.weight_mg } else { 0 })
 }
 
+spec fn on_hold(ledger: Ledger) -> Int {
+  ledger.requests.values()
+    .sum(request => if request.status == :suspended { request.weight_mg } else { 0 })
+}
+
 spec fn approved_total(ledger: Ledger) -> Int {
   destroyed(ledger) - destroyed_unapproved(ledger) + still_to_take(ledger)
 }
@@ -125,6 +130,12 @@ pub fn Ledger.destroyed_mg(self) -> i128 { maps.sum(@requests, request => reques
 pub fn Ledger.unapproved_mg(self) -> i128 { maps.sum(@requests, request => request.unapproved_mg) }
 
 pub fn Ledger.reserved_mg(self) -> i128 { maps.sum(@requests, request => request.reserved_mg()) }
+
+fn Ledger.suspended_mg(self) -> i128 {
+  claim result == on_hold(self) and result >= 0
+
+  maps.sum(@requests, request => if request.status == :suspended { request.weight_mg } else { 0 })
+}
 
 pub fn Ledger.is_overdrawn(self) -> Bool { @destroyed_mg() + @reserved_mg() > @terms.allowance_mg }
 
@@ -253,6 +264,8 @@ pub fn Ledger.record(edit self, id: Int, taken_mg: Milligrams, taken_on: Date, d
 
   claim @requests[id].status == :taken and @requests[id].taken_mg == taken_mg
   claim @requests[id].taken_on == taken_on
+  claim @requests[id].weight_mg == asked.weight_mg
+    and @requests[id].was_approved == asked.was_approved
   claim if is_within_allowance(old self) { is_within_allowance(self) }
   claim if not has_approval { @requests[id].unapproved_mg == taken_mg }
 
@@ -261,16 +274,23 @@ pub fn Ledger.record(edit self, id: Int, taken_mg: Milligrams, taken_on: Date, d
     @requests[id].unapproved_mg == beyond_request
   }
 
-  // A correction keeps the cover that the sample had, and gets more only while the permit has room.
+  // A correction keeps the cover that the sample had, and gets more only while the permit has room
+  // for that and for the suspended approvals.
   claim if has_approval and asked.status == :taken {
-    @requests[id].unapproved_mg
-      == max(beyond_request, min(overdraft, taken_mg - (asked.taken_mg - asked.unapproved_mg)))
+    @requests[id].unapproved_mg == max(
+      beyond_request,
+      min(overdraft + on_hold(old self), taken_mg - (asked.taken_mg - asked.unapproved_mg)),
+    )
   }
 
   // A suspended approval holds nothing, so it covers only what the permit still has room for.
   claim if has_approval and asked.status == :suspended and is_within_approval(asked) {
     @requests[id].unapproved_mg == max(beyond_request, taken_mg - max(room(old self), 0))
   }
+
+  // What it frees by suspending approvals stays on hold for them.
+  claim room(self) - on_hold(self)
+    == -overdraft - on_hold(old self) + if asked.status == :suspended { asked.weight_mg } else { 0 }
 
   claim if overdraft > 0 {
     suspends_others(old self, self, id)
@@ -286,13 +306,22 @@ pub fn Ledger.record(edit self, id: Int, taken_mg: Milligrams, taken_on: Date, d
   }
 
   request = @requests[id]
+  prove on_hold(self) >= 0
   covered_mg = if taken_on <= due_on { @cover_for(id) } else { 0 }
   unapproved_mg = max(taken_mg - covered_mg, 0)
   @requests[id] = Request { ..request, status: :taken, taken_mg, unapproved_mg, taken_on }
   prove room(self) == -overdraft
+  prove on_hold(self)
+    == on_hold(old self) - if asked.status == :suspended { asked.weight_mg } else { 0 }
   prove approved_total(self)
     == approved_total(old self) - (held - asked.unapproved_mg) + (taken_mg - unapproved_mg)
   prove destroyed_unapproved(self) >= unapproved_mg
+  prove 0 <= still_to_take(self) <= still_to_take(old self)
+  prove if is_within_allowance(old self) and unapproved_mg == 0 and overdraft > 0 {
+    still_to_take(old self) == 0
+  }
+
+  prove every _, was in old @requests { was.status != :approved or still_to_take(old self) > 0 }
   @suspend_if_overdrawn()
 }
 
@@ -307,7 +336,11 @@ pub fn is_repeatable(
 ) -> Bool {
   require ledger.requests.has(id)
 
-  claim result
+  claim if is_within_approval((old ledger).requests[id]) { result }
+
+  prove if ledger.requests[id].status == :suspended {
+    on_hold(ledger) >= ledger.requests[id].weight_mg
+  }
 
   ledger.record(id, mg, day, due_on)
   first_mg = ledger.requests[id].unapproved_mg
@@ -324,7 +357,10 @@ fn Ledger.cover_for(self, id: Int) -> Milligrams {
   if not request.was_approved { return 0 }
 
   own_mg = request.reserved_mg() + request.taken_mg
-  left_by_others_mg = @terms.allowance_mg - (@destroyed_mg() + @reserved_mg() - own_mg)
+  var left_by_others_mg = @terms.allowance_mg - (@destroyed_mg() + @reserved_mg() - own_mg)
+
+  // A sample that's already recorded may be what suspended the others, and mustn't gain by that.
+  if request.status == :taken { left_by_others_mg -= @suspended_mg() }
   Int(min(request.weight_mg, max(own_mg - request.unapproved_mg, left_by_others_mg)))
 }
 
@@ -377,6 +413,7 @@ fn Ledger.suspend_if_overdrawn(edit self) {
   claim @terms == old @terms
   claim destroyed(self) == destroyed(old self)
   claim destroyed_unapproved(self) == destroyed_unapproved(old self)
+  claim on_hold(self) + still_to_take(self) == on_hold(old self) + still_to_take(old self)
   claim still_to_take(self) == if room(old self) < 0 { 0 } else { still_to_take(old self) }
   claim every id: Int {
     @requests.get(id)

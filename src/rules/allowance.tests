@@ -70,13 +70,16 @@ test "a reported sample keeps its cover when someone else overdraws the permit" 
   expect ledger.requests[0].unapproved_mg == 50
 }
 
-test "recording a sample again covers more of it, if allowance has come free since" {
+test "recording a sample again covers more of it only once the suspended approvals have ended" {
   var ledger = pending([600, 800])
   ledger.approve(0)
   ledger.report(0, 60, day)
   ledger.approve(1)
   ledger.record(0, 600, day, due_on: day)
   expect ledger.requests[0].unapproved_mg == 400 and ledger.requests[1].status == :suspended
+  ledger.record(0, 600, day, due_on: day)
+  expect ledger.requests[0].unapproved_mg == 400
+  ledger.withdraw(1)
   ledger.record(0, 600, day, due_on: day)
   expect ledger.requests[0].unapproved_mg == 0 and ledger.is_sound()
 }
