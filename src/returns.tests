@@ -138,3 +138,23 @@ test "of two trips to one lab, a fragment goes to the one that's short, or to th
       == loan.line_ids[0]
   })
 }
+
+test "a raised number or an accent tells one specimen from another" {
+  with_server(() => {
+    specimens: List<Text> = ["SK 9 M¹", "O 5", "Ö 5"]
+    lab = Lab("Wits")
+    permit_id = Terms { specimens }.post().int_at("id")
+    expect outcome(send(permit_id, lab, ["SK 9 M²"])) == "not_on_permit"
+
+    _ = send(permit_id, lab, specimens)
+    for (label, line_id) in [
+      ("sk9 m¹", "1"),
+      ("SK 9 M²", "null"),
+      ("SK 9 M₁", "null"),
+      ("O\u{308} 5", "3"),
+    ] {
+      expect lab.send_back([(label, 100)]).json_at("items.0.line_id") == line_id
+      expect lab.report(label, "dna").json_at("line_id") == line_id
+    }
+  })
+}
