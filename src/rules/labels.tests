@@ -7,6 +7,27 @@ expect key(" -. ") == ""
 
 test "a key is its own key" (label: Text) { expect key(key(label)) == key(label) }
 
+fn visible_chars() -> List<Char> {
+  List
+    .filled_by(0x11_0000, code => u32(code))
+    .filter_map(code => Char.of(code))
+    .filter(c => unicode.is_printable(c) and not unicode.is_default_ignorable(c))
+}
+
+test "every letter, number and accent tells two labels apart, and nothing else but a slash does" {
+  for c in visible_chars() {
+    counts = c == '/' or unicode.category(c).label[0] is 'L' | 'N' | 'M'
+    expect (key("M{c}") != key("M")) == counts
+  }
+}
+
+test "a key doesn't depend on case, or on how an accent was typed" {
+  for c in visible_chars() {
+    label = "M{c} 1"
+    expect key(unicode.nfd(label)) == key(label) and key(unicode.lower(label)) == key(label)
+  }
+}
+
 expect readings("SK 847") == ["sk847"]
 expect readings("SK 847 A") == ["sk847a", "sk847"]
 expect readings("SK 847a/2") == ["sk847a/2", "sk847a", "sk847"]
