@@ -46,8 +46,9 @@ SPEC.md is silent on these. Each says what the program does until the owner deci
 - A specimen can't leave, under any permit, while an earlier line of it is short of weight. Only the
   receipts and samples that are dated up to the day of the dispatch count, so it may leave again on
   the day that it's back. A part that's to travel separately needs a catalogue number of its own.
-- Labels are compared without case, spaces or punctuation, except for a slash and for a break
-  between two numbers. A fragment is labelled with its specimen's number, and then one letter after
+- Labels are compared without case, spaces, punctuation or symbols, except for a slash and for a break
+  between two numbers. Accents count, and so does a number's form: M1, M¹ and M₁ all differ.
+- A fragment is labelled with its specimen's number, and then one letter after
   a digit, a slash and anything, or both. A label that some permit names is always that specimen.
   Of several numbers that permits name and that a label could be from, it's the longest.
 - Only the curator's weighing counts as returned. The lab's weight is kept beside it, and is shown

@@ -231,5 +231,14 @@ pub Migrations is db.Schema {
         and not exists (select from extension where line_id = new.line_id and until > new.until)
         """,
     ),
+    db.step(
+      "line_follows_specimen_key",
+      """
+        alter table line
+          drop constraint line_permit_id_specimen_key_fkey,
+          add constraint line_permit_id_specimen_key_fkey
+            foreign key (permit_id, specimen_key) references specimen on update cascade
+        """,
+    ),
   ]
 }

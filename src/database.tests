@@ -72,3 +72,21 @@ test "the database refuses an extension of an earlier trip, or one that adds no 
     }
   })
 }
+
+test "a specimen that an earlier build stored under another key is still found by its label" {
+  with_server(() => {
+    (lab, specimens) = (helpers.Lab("Wits"), ["SK 9 M", "O 5", "Ö 5"].map(label => Text(label)))
+    _ = send(helpers.Terms { specimens }.post().int_at("id"), lab, specimens)
+    for (key, label) in [("sk9m", "SK 9 M¹"), ("o5", "O\u{308} 5")] {
+      expect is_saved("update specimen set label = {label} where key = {key}")
+    }
+
+    scenarios.kill()
+    scenarios.start([])
+    expect lab.report("SK 9 M¹", "dna").int_at("line_id") == 1
+    expect lab.report("Ö 5", "dna").int_at("line_id") == 3
+
+    permit_id = helpers.Terms { number: "SAHRA 2", specimens: ["SK 9 M¹"] }.post().int_at("id")
+    expect helpers.outcome(send(permit_id, lab, ["SK 9 M¹"])) == "still_away"
+  })
+}

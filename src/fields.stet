@@ -1,14 +1,14 @@
 // The kinds of value that several routes read, with their limits.
 import time { Date }
+import unicode
 import server/owned
-import ./rules/labels
 
 pub type Name = Text
   where not it.is_blank() and it.char_count() <= 200, "must have 1 to 200 characters"
 
 // A specimen's catalogue number, or a fragment's.
 pub type Label = Text
-  where it.char_count() <= 100 and labels.key(it).bytes.any(b => b != '/'),
+  where it.char_count() <= 100 and it.chars.any(c => unicode.is_letter(c) or unicode.is_digit(c)),
     "must have a letter or a digit, and at most 100 characters"
 
 const analysis_letters = ascii_set("abcdefghijklmnopqrstuvwxyz0123456789-")

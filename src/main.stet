@@ -25,10 +25,15 @@ import ./sampling
 fn add_routes(edit router: access.Router) {
   accounts.add_routes(edit router)
   labs.add_routes(edit router)
-  permits.add_routes(edit router)
-  dispatches.add_routes(edit router)
+
+  // Working out the keys of 2,000 long, accented labels takes about half of the usual limit.
+  router.with(http.Options { cpu: 1s }, group => {
+    permits.add_routes(edit group)
+    dispatches.add_routes(edit group)
+    extensions.add_routes(edit group)
+  })
+
   lines.add_routes(edit router)
-  extensions.add_routes(edit router)
   sampling.add_routes(edit router)
   returns.add_routes(edit router)
   reports.add_routes(edit router)
@@ -55,6 +60,7 @@ pub fn main() {
   // handler has checked is still true when it commits.
   var opened = db.open_from_settings(db.all_serializable())
   opened.migrate<database.Migrations>()
+  with Db = opened { db.transaction(tx => access.refresh_keys(edit tx)) }
 
   // Up to four cores serve requests. They share what's created above, and the database's
   // connections. Each has its own copy of anything that's created inside this call.

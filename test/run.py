@@ -112,6 +112,14 @@ def send_most_slashes():
     assert [f["line_id"] for f in fragments] == [line["id"] for line in dispatch["lines"]]
 
 
+def send_most_accents():
+    """Each of these letters comes apart into four when its key is worked out."""
+    specimens = [f"{n:04}" + "\u1f8a" * 96 for n in range(MOST_ITEMS)]
+    token, dispatch = lend("Athens", specimens, 10_000)
+    fragments = ok("POST", "/returns", {"items": [{"label": s, "weight_mg": 1} for s in specimens]}, token)
+    assert [f["line_id"] for f in fragments["items"]] == [line["id"] for line in dispatch["lines"]]
+
+
 servers = []
 try:
     for copy, port in enumerate(PORTS):
@@ -121,6 +129,7 @@ try:
     race_approvals()
     send_largest()
     send_most_slashes()
+    send_most_accents()
 finally:
     for server in servers:
         server.terminate()

@@ -3,22 +3,33 @@ import unicode
 
 // Returns the form in which labels are compared, so that "U.W. 101-12" and "uw101 12" are the same
 // specimen. Case and punctuation are dropped, but for a slash, which marks a fragment, and a break
-// between two numbers, since 101-12 isn't 10-112.
+// between two numbers, since 101-12 isn't 10-112. The rest is kept, since M¹, M² and M₂ are three
+// teeth.
 pub fn key(label: Str) -> Text {
-  var compact = "", follows_digit = false, follows_break = false
-  for c in unicode.lower(label).chars {
-    if not (c == '/' or unicode.is_letter(c) or unicode.is_digit(c)) {
+  var compact = "", follows_number = false, follows_break = false
+  for c in unicode.name_key(label).chars {
+    category = unicode.category(c)
+    is_accent = category is :nonspacing_mark | :spacing_mark | :enclosing_mark
+    if is_break(c) or (is_accent and follows_break) {
       follows_break = true
       continue
     }
 
-    if follows_digit and follows_break and unicode.is_digit(c) { compact.push('-') }
+    is_number = category is :decimal_number | :letter_number | :other_number
+    if follows_number and follows_break and is_number { compact.push('-') }
     compact.push_char(c)
-    follows_digit = unicode.is_digit(c)
+    follows_number = is_number
     follows_break = false
   }
 
-  compact
+  unicode.nfc(compact)  // Some letters combine once the break between them has gone.
+}
+
+fn is_break(c: Char) -> Bool {
+  c.is_space()
+    or (c != '/' and unicode.is_punctuation_or_symbol(c))
+    or unicode.is_default_ignorable(c)
+    or unicode.category(c) is :control | :format
 }
 
 pub fn has_repeats(keys: [Text]) -> Bool { Set.of(keys).size < keys.size }
