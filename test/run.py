@@ -49,17 +49,26 @@ def wait_until_up(copy):
     raise TimeoutError("the server didn't start")
 
 
-def lend(name, specimens, weight_mg, promised=()):
-    """Returns a researcher's token, and a dispatch under a permit that allows 1000 mg."""
+def add_lab(name):
+    """Returns its id and a researcher's token."""
     lab = ok("POST", "/labs", {"name": name})["id"]
     account = ok("POST", "/accounts", {"name": name, "role": "researcher", "lab_id": lab})["id"]
+    return lab, ok("POST", f"/accounts/{account}/token")["token"]
+
+
+def send(lab, specimens, weight_mg, promised):
+    """Returns a dispatch under a new permit that allows 1000 mg."""
     permit = ok("POST", "/permits", {
-        "number": name, "valid_from": "2000-01-01", "expires_on": "9999-12-31",
+        "number": specimens[0], "valid_from": "2000-01-01", "expires_on": "9999-12-31",
         "max_days_away": 90, "allowance_mg": 1000, "specimens": specimens,
     })["id"]
     lines = [{"specimen": s, "weight_mg": weight_mg, "promised_results": promised} for s in specimens]
-    dispatch = ok("POST", "/dispatches", {"permit_id": permit, "lab_id": lab, "lines": lines})
-    return ok("POST", f"/accounts/{account}/token")["token"], dispatch
+    return ok("POST", "/dispatches", {"permit_id": permit, "lab_id": lab, "lines": lines})
+
+
+def lend(name, specimens, weight_mg, promised=()):
+    lab, token = add_lab(name)
+    return token, send(lab, specimens, weight_mg, promised)
 
 
 def race_approvals():
@@ -120,6 +129,19 @@ def send_most_accents():
     assert [f["line_id"] for f in fragments["items"]] == [line["id"] for line in dispatch["lines"]]
 
 
+def owe_most():
+    """Nothing limits how many lines a lab has open."""
+    lab, token = add_lab("Sterkfontein")
+    promised, dispatches = [f"analysis-{n:04}" for n in range(50)], 40
+    for layer in range(dispatches):
+        send(lab, [f"Layer {layer} bag {n}" for n in range(MOST_ITEMS)], 10_000, promised)
+
+    [debt] = ok("GET", "/owed", token=token)["items"]
+    lines = dispatches * MOST_ITEMS
+    assert (debt["open_lines"], debt["owed_mg"]) == (lines, lines * 10_000)
+    assert debt["results_owed"] == lines * len(promised)
+
+
 servers = []
 try:
     for copy, port in enumerate(PORTS):
@@ -130,6 +152,7 @@ try:
     send_largest()
     send_most_slashes()
     send_most_accents()
+    owe_most()
 finally:
     for server in servers:
         server.terminate()
