@@ -130,11 +130,18 @@ def send_most_accents():
 
 
 def owe_most():
-    """Nothing limits how many lines a lab has open."""
+    """Nothing limits how many lines a lab has open, and every list has to work all the same."""
     lab, token = add_lab("Sterkfontein")
     promised, dispatches = [f"analysis-{n:04}" for n in range(50)], 40
     for layer in range(dispatches):
         send(lab, [f"Layer {layer} bag {n}" for n in range(MOST_ITEMS)], 10_000, promised)
+
+    for path in [
+        "/labs", "/permits", "/dispatches", "/lines", "/lines?status=closed", f"/lines?lab_id={lab}",
+        "/extensions", "/requests", "/fragments", "/reports", "/owed",
+    ]:
+        for caller in [CURATOR, token]:
+            ok("GET", path, token=caller)
 
     [debt] = ok("GET", "/owed", token=token)["items"]
     lines = dispatches * MOST_ITEMS
