@@ -131,6 +131,20 @@ pub fn find(member: Member, edit tx: Tx, id: Int) -> Line {
   error.found(tx.find<Line>(visible_to(member), id))
 }
 
+// Nothing limits how many lines there are, and reading them all at once could take longer than a
+// request may hold its core.
+const lines_per_query = 500
+
+// Calls `visit` with each of these lines, in no particular order.
+pub fn for_each(member: Member, edit tx: Tx, wanted: sql.Rows<Lines>, visit: fn(Line)) {
+  ids = tx.all<Int>("select id from {wanted}")
+  for batch in ids.chunks(lines_per_query) {
+    for line in tx.all<Line>("select * from {visible_to(member)} where id = any({batch})") {
+      visit(line)
+    }
+  }
+}
+
 // Closes or reopens a line. Call it after changing anything that counts toward one. What isn't
 // matched has no line.
 pub fn settle(member: Member, edit tx: Tx, line_id: Int?) {

@@ -44,8 +44,8 @@ fn list_debts(member: Member, edit tx: Tx, paging: Paging) -> Page<Debt> {
   var debts = List<Debt>()
   for lab in page.items {
     var debt = Debt { lab_id: lab.id.value, lab: lab.name }
-    open = lines.visible_to(member).where("lab_id = {lab.id} and closed_on is null")
-    for line in tx.all<Line>("select * from {open}") { debt.add(line.standing(today)) }
+    open = member.lines().where("lab_id = {lab.id} and closed_on is null")
+    lines.for_each(member, edit tx, open.read_only(), line => debt.add(line.standing(today)))
     debts.push(debt)
   }
 

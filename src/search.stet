@@ -17,8 +17,8 @@ pub fn match_labels(
   awaits: fn(Line) -> Bool,
 ) -> List<Int?> {
   keys = catalogue_keys(edit tx, written)
-  var rows = lines.visible_to(member)
-    .where("lab_id = {lab_id} and specimen_key = any({keys.filter_map(key => key)})")
+  var rows =
+    member.lines().where("lab_id = {lab_id} and specimen_key = any({keys.filter_map(key => key)})")
   if dispatch_id is some(id) {
     dispatches = member.dispatches().where("lab_id = {lab_id}")
     _ = error.found(tx.one<Int>("select id from {dispatches} where id = {id}"))
@@ -26,10 +26,10 @@ pub fn match_labels(
   }
 
   var candidates = Map<Text, List<Candidate>>()
-  for line in tx.all<Line>("select * from {rows}") {
+  lines.for_each(member, edit tx, rows.read_only(), line => {
     candidate = Candidate { line_id: line.id.value, is_awaited: awaits(line) }
     candidates.get_or_insert(line.specimen_key, []).push(candidate)
-  }
+  })
 
   keys.map(key => matching.choose(try candidates.get(try key)))
 }
