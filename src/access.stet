@@ -156,13 +156,12 @@ data KeyedSpecimen is Row { permit_id: Int, key: Text, label: Text }
 // The key of a label that isn't ASCII can differ between builds, as it does with their version of
 // Unicode, so main works those out again. One keeps its key if its permit already has the new one.
 pub fn refresh_keys(edit tx: Tx) {
-  specimens = Specimens.rows()
-  unsure = specimens.where("octet_length(label) > char_length(label)")
+  unsure = Specimens.rows().where("octet_length(label) > char_length(label)")
   for stored in tx.all<KeyedSpecimen>("select * from {unsure}") {
     key = labels.key(stored.label)
     if key == stored.key { continue }
 
-    named = specimens.where("permit_id = {stored.permit_id}")
+    named = Specimens.rows().where("permit_id = {stored.permit_id}")
     if tx.one<Text>("select key from {named} where key = {key}") is none {
       tx.must_change("update {named} set key = {key} where key = {stored.key}")
     }
