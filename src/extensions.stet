@@ -35,6 +35,11 @@ fn extend(curator: Curator, edit tx: Tx, new: NewExtension) -> Created<Granted> 
     }
   }
 
+  // And they're picked for just the specimens that were named.
+  claim before deadlines.covered_lines(_, named, _) {
+    named == new.specimens.map(label => labels.key(label))
+  }
+
   claim if succeeds {
     db.Tx.insert_all<Extensions, sql.Everyone, ExtensionRow> returned _
   }

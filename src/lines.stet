@@ -98,6 +98,10 @@ pub Standing is Json { writes_null = true }
 pub fn Line.standing(self, today: Date) -> Standing {
   claim result.due_on == @deadline.due_on()
   claim (result.time == :overdue) == (result.weight == :short and today > result.due_on)
+  claim result.time == @account.timing(result.due_on, @last_on, today)
+  claim (result.status == :closed) == (@closed_on is not none)
+  claim result.weight == @account.balance() and result.owed_mg == @account.owed_mg()
+  claim result.results_owed == @account.results_owed()
 
   due_on = @deadline.due_on()
   Standing {

@@ -112,6 +112,13 @@ pub fn keep_rules<E>(edit ledger: Ledger, change: pure fn(edit Ledger) fails E) 
     }
   }
 
+  // A request only comes to count as approved by being an open approval, which holds allowance.
+  claim every id: Int {
+    if succeeds and ledger.requests.get(id) is some(now) and now.was_approved {
+      now.status == :approved or ((old ledger).requests.get(id) is some(was) and was.was_approved)
+    }
+  }
+
   change(edit ledger)
 }
 
@@ -240,7 +247,10 @@ pub fn Ledger.report(edit self, id: Int, taken_mg: Weight, taken_on: Date) {
     @requests[id].status == :taken and @requests[id].taken_mg == taken_mg
   }
 
-  claim if succeeds { @requests[id].unapproved_mg == 0 }
+  claim if succeeds {
+    @requests[id].unapproved_mg == 0 and @requests[id].taken_on == taken_on
+  }
+
   claim leaves_others(old self, self, id)
 
   request = @requests[id]

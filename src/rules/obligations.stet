@@ -35,6 +35,9 @@ pub fn Account.balance(self) -> Balance {
 
 // What's missing within the tolerance isn't owed.
 pub fn Account.owed_mg(self) -> Int {
+  claim (result == 0) == (@returned_mg + @destroyed_mg >= @sent_mg - @tolerance_mg)
+  claim result == 0 or @returned_mg + @destroyed_mg + result == @sent_mg
+
   if @balance() == :short { @unaccounted_mg() } else { 0 }
 }
 
@@ -59,6 +62,7 @@ pub Timing is Json
 pub fn Account.timing(self, due_on: Date, last_on: Date, today: Date) -> Timing {
   claim (result == :overdue) == (@balance() == :short and today > due_on)
   claim (result == :in_time) == (@balance() != :short and last_on <= due_on)
+  claim (result == :late) == (@balance() != :short and last_on > due_on)
 
   if @balance() == :short {
     return if today > due_on { :overdue } else { :away }
