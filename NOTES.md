@@ -3,6 +3,24 @@
 ## Open questions
 SPEC.md is silent on these. Each says what the program does until the owner decides.
 
+- **Does each sample need a report of its own?** No. One report meets all of a line's promises of that
+  analysis, even those of samples that are taken after it. So a line can close with no result from
+  its last sample. The alternative is to count only a report that's dated on or after that sample.
+- **Does an approval cover a sample that's dated before it?** Yes, since an approval's day isn't kept.
+  The alternative is to keep it, and show such a sample as unapproved.
+- **Does an extension past the permit's expiry allow sampling too?** Yes. The alternative is that it
+  only gives time to return the specimen.
+- **Can an extension be granted once the specimen is back?** Yes, and it can turn `late` into
+  `in_time`. The alternative is to refuse it.
+- **Can a mistyped weight on a dispatch be corrected?** Not once its lab has made a request, even one
+  that was withdrawn. The line then can't close, and while it's short its specimen can't leave again.
+  The alternative is a route for the curator to correct it.
+- **Should a specimen's weight be compared between trips?** It isn't, so one can leave heavier than it
+  came back. The alternative is to refuse or flag that.
+- **Are "SAHRA 1" and "sahra 1" the same permit?** No, so a permit that's entered under both has its
+  allowance twice. The alternative is to compare numbers as labels are compared.
+- **Should revoking a curator end the tokens that they handed out?** It doesn't, and who issued a token
+  isn't kept. So after a theft, look for new accounts and replace every token.
 - **Does a request that isn't approved yet hold allowance?** No. It's checked against what remains
   when it's made, and again when it's approved, and only holds allowance from then.
 - **What if a lab has destroyed more than was approved?** The lab can't report that itself. The
@@ -54,8 +72,8 @@ SPEC.md is silent on these. Each says what the program does until the owner deci
 - Only the curator's weighing counts as returned. The lab's weight is kept beside it, and is shown
   as in transit until then.
 - The tolerance works both ways, so a line with too much weight stays open too. It's under 100%.
-- A sample promises a result for its analysis. One report meets all of a line's promises of that
-  analysis. An analysis is spelled in lower-case letters, digits and hyphens.
+- A sample promises a result for its analysis, which is spelled in lower-case letters, digits and
+  hyphens.
 - A pending, approved or suspended request keeps its line open.
 - A line closes by itself, and reopens if a correction or a later fragment unsettles it. A closed
   line takes no new requests.
@@ -75,4 +93,5 @@ SPEC.md is silent on these. Each says what the program does until the owner deci
   that some permit names it as a specimen.
 - A body has at most 2 MiB and 2,000 specimens or fragments, a line lists at most 50 results, findings
   have at most 20,000 bytes, a weight is at most 1,000 tonnes, and `max_days_away` at most 36,500. A lab
-  may have 2,000 requests under a permit, 20,000 fragments in transit and 100,000 reports.
+  may have 2,000 requests under a permit, counting those that have ended, 20,000 fragments in transit
+  and 100,000 reports. Nothing limits how fast it calls.
