@@ -69,3 +69,23 @@ test "a retry doesn't count a return or a sample twice, whatever fails" {
     expect loan.line().int_at("destroyed_mg") == 400 and loan.line().int_at("in_transit_mg") == 9600
   })
 }
+
+const reset_at_startup = "random_fault(step, 1), random_fault(step, 3), random_fault(step, 11), "
+  + "random_fault(step, 12), random_fault(step, 15), random_fault(step, 16), "
+  + "random_fault(step, 18), order(4182865472), dice(240410)"
+
+test "the server starts even if it loses its connection while it refreshes keys" {
+  with_server(() => {
+    loan = Loan()
+    id = loan.get_approval(500)
+    (sampler, sender) = (loan.lab.with_key("sample"), loan.lab.with_key("return"))
+    simulate(replay: reset_at_startup, () => {
+      _ = sampler.report_sample(id, 400)
+      _ = sender.send_back([("SK 1", 9600)])
+    })
+
+    expect outcome(sampler.report_sample(id, 400)) == "200"
+    expect outcome(sender.send_back([("SK 1", 9600)])) == "201"
+    expect loan.line().int_at("destroyed_mg") == 400 and loan.line().int_at("in_transit_mg") == 9600
+  })
+}
