@@ -2,6 +2,7 @@
 // of copies can share the database. database.stet has the tables, access.stet says who may reach
 // which rows, and NOTES.md has the rules.
 
+import backoff
 import cores
 import keys
 import settings
@@ -60,7 +61,9 @@ pub fn main() {
   // handler has checked is still true when it commits.
   var opened = db.open_from_settings(db.all_serializable())
   opened.migrate<database.Migrations>()
-  with Db = opened { db.transaction(tx => access.refresh_keys(edit tx)) }
+  with Db = opened {
+    backoff.retry_any_failure(() => db.transaction(tx => access.refresh_keys(edit tx)))
+  }
 
   // Up to four cores serve requests. They share what's created above, and the database's
   // connections. Each has its own copy of anything that's created inside this call.
