@@ -5,6 +5,7 @@ import keys { FakeKeys }
 import server/db { Schema }
 import server/scenarios { Reply, TestClient, as_user }
 import server/test_db
+import ./calendar
 import ./database
 import ./main
 import ./rules/weights { Percent }
@@ -17,6 +18,9 @@ pub fn test_keys() -> FakeKeys {
 }
 
 pub fn with_server(scene: fn()) { test_db.run(main.main, database.Migrations.steps, scene) }
+
+// Moves the clock on to this day of March.
+pub fn skip_to(day: Int) { scenarios.move_clock(scenarios.day * (day - calendar.today().day)) }
 
 // A refusal's code if it has one, and otherwise the reply's status.
 pub fn outcome(reply: Reply) -> Text {
@@ -77,6 +81,16 @@ pub fn Loan.new(terms: Terms = Terms {}) -> Loan {
   lend(Lab("Wits"), terms.post().int_at("id"), ["SK 1", "SK 2"])
 }
 
+// Just SK 1, which leaves today with no promised results, under a permit for 90 days and 500 mg.
+pub fn Loan.of_one(weight_mg: Int) -> Loan {
+  lab = Lab("Wits")
+  permit_id = Terms { max_days_away: 90, allowance_mg: 500 }.post().int_at("id")
+  lines: List<SentLine> = [SentLine { specimen: "SK 1", weight_mg, promised_results: [] }]
+  sending = Sending { permit_id, lab_id: lab.id, sent_on: "{calendar.today()}", lines }
+  sent = curator().post("/dispatches", json.encode(sending))
+  Loan { lab, permit_id, dispatch_id: sent.int_at("id"), line_ids: [sent.int_at("lines.0.id")] }
+}
+
 pub fn lend(lab: Lab, permit_id: Int, two_specimens: [Text]) -> Loan {
   sent = send(permit_id, lab, two_specimens)
   line_ids: List<Int> = [sent.int_at("lines.0.id"), sent.int_at("lines.1.id")]
@@ -88,9 +102,9 @@ pub fn Loan.extend(self, specimens: [Text], until: Str) -> Reply {
   curator().post("/extensions", body.put("specimens", specimens).finish())
 }
 
-pub fn Lab.ask(self, line_id: Int, weight_mg: Int) -> Reply {
-  body = json.object().put("line_id", line_id).put("analysis", "dna").put("weight_mg", weight_mg)
-  @researcher.post("/requests", body.finish())
+pub fn Lab.ask(self, line_id: Int, weight_mg: Int, analysis: Str = "dna") -> Reply {
+  body = json.object().put("line_id", line_id).put("analysis", analysis)
+  @researcher.post("/requests", body.put("weight_mg", weight_mg).finish())
 }
 
 // Asks to sample SK 1.
@@ -101,8 +115,8 @@ pub fn decide(request_id: Int, decision: Str) -> Reply {
 }
 
 // Returns the id of an approved request to sample SK 1.
-pub fn Loan.get_approval(self, weight_mg: Int) -> Int {
-  id = @ask(weight_mg).int_at("id")
+pub fn Loan.get_approval(self, weight_mg: Int, analysis: Str = "dna") -> Int {
+  id = @lab.ask(@line_ids[0], weight_mg, analysis).int_at("id")
   expect outcome(decide(id, "approve")) == "200"
   id
 }
@@ -118,6 +132,11 @@ pub fn Loan.line(self, at: Int = 0) -> Reply { curator().get("/lines/{@line_ids[
 
 pub fn correct_sample(request_id: Int, weight_mg: Int) -> Reply {
   curator().put("/requests/{request_id}/sample", json.object().put("weight_mg", weight_mg).finish())
+}
+
+pub fn correct_sample_to(day: Str, request_id: Int, weight_mg: Int) -> Reply {
+  sample = json.object().put("weight_mg", weight_mg).put("taken_on", day).finish()
+  curator().put("/requests/{request_id}/sample", sample)
 }
 
 data SentBack { label: Text, weight_mg: Int }

@@ -1,6 +1,8 @@
 import keys
 import server/scenarios
-import ./helpers { Lab, Loan, assign_to, curator, outcome, send, with_server }
+import ./helpers {
+  Lab, Loan, assign_to, correct_sample_to, curator, outcome, send, skip_to, with_server,
+}
 
 with scenarios
 with Keys, keys.KeyChecks = helpers.test_keys()
@@ -56,5 +58,52 @@ test "another lab's report doesn't count, and a rejected one is owed again" {
     expect outcome(loan.lab.researcher.delete(path)) == "403"
     expect outcome(curator().delete(path)) == "204"
     expect loan.line().json_at("results_owed") == `["micro-ct"]`
+  })
+}
+
+test "a line stays open for the result of a sample that was taken after its last report" {
+  with_server(() => {
+    loan = Loan.of_one(5000)
+    skip_to(2)
+    _ = loan.lab.report_sample(loan.get_approval(100, "c14"), 100)
+    skip_to(5)
+    _ = loan.lab.report("SK 1", "c14")
+    skip_to(8)
+    _ = loan.lab.report_sample(loan.get_approval(300, "c14"), 300)
+    skip_to(10)
+    _ = loan.lab.return_piece("SK 1", 4600)
+    expect loan.line().text_at("status") == "open" and loan.line().text_at("weight") == "balanced"
+    expect loan.line().json_at("results_owed") == `["c14"]`
+    expect curator().get("/owed").int_at("items.0.results_owed") == 1
+
+    skip_to(12)
+    id = loan.lab.report("SK 1", "c14").int_at("id")
+    expect loan.line().text_at("status") == "closed"
+    _ = curator().delete("/reports/{id}")
+    expect loan.line().text_at("status") == "open"
+  })
+}
+
+test "a sample's promise is judged afresh when its day is corrected" {
+  with_server(() => {
+    loan = Loan.of_one(5000)
+    skip_to(2)
+    (first, second) = (loan.get_approval(50), loan.get_approval(50))
+    skip_to(3)
+    _ = loan.lab.report_sample(first, 50)
+    skip_to(5)
+    _ = loan.lab.report("SK 1", "dna")
+    skip_to(8)
+    _ = loan.lab.report_sample(second, 50)
+    expect loan.line().json_at("results_owed") == `["dna"]`
+
+    for (day, weight_mg, owed) in [
+      ("2027-03-05", 50, "[]"),
+      ("2027-03-06", 50, `["dna"]`),
+      ("2027-03-06", 0, "[]"),
+    ] {
+      expect outcome(correct_sample_to(day, second, weight_mg)) == "200"
+      expect loan.line().json_at("results_owed") == owed
+    }
   })
 }
