@@ -167,8 +167,6 @@ pub Migrations is db.Schema {
         """,
     ),
     db.step("add_closed_on_to_line", "alter table line add column closed_on date"),
-
-    // This holds in both directions, so a route that forgets `lines.settle` fails.
     db_rules.always(
       "line_closes_when_settled",
       "line",
@@ -238,6 +236,51 @@ pub Migrations is db.Schema {
           drop constraint line_permit_id_specimen_key_fkey,
           add constraint line_permit_id_specimen_key_fkey
             foreign key (permit_id, specimen_key) references specimen on update cascade
+        """,
+    ),
+    db.step(
+      "index_reports_by_day",
+      """
+        create index report_by_line_and_day on report (line_id, analysis, reported_on);
+        drop index report_by_line
+        """,
+    ),
+    db_rules.drop("line_closes_when_settled"),
+
+    // An older build would take these lines to owe nothing.
+    db.step(
+      "reopen_lines_with_early_reports",
+      """
+        update line set closed_on = null
+        where closed_on is not null and exists (
+          select from request
+          where line_id = line.id and taken_mg > 0 and not exists (
+            select from report
+            where line_id = line.id and analysis = request.analysis
+              and reported_on >= request.taken_on))
+        """,
+    ).block_rollback(),
+
+    // This holds in both directions, so a route that forgets `lines.settle` fails.
+    db_rules.always(
+      "line_closes_when_nothing_is_owed",
+      "line",
+      """
+        (closed_on is not null) = (
+          abs(sent_mg
+            - (select coalesce(sum(received_mg), 0) from fragment where line_id = line.id)
+            - (select coalesce(sum(taken_mg), 0) from request where line_id = line.id)
+          ) <= tolerance_mg
+          and not exists (
+            select from request
+            where line_id = line.id and status in ('pending', 'approved', 'suspended'))
+          and promised_results <@ array(select analysis from report where line_id = line.id)
+          and not exists (
+            select from request
+            where line_id = line.id and taken_mg > 0 and not exists (
+              select from report
+              where line_id = line.id and analysis = request.analysis
+                and reported_on >= request.taken_on)))
         """,
     ),
   ]

@@ -73,6 +73,18 @@ test "the database refuses an extension of an earlier trip, or one that adds no 
   })
 }
 
+test "the database refuses to leave a line closed with a sample that's later than its reports" {
+  with_server(() => {
+    loan = Loan.of_one(5000)
+    _ = loan.lab.report_sample(loan.get_approval(100), 100)
+    _ = (loan.lab.report("SK 1", "dna"), loan.lab.return_piece("SK 1", 4900))
+    expect not is_saved("update report set reported_on = '2027-02-28'")
+    expect not is_saved("update request set taken_on = '2027-03-02'")
+    expect is_saved("update report set reported_on = '2027-03-02'")
+    expect is_saved("update request set taken_on = '2027-03-02'")
+  })
+}
+
 test "a specimen that an earlier build stored under another key is still found by its label" {
   with_server(() => {
     (lab, specimens) = (helpers.Lab("Wits"), ["SK 9 M", "O 5", "Ö 5"].map(label => Text(label)))

@@ -28,7 +28,7 @@ table Kind         | weight: F64 {
   withdraw         | 3.0
   report_sample    | 14.0
   record_sample    | 7.0
-  record_unasked   | 2.0
+  record_unasked   | 3.0
 }
 
 pub fn history(seed: Seed) -> List<Action> {
@@ -78,6 +78,15 @@ fn some_day(line: Int?, state: Model, edit rng: Rng) -> Int? {
   }
 
   (try rng.choice(days)) + rng.below(3) - 1
+}
+
+// If that analysis has been reported, it's often the day of the last report, or the day after.
+fn some_sample_day(line: Int, analysis: Str, state: Model, edit rng: Rng) -> Int? {
+  if state.reports_of(line, analysis).last() is some(report) and rng.chance(0.6) {
+    return report.day + (try rng.choice([0, 0, 1]))
+  }
+
+  some_day(line, state, edit rng)
 }
 
 // Usually a label of the line's specimen, from the lab that has it.
@@ -183,19 +192,20 @@ fn draw(kind: Kind, state: Model, edit rng: Rng) -> Action? {
       key = try prefer(requests, edit rng, at => state.requests[at].status == :approved)
       (line, asked_mg) = (state.requests[key].line, state.requests[key].asked_mg)
       mg = try rng.choice([asked_mg, asked_mg, asked_mg + 1, asked_mg.ceil_div(2)])
-      :report_sample(key, mg, some_day(line, state, edit rng))
+      :report_sample(key, mg, some_sample_day(line, state.requests[key].analysis, state, edit rng))
     }
     :record_sample => {
       key = try prefer(requests, edit rng, at => state.requests[at].approved_mg > 0)
       request = state.requests[key]
       limits = limits_on(request.line, state) + [request.asked_mg]
       mg = if rng.chance(0.2) { 0 } else { try some_weight(limits, edit rng) }
-      :record_sample(key, mg, some_day(request.line, state, edit rng))
+      :record_sample(key, mg, some_sample_day(request.line, request.analysis, state, edit rng))
     }
     :record_unasked => {
-      line = try pick(lines, edit rng)
+      analysis = some_analysis(edit rng)
+      line = try prefer(lines, edit rng, key => not state.reports_of(key, analysis).is_empty())
       mg = try some_weight(limits_on(line, state), edit rng)
-      :record_unasked(line, some_analysis(edit rng), mg, some_day(line, state, edit rng))
+      :record_unasked(line, analysis, mg, some_sample_day(line, analysis, state, edit rng))
     }
   }
 }
@@ -253,6 +263,7 @@ type Situation =
   | in_transit
   | unmatched_fragment
   | unmatched_report
+  | open_for_a_later_report
   | suspended
   | taken_too_late
   | partly_covered
@@ -269,6 +280,12 @@ fn Situation.holds(self, state: Model) -> Bool {
     :in_transit => lines.any(line => state.in_transit_mg(line) > 0)
     :unmatched_fragment => state.fragments.any((_, fragment) => fragment.line is none)
     :unmatched_report => state.reports.any((_, report) => report.line is none)
+    :open_for_a_later_report => lines.any(line => {
+      state.weight(line) == "balanced"
+        and not state.requests_on(line).any(request => request.is_open())
+        and state.results_owed(line) is [analysis]
+        and not state.reports_of(line, analysis).is_empty()
+    })
     :suspended => state.requests.any((_, request) => request.status == :suspended)
     :taken_too_late => state.requests.any((_, request) => {
       request.approved_mg > 0 and request.taken_on is some(day) and day > state.due_on(request.line)

@@ -64,7 +64,7 @@ pub data Line {
 pub data Extension { line: Int, until: Int }
 pub data Part { mg: Int, day: Int }
 pub data Fragment { lab: Int, line: Int?, reported_mg: Int, receipt: Part? = none }
-pub data Report { lab: Int, line: Int?, analysis: Text }
+pub data Report { lab: Int, line: Int?, analysis: Text, day: Int }
 
 pub type Status = pending | approved | suspended | refused | withdrawn | taken
 
@@ -229,10 +229,19 @@ pub fn Model.promised(self, line: Int) -> List<Text> {
   Set.of(@lines[line].promised + @samples(line).map(sample => sample.analysis)).keys().sorted()
 }
 
+pub fn Model.reports_of(self, line: Int, analysis: Str) -> List<Report> {
+  @reports.values().filter(report => report.line == line and report.analysis == analysis)
+}
+
+fn Model.has_result(self, sample: Request) -> Bool {
+  sample.taken_on is some(day)
+    and @reports_of(sample.line, sample.analysis).any(report => report.day >= day)
+}
+
 pub fn Model.results_owed(self, line: Int) -> List<Text> {
-  @promised(line).filter(analysis => {
-    not @reports.any((_, report) => report.line == line and report.analysis == analysis)
-  })
+  listed = @lines[line].promised.filter(analysis => @reports_of(line, analysis).is_empty())
+  sampled = @samples(line).filter(sample => not @has_result(sample))
+  Set.of(listed + sampled.map(sample => sample.analysis)).keys().sorted()
 }
 
 fn Model.is_settled(self, line: Int) -> Bool {
@@ -400,7 +409,7 @@ pub fn Model.apply(edit self, action: Action) {
     :delete_fragment(fragment, _) => @fragments.retain((key, _) => key != fragment)
     :report(tag, analysis) => {
       line = @match_tag(tag, candidate => @results_owed(candidate).has(analysis))
-      @reports.put(@new_key(), Report { lab: tag.lab, line, analysis })
+      @reports.put(@new_key(), Report { lab: tag.lab, line, analysis, day: @today })
     }
     :match_report(report, line) => @reports[report].line = line
     :delete_report(report) => @reports.retain((key, _) => key != report)
