@@ -3,9 +3,6 @@
 ## Open questions
 SPEC.md is silent on these. Each says what the program does until the owner decides.
 
-- **Does each sample need a report of its own?** No. One report meets all of a line's promises of that
-  analysis, even those of samples that are taken after it. So a line can close with no result from
-  its last sample. The alternative is to count only a report that's dated on or after that sample.
 - **Does an approval cover a sample that's dated before it?** Yes, since an approval's day isn't kept.
   The alternative is to keep it, and show such a sample as unapproved.
 - **Are "SAHRA 1" and "sahra 1" the same permit?** No, so a permit that's entered under both has its
@@ -16,7 +13,8 @@ SPEC.md is silent on these. Each says what the program does until the owner deci
 1. Approved sampling never exceeds a permit's allowance, counting approved requests that haven't
    been carried out yet.
 2. A line closes only when its weight is accounted for within tolerance, and its promised results
-   are in.
+   are in. It's never closed while one of its samples lacks a report of its analysis from that day or
+   later.
 3. An extension covers only the specimens that it names.
 4. A specimen leaves only under a permit that names it, and without an extension it's due back
    within that permit's limits.
@@ -50,7 +48,9 @@ SPEC.md is silent on these. Each says what the program does until the owner deci
   as in transit until then.
 - The tolerance works both ways, so a line with too much weight stays open too. It's under 100%.
 - A sample promises a result for its analysis, which is spelled in lower-case letters, digits and
-  hyphens.
+  hyphens. Only a report from the sample's day or later meets that, and one may meet several samples.
+  Any report of its analysis meets a promise on the dispatch. An analysis is owed once, however many of
+  its promises are unmet.
 - A report counts once it's matched, until the curator deletes it. Nobody has to accept it.
 - Results have no deadline. They're owed until they're in, but only material is overdue.
 - A pending, approved or suspended request keeps its line open.

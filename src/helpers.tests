@@ -20,7 +20,9 @@ pub fn test_keys() -> FakeKeys {
 pub fn with_server(scene: fn()) { test_db.run(main.main, database.Migrations.steps, scene) }
 
 // Moves the clock on to this day of March.
-pub fn skip_to(day: Int) { scenarios.move_clock(scenarios.day * (day - calendar.today().day)) }
+pub fn skip_to(day: Int) {
+  scenarios.move_clock(scenarios.day * (day - calendar.today().day))
+}
 
 // A refusal's code if it has one, and otherwise the reply's status.
 pub fn outcome(reply: Reply) -> Text {

@@ -34,7 +34,8 @@ pub data Line is Row {
   in_transit_mg: Int,  // Sent back, by the lab's own weighing, and not received yet.
 }
 
-// A line promises the results that its dispatch listed, and one for each kind of sample taken.
+// A line promises the results that its dispatch listed, and one for each kind of sample taken. An
+// analysis counts as reported only if each of its samples has a report from that day or later.
 pub fn visible_to(member: Member) -> sql.Rows<Line> {
   """
     select line.id, dispatch_id, line.permit_id, line.lab_id, specimen, specimen_key, sent_on,
@@ -44,8 +45,14 @@ pub fn visible_to(member: Member) -> sql.Rows<Line> {
         select unnest(line.promised_results)
         union select analysis from {member.requests()} where line_id = line.id and taken_mg > 0
         order by 1) as promised_results,
-      array(select distinct analysis from {member.reports()} where line_id = line.id)
-        as reported_results,
+      array(
+        select analysis from {member.reports()} where line_id = line.id
+        except select analysis from {member.requests()}
+        where line_id = line.id and taken_mg > 0 and not exists (
+          select from {member.reports()}
+          where line_id = line.id and analysis = request.analysis
+            and reported_on >= request.taken_on)
+      ) as reported_results,
       due_on as first_due_on,
       array(select until from {member.extensions()} where line_id = line.id) as extended_until,
       greatest(sent_on, sampled_on, received_on) as last_on

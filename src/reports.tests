@@ -107,3 +107,15 @@ test "a sample's promise is judged afresh when its day is corrected" {
     }
   })
 }
+
+test "a trip is waiting for a report again once another sample has been taken" {
+  with_server(() => {
+    loan = Loan.of_one(5000)
+    _ = loan.lab.report("SK 1", "dna")
+    skip_to(2)
+    _ = loan.lab.report_sample(loan.get_approval(100), 100)
+    _ = loan.lab.return_piece("SK 1", 4900)
+    expect outcome(send(loan.permit_id, loan.lab, ["SK 1"], "2027-03-02")) == "201"
+    expect loan.lab.report("SK 1", "dna").int_at("line_id") == loan.line_ids[0]
+  })
+}

@@ -14,7 +14,7 @@ pub data Account is Row {
   destroyed_mg: Total,
   open_requests: Size,  // Sampling requests that haven't been carried out, refused or withdrawn.
   promised_results: List<Text>,
-  reported_results: List<Text>,
+  reported_results: List<Text>,  // Those that have a report, and no sample dated after the last.
 } where tolerance_mg < sent_mg
 
 // ## Weight

@@ -1,0 +1,56 @@
+// Starts the server on rows that an earlier build stored.
+import keys
+import sql
+import server/db { Schema }
+import server/scenarios
+import server/test_db
+import ./database
+import ./helpers { curator }
+import ./main
+
+with scenarios
+with Keys, keys.KeyChecks = helpers.test_keys()
+
+// That build's last migration was line_follows_specimen_key.
+const old_steps = 21
+
+// Line 1 was closed with a sample that's later than its report, and line 2 was rightly closed.
+const old_rows: Sql = """
+  insert into lab (name) values ('Wits');
+  insert into permit
+    (number, valid_from, expires_on, max_days_away, allowance_mg, tolerance_percent)
+  values ('SAHRA 1', '2027-01-01', '2027-12-31', 90, 500, 1);
+  insert into specimen (permit_id, key, label)
+  select id, 'sk' || n, 'SK ' || n from permit, generate_series(1, 5) n;
+  insert into dispatch (permit_id, lab_id, sent_on, due_on) values (1, 1, '2027-02-01', '2027-05-02');
+  insert into line (dispatch_id, permit_id, lab_id, specimen_key, specimen, sent_mg, tolerance_mg,
+    promised_results)
+  values (1, 1, 1, 'sk1', 'SK 1', 5000, 50, array[]::text[]),
+    (1, 1, 1, 'sk2', 'SK 2', 3000, 30, array['c14']);
+  insert into request
+    (permit_id, lab_id, line_id, analysis, weight_mg, status, was_approved, taken_mg, taken_on)
+  values (1, 1, 1, 'c14', 100, 'taken', true, 100, '2027-02-02'),
+    (1, 1, 1, 'c14', 300, 'taken', true, 300, '2027-02-08'),
+    (1, 1, 2, 'c14', 10, 'taken', true, 10, '2027-02-05'),
+    (1, 1, 2, 'c14', 10, 'taken', true, 0, '2027-02-08');
+  insert into report (lab_id, line_id, label, analysis, findings, reported_on)
+  values (1, 1, 'SK 1', 'c14', 'The run failed.', '2027-02-05'),
+    (1, 2, 'SK 2', 'c14', 'Too old to date.', '2027-02-05');
+  with closed as (update line set closed_on = '2027-02-10' where id in (1, 2))
+  insert into fragment (lab_id, line_id, label, reported_on, reported_mg, received_on, received_mg)
+  values (1, 1, 'SK 1', '2027-02-10', 4600, '2027-02-10', 4600),
+    (1, 2, 'SK 2', '2027-02-10', 2990, '2027-02-10', 2990)
+  """
+
+fn after_upgrade(scene: fn()) {
+  test_db.run(main.main, database.Migrations.steps[..old_steps], inserts: [old_rows], scene)
+}
+
+test "an upgrade reopens just the lines that have a sample after their last report" {
+  after_upgrade(() => {
+    reopened = curator().get("/lines/1")
+    expect reopened.text_at("status") == "open" and reopened.json_at("results_owed") == `["c14"]`
+    expect curator().get("/owed").int_at("items.0.results_owed") == 1
+    expect curator().get("/lines/2").text_at("closed_on") == "2027-02-10"
+  })
+}
