@@ -130,6 +130,11 @@ pub fn Lab.report_sample(self, request_id: Int, weight_mg: Int) -> Reply {
   )
 }
 
+pub fn Lab.report_sample_on(self, day: Str, request_id: Int, weight_mg: Int) -> Reply {
+  sample = json.object().put("weight_mg", weight_mg).put("taken_on", day).finish()
+  @researcher.post("/requests/{request_id}/sample", sample)
+}
+
 pub fn Loan.line(self, at: Int = 0) -> Reply { curator().get("/lines/{@line_ids[at]}") }
 
 pub fn correct_sample(request_id: Int, weight_mg: Int) -> Reply {

@@ -2,7 +2,10 @@ import json
 import keys
 import tasks
 import server/scenarios { day, kill, start, wait }
-import ./helpers { Lab, Loan, Terms, curator, decide, outcome, correct_sample, send, with_server }
+import ./helpers {
+  Lab, Loan, Terms, curator, decide, outcome, correct_sample, correct_sample_to, send, skip_to,
+  with_server,
+}
 
 with scenarios
 with Keys, keys.KeyChecks = helpers.test_keys()
@@ -167,5 +170,19 @@ test "sending a correction twice doesn't make an overrun approved" {
       expect correct_sample(id, 600).int_at("unapproved_mg") == 400
       expect curator().get("/requests?status=suspended").int_at("items.size") == 1
     }
+  })
+}
+
+test "an approval doesn't cover a sample from the day before" {
+  with_server(() => {
+    loan = Loan.of_one(5000)
+    skip_to(30)
+    id = loan.get_approval(400)
+    expect outcome(loan.lab.report_sample_on("2027-03-29", id, 400)) == "before_approval"
+    expect curator().get("/requests?status=approved").text_at("items.0.approved_on") == "2027-03-30"
+
+    expect correct_sample_to("2027-03-29", id, 400).int_at("unapproved_mg") == 400
+    expect curator().get("/permits/{loan.permit_id}").int_at("sampling.unapproved_mg") == 400
+    expect loan.remaining_mg() == 100
   })
 }
