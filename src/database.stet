@@ -283,5 +283,11 @@ pub Migrations is db.Schema {
                 and reported_on >= request.taken_on)))
         """,
     ),
+    db.step("add_approved_on_to_request", "alter table request add column approved_on date"),
+    db_rules.always(
+      "early_sample_is_unapproved",
+      "request",
+      "(taken_on < approved_on) is not true or unapproved_mg = taken_mg",
+    ),
   ]
 }

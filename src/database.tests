@@ -85,6 +85,15 @@ test "the database refuses to leave a line closed with a sample that's later tha
   })
 }
 
+test "the database refuses to count any of a sample as approved before its approval" {
+  with_server(() => {
+    loan = Loan()
+    _ = loan.lab.report_sample(loan.get_approval(100), 100)
+    expect not is_saved("update request set taken_on = '2027-02-28', unapproved_mg = 99")
+    expect is_saved("update request set taken_on = '2027-02-28', unapproved_mg = 100")
+  })
+}
+
 test "a specimen that an earlier build stored under another key is still found by its label" {
   with_server(() => {
     (lab, specimens) = (helpers.Lab("Wits"), ["SK 9 M", "O 5", "Ö 5"].map(label => Text(label)))

@@ -35,6 +35,7 @@ data Request is Row {
   analysis: Text,
   weight_mg: Weight,
   status: Status,
+  approved_on: Date?,
   taken_mg: Int,
   unapproved_mg: Int,
   taken_on: Date?,
@@ -102,7 +103,8 @@ fn approve(curator: Curator, edit tx: Tx, id: Int) -> Request {
   member = access.as_member(curator)
   request = find(member, edit tx, id)
   line = lines.find(member, edit tx, request.line_id)
-  approved = update(member, edit tx, id, ledger => ledger.approve(id))
+  approved_on = calendar.today()
+  approved = update(member, edit tx, id, ledger => ledger.approve(id, approved_on))
 
   // This comes second so that approving twice says so. A failure rolls the approval back.
   check_line(line, request.weight_mg)

@@ -18,6 +18,7 @@ pub data Request is Row {
   weight_mg: Weight,
   status: Status = :pending,
   was_approved: Bool = false,  // And not withdrawn or refused since.
+  approved_on: Date? = none,  // Of its first approval, unless that was before this day was kept.
   taken_mg: Milligrams = 0,
   unapproved_mg: Milligrams = 0,  // The part of taken_mg that no approval covered.
   taken_on: Date? = none,
@@ -89,11 +90,28 @@ spec fn is_within_approvals(ledger: Ledger) -> Bool {
   every _, request in ledger.requests { is_within_approval(request) }
 }
 
+spec fn is_before_approval(request: Request, day: Date) -> Bool {
+  request.approved_on is some(approved_on) and day < approved_on
+}
+
+// No part of a sample counts as approved if it's dated before its request's approval.
+spec fn covers_nothing_early(ledger: Ledger) -> Bool {
+  every _, request in ledger.requests {
+    if request.taken_on is some(day) and is_before_approval(request, day) {
+      request.unapproved_mg == request.taken_mg
+    }
+  }
+}
+
 // Every change to a stored ledger goes through here, so these are proved of each route that makes
 // one.
 pub fn keep_rules<E>(edit ledger: Ledger, change: pure fn(edit Ledger) fails E) {
   claim if succeeds and is_within_allowance(old ledger) { is_within_allowance(ledger) }
   claim if succeeds and is_within_approvals(old ledger) { is_within_approvals(ledger) }
+  claim if succeeds and is_within_approvals(old ledger) and covers_nothing_early(old ledger) {
+    covers_nothing_early(ledger)
+  }
+
   claim if succeeds { ledger.terms == (old ledger).terms }
 
   // No request is lost, and a sample can't be withdrawn to get its allowance back.
@@ -116,6 +134,15 @@ pub fn keep_rules<E>(edit ledger: Ledger, change: pure fn(edit Ledger) fails E) 
   claim every id: Int {
     if succeeds and ledger.requests.get(id) is some(now) and now.was_approved {
       now.status == :approved or ((old ledger).requests.get(id) is some(was) and was.was_approved)
+    }
+  }
+
+  // Once a request has been decided, nothing changes the day of its approval.
+  claim every id: Int {
+    if succeeds and (old ledger).requests.get(id) is some(was) and was.status != :pending {
+      ledger.requests.get(id) is some(now)
+        and now.status != :pending
+        and now.approved_on == was.approved_on
     }
   }
 
@@ -194,17 +221,19 @@ pub fn Ledger.ask(edit self, line_id: Int, lab_id: Int, analysis: Str, weight_mg
   maps.add(edit @requests, Request { line_id, lab_id, analysis, weight_mg })
 }
 
-pub fn Ledger.approve(edit self, id: Int) {
+pub fn Ledger.approve(edit self, id: Int, day: Date) {
   require @requests.has(id)
 
   // A request that fits is never turned down.
   spec asked = (old @requests)[id]
   claim succeeds == (asked.status is :pending | :suspended and asked.weight_mg <= room(old self))
   claim if succeeds { @requests[id].status == :approved }
+  claim if succeeds and asked.status == :pending { @requests[id].approved_on == day }
   claim leaves_others(old self, self, id)
 
   if not @requests[id].awaits_decision() { fail Refusal.already_decided }
   @check_room(@requests[id].weight_mg)
+  if @requests[id].status == :pending { @requests[id].approved_on = day }
   @requests[id].status = :approved
   @requests[id].was_approved = true
 }

@@ -1,3 +1,5 @@
+const day = Date.from_day_number(0)
+
 // An allowance of 1000 mg, and pending requests whose ids count from 0.
 fn pending(weights: [Weight]) -> Ledger {
   var ledger = Ledger { terms: Terms { allowance_mg: 1000 } }
@@ -11,31 +13,29 @@ fn pending(weights: [Weight]) -> Ledger {
 test "an approval holds allowance before it's carried out, to the last milligram" {
   var ledger = pending([600, 401, 400])
   expect ledger.remaining_mg() == 1000
-  ledger.approve(0)
-  expect ledger.approve(1) fails :over_allowance(400)
+  ledger.approve(0, day)
+  expect ledger.approve(1, day) fails :over_allowance(400)
   expect ledger.ask(1, 1, "dna", 401) fails :over_allowance(400)
-  ledger.approve(2)
+  ledger.approve(2, day)
   expect ledger.remaining_mg() == 0
 }
 
 test "withdrawing an approval frees its weight, and a decision isn't made twice" {
   var ledger = pending([600, 100])
-  ledger.approve(0)
-  expect ledger.approve(0) fails :already_decided
+  ledger.approve(0, day)
+  expect ledger.approve(0, day) fails :already_decided
   expect ledger.refuse(0) fails :already_decided
   ledger.withdraw(0)
   ledger.refuse(1)
   expect ledger.remaining_mg() == 1000
-  expect ledger.approve(each(0, 1)) fails :already_decided
+  expect ledger.approve(each(0, 1), day) fails :already_decided
 }
-
-const day = Date.from_day_number(0)
 
 test "a correction isn't covered by allowance that has gone to another request since" {
   var ledger = pending([600, 800])
-  ledger.approve(0)
+  ledger.approve(0, day)
   ledger.report(0, 60, day)
-  ledger.approve(1)
+  ledger.approve(1, day)
   ledger.report(1, 800, day)
   ledger.record(0, 600, day, due_on: day)
   expect ledger.requests[0].unapproved_mg == 400 and ledger.is_sound()
@@ -43,7 +43,7 @@ test "a correction isn't covered by allowance that has gone to another request s
 
 test "a late sample is unapproved, until its date is corrected" {
   var ledger = pending([900])
-  ledger.approve(0)
+  ledger.approve(0, day)
   ledger.record(0, 900, Date.from_day_number(1), due_on: day)
   expect ledger.unapproved_mg() == 900
   ledger.record(0, 900, day, due_on: day)
@@ -53,7 +53,7 @@ test "a late sample is unapproved, until its date is corrected" {
 test "a suspended approval covers only what the permit still has room for" {
   for (unasked_mg, unapproved_mg) in [(401, 1), (900, 500), (1500, 600)] {
     var ledger = pending([600])
-    ledger.approve(0)
+    ledger.approve(0, day)
     ledger.record_unasked(1, 1, "dna", unasked_mg, day)
     expect ledger.requests[0].status == :suspended
     ledger.record(0, 600, day, due_on: day)
@@ -63,7 +63,7 @@ test "a suspended approval covers only what the permit still has room for" {
 
 test "a reported sample keeps its cover when someone else overdraws the permit" {
   var ledger = pending([600])
-  ledger.approve(0)
+  ledger.approve(0, day)
   ledger.report(0, 500, day)
   ledger.record_unasked(1, 1, "dna", 2000, day)
   ledger.record(0, 550, day, due_on: day)
@@ -72,9 +72,9 @@ test "a reported sample keeps its cover when someone else overdraws the permit" 
 
 test "recording a sample again covers more of it only once the suspended approvals have ended" {
   var ledger = pending([600, 800])
-  ledger.approve(0)
+  ledger.approve(0, day)
   ledger.report(0, 60, day)
-  ledger.approve(1)
+  ledger.approve(1, day)
   ledger.record(0, 600, day, due_on: day)
   expect ledger.requests[0].unapproved_mg == 400 and ledger.requests[1].status == :suspended
   ledger.record(0, 600, day, due_on: day)
