@@ -3,8 +3,6 @@
 ## Open questions
 SPEC.md is silent on these. Each says what the program does until the owner decides.
 
-- **Does an approval cover a sample that's dated before it?** Yes, since an approval's day isn't kept.
-  The alternative is to keep it, and show such a sample as unapproved.
 - **Are "SAHRA 1" and "sahra 1" the same permit?** No, so a permit that's entered under both has its
   allowance twice. The alternative is to compare numbers as labels are compared.
 - **Can lost material be written off?** No. Its line stays open, and the lab goes on owing it.
@@ -25,6 +23,7 @@ SPEC.md is silent on these. Each says what the program does until the owner deci
    under way can't undo a revocation, or start its work after one.
 8. Correcting a line's weight never changes its `first_sent_mg`, another line, or a permit's
    sampling totals.
+9. No part of a sample shows as approved if it's dated before its request's `approved_on`.
 
 ## Other rules
 - Days are South African days, and a due date is itself in time.
@@ -58,6 +57,10 @@ SPEC.md is silent on these. Each says what the program does until the owner deci
   line takes no new requests.
 - Sampling can't be asked for or approved after a line's due date, or for more than the lab still
   has. A sample taken after that date is unapproved, and the curator has to record it.
+- A request's `approved_on` is the day of its first approval, and nothing later changes it. A lab that
+  reports a sample from before that day gets `before_approval`, and the curator has to record it. A
+  request that was approved before these days were kept has null, even if it's approved again, and no
+  sample is too early for it.
 - A pending request holds no allowance. It's checked against what remains when it's made, and again
   when it's approved.
 - An approval holds its allowance, even after the due date, until it's carried out, withdrawn or

@@ -38,6 +38,10 @@ fn to_error(refusal: Refusal) -> error.Error {
       "That's more than was approved, so the curator has to record it.",
       code: "beyond_approval",
     )
+    :before_approval => error.conflict(
+      "That's before it was approved, so the curator has to record it.",
+      code: "before_approval",
+    )
   }
 }
 

@@ -5,7 +5,7 @@ import server/db { Schema }
 import server/scenarios
 import server/test_db
 import ./database
-import ./helpers { curator }
+import ./helpers { correct_sample, curator, decide }
 import ./main
 
 with scenarios
@@ -15,6 +15,7 @@ with Keys, keys.KeyChecks = helpers.test_keys()
 const old_steps = 21
 
 // Line 1 was closed with a sample that's later than its report, and line 2 was rightly closed.
+// Request 5 is an open approval on line 3.
 const old_rows: Sql = """
   insert into lab (name) values ('Wits');
   insert into permit
@@ -26,13 +27,15 @@ const old_rows: Sql = """
   insert into line (dispatch_id, permit_id, lab_id, specimen_key, specimen, sent_mg, tolerance_mg,
     promised_results)
   values (1, 1, 1, 'sk1', 'SK 1', 5000, 50, array[]::text[]),
-    (1, 1, 1, 'sk2', 'SK 2', 3000, 30, array['c14']);
+    (1, 1, 1, 'sk2', 'SK 2', 3000, 30, array['c14']),
+    (1, 1, 1, 'sk3', 'SK 3', 1000, 10, array[]::text[]);
   insert into request
     (permit_id, lab_id, line_id, analysis, weight_mg, status, was_approved, taken_mg, taken_on)
   values (1, 1, 1, 'c14', 100, 'taken', true, 100, '2027-02-02'),
     (1, 1, 1, 'c14', 300, 'taken', true, 300, '2027-02-08'),
     (1, 1, 2, 'c14', 10, 'taken', true, 10, '2027-02-05'),
-    (1, 1, 2, 'c14', 10, 'taken', true, 0, '2027-02-08');
+    (1, 1, 2, 'c14', 10, 'taken', true, 0, '2027-02-08'),
+    (1, 1, 3, 'dna', 50, 'approved', true, 0, null);
   insert into report (lab_id, line_id, label, analysis, findings, reported_on)
   values (1, 1, 'SK 1', 'c14', 'The run failed.', '2027-02-05'),
     (1, 2, 'SK 2', 'c14', 'Too old to date.', '2027-02-05');
@@ -52,5 +55,18 @@ test "an upgrade reopens just the lines that have a sample after their last repo
     expect reopened.text_at("status") == "open" and reopened.json_at("results_owed") == `["c14"]`
     expect curator().get("/owed").int_at("items.0.results_owed") == 1
     expect curator().get("/lines/2").text_at("closed_on") == "2027-02-10"
+  })
+}
+
+test "an approval from before the upgrade has no day, even once it's suspended and given again" {
+  is_given_again = each(false, true)
+  after_upgrade(() => {
+    if is_given_again {
+      _ = (correct_sample(1, 200), correct_sample(1, 100))
+      expect decide(5, "approve").text_at("status") == "approved"
+    }
+
+    sample = curator().post("/requests/5/sample", `{"weight_mg":50,"taken_on":"2027-02-01"}`)
+    expect sample.json_at("approved_on") == "null" and sample.int_at("unapproved_mg") == 0
   })
 }

@@ -250,6 +250,7 @@ data ShownRequest is Json {
   analysis: Text,
   weight_mg: Int,
   status: Text,
+  approved_on: Text?,
   taken_mg: Int,
   unapproved_mg: Int,
   taken_on: Text?,
@@ -262,6 +263,7 @@ fn Server.expected_request(self, key: Int, request: model.Request) -> ShownReque
     analysis: request.analysis,
     weight_mg: request.asked_mg,
     status: request.status.name,
+    approved_on: request.approved_on.map(date),
     taken_mg: request.taken_mg,
     unapproved_mg: request.unapproved_mg(),
     taken_on: request.taken_on.map(date),

@@ -116,6 +116,20 @@ fn limits_on(line: Int, state: Model) -> List<Int> {
   [state.held_mg(line), state.missing_mg(line), state.allowance_left_mg(state.trip(line).permit)]
 }
 
+// Usually an open request, and often one whose line owes nothing else.
+fn request_to_end(state: Model, edit rng: Rng) -> Int? {
+  requests = state.requests.keys()
+  in_the_way = requests.filter(key => {
+    line = state.requests[key].line
+    state.requests[key].is_open()
+      and state.weight(line) == "balanced"
+      and state.results_owed(line).is_empty()
+  })
+
+  if rng.chance(0.5) and pick(in_the_way, edit rng) is some(key) { return key }
+  prefer(requests, edit rng, key => state.requests[key].is_open())
+}
+
 // Returns none if there's nothing yet to do this to.
 fn draw(kind: Kind, state: Model, edit rng: Rng) -> Action? {
   (lines, fragments, requests) = (state.lines.keys(), state.fragments.keys(), state.requests.keys())
@@ -186,8 +200,8 @@ fn draw(kind: Kind, state: Model, edit rng: Rng) -> Action? {
     :approve => :approve(try prefer(requests, edit rng, key => {
       state.requests[key].status is :pending | :suspended
     }))
-    :refuse => :refuse(try prefer(requests, edit rng, key => state.requests[key].is_open()))
-    :withdraw => :withdraw(try prefer(requests, edit rng, key => state.requests[key].is_open()))
+    :refuse => :refuse(try request_to_end(state, edit rng))
+    :withdraw => :withdraw(try request_to_end(state, edit rng))
     :report_sample => {
       key = try prefer(requests, edit rng, at => state.requests[at].status == :approved)
       (line, asked_mg) = (state.requests[key].line, state.requests[key].asked_mg)
@@ -249,7 +263,9 @@ fn Kind.results(self) -> List<Text> {
     :ask => ["line_closed", "past_due", "not_held", "over_allowance"]
     :approve => ["already_decided", "past_due", "not_held", "over_allowance"]
     :refuse | :withdraw => ["already_decided", "closes"]
-    :report_sample => ["400", "past_due", "not_held", "not_approved", "beyond_approval", "closes"]
+    :report_sample => [
+      "400", "past_due", "not_held", "not_approved", "beyond_approval", "before_approval", "closes",
+    ]
     :record_sample | :record_unasked => ["400", "not_held", "closes", "reopens"]
   }
 }
@@ -265,6 +281,7 @@ type Situation =
   | unmatched_report
   | open_for_a_later_report
   | suspended
+  | taken_too_early
   | taken_too_late
   | partly_covered
 
@@ -287,6 +304,9 @@ fn Situation.holds(self, state: Model) -> Bool {
         and not state.reports_of(line, analysis).is_empty()
     })
     :suspended => state.requests.any((_, request) => request.status == :suspended)
+    :taken_too_early => state.requests.any((_, request) => {
+      request.approved_mg > 0 and request.taken_on is some(day) and request.is_early(day)
+    })
     :taken_too_late => state.requests.any((_, request) => {
       request.approved_mg > 0 and request.taken_on is some(day) and day > state.due_on(request.line)
     })

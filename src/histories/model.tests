@@ -73,6 +73,7 @@ pub data Request {
   analysis: Text,
   asked_mg: Int,
   status: Status = :pending,
+  approved_on: Int? = none,
   approved_mg: Int = 0,  // The most that its approval could ever cover.
   covered_mg: Int = 0,   // What its approval covers now, whether that's been taken or not.
   taken_mg: Int = 0,
@@ -160,6 +161,8 @@ pub fn Request.is_open(self) -> Bool { @status is :pending | :approved | :suspen
 pub fn Request.reserved_mg(self) -> Int {
   if @status == :approved { @asked_mg } else { 0 }
 }
+
+pub fn Request.is_early(self, day: Int) -> Bool { @approved_on is some(first) and day < first }
 
 pub fn Request.unapproved_mg(self) -> Int { max(@taken_mg - @covered_mg, 0) }
 
@@ -332,6 +335,7 @@ pub fn Model.objections(self, action: Action) -> List<Text> {
         ("past_due", day > @due_on(request.line)),
         ("not_approved", request.status != :approved),
         ("beyond_approval", mg > request.asked_mg),
+        ("before_approval", request.is_early(day)),
       ])
     }
     :record_sample(key, mg, day) => {
@@ -415,7 +419,10 @@ pub fn Model.apply(edit self, action: Action) {
     :delete_report(report) => @reports.retain((key, _) => key != report)
     :ask(line, analysis, asked_mg) =>
       @requests.put(@new_key(), Request { line, analysis, asked_mg })
-    :approve(request) => @decide(request, :approved, @requests[request].asked_mg)
+    :approve(request) => {
+      @requests[request].approved_on = @requests[request].approved_on else @today
+      @decide(request, :approved, @requests[request].asked_mg)
+    }
     :refuse(request) => @decide(request, :refused, 0)
     :withdraw(request) => @decide(request, :withdrawn, 0)
     :report_sample(request, mg, day) | :record_sample(request, mg, day) => @sample(request, mg, day)
@@ -445,7 +452,8 @@ fn Model.sample(edit self, key: Int, mg: Int, given: Int?) {
   suspended = @requests_under(permit).filter(request => request.status == :suspended)
   kept_mg = if was.status == :taken { suspended.sum(request => request.asked_mg) } else { 0 }
   cover_mg = (@allowance_left_mg(permit) - kept_mg).clamp(was.covered_mg, was.approved_mg)
-  @requests[key].covered_mg = if day <= @due_on(was.line) { min(cover_mg, mg) } else { 0 }
+  is_uncovered = was.is_early(day) or day > @due_on(was.line)
+  @requests[key].covered_mg = if is_uncovered { 0 } else { min(cover_mg, mg) }
   @requests[key].taken_mg = mg
 
   if @allowance_left_mg(permit) >= 0 { return }

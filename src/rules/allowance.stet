@@ -18,13 +18,17 @@ pub data Request is Row {
   weight_mg: Weight,
   status: Status = :pending,
   was_approved: Bool = false,  // And not withdrawn or refused since.
-  approved_on: Date? = none,  // Of its first approval, unless that was before this day was kept.
+  approved_on: Date? = none,   // Of its first approval, unless that was before this day was kept.
   taken_mg: Milligrams = 0,
   unapproved_mg: Milligrams = 0,  // The part of taken_mg that no approval covered.
   taken_on: Date? = none,
 } where unapproved_mg <= taken_mg
 
 fn Request.awaits_decision(self) -> Bool { @status is :pending | :suspended }
+
+fn Request.was_approved_after(self, day: Date) -> Bool {
+  @approved_on is some(approved_on) and approved_on > day
+}
 
 fn Request.reserved_mg(self) -> Milligrams {
   if @status == :approved { @weight_mg } else { 0 }
@@ -40,6 +44,7 @@ pub type Refusal =
   | already_decided
   | not_approved
   | beyond_approval
+  | before_approval
 
 // ## The rule
 
@@ -271,7 +276,10 @@ pub fn Ledger.report(edit self, id: Int, taken_mg: Weight, taken_on: Date) {
   require @requests.has(id)
 
   spec asked = (old @requests)[id]
-  claim succeeds == (asked.status == :approved and taken_mg <= asked.weight_mg)
+  claim succeeds
+    == (asked.status == :approved
+      and taken_mg <= asked.weight_mg
+      and not is_before_approval(asked, taken_on))
   claim if succeeds {
     @requests[id].status == :taken and @requests[id].taken_mg == taken_mg
   }
@@ -285,16 +293,18 @@ pub fn Ledger.report(edit self, id: Int, taken_mg: Weight, taken_on: Date) {
   request = @requests[id]
   if request.status != :approved { fail Refusal.not_approved }
   if taken_mg > request.weight_mg { fail Refusal.beyond_approval }
+  if request.was_approved_after(taken_on) { fail Refusal.before_approval }
   @requests[id] = Request { ..request, status: :taken, taken_mg, unapproved_mg: 0, taken_on }
 }
 
 // The curator records what was really taken, whatever was approved or reported before. An approval
-// doesn't cover a sample that was taken after the specimen was due back.
+// doesn't cover a sample that was taken before it, or after the specimen was due back.
 pub fn Ledger.record(edit self, id: Int, taken_mg: Milligrams, taken_on: Date, due_on: Date) {
   require @requests.has(id)
 
   spec asked = (old @requests)[id]
-  spec has_approval = asked.was_approved and taken_on <= due_on
+  spec has_approval =
+    asked.was_approved and not is_before_approval(asked, taken_on) and taken_on <= due_on
   spec beyond_request = max(taken_mg - asked.weight_mg, 0)
 
   // How far the sample takes the permit past its allowance, in place of what its request held.
@@ -346,7 +356,8 @@ pub fn Ledger.record(edit self, id: Int, taken_mg: Milligrams, taken_on: Date, d
 
   request = @requests[id]
   prove on_hold(self) >= 0
-  covered_mg = if taken_on <= due_on { @cover_for(id) } else { 0 }
+  is_in_time = not request.was_approved_after(taken_on) and taken_on <= due_on
+  covered_mg = if is_in_time { @cover_for(id) } else { 0 }
   unapproved_mg = max(taken_mg - covered_mg, 0)
   @requests[id] = Request { ..request, status: :taken, taken_mg, unapproved_mg, taken_on }
   prove room(self) == -overdraft

@@ -83,3 +83,21 @@ test "recording a sample again covers more of it only once the suspended approva
   ledger.record(0, 600, day, due_on: day)
   expect ledger.requests[0].unapproved_mg == 0 and ledger.is_sound()
 }
+
+test "an early sample is unapproved, until its date is corrected" {
+  var ledger = pending([900])
+  ledger.approve(0, day)
+  ledger.record(0, 900, Date.from_day_number(-1), due_on: day)
+  expect ledger.unapproved_mg() == 900
+  ledger.record(0, 900, day, due_on: day)
+  expect ledger.unapproved_mg() == 0
+}
+
+test "a request keeps the day of its first approval when it's approved again or withdrawn" {
+  var ledger = pending([600, 400])
+  for id in 0..2 { ledger.approve(id, day) }
+  ledger.record_unasked(1, 1, "dna", 1, day)
+  ledger.approve(0, Date.from_day_number(each(-1, 1)))
+  ledger.withdraw(1)
+  expect ledger.requests[0].approved_on == day and ledger.requests[1].approved_on == day
+}
