@@ -61,6 +61,8 @@ SPEC.md is silent on these. Each says what the program does until the owner deci
   reports a sample from before that day gets `before_approval`, and the curator has to record it. A
   request that was approved before these days were kept has null, even if it's approved again, and no
   sample is too early for it.
+- An approval that's given an earlier day is still checked against the line and the permit as they are
+  today. A day that's given with a second approval has to be in range, and is then ignored.
 - A pending request holds no allowance. It's checked against what remains when it's made, and again
   when it's approved.
 - An approval holds its allowance, even after the due date, until it's carried out, withdrawn or

@@ -116,6 +116,10 @@ pub fn decide(request_id: Int, decision: Str) -> Reply {
   curator().post("/requests/{request_id}/{decision}", "")
 }
 
+pub fn approve_on(day: Str, request_id: Int) -> Reply {
+  curator().post("/requests/{request_id}/approve", json.object().put("approved_on", day).finish())
+}
+
 // Returns the id of an approved request to sample SK 1.
 pub fn Loan.get_approval(self, weight_mg: Int, analysis: Str = "dna") -> Int {
   id = @lab.ask(@line_ids[0], weight_mg, analysis).int_at("id")

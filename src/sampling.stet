@@ -99,11 +99,30 @@ fn ask(member: Member, edit tx: Tx, new: NewRequest) -> Created<Request> {
   Created(find(member, edit tx, maps.last_key(saved.requests)))
 }
 
-fn approve(curator: Curator, edit tx: Tx, id: Int) -> Request {
+// The day of an approval or a sample can't be before its specimen left, or in the future.
+fn day_since_sent(line: Line, field: Str, given: Date?) -> Date {
+  day = calendar.past_or_today(field, given)
+  if day < line.sent_on {
+    fail error.with_field(error.bad_request("The specimen hadn't left by then."), field)
+  }
+
+  day
+}
+
+data Approval is Json { approved_on: Day? }
+
+fn approve(
+  curator: Curator,
+  edit tx: Tx,
+  id: Int,
+  body: http.Body,
+  approval: http.Later<Approval>,
+) -> Request {
+  given = if body.bytes.is_empty() { none } else { approval.read().approved_on }
   member = access.as_member(curator)
   request = find(member, edit tx, id)
   line = lines.find(member, edit tx, request.line_id)
-  approved_on = calendar.today()
+  approved_on = day_since_sent(line, "approved_on", given)
   approved = update(member, edit tx, id, ledger => ledger.approve(id, approved_on))
 
   // This comes second so that approving twice says so. A failure rolls the approval back.
@@ -119,21 +138,11 @@ fn withdraw(member: Member, edit tx: Tx, id: Int) -> Request {
   update(member, edit tx, id, ledger => ledger.withdraw(id))
 }
 
-// The day of a sample can't be before its specimen left, or in the future.
-fn day_taken(line: Line, given: Date?) -> Date {
-  taken_on = calendar.past_or_today("taken_on", given)
-  if taken_on < line.sent_on {
-    fail error.with_field(error.bad_request("The specimen hadn't left by then."), "taken_on")
-  }
-
-  taken_on
-}
-
 data Sample is Json { weight_mg: Weight, taken_on: Day? }
 
 fn report_sample(member: Member, edit tx: Tx, id: Int, sample: Sample) -> Request {
   line = lines.find(member, edit tx, find(member, edit tx, id).line_id)
-  taken_on = day_taken(line, sample.taken_on)
+  taken_on = day_since_sent(line, "taken_on", sample.taken_on)
   if taken_on > line.deadline.due_on() {
     fail error.conflict(
       "The approval had ended with the time away, so the curator has to record the sample.",
@@ -162,7 +171,7 @@ fn record_sample(curator: Curator, edit tx: Tx, id: Int, sample: Correction) -> 
   member = access.as_member(curator)
   request = find(member, edit tx, id)
   line = lines.find(member, edit tx, request.line_id)
-  taken_on = day_taken(line, sample.taken_on else request.taken_on)
+  taken_on = day_since_sent(line, "taken_on", sample.taken_on else request.taken_on)
   due_on = line.deadline.due_on()
   recorded =
     update(member, edit tx, id, ledger => { ledger.record(id, sample.weight_mg, taken_on, due_on) })
@@ -181,7 +190,7 @@ fn record_unasked_sample(
 ) -> Created<Request> {
   member = access.as_member(curator)
   line = lines.find(member, edit tx, id)
-  taken_on = day_taken(line, sample.taken_on)
+  taken_on = day_since_sent(line, "taken_on", sample.taken_on)
   saved = ledgers.update(edit tx, line.permit_id, ledger => {
     ledger.record_unasked(id, line.lab_id, sample.analysis, sample.weight_mg, taken_on)
   })

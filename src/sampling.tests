@@ -3,8 +3,8 @@ import keys
 import tasks
 import server/scenarios { day, kill, start, wait }
 import ./helpers {
-  Lab, Loan, Terms, curator, decide, outcome, correct_sample, correct_sample_to, send, skip_to,
-  with_server,
+  Lab, Loan, Terms, approve_on, curator, decide, outcome, correct_sample, correct_sample_to, send,
+  skip_to, with_server,
 }
 
 with scenarios
@@ -184,5 +184,35 @@ test "an approval doesn't cover a sample from the day before" {
     expect correct_sample_to("2027-03-29", id, 400).int_at("unapproved_mg") == 400
     expect curator().get("/permits/{loan.permit_id}").int_at("sampling.unapproved_mg") == 400
     expect loan.remaining_mg() == 100
+  })
+}
+
+test "an approval may be dated from the day that its line left until today" {
+  with_server(() => {
+    loan = Loan.of_one(5000)
+    skip_to(30)
+    id = loan.ask(400).int_at("id")
+    for outside in ["2027-03-31", "2027-02-28"] { expect outcome(approve_on(outside, id)) == "400" }
+    expect curator().get("/requests?status=pending").json_at("items.0.approved_on") == "null"
+
+    expect approve_on("2027-03-10", id).text_at("approved_on") == "2027-03-10"
+    expect loan.lab.report_sample_on("2027-03-10", id, 400).int_at("unapproved_mg") == 0
+  })
+}
+
+test "an approval that gives no day is today's, and a misspelled field isn't taken for none" {
+  with_server(() => {
+    path = "/requests/{Loan().ask(100).int_at("id")}/approve"
+    expect outcome(curator().post(path, `{"approved":"2027-02-25"}`)) == "400"
+    body = each("", `{}`, `{"approved_on":null}`)
+    expect curator().post(path, body).text_at("approved_on") == "2027-03-01"
+  })
+}
+
+test "an earlier day doesn't let a request be approved once its line is past due" {
+  with_server(() => {
+    id = Loan().ask(100).int_at("id")
+    skip_to(23)
+    expect outcome(approve_on("2027-03-10", id)) == "past_due"
   })
 }

@@ -102,7 +102,8 @@ fn Server.play(self, state: Model, action: Action) -> Reply? {
       body = NewRequest { line_id: @ids[line], analysis, weight_mg }
       @holder(state, line).post("/requests", json.encode(body))
     }
-    :approve(request) => decide(@ids[request], "approve")
+    :approve(request, none) => decide(@ids[request], "approve")
+    :approve(request, some(day)) => helpers.approve_on(date(day), @ids[request])
     :refuse(request) => decide(@ids[request], "refuse")
     :withdraw(request) => {
       @holder(state, state.requests[request].line).post("/requests/{@ids[request]}/withdraw", "")

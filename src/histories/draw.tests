@@ -197,9 +197,10 @@ fn draw(kind: Kind, state: Model, edit rng: Rng) -> Action? {
       )
       :ask(line, some_analysis(edit rng), try some_weight(limits_on(line, state), edit rng))
     }
-    :approve => :approve(try prefer(requests, edit rng, key => {
-      state.requests[key].status is :pending | :suspended
-    }))
+    :approve => {
+      key = try prefer(requests, edit rng, at => state.requests[at].status is :pending | :suspended)
+      :approve(key, some_day(state.requests[key].line, state, edit rng))
+    }
     :refuse => :refuse(try request_to_end(state, edit rng))
     :withdraw => :withdraw(try request_to_end(state, edit rng))
     :report_sample => {
@@ -261,7 +262,7 @@ fn Kind.results(self) -> List<Text> {
     :match_report => ["other_lab", "closes", "reopens"]
     :delete_report => ["reopens"]
     :ask => ["line_closed", "past_due", "not_held", "over_allowance"]
-    :approve => ["already_decided", "past_due", "not_held", "over_allowance"]
+    :approve => ["400", "already_decided", "past_due", "not_held", "over_allowance"]
     :refuse | :withdraw => ["already_decided", "closes"]
     :report_sample => [
       "400", "past_due", "not_held", "not_approved", "beyond_approval", "before_approval", "closes",

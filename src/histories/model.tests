@@ -108,7 +108,7 @@ pub type Action =
   | match_report(report: Int, line: Int)
   | delete_report(report: Int)
   | ask(line: Int, analysis: Text, mg: Int)
-  | approve(request: Int)
+  | approve(request: Int, day: Int?)
   | refuse(request: Int)
   | withdraw(request: Int)
   | report_sample(request: Int, mg: Int, day: Int?)
@@ -320,10 +320,11 @@ pub fn Model.objections(self, action: Action) -> List<Text> {
     :match_report(report, line) =>
       those_that_hold([("other_lab", @reports[report].lab != @trip(line).lab)])
     :ask(line, _, mg) => @objections_to_request(line, mg)
-    :approve(key) => {
-      request = @requests[key]
-      if request.status is not (:pending | :suspended) { return ["already_decided"] }
-      @objections_to_request(request.line, request.asked_mg)
+    :approve(key, given) => {
+      (request, day) = (@requests[key], given else @today)
+      misdated = those_that_hold([("400", day < @trip(request.line).sent_on or day > @today)])
+      if request.status is not (:pending | :suspended) { return misdated + ["already_decided"] }
+      misdated + @objections_to_request(request.line, request.asked_mg)
     }
     :refuse(request) => those_that_hold([
       ("already_decided", @requests[request].status is not (:pending | :suspended)),
@@ -419,8 +420,8 @@ pub fn Model.apply(edit self, action: Action) {
     :delete_report(report) => @reports.retain((key, _) => key != report)
     :ask(line, analysis, asked_mg) =>
       @requests.put(@new_key(), Request { line, analysis, asked_mg })
-    :approve(request) => {
-      @requests[request].approved_on = @requests[request].approved_on else @today
+    :approve(request, day) => {
+      @requests[request].approved_on = @requests[request].approved_on else day else @today
       @decide(request, :approved, @requests[request].asked_mg)
     }
     :refuse(request) => @decide(request, :refused, 0)
