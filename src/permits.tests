@@ -42,3 +42,18 @@ test "a number is used once, and a curator can delete a mistaken permit" {
     expect outcome(Terms {}.post()) == "201"
   })
 }
+
+test "a number is taken however it's spelled" {
+  with_server(() => {
+    for (number, expected) in [
+      ("SAHRA 4012", "201"),
+      ("sahra 4012", "number_taken"),
+      ("SAHRA-4012", "number_taken"),
+      ("SAHRA 4012 ", "number_taken"),
+      ("SAHRA 40-12", "201"),
+      ("SAHRA 4013", "201"),
+    ] {
+      expect outcome(Terms { number }.post()) == expected
+    }
+  })
+}
