@@ -1,6 +1,9 @@
 import keys
+import random
+import tasks
 import server/scenarios
 import ./helpers { Lab, Terms, curator, outcome, with_server }
+import ./rules/labels
 
 with scenarios
 with Keys, keys.KeyChecks = helpers.test_keys()
@@ -55,5 +58,49 @@ test "a number is taken however it's spelled" {
     ] {
       expect outcome(Terms { number }.post()) == expected
     }
+  })
+}
+
+// Every combination of these parts, some of which change the number and some just its spelling.
+fn spellings() -> List<Text> {
+  parts: List<List<Text>> = [
+    ["SAHRA ", " s.a.h.r.a", "SÄHRA-", "SA\u{308}HRA\u{200b}"],
+    ["4012", "40-12", "40\u{a0}12", "40/12", "40¹2"],
+    ["", " ", "a", " A."],
+  ]
+
+  var numbers: List<Text> = [""]
+  for choices in parts {
+    numbers = numbers.flat_map(start => choices.map(part => start + part))
+  }
+
+  numbers
+}
+
+type Shuffle = Int where 0 <= it < 4
+
+test "numbers are compared as labels are, and shown as they were typed" (seed: Shuffle) {
+  var numbers = spellings(), rng = random.new(seed)
+  rng.shuffle(edit numbers)
+  with_server(() => {
+    var taken = Set<Text>()
+    for number in numbers {
+      reply = Terms { number }.post()
+      if taken.add(labels.key(number)) {
+        expect curator().get("/permits/{reply.int_at("id")}").text_at("number") == number
+      } else {
+        expect outcome(reply) == "number_taken"
+      }
+    }
+
+    expect taken.size == 2 * 4 * 2
+  })
+}
+
+test "of several spellings that are entered at once, just one gets the number" {
+  with_server(() => {
+    numbers: List<Text> = ["SAHRA 1", "SAHRA 1", "sahra 1", "SAHRA-1"]
+    outcomes = tasks.map(numbers, number => outcome(Terms { number }.post()))
+    expect outcomes.sorted() == ["201", "number_taken", "number_taken", "number_taken"]
   })
 }
