@@ -1,10 +1,8 @@
 # Notes
 
 ## Open questions
-SPEC.md is silent on these. Each says what the program does until the owner decides.
+SPEC.md is silent on this. It says what the program does until the owner decides.
 
-- **Are "SAHRA 1" and "sahra 1" the same permit?** No, so a permit that's entered under both has its
-  allowance twice. The alternative is to compare numbers as labels are compared.
 - **Can lost material be written off?** No. Its line stays open, and the lab goes on owing it.
 
 ## Rules that must always hold
@@ -40,6 +38,8 @@ SPEC.md is silent on these. Each says what the program does until the owner deci
 - A specimen's weight isn't compared between trips, so it can leave heavier than it came back.
 - Labels are compared without case, spaces, punctuation or symbols, except for a slash and for a break
   between two numbers. Accents count, and so does a number's form: M1, M¹ and M₁ all differ.
+- Permit numbers are compared as labels are, and shown as they were typed. Doubles that an earlier build
+  stored go on working, each with its own allowance, and their number is taken while any of them is left.
 - A fragment is labelled with its specimen's number, and then one letter after
   a digit, a slash and anything, or both. A label that some permit names is always that specimen.
   Of several numbers that permits name and that a label could be from, it's the longest.

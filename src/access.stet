@@ -151,11 +151,29 @@ pub fn catalogued(edit tx: Tx, wanted: [Text]) -> Set<Text> {
   Set.of(tx.all<Text>("select distinct key from {Specimens.rows()} where key = any({wanted})"))
 }
 
+// The key of a label or a permit's number that isn't ASCII can differ between builds, as it does
+// with their version of Unicode, so main works those out again, and any that's missing.
+pub fn refresh_keys(edit tx: Tx) {
+  refresh_permit_keys(edit tx)
+  refresh_specimen_keys(edit tx)
+}
+
+data KeyedPermit is Row { id: Int, number: Text, number_key: Text? }
+
+fn refresh_permit_keys(edit tx: Tx) {
+  unsure = Permits.rows().where("number_key is null or octet_length(number) > char_length(number)")
+  for stored in tx.all<KeyedPermit>("select * from {unsure}") {
+    key = labels.key(stored.number)
+    if stored.number_key != key {
+      tx.must_change("update {Permits.rows()} set number_key = {key} where id = {stored.id}")
+    }
+  }
+}
+
 data KeyedSpecimen is Row { permit_id: Int, key: Text, label: Text }
 
-// The key of a label that isn't ASCII can differ between builds, as it does with their version of
-// Unicode, so main works those out again. One keeps its key if its permit already has the new one.
-pub fn refresh_keys(edit tx: Tx) {
+// A specimen keeps its key if its permit already has the new one.
+fn refresh_specimen_keys(edit tx: Tx) {
   unsure = Specimens.rows().where("octet_length(label) > char_length(label)")
   for stored in tx.all<KeyedSpecimen>("select * from {unsure}") {
     key = labels.key(stored.label)

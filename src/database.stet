@@ -289,5 +289,19 @@ pub Migrations is db.Schema {
       "request",
       "(taken_on < approved_on) is not true or unapproved_mg = taken_mg",
     ),
+
+    // It's null until `access.refresh_keys` has run. It isn't unique, since doubles may be stored.
+    db.step(
+      "add_number_key_to_permit",
+      """
+        alter table permit add column number_key text;
+        create index permit_by_number_key on permit (number_key)
+        """,
+    ),
+    db_rules.on_insert(
+      "permit_number_is_new",
+      "permit",
+      "(select count(*) from permit where number_key = new.number_key) = 1",
+    ),
   ]
 }

@@ -94,6 +94,20 @@ test "the database refuses to count any of a sample as approved before its appro
   })
 }
 
+test "the database refuses a permit whose number's key is taken or missing" {
+  with_server(() => {
+    _ = helpers.Terms {}.post()
+    cases: List<(Text?, Bool)> = [("sahra1", false), (none, false), ("sahra2", true)]
+    for (key, expected) in cases {
+      expect expected == is_saved("""
+        insert into permit
+          (number, number_key, valid_from, expires_on, max_days_away, allowance_mg, tolerance_percent)
+        values ('another', {key}, '2027-01-01', '2027-12-31', 30, 1000, 1)
+        """)
+    }
+  })
+}
+
 test "a specimen that an earlier build stored under another key is still found by its label" {
   with_server(() => {
     (lab, specimens) = (helpers.Lab("Wits"), ["SK 9 M", "O 5", "Ö 5"].map(label => Text(label)))

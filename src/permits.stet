@@ -50,14 +50,18 @@ fn add_permit(curator: Curator, edit tx: Tx, new: NewPermit) -> Created<Permit> 
   keys = new.specimens.map(label => labels.key(label))
   error.check(not labels.has_repeats(keys), "A specimen is named twice.")
 
+  number_key = labels.key(new.number)
+  namesakes = access.all_permits(curator).where("number_key = {number_key}")
+  if tx.one<Int>("select id from {namesakes} limit 1") is not none { fail number_taken() }
+
   permit = tx.execute_one<Permit>("""
     insert into {access.all_permits(curator)}
-      (number, valid_from, expires_on, max_days_away, allowance_mg, tolerance_percent)
-    values ({new.number}, {new.valid_from}, {new.expires_on}, {new.max_days_away},
+      (number, number_key, valid_from, expires_on, max_days_away, allowance_mg, tolerance_percent)
+    values ({new.number}, {number_key}, {new.valid_from}, {new.expires_on}, {new.max_days_away},
       {new.allowance_mg}, {new.tolerance_percent})
     on conflict (number) do nothing returning *
     """)
-    else fail error.conflict("Another permit has that number.", code: "number_taken")
+    else fail number_taken()
 
   named = List.filled_by(keys.size, at => {
     NamedSpecimen { permit_id: permit.id.value, key: keys[at], label: new.specimens[at] }
@@ -65,6 +69,10 @@ fn add_permit(curator: Curator, edit tx: Tx, new: NewPermit) -> Created<Permit> 
 
   _ = tx.insert_all(access.all_specimens(curator), named)
   Created(permit)
+}
+
+fn number_taken() -> error.Error {
+  error.conflict("Another permit has that number.", code: "number_taken")
 }
 
 fn list_permits(member: Member, edit tx: Tx, paging: Paging) -> Page<Permit> {

@@ -5,7 +5,7 @@ import server/db { Schema }
 import server/scenarios
 import server/test_db
 import ./database
-import ./helpers { correct_sample, curator, decide }
+import ./helpers { Lab, Terms, correct_sample, curator, decide, outcome, send }
 import ./main
 
 with scenarios
@@ -20,7 +20,8 @@ const old_rows: Sql = """
   insert into lab (name) values ('Wits');
   insert into permit
     (number, valid_from, expires_on, max_days_away, allowance_mg, tolerance_percent)
-  values ('SAHRA 1', '2027-01-01', '2027-12-31', 90, 500, 1);
+  select number, '2027-01-01', '2027-12-31', 90, 500, 1
+  from unnest(array['SAHRA 1', 'sahra 1', 'SÄHRA 2', 'sähra 2']) number;
   insert into specimen (permit_id, key, label)
   select id, 'sk' || n, 'SK ' || n from permit, generate_series(1, 5) n;
   insert into dispatch (permit_id, lab_id, sent_on, due_on) values (1, 1, '2027-02-01', '2027-05-02');
@@ -68,5 +69,25 @@ test "an approval from before the upgrade has no day, even once it's suspended a
 
     sample = curator().post("/requests/5/sample", `{"weight_mg":50,"taken_on":"2027-02-01"}`)
     expect sample.json_at("approved_on") == "null" and sample.int_at("unapproved_mg") == 0
+  })
+}
+
+test "both of a permit's stored doubles go on working, and a third is refused" {
+  after_upgrade(() => {
+    lab = Lab("Oxford")
+    expect outcome(send(1, lab, ["SK 4"])) == "201" and outcome(send(2, lab, ["SK 5"])) == "201"
+    expect curator().get("/permits/2").text_at("number") == "sahra 1"
+    expect outcome(Terms { number: "Sahra 1" }.post()) == "number_taken"
+  })
+}
+
+test "a number is taken until the last of its stored doubles is deleted" {
+  after_upgrade(() => {
+    for id in each([3, 4], [4, 3]) {
+      expect outcome(Terms { number: "Sähra 2" }.post()) == "number_taken"
+      expect outcome(curator().delete("/permits/{id}")) == "204"
+    }
+
+    expect outcome(Terms { number: "Sähra 2" }.post()) == "201"
   })
 }
