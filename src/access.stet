@@ -201,7 +201,7 @@ pub type Lines {}
 Lines is tables.Shared {
   name = "line"
   fixed = [
-    "dispatch_id", "permit_id", "lab_id", "specimen_key", "sent_mg", "tolerance_mg",
+    "dispatch_id", "permit_id", "lab_id", "specimen_key", "first_sent_mg",
     "promised_results",
   ]
 }

@@ -5,7 +5,8 @@ import server/scenarios { Reply, anonymous }
 import server/test_db
 import server/two_worlds
 import ./helpers {
-  Lab, Loan, Terms, assign_to, correct_sample, curator, decide, lend, send, with_server,
+  Lab, Loan, Terms, assign_to, correct_sample, correct_weight, curator, decide, lend, send,
+  with_server,
 }
 
 with scenarios
@@ -30,6 +31,7 @@ fn set_up_lab(name: Str) -> Customer {
   _ = (loan.extend(specimens, "2027-05-01"), loan.extend([specimens[0]], "2027-06-01"))
   _ = lab.report_sample(loan.get_approval(200), 200)
   _ = (loan.get_approval(300), loan.ask(400))
+  _ = correct_weight(loan.line_ids[0], 9000)
   _ = lab.send_back([(specimens[0], 100), ("{name} bag", 100)])
   _ = (lab.return_piece(specimens[1], 10_000), lab.report(specimens[1], "micro-ct"))
   read_second_pages(lab)
@@ -47,12 +49,14 @@ fn set_up_lab(name: Str) -> Customer {
       "POST /requests/:id/refuse",
       "PUT /requests/:id/sample",
       "POST /lines/:id/samples",
+      "PUT /lines/:id/weight",
       "PUT /fragments/*",
       "PUT DELETE /reports/*",
     ],
     never_changes: [
       ([lab.researcher], "select * from permit"),
       ([lab.researcher], "select * from extension"),
+      ([lab.researcher], "select id, sent_mg, tolerance_mg, weight_reason from line"),
       ([lab.researcher], "select * from fragment where received_mg is not null"),
     ],
   }
@@ -74,6 +78,7 @@ fn study(lab: Lab, permit_id: Int, specimen: Str, month: Str, mg: Int) -> Reply 
     loan.extend([specimen], "{month}-01"),
     lab.report_sample(loan.get_approval(mg), 100),
     loan.ask(mg),
+    correct_weight(line_ids[0], 10_000 + mg, "off by {mg}"),
     lab.send_back([("{specimen}a", mg), ("bag {mg}", mg)]),
     lab.return_piece(specimen, mg),
     lab.report(specimen, "test-{mg}"),
@@ -122,6 +127,7 @@ fn set_up_search(name: Str) -> Customer {
   _ = curator().post("/lines/{loan.line_ids[0]}/samples", `{"analysis":"dna","weight_mg":50}`)
   for decision in ["refuse", "withdraw"] { _ = decide(loan.ask(100).int_at("id"), decision) }
   _ = (loan.get_approval(300), loan.ask(400))
+  _ = correct_weight(loan.line_ids[0], 9000)
 
   parcel = lab.send_back([("{name} bag", 100), (specimens[0], 100)])
   report = lab.report("{name} bag", "dna")

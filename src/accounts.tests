@@ -54,6 +54,7 @@ const curators_writes: List<Text> = [
   "POST /requests/1/refuse",
   "PUT /requests/1/sample",
   "POST /lines/1/samples",
+  "PUT /lines/1/weight",
   "PUT /fragments/1/receipt",
   "PUT /fragments/1/line",
   "PUT /reports/1/line",

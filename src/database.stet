@@ -303,5 +303,19 @@ pub Migrations is db.Schema {
       "permit",
       "(select count(*) from permit where number_key = new.number_key) = 1",
     ),
+    db.step(
+      "add_first_weight_to_line",
+      "alter table line add column first_sent_mg bigint, add column weight_reason text",
+    ),
+    db.step("fill_first_weight", "update line set first_sent_mg = sent_mg"),
+    db.step("require_first_weight", "alter table line alter column first_sent_mg set not null"),
+    db_rules.on_update(
+      "weight_correction_shows",
+      "line",
+      """
+        new.first_sent_mg = old.first_sent_mg
+          and (new.sent_mg = new.first_sent_mg or new.weight_reason is not null)
+        """,
+    ),
   ]
 }

@@ -47,8 +47,8 @@ test "the database refuses a line whose specimen wasn't back on the day" {
     for (key, expected) in [("sk1", true), ("sk2", false)] {
       expect expected == is_saved("""
         insert into line (dispatch_id, permit_id, lab_id, specimen_key, specimen, sent_mg,
-          tolerance_mg, promised_results)
-        values ({dispatch_id}, 1, 1, {key}, {key}, 9900, 99, array['dna'])
+          first_sent_mg, tolerance_mg, promised_results)
+        values ({dispatch_id}, 1, 1, {key}, {key}, 9900, 9900, 99, array['dna'])
         """)
     }
   })
@@ -105,6 +105,15 @@ test "the database refuses a permit whose number's key is taken or missing" {
         values ('another', {key}, '2027-01-01', '2027-12-31', 30, 1000, 1)
         """)
     }
+  })
+}
+
+test "the database refuses to change a line's first weight, or its weight with no reason" {
+  with_server(() => {
+    _ = Loan()
+    expect not is_saved("update line set sent_mg = 9000")
+    expect not is_saved("update line set sent_mg = 9000, first_sent_mg = 9000, weight_reason = 'x'")
+    expect is_saved("update line set sent_mg = 9000, weight_reason = 'x'")
   })
 }
 

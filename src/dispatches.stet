@@ -40,6 +40,7 @@ data LineRow is Row {
   specimen_key: Text,
   specimen: Text,
   sent_mg: Int,
+  first_sent_mg: Int,
   tolerance_mg: Int,
   promised_results: List<Text>,
 }
@@ -75,6 +76,7 @@ fn add_dispatch(curator: Curator, edit tx: Tx, new: NewDispatch) -> Created<Disp
       specimen_key: keys[at],
       specimen,
       sent_mg: line.weight_mg,
+      first_sent_mg: line.weight_mg,
       tolerance_mg: weights.tolerance_of(line.weight_mg, permit.tolerance_percent),
       promised_results: line.promised_results.map(analysis => Text(analysis)),
     })

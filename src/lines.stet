@@ -5,17 +5,21 @@ import sql { Row }
 import time { Date }
 import server/db { Page, Tx }
 import server/http
+import server/row
 import server/row_ids { Id }
 import server/verbs { Verbs }
-import ./access { Lines, Member }
+import ./access { Curator, Lines, Member }
 import ./calendar
 import ./fields { Paging }
+import ./permits { Permit }
 import ./rules/deadlines { Deadline }
 import ./rules/obligations { Account, Balance, Timing }
+import ./rules/weights { Weight }
 
 pub fn add_routes(edit router: access.Router) {
   router.query("GET /lines", list_lines)
   router.query("GET /lines/:id", show_line)
+  router.change("PUT /lines/:id/weight", correct_weight)
 }
 
 pub data Line is Row {
@@ -30,8 +34,10 @@ pub data Line is Row {
   last_on: Date,  // The day of its latest receipt or sample, or else the day that it left.
   closed_on: Date?,
   account: Account,
-  reserved_mg: Int,    // Approved for sampling, and not taken yet.
-  in_transit_mg: Int,  // Sent back, by the lab's own weighing, and not received yet.
+  first_sent_mg: Int,    // As its dispatch gave it, before any correction.
+  weight_reason: Text?,  // For the latest correction.
+  reserved_mg: Int,      // Approved for sampling, and not taken yet.
+  in_transit_mg: Int,    // Sent back, by the lab's own weighing, and not received yet.
 }
 
 // A line promises the results that its dispatch listed, and one for each kind of sample taken. An
@@ -40,7 +46,7 @@ pub fn visible_to(member: Member) -> sql.Rows<Line> {
   """
     select line.id, dispatch_id, line.permit_id, line.lab_id, specimen, specimen_key, sent_on,
       closed_on, sent_mg, tolerance_mg, returned_mg, in_transit_mg, destroyed_mg, reserved_mg,
-      open_requests,
+      open_requests, first_sent_mg, weight_reason,
       array(
         select unnest(line.promised_results)
         union select analysis from {member.requests()} where line_id = line.id and taken_mg > 0
@@ -86,6 +92,8 @@ pub data Standing {
   due_on: Date,
   closed_on: Date?,
   sent_mg: Int,
+  first_sent_mg: Int,
+  weight_reason: Text?,
   tolerance_mg: Int,
   returned_mg: Int,
   in_transit_mg: Int,
@@ -122,6 +130,8 @@ pub fn Line.standing(self, today: Date) -> Standing {
     due_on,
     closed_on: @closed_on,
     sent_mg: @account.sent_mg,
+    first_sent_mg: @first_sent_mg,
+    weight_reason: @weight_reason,
     tolerance_mg: @account.tolerance_mg,
     returned_mg: @account.returned_mg,
     in_transit_mg: @in_transit_mg,
@@ -181,6 +191,30 @@ pub fn Line.check_lab(self, lab_id: Int) {
 
 fn show_line(member: Member, edit tx: Tx, id: Int) -> Standing {
   find(member, edit tx, id).standing(calendar.today())
+}
+
+type Reason = Text
+  where not it.is_blank() and it.char_count() <= 500, "must have 1 to 500 characters"
+
+data Correction is Json { weight_mg: Weight, reason: Reason }
+
+// For a weight that was mistyped on a dispatch.
+fn correct_weight(curator: Curator, edit tx: Tx, id: Int, new: Correction) -> Standing {
+  member = access.as_member(curator)
+  line = find(member, edit tx, id)
+  if new.weight_mg < line.account.destroyed_mg + line.reserved_mg {
+    fail error.conflict("Its samples and approved requests weigh more than that.", code: "not_held")
+  }
+
+  permit = row.required(tx.find<Permit>(member.permits(), line.permit_id))
+  tolerance_mg = weights.tolerance_of(new.weight_mg, permit.tolerance_percent)
+  tx.must_change("""
+    update {member.lines()}
+    set sent_mg = {new.weight_mg}, tolerance_mg = {tolerance_mg}, weight_reason = {new.reason}
+    where id = {id}
+    """)
+  settle(member, edit tx, id)
+  show_line(member, edit tx, id)
 }
 
 data Filter is http.Query { lab_id: Int?, permit_id: Int?, dispatch_id: Int?, status: Status? }

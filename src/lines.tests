@@ -104,3 +104,59 @@ test "the database refuses to close a line that's owed, whoever asks" {
     expect not loan.is_closed(0) and not loan.is_closed(1)
   })
 }
+
+test "correcting a line's weight closes or reopens it, and it goes on showing its first weight" {
+  with_server(() => {
+    loan = Loan.of_one(42_000)
+    _ = decide(loan.ask(100).int_at("id"), "withdraw")
+    _ = loan.lab.return_piece("SK 1", 4170)
+    expect loan.line().int_at("first_sent_mg") == 42_000
+    expect loan.line().json_at("weight_reason") == "null"
+
+    line = helpers.correct_weight(loan.line_ids[0], 4200, "extra zero")
+    expect line.status() == 200 and line.body == loan.line().body
+    expect line.text_at("status") == "closed" and line.text_at("weight_reason") == "extra zero"
+    expect line.int_at("sent_mg") == 4200 and line.int_at("tolerance_mg") == 42
+    expect line.int_at("first_sent_mg") == 42_000
+
+    later = helpers.send(loan.permit_id, loan.lab, ["SK 1"], "2027-03-01")
+    again = helpers.correct_weight(loan.line_ids[0], 4300, "misread")
+    expect again.text_at("status") == "open" and again.text_at("weight_reason") == "misread"
+    expect again.int_at("tolerance_mg") == 43 and again.int_at("owed_mg") == 130
+    expect again.int_at("first_sent_mg") == 42_000
+    expect curator().get("/lines").json_at("items.1") == later.json_at("lines.0")
+  })
+}
+
+test "only the curator corrects a weight, with a reason, and not to less than is spoken for" {
+  with_server(() => {
+    loan = Loan.of_one(5000)
+    _ = (loan.lab.report_sample(loan.get_approval(100), 100), loan.get_approval(200), loan.ask(50))
+    for (weight_mg, reason, expected) in [
+      (299, Text("typo"), "not_held"),
+      (0, "typo", "400"),
+      (300, " \u{a0}", "400"),
+      (300, "é".repeat(501), "400"),
+      (300, "é".repeat(500), "200"),
+    ] {
+      expect outcome(helpers.correct_weight(loan.line_ids[0], weight_mg, reason)) == expected
+    }
+
+    correction = `{"weight_mg":300,"reason":"typo"}`
+    expect outcome(loan.lab.researcher.put("/lines/{loan.line_ids[0]}/weight", correction)) == "403"
+    expect outcome(helpers.correct_weight(99, 300)) == "404"
+  })
+}
+
+test "of a correction and an approval that don't both fit, just one goes ahead" {
+  with_server(() => {
+    loan = Loan.of_one(5000)
+    id = loan.ask(400).int_at("id")
+    (corrected, approved) = tasks.all(
+      () => outcome(helpers.correct_weight(loan.line_ids[0], 399)),
+      () => outcome(decide(id, "approve")),
+    )
+
+    expect [corrected, approved].sorted() == ["200", "not_held"]
+  })
+}

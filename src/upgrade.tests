@@ -91,3 +91,10 @@ test "a number is taken until the last of its stored doubles is deleted" {
     expect outcome(Terms { number: "Sähra 2" }.post()) == "201"
   })
 }
+
+test "a stored line's first weight is the one on its dispatch" {
+  after_upgrade(() => {
+    expect curator().get("/lines/1").int_at("first_sent_mg") == 5000
+    expect helpers.correct_weight(2, 2990).int_at("first_sent_mg") == 3000
+  })
+}

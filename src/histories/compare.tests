@@ -69,6 +69,7 @@ fn Server.play(self, state: Model, action: Action) -> Reply? {
       curator().post("/dispatches", body.finish())
     }
     :delete_dispatch(dispatch) => curator().delete("/dispatches/{@ids[dispatch]}")
+    :correct_weight(line, mg, reason) => helpers.correct_weight(@ids[line], mg, reason)
     :extend(permit, specimens, until) => {
       body = json.object()
         .put("permit_id", @permit_ids[permit])
@@ -152,6 +153,8 @@ data ShownLine is Json {
   sent_on: Text,
   due_on: Text,
   sent_mg: Int,
+  first_sent_mg: Int,
+  weight_reason: Text?,
   tolerance_mg: Int,
   returned_mg: Int,
   in_transit_mg: Int,
@@ -179,6 +182,8 @@ fn Server.expected_line(self, state: Model, line: Int) -> ShownLine {
     sent_on: date(trip.sent_on),
     due_on: date(state.due_on(line)),
     sent_mg: sent.sent_mg,
+    first_sent_mg: sent.first_sent_mg,
+    weight_reason: sent.weight_reason,
     tolerance_mg: state.tolerance_mg(line),
     returned_mg: state.returned_mg(line),
     in_transit_mg: state.in_transit_mg(line),

@@ -13,6 +13,7 @@ table Kind         | weight: F64 {
   wait             | 4.0
   send             | 30.0
   delete_dispatch  | 2.0
+  correct_weight   | 3.0
   extend           | 5.0
   delete_extension | 2.0
   send_back        | 12.0
@@ -146,6 +147,12 @@ fn draw(kind: Kind, state: Model, edit rng: Rng) -> Action? {
       )
     }
     :delete_dispatch => :delete_dispatch(try pick(state.dispatches.keys(), edit rng))
+    :correct_weight => {
+      line = try pick(lines, edit rng)
+      mg = state.destroyed_mg(line)
+        + (try rng.choice([state.reserved_mg(line), state.returned_mg(line), 1000]))
+      :correct_weight(line, max(mg - rng.below(2), 1), "typo {rng.below(100)}")
+    }
     :extend => {
       line = try pick(lines, edit rng)
       permit = state.trip(line).permit
@@ -253,6 +260,7 @@ fn Kind.results(self) -> List<Text> {
     :wait | :delete_extension => []
     :send => ["400", "permit_not_valid", "not_on_permit", "still_away", "left_since"]
     :delete_dispatch => ["in_use"]
+    :correct_weight => ["not_held", "closes", "reopens"]
     :extend => ["not_sent", "not_later"]
     :send_back => ["404"]
     :weigh_in => ["400", "before_dispatch", "closes", "reopens"]

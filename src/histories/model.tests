@@ -57,6 +57,8 @@ pub data Line {
   dispatch: Int,
   specimen: Text,
   sent_mg: Int,
+  first_sent_mg: Int,
+  weight_reason: Text? = none,
   promised: List<Text>,
   closed_on: Int? = none,
 }
@@ -98,6 +100,7 @@ pub type Action =
   | wait(days: Int)
   | send(dispatch: Dispatch, specimens: List<Text>, each_mg: Int, promised: List<Text>)
   | delete_dispatch(dispatch: Int)
+  | correct_weight(line: Int, mg: Int, reason: Text)
   | extend(permit: Int, specimens: List<Text>, until: Int)
   | delete_extension(extension: Int)
   | send_back(tag: Tag, mg: Int)
@@ -291,6 +294,8 @@ pub fn Model.objections(self, action: Action) -> List<Text> {
         + @requests.map((_, request) => request.line)
       those_that_hold([("in_use", used.any(line => @lines[line].dispatch == dispatch))])
     }
+    :correct_weight(line, mg, _) =>
+      those_that_hold([("not_held", mg < @destroyed_mg(line) + @reserved_mg(line))])
     :extend(permit, specimens, until) => {
       latest = specimens.filter_map(specimen => @latest_line(permit, specimen))
       those_that_hold([
@@ -389,13 +394,22 @@ pub fn Model.apply(edit self, action: Action) {
       dispatch = @new_key()
       @dispatches.put(dispatch, sent)
       for specimen in specimens {
-        @lines.put(@new_key(), Line { dispatch, specimen, sent_mg, promised })
+        @lines.put(@new_key(), Line {
+          dispatch,
+          specimen,
+          sent_mg,
+          first_sent_mg: sent_mg,
+          promised,
+        })
       }
     }
     :delete_dispatch(dispatch) => {
       @dispatches.retain((key, _) => key != dispatch)
       @lines.retain((_, line) => line.dispatch != dispatch)
       @extensions.retain((_, extension) => @lines.has(extension.line))
+    }
+    :correct_weight(line, sent_mg, reason) => {
+      @lines[line] = Line { ..@lines[line], sent_mg, weight_reason: reason }
     }
     :extend(permit, specimens, until) => {
       for line in specimens.filter_map(specimen => @latest_line(permit, specimen)) {
