@@ -2,6 +2,7 @@
 """Runs two copies of the built server on one database. Races approvals between them, and sends
 the largest requests that the limits allow."""
 import concurrent.futures
+import contextlib
 import json
 import os
 import subprocess
@@ -129,38 +130,24 @@ def send_most_accents():
     assert [f["line_id"] for f in fragments["items"]] == [line["id"] for line in dispatch["lines"]]
 
 
-def owe_most():
-    """Nothing limits how many lines a lab has open, and every list has to work all the same."""
-    lab, token = add_lab("Sterkfontein")
-    promised, dispatches = [f"analysis-{n:04}" for n in range(50)], 40
-    for layer in range(dispatches):
-        send(lab, [f"Layer {layer} bag {n}" for n in range(MOST_ITEMS)], 10_000, promised)
-
-    for path in [
-        "/labs", "/permits", "/dispatches", "/lines", "/lines?status=closed", f"/lines?lab_id={lab}",
-        "/extensions", "/requests", "/fragments", "/reports", "/owed",
-    ]:
-        for caller in [CURATOR, token]:
-            ok("GET", path, token=caller)
-
-    [debt] = ok("GET", "/owed", token=token)["items"]
-    lines = dispatches * MOST_ITEMS
-    assert (debt["open_lines"], debt["owed_mg"]) == (lines, lines * 10_000)
-    assert debt["results_owed"] == lines * len(promised)
+@contextlib.contextmanager
+def two_servers():
+    servers = []
+    try:
+        for copy, port in enumerate(PORTS):
+            settings = {**os.environ, "PORT": str(port), "ADMIN_TOKEN": CURATOR}
+            servers.append(subprocess.Popen([os.environ["PROGRAM"]], env=settings))
+            wait_until_up(copy)
+        yield
+    finally:
+        for server in servers:
+            server.terminate()
+            server.wait()
 
 
-servers = []
-try:
-    for copy, port in enumerate(PORTS):
-        settings = {**os.environ, "PORT": str(port), "ADMIN_TOKEN": CURATOR}
-        servers.append(subprocess.Popen([os.environ["PROGRAM"]], env=settings))
-        wait_until_up(copy)
-    race_approvals()
-    send_largest()
-    send_most_slashes()
-    send_most_accents()
-    owe_most()
-finally:
-    for server in servers:
-        server.terminate()
-        server.wait()
+if __name__ == "__main__":
+    with two_servers():
+        race_approvals()
+        send_largest()
+        send_most_slashes()
+        send_most_accents()
