@@ -112,6 +112,11 @@ def send_largest():
     assert debt["owed_mg"] == (MOST_ITEMS - 1) * HEAVIEST
     assert debt["results_owed"] == (MOST_ITEMS - 1) * len(promised)
 
+    reason = "\U00020000" * 500
+    for weight_mg, status in [(1, "open"), (HEAVIEST, "closed")]:
+        line = ok("PUT", f"/lines/{fragments[0]['line_id']}/weight", {"weight_mg": weight_mg, "reason": reason})
+        assert (line["status"], line["weight_reason"]) == (status, reason)
+
 
 def send_most_slashes():
     """Each slash gives a label another reading to look up, and these letters take four bytes."""
