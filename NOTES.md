@@ -1,9 +1,7 @@
 # Notes
 
 ## Open questions
-SPEC.md is silent on this. It says what the program does until the owner decides.
-
-- **Can lost material be written off?** No. Its line stays open, and the lab goes on owing it.
+None.
 
 ## Rules that must always hold
 1. Approved sampling never exceeds a permit's allowance, counting approved requests that haven't
@@ -22,6 +20,11 @@ SPEC.md is silent on this. It says what the program does until the owner decides
 8. Correcting a line's weight never changes its `first_sent_mg`, another line, or a permit's
    sampling totals.
 9. No part of a sample shows as approved if it's dated before its request's `approved_on`.
+10. Drying never counts for more than a quarter of what's weighed in on its line, whatever is
+    corrected later.
+11. No weight is written off unless a curator accepted it, and none shows as returned or destroyed.
+12. No request stays approved while its permit's samples, approvals and unwaived lost material together
+    exceed the allowance.
 
 ## Other rules
 - Days are South African days, and a due date is itself in time.
@@ -30,11 +33,14 @@ SPEC.md is silent on this. It says what the program does until the owner decides
   permit or an extension.
 - A specimen can't leave, under any permit, while an earlier line of it is short of weight. Only the
   receipts and samples that are dated up to the day of the dispatch count, so it may leave again on
-  the day that it's back. A part that's to travel separately needs a catalogue number of its own.
+  the day that it's back. The line's `dried_mg` and `lost_mg` count whatever the day. A part that's to
+  travel separately needs a catalogue number of its own.
+- If no line is short, but nothing from the specimen's latest trip was weighed in by that day, the
+  dispatch gets `nothing_left`, even if a piece from an earlier trip has been found since.
 - A specimen's trips are entered in order. A dispatch that's dated before another of the same specimen
-  gets `left_since`.
-- If a correction shows that a specimen wasn't all back when it left again, the correction and the later
-  dispatch both stand. While the earlier line is short, it stops any further dispatch.
+  gets `left_since`, even if all of that trip was lost.
+- If a correction or a cancelled loss shows that a specimen wasn't all back when it left again, that and
+  the later dispatch both stand. While the earlier line is short, it stops any further dispatch.
 - A specimen's weight isn't compared between trips, so it can leave heavier than it came back.
 - Labels are compared without case, spaces, punctuation or symbols, except for a slash and for a break
   between two numbers. Accents count, and so does a number's form: M1, M¹ and M₁ all differ.
@@ -52,9 +58,9 @@ SPEC.md is silent on this. It says what the program does until the owner decides
   its promises are unmet.
 - A report counts once it's matched, until the curator deletes it. Nobody has to accept it.
 - Results have no deadline. They're owed until they're in, but only material is overdue.
-- A pending, approved or suspended request keeps its line open.
-- A line closes by itself, and reopens if a correction or a later fragment unsettles it. A closed
-  line takes no new requests.
+- A pending, approved or suspended request keeps its line open, and so does a reported loss.
+- A line closes by itself, and reopens if a correction, a loss or a later fragment unsettles it. Its
+  `closed_on` is the day that it last closed. A closed line takes no new requests.
 - Sampling can't be asked for or approved after a line's due date, or for more than the lab still
   has. A sample taken after that date is unapproved, and the curator has to record it.
 - A request's `approved_on` is the day of its first approval, and nothing later changes it. A lab that
@@ -82,10 +88,23 @@ SPEC.md is silent on this. It says what the program does until the owner decides
 - Granting or deleting an extension doesn't change a sample that's already recorded. A sample is judged
   by the due date that its line had when it was last reported or recorded.
 - The curator can correct the weight of an open or a closed line, for a reason that isn't blank and has at
-  most 500 characters. Its tolerance is worked out again. A weight below its samples plus its approved
-  requests gets `not_held`, and pending and suspended requests don't count toward that.
+  most 500 characters. Its tolerance is worked out again. A weight below its samples, approved requests
+  and `lost_mg` together gets `not_held`, and pending and suspended requests don't count toward that.
+- A loss of any weight can be reported, on an open or a closed line. It's checked when it's accepted: for
+  `wrong_status`, then `not_held` if it's more than what's unaccounted for, less what's in transit or
+  reserved, and then `beyond_drying` if the accepted drying would pass a quarter of what's weighed in.
+- A line's `dried_mg` is its accepted drying, capped at that quarter as it now stands, rounded down. Its
+  `lost_mg` is its accepted or waived lost material. Both count as accounted for, but excuse no result.
+- A loss's day doesn't make a line late. A line with `lost_mg` shows `lost` in place of `in_time`.
+- Drying costs no allowance. Accepted lost material does, until it's waived or cancelled. It may overdraw
+  the permit, and if the open approvals then no longer fit, all of them are suspended. Freeing the
+  allowance approves nothing again, and no move of a loss changes a recorded sample.
+- Only accepted lost material can be waived. A lab may cancel only a reported loss, and a curator any that
+  isn't cancelled. A waived loss that's cancelled goes on showing its `reference`.
+- A line with `lost_mg` is waiting for fragments, even once it's closed. Weighing in a found piece, or
+  recording a sample, leaves the loss alone, so the line may show `surplus` until that's cancelled.
 - Otherwise permits and dispatches can't be edited. A permit can be deleted until it has a dispatch, and a
-  dispatch until one of its lines has a request, a fragment or a report.
+  dispatch until one of its lines has a request, a fragment, a report or a loss, even a cancelled one.
 - Revoking a curator doesn't end the tokens that they handed out, and who issued a token isn't kept. So
   after a theft, look for new accounts and replace every token.
 - A researcher sees the terms, the specimens and the sampling totals of each permit under which
@@ -95,4 +114,5 @@ SPEC.md is silent on this. It says what the program does until the owner decides
 - A body has at most 2 MiB and 2,000 specimens or fragments, a line lists at most 50 results, findings
   have at most 20,000 bytes, a weight is at most 1,000 tonnes, and `max_days_away` at most 36,500. A lab
   may have 2,000 requests under a permit, counting those that have ended, 20,000 fragments in transit
-  and 100,000 reports. Nothing limits how fast it calls.
+  and 100,000 reports. Nothing limits how many losses it reports, or how fast it calls. A loss's reason
+  or reference isn't blank, and has at most 500 characters.
