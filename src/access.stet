@@ -283,3 +283,20 @@ pub fn Member.reports(self) -> sql.Writable<Reports, sql.Everyone> {
   lab_id = @lab_id else return Reports.rows()
   Reports.rows().restrict_to("lab_id = {lab_id}")
 }
+
+pub type Losses {}
+
+Losses is tables.Shared {
+  name = "loss"
+  fixed = ["permit_id", "lab_id", "line_id", "kind", "weight_mg", "reason", "reported_on"]
+}
+
+pub Losses is row_ids.Table {
+  Key = Int
+  fn column() -> row_ids.Column { Losses.whole().ids_in("id") }
+}
+
+pub fn Member.losses(self) -> sql.Writable<Losses, sql.Everyone> {
+  lab_id = @lab_id else return Losses.rows()
+  Losses.rows().restrict_to("lab_id = {lab_id}")
+}

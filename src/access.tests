@@ -5,8 +5,8 @@ import server/scenarios { Reply, anonymous }
 import server/test_db
 import server/two_worlds
 import ./helpers {
-  Lab, Loan, Terms, assign_to, correct_sample, correct_weight, curator, decide, lend, send,
-  with_server,
+  Lab, Loan, Terms, assign_to, correct_sample, correct_weight, curator, decide, decide_loss, lend,
+  send, with_server,
 }
 
 with scenarios
@@ -17,7 +17,7 @@ fn add_deputy() -> Reply {
 }
 
 fn read_second_pages(lab: Lab) {
-  for list in ["/lines", "/requests", "/fragments"] {
+  for list in ["/lines", "/requests", "/fragments", "/losses"] {
     _ = lab.researcher.get("{list}?after={lab.researcher.get("{list}?limit=1").text_at("next")}")
   }
 }
@@ -34,6 +34,7 @@ fn set_up_lab(name: Str) -> Customer {
   _ = correct_weight(loan.line_ids[0], 9000)
   _ = lab.send_back([(specimens[0], 100), ("{name} bag", 100)])
   _ = (lab.return_piece(specimens[1], 10_000), lab.report(specimens[1], "micro-ct"))
+  _ = (loan.report_loss("lost", 20), loan.report_loss("drying", 10))
   read_second_pages(lab)
 
   Customer {
@@ -128,6 +129,8 @@ fn set_up_search(name: Str) -> Customer {
   for decision in ["refuse", "withdraw"] { _ = decide(loan.ask(100).int_at("id"), decision) }
   _ = (loan.get_approval(300), loan.ask(400))
   _ = correct_weight(loan.line_ids[0], 9000)
+  _ = decide_loss(loan.report_loss("drying", 10).int_at("id"), "cancel")
+  _ = loan.report_loss("lost", 20)
 
   parcel = lab.send_back([("{name} bag", 100), (specimens[0], 100)])
   report = lab.report("{name} bag", "dna")

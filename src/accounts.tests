@@ -37,6 +37,8 @@ const members_writes: List<Text> = [
   "POST /returns",
   "DELETE /fragments/1",
   "POST /reports",
+  "POST /lines/1/losses",
+  "POST /losses/1/cancel",
 ]
 
 const curators_writes: List<Text> = [

@@ -317,5 +317,28 @@ pub Migrations is db.Schema {
           and (new.sent_mg = new.first_sent_mg or new.weight_reason is not null)
         """,
     ),
+
+    // An older build would approve requests without counting lost material.
+    db.step(
+      "create_loss",
+      """
+        create table loss (
+          id bigserial primary key,
+          permit_id bigint not null,
+          lab_id bigint not null,
+          line_id bigint not null,
+          kind text not null,
+          weight_mg bigint not null check (weight_mg > 0),
+          reason text not null,
+          reported_on date not null,
+          reference text,
+          status text not null,
+          check (status <> 'waived' or (kind = 'lost' and reference is not null)),
+          foreign key (permit_id, lab_id, line_id) references line (permit_id, lab_id, id));
+        create index loss_by_permit on loss (permit_id, id);
+        create index loss_by_lab on loss (lab_id, id);
+        create index loss_by_line on loss (line_id, status)
+        """,
+    ).block_rollback(),
   ]
 }

@@ -135,7 +135,8 @@ fn delete_dispatch(curator: Curator, edit tx: Tx, id: Int) {
     where dispatch_id = {id}
       and (exists (select from {member.requests()} where line_id = line.id)
         or exists (select from {member.fragments()} where line_id = line.id)
-        or exists (select from {member.reports()} where line_id = line.id))
+        or exists (select from {member.reports()} where line_id = line.id)
+        or exists (select from {member.losses()} where line_id = line.id))
     limit 1
     """)
   if used is not none {

@@ -6,6 +6,10 @@ import server/owned
 pub type Name = Text
   where not it.is_blank() and it.char_count() <= 200, "must have 1 to 200 characters"
 
+// A reason, or the reference of a letter that gives one.
+pub type Remark = Text
+  where not it.is_blank() and it.char_count() <= 500, "must have 1 to 500 characters"
+
 // A specimen's catalogue number, or a fragment's.
 pub type Label = Text
   where it.char_count() <= 100 and it.chars.any(c => unicode.is_letter(c) or unicode.is_digit(c)),

@@ -187,3 +187,23 @@ pub fn Lab.report(self, label: Str, analysis: Str) -> Reply {
   body = json.object().put("label", label).put("analysis", analysis)
   @researcher.post("/reports", body.put("findings", "Found by {@researcher.name}.").finish())
 }
+
+pub fn Lab.report_loss(
+  self,
+  line_id: Int,
+  kind: Str,
+  mg: Int,
+  reason: Str = "It's gone.",
+) -> Reply {
+  body = json.object().put("kind", kind).put("weight_mg", mg).put("reason", reason)
+  @researcher.post("/lines/{line_id}/losses", body.finish())
+}
+
+// Reports a loss of SK 1.
+pub fn Loan.report_loss(self, kind: Str, weight_mg: Int) -> Reply {
+  @lab.report_loss(@line_ids[0], kind, weight_mg)
+}
+
+pub fn decide_loss(loss_id: Int, decision: Str) -> Reply {
+  curator().post("/losses/{loss_id}/{decision}", "")
+}

@@ -10,7 +10,7 @@ import server/row_ids { Id }
 import server/verbs { Verbs }
 import ./access { Curator, Lines, Member }
 import ./calendar
-import ./fields { Paging }
+import ./fields { Paging, Remark }
 import ./permits { Permit }
 import ./rules/deadlines { Deadline }
 import ./rules/obligations { Account, Balance, Timing }
@@ -193,10 +193,7 @@ fn show_line(member: Member, edit tx: Tx, id: Int) -> Standing {
   find(member, edit tx, id).standing(calendar.today())
 }
 
-type Reason = Text
-  where not it.is_blank() and it.char_count() <= 500, "must have 1 to 500 characters"
-
-data Correction is Json { weight_mg: Weight, reason: Reason }
+data Correction is Json { weight_mg: Weight, reason: Remark }
 
 // For a weight that was mistyped on a dispatch.
 fn correct_weight(curator: Curator, edit tx: Tx, id: Int, new: Correction) -> Standing {

@@ -17,6 +17,7 @@ import ./dispatches
 import ./extensions
 import ./labs
 import ./lines
+import ./losses
 import ./owed
 import ./permits
 import ./reports
@@ -38,6 +39,7 @@ fn add_routes(edit router: access.Router) {
   sampling.add_routes(edit router)
   returns.add_routes(edit router)
   reports.add_routes(edit router)
+  losses.add_routes(edit router)
   owed.add_routes(edit router)
   router.health("/healthz", () => true)
 }

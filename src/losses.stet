@@ -1,0 +1,91 @@
+// Labs report weight that dried away or was lost, and the curator decides whether to write it off.
+import error
+import json { Json }
+import sql { Row }
+import time { Date }
+import server/db { Page, Tx }
+import server/http { Created }
+import server/row
+import server/row_ids { Id }
+import server/verbs { Verbs }
+import ./access { Losses, Member }
+import ./calendar
+import ./fields { Paging, Remark }
+import ./lines
+import ./rules/weights { Weight }
+
+pub fn add_routes(edit router: access.Router) {
+  router.change("POST /lines/:id/losses", report_loss)
+  router.query("GET /losses", list_losses)
+  router.change("POST /losses/:id/cancel", cancel)
+}
+
+type Kind = drying | lost
+Kind is Json
+Kind is Row
+
+type Status = reported | accepted | waived | cancelled
+Status is Json
+Status is Row
+
+data Loss is Row {
+  id: Id<Losses>,
+  line_id: Int,
+  permit_id: Int,
+  kind: Kind,
+  weight_mg: Weight,
+  reason: Text,
+  reported_on: Date,
+  reference: Text?,  // Of the letter by which the permit's authority waived it.
+  status: Status,
+}
+
+Loss is Json { writes_null = true }
+
+data NewLoss is Json { kind: Kind, weight_mg: Weight, reason: Remark }
+
+fn report_loss(member: Member, edit tx: Tx, id: Int, new: NewLoss) -> Created<Loss> {
+  line = lines.find(member, edit tx, id)
+  loss = row.required(tx.execute_one<Loss>("""
+    insert into {member.losses()}
+      (permit_id, lab_id, line_id, kind, weight_mg, reason, reported_on, status)
+    values ({line.permit_id}, {line.lab_id}, {id}, {new.kind}, {new.weight_mg}, {new.reason},
+      {calendar.today()}, 'reported')
+    returning *
+    """))
+  Created(loss)
+}
+
+fn find(member: Member, edit tx: Tx, id: Int) -> Loss {
+  error.found(tx.find<Loss>(member.losses(), id))
+}
+
+// Saves a decision, and returns the loss as it then is.
+fn save(member: Member, edit tx: Tx, before: Loss, take after: Loss) -> Loss {
+  tx.save(member.losses(), before, after)
+  after
+}
+
+fn cancel(member: Member, edit tx: Tx, id: Int) -> Loss {
+  loss = find(member, edit tx, id)
+  if loss.status == :cancelled {
+    fail error.conflict("That loss has already been cancelled.", code: "wrong_status")
+  }
+
+  if loss.status != :reported and not member.is_curator() {
+    fail error.forbidden("Only the curator can cancel a loss that has been accepted.")
+  }
+
+  save(member, edit tx, loss, Loss { ..loss, status: :cancelled })
+}
+
+data Filter is http.Query { status: Status?, kind: Kind?, line_id: Int?, permit_id: Int? }
+
+fn list_losses(member: Member, edit tx: Tx, filter: Filter, paging: Paging) -> Page<Loss> {
+  var rows = member.losses()
+  if filter.status is some(status) { rows = rows.where("status = {status}") }
+  if filter.kind is some(kind) { rows = rows.where("kind = {kind}") }
+  if filter.line_id is some(id) { rows = rows.where("line_id = {id}") }
+  if filter.permit_id is some(id) { rows = rows.where("permit_id = {id}") }
+  tx.page<Loss>(rows, "id", paging.page())
+}
