@@ -340,5 +340,36 @@ pub Migrations is db.Schema {
         create index loss_by_line on loss (line_id, status)
         """,
     ).block_rollback(),
+
+    // Like the rule that it replaces, this holds in both directions.
+    db_rules.always(
+      "line_closes_when_accounted_for",
+      "line",
+      """
+        (closed_on is not null) = (
+          abs(sent_mg
+            - (select coalesce(sum(received_mg), 0) from fragment where line_id = line.id)
+            - (select coalesce(sum(taken_mg), 0) from request where line_id = line.id)
+            - (select coalesce(sum(weight_mg), 0) from loss
+                where line_id = line.id and kind = 'lost' and status in ('accepted', 'waived'))
+            - least(
+              (select coalesce(sum(weight_mg), 0) from loss
+                where line_id = line.id and kind = 'drying' and status = 'accepted'),
+              (select div(coalesce(sum(received_mg), 0), 4) from fragment where line_id = line.id))
+          ) <= tolerance_mg
+          and not exists (select from loss where line_id = line.id and status = 'reported')
+          and not exists (
+            select from request
+            where line_id = line.id and status in ('pending', 'approved', 'suspended'))
+          and promised_results <@ array(select analysis from report where line_id = line.id)
+          and not exists (
+            select from request
+            where line_id = line.id and taken_mg > 0 and not exists (
+              select from report
+              where line_id = line.id and analysis = request.analysis
+                and reported_on >= request.taken_on)))
+        """,
+    ),
+    db_rules.drop("line_closes_when_nothing_is_owed"),
   ]
 }

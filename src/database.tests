@@ -134,3 +134,18 @@ test "a specimen that an earlier build stored under another key is still found b
     expect helpers.outcome(send(permit_id, lab, ["SK 9 M¹"])) == "still_away"
   })
 }
+
+test "the database closes a line by its accepted losses, with drying capped at a quarter" {
+  with_server(() => {
+    _ = Loan.of_one(5000).lab.return_piece("SK 1", 3960)
+    expect is_saved("""
+      with closed as (update line set closed_on = '2027-03-01')
+      insert into loss (permit_id, lab_id, line_id, kind, weight_mg, reason, reported_on, status)
+      values (1, 1, 1, 'drying', 1040, 'x', '2027-03-01', 'accepted'),
+        (1, 1, 1, 'lost', 500, 'x', '2027-03-01', 'cancelled')
+      """)
+    expect not is_saved("update fragment set received_mg = 3959")
+    expect not is_saved("update loss set status = 'cancelled'")
+    expect not is_saved("update loss set status = 'reported' where kind = 'lost'")
+  })
+}

@@ -40,13 +40,16 @@ pub data Line is Row {
   in_transit_mg: Int,    // Sent back, by the lab's own weighing, and not received yet.
 }
 
+// The losses that count toward a line's `lost_mg`. A waiver only frees the permit's allowance.
+pub const is_lost: Sql = "kind = 'lost' and status in ('accepted', 'waived')"
+
 // A line promises the results that its dispatch listed, and one for each kind of sample taken. An
 // analysis counts as reported only if each of its samples has a report from that day or later.
 pub fn visible_to(member: Member) -> sql.Rows<Line> {
   """
     select line.id, dispatch_id, line.permit_id, line.lab_id, specimen, specimen_key, sent_on,
       closed_on, sent_mg, tolerance_mg, returned_mg, in_transit_mg, destroyed_mg, reserved_mg,
-      open_requests, first_sent_mg, weight_reason,
+      open_requests, first_sent_mg, weight_reason, accepted_drying_mg, lost_mg, open_losses,
       array(
         select unnest(line.promised_results)
         union select analysis from {member.requests()} where line_id = line.id and taken_mg > 0
@@ -73,7 +76,13 @@ pub fn visible_to(member: Member) -> sql.Rows<Line> {
         select coalesce(sum(received_mg), 0)::bigint as returned_mg,
           coalesce(sum(reported_mg) filter (where received_mg is null), 0)::bigint as in_transit_mg,
           max(received_on) as received_on
-        from {member.fragments()} where line_id = line.id) returned
+        from {member.fragments()} where line_id = line.id) returned,
+      lateral (
+        select count(*) filter (where status = 'reported') as open_losses,
+          coalesce(sum(weight_mg) filter (
+            where kind = 'drying' and status = 'accepted'), 0)::bigint as accepted_drying_mg,
+          coalesce(sum(weight_mg) filter (where {is_lost}), 0)::bigint as lost_mg
+        from {member.losses()} where line_id = line.id) written_off
     """
 }
 
@@ -98,12 +107,15 @@ pub data Standing {
   returned_mg: Int,
   in_transit_mg: Int,
   destroyed_mg: Int,
+  dried_mg: Int,
+  lost_mg: Int,
   reserved_mg: Int,
   unaccounted_mg: Int,
   owed_mg: Int,
   weight: Balance,
   time: Timing,
   open_requests: Int,
+  open_losses: Int,
   promised_results: List<Text>,
   results_owed: List<Text>,
 }
@@ -117,6 +129,12 @@ pub fn Line.standing(self, today: Date) -> Standing {
   claim (result.status == :closed) == (@closed_on is not none)
   claim result.weight == @account.balance() and result.owed_mg == @account.owed_mg()
   claim result.results_owed == @account.results_owed()
+
+  // What's written off shows apart from what's returned or destroyed, and the figures add up.
+  claim result.returned_mg == @account.returned_mg and result.destroyed_mg == @account.destroyed_mg
+  claim result.lost_mg == @account.lost_mg and 4 * result.dried_mg <= result.returned_mg
+  claim result.sent_mg - result.unaccounted_mg
+    == result.returned_mg + result.destroyed_mg + result.dried_mg + result.lost_mg
 
   due_on = @deadline.due_on()
   Standing {
@@ -136,12 +154,15 @@ pub fn Line.standing(self, today: Date) -> Standing {
     returned_mg: @account.returned_mg,
     in_transit_mg: @in_transit_mg,
     destroyed_mg: @account.destroyed_mg,
+    dried_mg: @account.dried_mg(),
+    lost_mg: @account.lost_mg,
     reserved_mg: @reserved_mg,
     unaccounted_mg: @account.unaccounted_mg(),
     owed_mg: @account.owed_mg(),
     weight: @account.balance(),
     time: @account.timing(due_on, @last_on, today),
     open_requests: @account.open_requests,
+    open_losses: @account.open_losses,
     promised_results: @account.promised_results,
     results_owed: @account.results_owed(),
   }

@@ -53,6 +53,7 @@ fn report_loss(member: Member, edit tx: Tx, id: Int, new: NewLoss) -> Created<Lo
       {calendar.today()}, 'reported')
     returning *
     """))
+  lines.settle(member, edit tx, id)
   Created(loss)
 }
 
@@ -63,6 +64,7 @@ fn find(member: Member, edit tx: Tx, id: Int) -> Loss {
 // Saves a decision, and returns the loss as it then is.
 fn save(member: Member, edit tx: Tx, before: Loss, take after: Loss) -> Loss {
   tx.save(member.losses(), before, after)
+  lines.settle(member, edit tx, after.line_id)
   after
 }
 

@@ -73,3 +73,18 @@ test "a dispatch with a loss can't be deleted, even once that's cancelled" {
     expect outcome(curator().delete("/dispatches/{loan.dispatch_id}")) == "in_use"
   })
 }
+
+test "a reported loss changes no weight, but keeps its line open until it's decided" {
+  with_server(() => {
+    loan = Loan.of_one(5000)
+    _ = loan.lab.return_piece("SK 1", 4990)
+    closed = loan.line()
+    id = loan.report_loss(each("drying", "lost"), 10).int_at("id")
+    line = loan.line()
+    expect line.text_at("status") == "open" and line.int_at("open_losses") == 1
+    expect line.int_at("unaccounted_mg") == 10
+
+    _ = decide_loss(id, "cancel")
+    expect closed.text_at("status") == "closed" and loan.line().body == closed.body
+  })
+}

@@ -5,6 +5,9 @@ fn with_returned(returned_mg: Total) -> Account {
     tolerance_mg: 100,
     returned_mg,
     destroyed_mg: 500,
+    accepted_drying_mg: 0,
+    lost_mg: 0,
+    open_losses: 0,
     open_requests: 0,
     promised_results: ["dna"],
     reported_results: ["isotopes", "dna"],
@@ -29,4 +32,22 @@ test "the due date itself is in time" {
   expect with_returned(0).timing(due_on, due_on, today: after) == :overdue
   expect with_returned(9500).timing(due_on, due_on, today: after) == :in_time
   expect with_returned(9500).timing(due_on, after, today: after) == :late
+}
+
+test "drying counts for at most a quarter of what's back, rounded down" {
+  for (returned_mg, dried_mg) in [(0, 0), (3, 0), (3999, 999), (4000, 1000), (8500, 1000)] {
+    account = Account { ..with_returned(returned_mg), accepted_drying_mg: 1000 }
+    expect account.dried_mg() == dried_mg and account.owed_mg() == 9500 - returned_mg - dried_mg
+  }
+}
+
+test "lost material shows only where the line would be in time" {
+  (due_on, after) = (Date.from_day_number(10), Date.from_day_number(11))
+  short = Account { ..with_returned(9000), lost_mg: 1 }
+  expect short.timing(due_on, due_on, today: due_on) == :away
+  expect short.timing(due_on, due_on, today: after) == :overdue
+
+  balanced = Account { ..short, lost_mg: 500 }
+  expect balanced.timing(due_on, due_on, today: after) == :lost
+  expect balanced.timing(due_on, after, today: after) == :late
 }
