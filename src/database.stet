@@ -371,5 +371,18 @@ pub Migrations is db.Schema {
         """,
     ),
     db_rules.drop("line_closes_when_nothing_is_owed"),
+    db.step(
+      "add_lost_to_permit",
+      "alter table permit add column lost_mg bigint not null default 0",
+    ),
+    db_rules.always(
+      "permit_counts_lost_material",
+      "permit",
+      """
+        lost_mg = (
+          select coalesce(sum(weight_mg), 0) from loss
+          where permit_id = permit.id and kind = 'lost' and status = 'accepted')
+        """,
+    ),
   ]
 }

@@ -149,3 +149,14 @@ test "the database closes a line by its accepted losses, with drying capped at a
     expect not is_saved("update loss set status = 'reported' where kind = 'lost'")
   })
 }
+
+test "the database refuses lost material that its permit doesn't count" {
+  with_server(() => {
+    _ = Loan().report_loss("lost", 100)
+    expect not is_saved("update loss set status = 'accepted'")
+    expect not is_saved("update permit set lost_mg = 100")
+    expect is_saved(
+      "with charged as (update permit set lost_mg = 100) update loss set status = 'accepted'"
+    )
+  })
+}

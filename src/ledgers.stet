@@ -1,19 +1,20 @@
-// Loads and saves a permit's ledger of sampling requests. Nothing else may write those rows.
+// Loads and saves a permit's ledger of sampling requests. Nothing else may write those rows, or
+// the permit's total of lost material.
 import error
 import json { Json }
 import sql { Row }
 import server/db { Tx }
 import server/db_group
 import ./access { Member }
-import ./rules/allowance { Ledger, Refusal, Request, Terms }
+import ./rules/allowance { Ledger, Refusal, Request, Budget }
 
 fn tables(edit ledger: Ledger, edit group: db_group.Tables) {
-  group.required_row("permit (id)", edit ledger.terms)
+  group.required_row("permit (id)", edit ledger.budget)
   group.rows("request (permit_id, id)", edit ledger.requests)
 }
 
 // Returns the ledger as it's now stored. Changes to one permit's take turns. This reaches every
-// lab's requests, so find the line or the request as the caller first.
+// lab's requests, so find the line, request or loss as the caller first.
 pub fn update(edit tx: Tx, permit_id: Int, change: pure fn(edit Ledger) fails Refusal) -> Ledger {
   key = db_group.key(["{permit_id}"])
   (_, saved) = db_group.update(edit tx, key, Ledger {}, tables, Ledger.is_sound, ledger => {
@@ -49,6 +50,7 @@ pub data Totals is Json {
   destroyed_mg: Int,
   unapproved_mg: Int,
   reserved_mg: Int,
+  lost_mg: Int,
   remaining_mg: Int,
   is_overdrawn: Bool,
 }
@@ -57,15 +59,16 @@ data StoredRequest is Row { id: Int, request: Request }
 
 // How much of a permit's allowance all of its labs have used.
 pub fn totals(member: Member, edit tx: Tx, permit_id: Int) -> Totals {
-  terms = error.found(tx.one<Terms>("select * from {member.permits()} where id = {permit_id}"))
+  budget = error.found(tx.one<Budget>("select * from {member.permits()} where id = {permit_id}"))
   rows = tx.all<StoredRequest>(
     "select * from {member.requests_of_all_labs()} where permit_id = {permit_id}"
   )
-  ledger = Ledger { terms, requests: Map.of(rows, stored => (stored.id, stored.request)) }
+  ledger = Ledger { budget, requests: Map.of(rows, stored => (stored.id, stored.request)) }
   Totals {
     destroyed_mg: Int(ledger.destroyed_mg()),
     unapproved_mg: Int(ledger.unapproved_mg()),
     reserved_mg: Int(ledger.reserved_mg()),
+    lost_mg: budget.lost_mg,
     remaining_mg: ledger.remaining_mg(),
     is_overdrawn: ledger.is_overdrawn(),
   }

@@ -156,7 +156,7 @@ test "only the curator records a sample that was never asked for, even past the 
     expect outcome(loan.lab.researcher.post(path, sample)) == "403"
     expect curator().post(path, sample).int_at("unapproved_mg") == 1500
     expect curator().get("/permits/{loan.permit_id}").json_at("sampling")
-      == `{"destroyed_mg":1500,"unapproved_mg":1500,"reserved_mg":0,"remaining_mg":0,"is_overdrawn":true}`
+      == `{"destroyed_mg":1500,"unapproved_mg":1500,"reserved_mg":0,"lost_mg":0,"remaining_mg":0,"is_overdrawn":true}`
     expect outcome(loan.ask(1)) == "over_allowance"
   })
 }

@@ -1,11 +1,12 @@
-// How much of a permit's allowance has been promised or destroyed, and what may still be approved.
+// How much of a permit's allowance has been promised, destroyed or lost, and what may still be
+// approved.
 import json { Json }
 import maps
 import sql { Row }
 import time { Date }
-import ./weights { Milligrams, Weight }
+import ./weights { Milligrams, Total, Weight }
 
-// A suspended request was approved, until someone else's unapproved sample used up its share.
+// A suspended request was approved, until an unapproved sample or a loss used up its share.
 pub type Status = pending | approved | suspended | refused | withdrawn | taken
 pub Status is Json
 pub Status is Row
@@ -34,10 +35,12 @@ fn Request.reserved_mg(self) -> Milligrams {
   if @status == :approved { @weight_mg } else { 0 }
 }
 
-pub data Terms is Row { allowance_mg: Milligrams = 0 }
+// `lost_mg` is the lost material that's accepted and not waived. It's kept as a total because
+// nothing limits how many losses there are.
+pub data Budget is Row { allowance_mg: Milligrams = 0, lost_mg: Total = 0 }
 
 // One permit's allowance, and every lab's requests under it, by their ids.
-pub data Ledger { terms: Terms = Terms {}, requests: Map<Int, Request> = Map() }
+pub data Ledger { budget: Budget = Budget {}, requests: Map<Int, Request> = Map() }
 
 pub type Refusal =
   | over_allowance(remaining_mg: Milligrams)
@@ -71,12 +74,13 @@ spec fn approved_total(ledger: Ledger) -> Int {
 }
 
 spec fn room(ledger: Ledger) -> Int {
-  ledger.terms.allowance_mg - destroyed(ledger) - still_to_take(ledger)
+  ledger.budget.allowance_mg - ledger.budget.lost_mg - destroyed(ledger) - still_to_take(ledger)
 }
 
-// Only an unapproved sample can take a permit past its allowance, and then no approval stays open.
+// Only an unapproved sample or a loss can take a permit past its allowance, and then no approval
+// stays open.
 spec fn is_within_allowance(ledger: Ledger) -> Bool {
-  approved_total(ledger) <= ledger.terms.allowance_mg
+  approved_total(ledger) <= ledger.budget.allowance_mg
     and (room(ledger) >= 0 or still_to_take(ledger) == 0)
 }
 
@@ -117,7 +121,25 @@ pub fn keep_rules<E>(edit ledger: Ledger, change: pure fn(edit Ledger) fails E) 
     covers_nothing_early(ledger)
   }
 
-  claim if succeeds { ledger.terms == (old ledger).terms }
+  claim if succeeds {
+    ledger.budget.allowance_mg == (old ledger).budget.allowance_mg
+  }
+
+  // No lab is left with an approval that the permit can't afford.
+  claim every _, request in ledger.requests {
+    if succeeds and is_within_allowance(old ledger) and request.status == :approved {
+      destroyed(ledger) + still_to_take(ledger) + ledger.budget.lost_mg
+        <= ledger.budget.allowance_mg
+    }
+  }
+
+  // A change to what's lost approves nothing, and changes no sample.
+  claim every id: Int {
+    if succeeds and ledger.budget.lost_mg != (old ledger).budget.lost_mg {
+      ledger.requests.get(id) == (old ledger).requests.get(id)
+        or ledger.requests.get(id) == suspended((old ledger).requests.get(id))
+    }
+  }
 
   // No request is lost, and a sample can't be withdrawn to get its allowance back.
   claim every id: Int {
@@ -158,7 +180,7 @@ pub fn keep_rules<E>(edit ledger: Ledger, change: pure fn(edit Ledger) fails E) 
 pub fn Ledger.is_sound(self) -> Bool {
   claim result == is_within_allowance(self)
 
-  @destroyed_mg() - @unapproved_mg() + @reserved_mg() <= @terms.allowance_mg
+  @destroyed_mg() - @unapproved_mg() + @reserved_mg() <= @budget.allowance_mg
     and (not @is_overdrawn() or @reserved_mg() == 0)
 }
 
@@ -176,12 +198,14 @@ fn Ledger.suspended_mg(self) -> i128 {
   maps.sum(@requests, request => if request.status == :suspended { request.weight_mg } else { 0 })
 }
 
-pub fn Ledger.is_overdrawn(self) -> Bool { @destroyed_mg() + @reserved_mg() > @terms.allowance_mg }
+fn Ledger.used_mg(self) -> i128 { @destroyed_mg() + @reserved_mg() + @budget.lost_mg }
+
+pub fn Ledger.is_overdrawn(self) -> Bool { @used_mg() > @budget.allowance_mg }
 
 pub fn Ledger.remaining_mg(self) -> Milligrams {
   claim result == max(room(self), 0)
 
-  Int(max(@terms.allowance_mg - @destroyed_mg() - @reserved_mg(), 0))
+  Int(max(@budget.allowance_mg - @used_mg(), 0))
 }
 
 // ## Changes
@@ -407,7 +431,7 @@ fn Ledger.cover_for(self, id: Int) -> Milligrams {
   if not request.was_approved { return 0 }
 
   own_mg = request.reserved_mg() + request.taken_mg
-  var left_by_others_mg = @terms.allowance_mg - (@destroyed_mg() + @reserved_mg() - own_mg)
+  var left_by_others_mg = @budget.allowance_mg - (@used_mg() - own_mg)
 
   // A sample that's already recorded may be what suspended the others, and mustn't gain by that.
   if request.status == :taken { left_by_others_mg -= @suspended_mg() }
@@ -458,9 +482,34 @@ pub fn Ledger.record_unasked(
   @suspend_if_overdrawn()
 }
 
+// Lost material is charged in full, whether or not it fits.
+pub fn Ledger.charge_loss(edit self, weight_mg: Weight) {
+  claim @budget.lost_mg == (old @budget).lost_mg + weight_mg
+  claim every id: Int {
+    @requests.get(id)
+      == if weight_mg > room(old self) {
+        suspended((old @requests).get(id))
+      } else {
+        (old @requests).get(id)
+      }
+  }
+
+  @budget.lost_mg += weight_mg
+  @suspend_if_overdrawn()
+}
+
+// For a loss that was charged, and is now waived or cancelled.
+pub fn Ledger.refund_loss(edit self, weight_mg: Weight) {
+  require weight_mg <= @budget.lost_mg
+
+  claim room(self) == room(old self) + weight_mg and @requests == old @requests
+
+  @budget.lost_mg -= weight_mg
+}
+
 // It's for the curator to choose which approvals to give again, so this takes back all of them.
 fn Ledger.suspend_if_overdrawn(edit self) {
-  claim @terms == old @terms
+  claim @budget == old @budget
   claim destroyed(self) == destroyed(old self)
   claim destroyed_unapproved(self) == destroyed_unapproved(old self)
   claim on_hold(self) + still_to_take(self) == on_hold(old self) + still_to_take(old self)

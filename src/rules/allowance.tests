@@ -2,7 +2,7 @@ const day = Date.from_day_number(0)
 
 // An allowance of 1000 mg, and pending requests whose ids count from 0.
 fn pending(weights: [Weight]) -> Ledger {
-  var ledger = Ledger { terms: Terms { allowance_mg: 1000 } }
+  var ledger = Ledger { budget: Budget { allowance_mg: 1000 } }
   for id, weight_mg in weights {
     ledger.requests[id] = Request { line_id: 1, lab_id: 1, analysis: "dna", weight_mg }
   }
@@ -100,4 +100,26 @@ test "a request keeps the day of its first approval when it's approved again or 
   ledger.approve(0, Date.from_day_number(each(-1, 1)))
   ledger.withdraw(1)
   expect ledger.requests[0].approved_on == day and ledger.requests[1].approved_on == day
+}
+
+test "lost material suspends every approval once they no longer fit, and a refund restores none" {
+  var ledger = pending([600, 100])
+  for id in 0..2 { ledger.approve(id, day) }
+  ledger.charge_loss(300)
+  expect ledger.reserved_mg() == 700 and ledger.remaining_mg() == 0
+  ledger.charge_loss(1)
+  expect ledger.suspended_mg() == 700 and ledger.remaining_mg() == 699
+  ledger.refund_loss(300)
+  expect ledger.suspended_mg() == 700 and ledger.remaining_mg() == 999
+}
+
+test "a sample keeps its cover when a loss overdraws the permit, and gets no more" {
+  var ledger = pending([600, 100])
+  for id in 0..2 { ledger.approve(id, day) }
+  ledger.report(0, 500, day)
+  ledger.charge_loss(2000)
+  expect ledger.is_overdrawn() and ledger.is_sound() and ledger.unapproved_mg() == 0
+  ledger.record(0, 550, day, due_on: day)
+  ledger.record(1, 100, day, due_on: day)
+  expect ledger.requests[0].unapproved_mg == 50 and ledger.requests[1].unapproved_mg == 100
 }

@@ -2,10 +2,7 @@
 import json { Json }
 import sql { Row }
 import time { Date }
-import ./weights { Milligrams, Weight }
-
-// A sum of weights. This is as much as a million of the heaviest.
-type Total = Int where 0 <= it <= 1_000_000_000_000_000_000
+import ./weights { Milligrams, Total, Weight }
 
 pub data Account is Row {
   sent_mg: Weight,

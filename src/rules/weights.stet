@@ -5,6 +5,9 @@ const tonne = 1_000_000_000
 pub type Milligrams = Int where 0 <= it <= 1000 * tonne
 pub type Weight = Milligrams where it >= 1
 
+// A sum of weights. This is as much as a million of the heaviest.
+pub type Total = Int where 0 <= it <= 1_000_000_000_000_000_000
+
 // How far a line's weights may be from adding up, as a percentage of what was sent.
 pub type Percent = Decimal(2)
 pub type Tolerance = Percent where 0 <= it < 100
