@@ -6,7 +6,7 @@ import server/test_db
 import server/two_worlds
 import ./helpers {
   Lab, Loan, Terms, assign_to, correct_sample, correct_weight, curator, decide, decide_loss, lend,
-  send, with_server,
+  send, waive, with_server,
 }
 
 with scenarios
@@ -34,6 +34,7 @@ fn set_up_lab(name: Str) -> Customer {
   _ = correct_weight(loan.line_ids[0], 9000)
   _ = lab.send_back([(specimens[0], 100), ("{name} bag", 100)])
   _ = (lab.return_piece(specimens[1], 10_000), lab.report(specimens[1], "micro-ct"))
+  _ = (waive(loan.write_off("lost", 40).int_at("id")), loan.write_off("lost", 30))
   _ = (loan.report_loss("lost", 20), loan.report_loss("drying", 10))
   read_second_pages(lab)
 
@@ -53,12 +54,15 @@ fn set_up_lab(name: Str) -> Customer {
       "PUT /lines/:id/weight",
       "PUT /fragments/*",
       "PUT DELETE /reports/*",
+      "POST /losses/:id/accept",
+      "POST /losses/:id/waive",
     ],
     never_changes: [
       ([lab.researcher], "select * from permit"),
       ([lab.researcher], "select * from extension"),
       ([lab.researcher], "select id, sent_mg, tolerance_mg, weight_reason from line"),
       ([lab.researcher], "select * from fragment where received_mg is not null"),
+      ([lab.researcher], "select * from loss where status in ('accepted', 'waived')"),
     ],
   }
 }
@@ -83,6 +87,9 @@ fn study(lab: Lab, permit_id: Int, specimen: Str, month: Str, mg: Int) -> Reply 
     lab.send_back([("{specimen}a", mg), ("bag {mg}", mg)]),
     lab.return_piece(specimen, mg),
     lab.report(specimen, "test-{mg}"),
+    waive(loan.write_off("lost", mg).int_at("id"), "letter {mg}"),
+    loan.write_off("drying", mg / 4),
+    loan.report_loss("lost", mg),
   ]
 
   expect replies.all(reply => reply.status() is 200 | 201)
@@ -104,7 +111,11 @@ test "a lab can't tell what another has had or done under the permit that they s
     // These are the writes whose replies could depend on the other lab's rows.
     _ = (loan.ask(900), loan.ask(901))
     _ = (loan.lab.send_back([("SK 3a", 100), ("SK 4a", 100)]), loan.lab.report("SK 3", "dna"))
-    worlds.also_get(["/lines?lab_id={other.id}", "/requests?permit_id={loan.permit_id}"])
+    worlds.also_get([
+      "/lines?lab_id={other.id}",
+      "/requests?permit_id={loan.permit_id}",
+      "/losses?permit_id={loan.permit_id}",
+    ])
   })
 }
 
@@ -130,7 +141,8 @@ fn set_up_search(name: Str) -> Customer {
   _ = (loan.get_approval(300), loan.ask(400))
   _ = correct_weight(loan.line_ids[0], 9000)
   _ = decide_loss(loan.report_loss("drying", 10).int_at("id"), "cancel")
-  _ = loan.report_loss("lost", 20)
+  _ = waive(loan.write_off("lost", 40).int_at("id"))
+  _ = (loan.write_off("lost", 30), loan.report_loss("lost", 20))
 
   parcel = lab.send_back([("{name} bag", 100), (specimens[0], 100)])
   report = lab.report("{name} bag", "dna")

@@ -61,6 +61,8 @@ const curators_writes: List<Text> = [
   "PUT /fragments/1/line",
   "PUT /reports/1/line",
   "DELETE /reports/1",
+  "POST /losses/1/accept",
+  "POST /losses/1/waive",
 ]
 
 // A caller is refused before their body is read, so one body does for every route.

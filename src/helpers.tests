@@ -2,6 +2,7 @@
 // and clock, starting on 2027-03-01.
 import json { Json }
 import keys { FakeKeys }
+import time { Date }
 import server/db { Schema }
 import server/scenarios { Reply, TestClient, as_user }
 import server/test_db
@@ -19,9 +20,10 @@ pub fn test_keys() -> FakeKeys {
 
 pub fn with_server(scene: fn()) { test_db.run(main.main, database.Migrations.steps, scene) }
 
-// Moves the clock on to this day of March.
+// Moves the clock on to this day, counting 1 March as day 1.
 pub fn skip_to(day: Int) {
-  scenarios.move_clock(scenarios.day * (day - calendar.today().day))
+  today = calendar.today().day_number() - Date { year: 2027, month: 2, day: 28 }.day_number()
+  scenarios.move_clock(scenarios.day * (day - today))
 }
 
 // A refusal's code if it has one, and otherwise the reply's status.
@@ -83,11 +85,21 @@ pub fn Loan.new(terms: Terms = Terms {}) -> Loan {
   lend(Lab("Wits"), terms.post().int_at("id"), ["SK 1", "SK 2"])
 }
 
-// Just SK 1, which leaves today with no promised results, under a permit for 90 days and 500 mg.
-pub fn Loan.of_one(weight_mg: Int) -> Loan {
+// Just SK 1, which leaves today under a permit for 90 days and 500 mg.
+pub fn Loan.of_one(weight_mg: Int, promised: [Text] = []) -> Loan {
   lab = Lab("Wits")
   permit_id = Terms { max_days_away: 90, allowance_mg: 500 }.post().int_at("id")
-  lines: List<SentLine> = [SentLine { specimen: "SK 1", weight_mg, promised_results: [] }]
+  lend_one(lab, permit_id, "SK 1", weight_mg, promised)
+}
+
+pub fn lend_one(
+  lab: Lab,
+  permit_id: Int,
+  specimen: Str,
+  weight_mg: Int,
+  promised: [Text] = [],
+) -> Loan {
+  lines: List<SentLine> = [SentLine { specimen, weight_mg, promised_results: promised }]
   sending = Sending { permit_id, lab_id: lab.id, sent_on: "{calendar.today()}", lines }
   sent = curator().post("/dispatches", json.encode(sending))
   Loan { lab, permit_id, dispatch_id: sent.int_at("id"), line_ids: [sent.int_at("lines.0.id")] }
@@ -206,4 +218,13 @@ pub fn Loan.report_loss(self, kind: Str, weight_mg: Int) -> Reply {
 
 pub fn decide_loss(loss_id: Int, decision: Str) -> Reply {
   curator().post("/losses/{loss_id}/{decision}", "")
+}
+
+// Reports a loss of SK 1, and returns the reply to accepting it.
+pub fn Loan.write_off(self, kind: Str, weight_mg: Int) -> Reply {
+  decide_loss(@report_loss(kind, weight_mg).int_at("id"), "accept")
+}
+
+pub fn waive(loss_id: Int, reference: Str = "letter 9") -> Reply {
+  curator().post("/losses/{loss_id}/waive", json.object().put("reference", reference).finish())
 }

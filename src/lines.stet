@@ -86,6 +86,9 @@ pub fn visible_to(member: Member) -> sql.Rows<Line> {
     """
 }
 
+// What the lab still has, and isn't already to sample.
+pub fn Line.free_mg(self) -> Int { @account.unaccounted_mg() - @in_transit_mg - @reserved_mg }
+
 pub type Status = open | closed
 pub Status is Json
 
@@ -220,8 +223,11 @@ data Correction is Json { weight_mg: Weight, reason: Remark }
 fn correct_weight(curator: Curator, edit tx: Tx, id: Int, new: Correction) -> Standing {
   member = access.as_member(curator)
   line = find(member, edit tx, id)
-  if new.weight_mg < line.account.destroyed_mg + line.reserved_mg {
-    fail error.conflict("Its samples and approved requests weigh more than that.", code: "not_held")
+  if new.weight_mg < line.account.destroyed_mg + line.reserved_mg + line.account.lost_mg {
+    fail error.conflict(
+      "Its samples, approved requests and lost material weigh more than that.",
+      code: "not_held",
+    )
   }
 
   permit = row.required(tx.find<Permit>(member.permits(), line.permit_id))

@@ -8,15 +8,18 @@ import server/http { Created }
 import server/row
 import server/row_ids { Id }
 import server/verbs { Verbs }
-import ./access { Losses, Member }
+import ./access { Curator, Losses, Member }
 import ./calendar
 import ./fields { Paging, Remark }
+import ./ledgers
 import ./lines
 import ./rules/weights { Weight }
 
 pub fn add_routes(edit router: access.Router) {
   router.change("POST /lines/:id/losses", report_loss)
   router.query("GET /losses", list_losses)
+  router.change("POST /losses/:id/accept", accept)
+  router.change("POST /losses/:id/waive", waive)
   router.change("POST /losses/:id/cancel", cancel)
 }
 
@@ -42,6 +45,8 @@ data Loss is Row {
 
 Loss is Json { writes_null = true }
 
+fn Loss.costs_allowance(self) -> Bool { @kind == :lost and @status == :accepted }
+
 data NewLoss is Json { kind: Kind, weight_mg: Weight, reason: Remark }
 
 fn report_loss(member: Member, edit tx: Tx, id: Int, new: NewLoss) -> Created<Loss> {
@@ -64,16 +69,57 @@ fn find(member: Member, edit tx: Tx, id: Int) -> Loss {
 // Saves a decision, and returns the loss as it then is.
 fn save(member: Member, edit tx: Tx, before: Loss, take after: Loss) -> Loss {
   tx.save(member.losses(), before, after)
+  if after.costs_allowance() != before.costs_allowance() {
+    _ = ledgers.update(edit tx, after.permit_id, ledger => {
+      if after.costs_allowance() {
+        ledger.charge_loss(after.weight_mg)
+      } else {
+        ledger.refund_loss(after.weight_mg)
+      }
+    })
+  }
+
   lines.settle(member, edit tx, after.line_id)
   after
 }
 
-fn cancel(member: Member, edit tx: Tx, id: Int) -> Loss {
+fn wrong_status(why: error.Sentence) -> error.Error { error.conflict(why, code: "wrong_status") }
+
+fn accept(curator: Curator, edit tx: Tx, id: Int) -> Loss {
+  member = access.as_member(curator)
   loss = find(member, edit tx, id)
-  if loss.status == :cancelled {
-    fail error.conflict("That loss has already been cancelled.", code: "wrong_status")
+  if loss.status != :reported { fail wrong_status("That loss has been decided.") }
+
+  line = lines.find(member, edit tx, loss.line_id)
+  if loss.weight_mg > line.free_mg() {
+    fail error.conflict("The lab doesn't have that much of it to lose.", code: "not_held")
   }
 
+  if loss.kind == :drying and not line.account.allows_drying(loss.weight_mg) {
+    fail error.conflict(
+      "Drying can't come to more than a quarter of what has been weighed in.",
+      code: "beyond_drying",
+    )
+  }
+
+  save(member, edit tx, loss, Loss { ..loss, status: :accepted })
+}
+
+data Waiver is Json { reference: Remark }
+
+fn waive(curator: Curator, edit tx: Tx, id: Int, waiver: Waiver) -> Loss {
+  member = access.as_member(curator)
+  loss = find(member, edit tx, id)
+  if not loss.costs_allowance() {
+    fail wrong_status("Only accepted lost material can be waived.")
+  }
+
+  save(member, edit tx, loss, Loss { ..loss, status: :waived, reference: waiver.reference })
+}
+
+fn cancel(member: Member, edit tx: Tx, id: Int) -> Loss {
+  loss = find(member, edit tx, id)
+  if loss.status == :cancelled { fail wrong_status("That loss has already been cancelled.") }
   if loss.status != :reported and not member.is_curator() {
     fail error.forbidden("Only the curator can cancel a loss that has been accepted.")
   }

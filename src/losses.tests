@@ -1,6 +1,10 @@
 import keys
-import server/scenarios
-import ./helpers { Lab, Loan, Terms, curator, decide_loss, outcome, send, with_server }
+import tasks
+import server/scenarios { Reply }
+import ./helpers {
+  Lab, Loan, Terms, curator, decide, decide_loss, lend_one, outcome, send, skip_to, weigh_in,
+  with_server,
+}
 
 with scenarios
 with Keys, keys.KeyChecks = helpers.test_keys()
@@ -86,5 +90,198 @@ test "a reported loss changes no weight, but keeps its line open until it's deci
 
     _ = decide_loss(id, "cancel")
     expect closed.text_at("status") == "closed" and loan.line().body == closed.body
+  })
+}
+
+fn figures(reply: Reply, names: [Str]) -> List<Int> { names.map(name => reply.int_at(name)) }
+
+fn Loan.verdicts(self) -> Text {
+  line = @line()
+  "{line.text_at("status")} {line.text_at("weight")} {line.text_at("time")}"
+}
+
+fn Loan.sampling(self, name: Str) -> Text {
+  curator().get("/permits/{@permit_id}").json_at("sampling.{name}")
+}
+
+fn Loan.request_status(self) -> Text {
+  curator().get("/requests?line_id={@line_ids[0]}").text_at("items.0.status")
+}
+
+test "accepted drying closes a line in time, however late it's reported, and costs no allowance" {
+  with_server(() => {
+    loan = Loan.of_one(5000)
+    skip_to(60)
+    _ = loan.lab.return_piece("SK 1", 4900)
+    skip_to(100)
+    id = loan.report_loss("drying", 100).int_at("id")
+    expect loan.verdicts() == "open short overdue"
+    expect figures(loan.line(), ["owed_mg", "open_losses"]) == [100, 1]
+
+    accepted = decide_loss(id, "accept")
+    expect accepted.status() == 200 and accepted.text_at("status") == "accepted"
+    expect loan.verdicts() == "closed balanced in_time" and loan.sampling("remaining_mg") == "500"
+    expect figures(loan.line(), ["dried_mg", "returned_mg", "unaccounted_mg"]) == [100, 4900, 0]
+  })
+}
+
+test "drying counts for at most a quarter of the receipts, as they're corrected or deleted" {
+  with_server(() => {
+    loan = Loan.of_one(5000)
+    piece = loan.lab.return_piece("SK 1", 4000).int_at("id")
+    expect outcome(loan.write_off("drying", 1001)) == "not_held"
+    _ = decide_loss(1, "cancel")
+    _ = loan.write_off("drying", 1000)
+    expect loan.verdicts() == "closed balanced in_time"
+
+    _ = weigh_in(piece, 3003)
+    expect loan.verdicts() == "open short away"
+    expect figures(loan.line(), ["dried_mg", "owed_mg"]) == [750, 1247]
+    expect outcome(loan.write_off("drying", 1)) == "beyond_drying"
+
+    _ = curator().delete("/fragments/{piece}")
+    expect figures(loan.line(), ["dried_mg", "owed_mg"]) == [0, 5000]
+    expect curator().get("/losses?status=accepted").int_at("items.0.weight_mg") == 1000
+  })
+}
+
+test "lost material suspends another lab's approval, and a waiver only frees the allowance" {
+  with_server(() => {
+    loan = Loan.of_one(5000)
+    other = lend_one(Lab("Oxford"), loan.permit_id, "SK 2", 5000)
+    request = other.get_approval(300)
+    _ = (loan.lab.return_piece("SK 1", 4700), loan.write_off("lost", 200))
+    expect other.request_status() == "approved" and loan.sampling("remaining_mg") == "0"
+
+    id = loan.write_off("lost", 100).int_at("id")
+    expect loan.verdicts() == "closed balanced lost" and other.request_status() == "suspended"
+    expect other.lab.researcher.get("/permits/{loan.permit_id}").json_at("sampling")
+      == `{"destroyed_mg":0,"unapproved_mg":0,"reserved_mg":0,"lost_mg":300,"remaining_mg":200,`
+        + `"is_overdrawn":false}`
+    expect outcome(decide(request, "approve")) == "over_allowance"
+
+    waived = helpers.waive(id)
+    expect waived.text_at("status") == "waived" and waived.text_at("reference") == "letter 9"
+    expect loan.sampling("lost_mg") == "200" and loan.sampling("remaining_mg") == "300"
+    expect loan.line().int_at("lost_mg") == 300
+    expect other.request_status() == "suspended" and outcome(decide(request, "approve")) == "200"
+  })
+}
+
+test "a specimen that's all lost overdraws its permit, and its results stay owed" {
+  with_server(() => {
+    loan = Loan.of_one(5000, ["ct"])
+    request = loan.get_approval(100)
+    expect outcome(loan.write_off("lost", 5000)) == "not_held"
+    _ = decide(request, "withdraw")
+    expect outcome(decide_loss(1, "accept")) == "200"
+    expect loan.verdicts() == "open balanced lost"
+    expect loan.line().json_at("results_owed") == `["ct"]`
+    expect loan.sampling("is_overdrawn") == "true" and loan.sampling("remaining_mg") == "0"
+
+    _ = helpers.waive(1)
+    expect loan.sampling("remaining_mg") == "500" and outcome(loan.ask(1)) == "not_held"
+  })
+}
+
+test "what's in transit can't be written off" {
+  with_server(() => {
+    loan = Loan.of_one(5000)
+    _ = loan.lab.send_back([("SK 1", 4700)])
+    expect outcome(loan.write_off("lost", 301)) == "not_held"
+    expect outcome(loan.write_off("lost", 300)) == "200"
+  })
+}
+
+test "a loss within the tolerance costs allowance, and the line can't be corrected to less" {
+  with_server(() => {
+    loan = Loan.of_one(800_000)
+    _ = loan.lab.return_piece("SK 1", 792_000)
+    expect loan.verdicts() == "closed balanced in_time"
+    _ = curator().post("/lines/1/losses", `{"kind":"lost","weight_mg":8000,"reason":"a chip"}`)
+    expect loan.verdicts() == "open balanced in_time"
+
+    _ = decide_loss(1, "accept")
+    expect loan.verdicts() == "closed balanced lost" and loan.line().int_at("unaccounted_mg") == 0
+    expect loan.sampling("lost_mg") == "8000" and loan.sampling("is_overdrawn") == "true"
+    expect outcome(helpers.correct_weight(1, 7999)) == "not_held"
+    expect outcome(helpers.correct_weight(1, 8000)) == "200"
+  })
+}
+
+test "only the curator accepts or waives a loss, or cancels one that's accepted or waived" {
+  is_waived = each(false, true)
+  with_server(() => {
+    loan = Loan.of_one(5000)
+    (lab, id) = (loan.lab.researcher, loan.report_loss("lost", 100).int_at("id"))
+    expect outcome(lab.post("/losses/{id}/accept", "")) == "403"
+    _ = (decide_loss(id, "accept"), loan.write_off("lost", 150))
+    expect outcome(lab.post("/losses/{id}/waive", `{"reference":"letter 9"}`)) == "403"
+    if is_waived { _ = helpers.waive(id) }
+    expect outcome(lab.post("/losses/{id}/cancel", "")) == "403"
+
+    expect outcome(decide_loss(id, "cancel")) == "200"
+    expect loan.line().int_at("lost_mg") == 150 and loan.sampling("lost_mg") == "150"
+  })
+}
+
+fn move_loss(id: Int, decision: Str) -> Text {
+  outcome(if decision == "waive" { helpers.waive(id) } else { decide_loss(id, decision) })
+}
+
+test "any other move gets wrong_status" {
+  with_server(() => {
+    loan = Loan.of_one(5000)
+    _ = loan.lab.return_piece("SK 1", 4000)
+    for (kind, earlier, allowed) in [
+      ("lost", "", "accept cancel"),
+      ("lost", "accept", "waive cancel"),
+      ("lost", "accept waive", "cancel"),
+      ("lost", "cancel", ""),
+      ("drying", "", "accept cancel"),
+      ("drying", "accept", "cancel"),
+      ("drying", "accept cancel", ""),
+    ] {
+      for decision in ["accept", "waive", "cancel"] {
+        id = loan.report_loss(kind, 1).int_at("id")
+        for step in earlier.words() { expect move_loss(id, step) == "200" }
+        expected = if allowed.contains(decision) { "200" } else { "wrong_status" }
+        expect move_loss(id, decision) == expected
+      }
+    }
+  })
+}
+
+test "a waiver's reference isn't blank, and has at most 500 characters" {
+  with_server(() => {
+    id = Loan.of_one(5000).write_off("lost", 100).int_at("id")
+    expect outcome(helpers.waive(id, " ")) == "400"
+    expect outcome(helpers.waive(id, "é".repeat(501))) == "400"
+    expect outcome(helpers.waive(id, "é".repeat(500))) == "200"
+  })
+}
+
+test "losses that are accepted at once count once each, and only as many as fit" {
+  (kind, weight_mg, refusal) = each(("lost", 1001, "not_held"), ("drying", 376, "beyond_drying"))
+  with_server(() => {
+    loan = Loan.of_one(5000)
+    _ = loan.lab.return_piece("SK 1", 3000)
+    ids = List.filled_by(2, _ => loan.report_loss(kind, weight_mg).int_at("id"))
+    outcomes = tasks.map_index(4, at => move_loss(ids[at % 2], "accept"))
+    expect outcomes.sorted() == ["200", refusal, refusal, "wrong_status"]
+    expect loan.line().int_at("unaccounted_mg") == 2000 - weight_mg
+  })
+}
+
+test "an approval that races with lost material doesn't stay approved if they don't both fit" {
+  with_server(() => {
+    loan = Loan.of_one(5000)
+    other = lend_one(Lab("Oxford"), loan.permit_id, "SK 2", 5000)
+    (request, loss) = (other.ask(300).int_at("id"), loan.report_loss("lost", 201).int_at("id"))
+    (approved, accepted) =
+      tasks.all(() => outcome(decide(request, "approve")), () => move_loss(loss, "accept"))
+
+    expect accepted == "200" and loan.sampling("remaining_mg") == "299"
+    expect "{approved} {other.request_status()}" is "200 suspended" | "over_allowance pending"
   })
 }

@@ -70,8 +70,7 @@ fn check_line(line: Line, weight_mg: Weight) {
     fail error.conflict("The specimen's time away is over.", code: "past_due")
   }
 
-  free_mg = line.account.unaccounted_mg() - line.in_transit_mg - line.reserved_mg
-  if weight_mg > free_mg {
+  if weight_mg > line.free_mg() {
     fail error.conflict("The lab doesn't have that much of it to sample.", code: "not_held")
   }
 }
