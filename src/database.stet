@@ -384,5 +384,36 @@ pub Migrations is db.Schema {
           where permit_id = permit.id and kind = 'lost' and status = 'accepted')
         """,
     ),
+
+    // This is only about new rows, since a loss may rightly be cancelled later.
+    db_rules.on_insert(
+      "specimen_leaves_when_accounted_for",
+      "line",
+      """
+        not exists (
+          select from line other join dispatch on dispatch.id = new.dispatch_id
+          where other.specimen_key = new.specimen_key and other.id <> new.id
+            and other.sent_mg
+              - (select coalesce(sum(received_mg), 0) from fragment
+                  where line_id = other.id and received_on <= dispatch.sent_on)
+              - (select coalesce(sum(taken_mg), 0) from request
+                  where line_id = other.id and taken_on <= dispatch.sent_on)
+              - (select coalesce(sum(weight_mg), 0) from loss
+                  where line_id = other.id and kind = 'lost' and status in ('accepted', 'waived'))
+              - least(
+                (select coalesce(sum(weight_mg), 0) from loss
+                  where line_id = other.id and kind = 'drying' and status = 'accepted'),
+                (select div(coalesce(sum(received_mg), 0), 4) from fragment where line_id = other.id))
+              > other.tolerance_mg)
+        and (
+          select exists (
+            select from fragment where line_id = other.id and received_on <= dispatch.sent_on)
+          from line other join dispatch sent on sent.id = other.dispatch_id
+            join dispatch on dispatch.id = new.dispatch_id
+          where other.specimen_key = new.specimen_key and other.id <> new.id
+          order by sent.sent_on desc, other.id desc limit 1) is not false
+        """,
+    ),
+    db_rules.drop("specimen_leaves_when_back"),
   ]
 }

@@ -38,6 +38,14 @@ test "the database refuses a dispatch that's outside its permit's limits" {
   })
 }
 
+fn is_line_saved(dispatch_id: Int, key: Str) -> Bool {
+  is_saved("""
+    insert into line (dispatch_id, permit_id, lab_id, specimen_key, specimen, sent_mg,
+      first_sent_mg, tolerance_mg, promised_results)
+    values ({dispatch_id}, 1, 1, {key}, {key}, 9900, 9900, 99, array['dna'])
+    """)
+}
+
 test "the database refuses a line whose specimen wasn't back on the day" {
   with_server(() => {
     loan = Loan()
@@ -45,11 +53,7 @@ test "the database refuses a line whose specimen wasn't back on the day" {
     _ = (weigh_in_on("2027-02-25", 1, 9900), weigh_in_on("2027-02-26", 2, 9900))
     dispatch_id = send(loan.permit_id, loan.lab, ["SK 3"], "2027-02-25").int_at("id")
     for (key, expected) in [("sk1", true), ("sk2", false)] {
-      expect expected == is_saved("""
-        insert into line (dispatch_id, permit_id, lab_id, specimen_key, specimen, sent_mg,
-          first_sent_mg, tolerance_mg, promised_results)
-        values ({dispatch_id}, 1, 1, {key}, {key}, 9900, 9900, 99, array['dna'])
-        """)
+      expect is_line_saved(dispatch_id, key) == expected
     }
   })
 }
@@ -158,5 +162,17 @@ test "the database refuses lost material that its permit doesn't count" {
     expect is_saved(
       "with charged as (update permit set lost_mg = 100) update loss set status = 'accepted'"
     )
+  })
+}
+
+test "the database refuses a line whose specimen had nothing come back from its latest trip" {
+  with_server(() => {
+    loan = Loan()
+    _ = (loan.write_off("lost", 10_000), loan.lab.return_piece("SK 2", 1))
+    _ = helpers.decide_loss(loan.lab.report_loss(2, "lost", 9999).int_at("id"), "accept")
+    dispatch_id = send(loan.permit_id, loan.lab, ["SK 3"], "2027-03-01").int_at("id")
+    for (key, expected) in [("sk1", false), ("sk2", true)] {
+      expect is_line_saved(dispatch_id, key) == expected
+    }
   })
 }

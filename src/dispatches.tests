@@ -1,7 +1,9 @@
 import keys
 import tasks
 import server/scenarios
-import ./helpers { Lab, Loan, Terms, curator, outcome, send, weigh_in_on, with_server }
+import ./helpers {
+  Lab, Loan, Terms, curator, lend_one, outcome, send, skip_to, weigh_in_on, with_server,
+}
 
 with scenarios
 with Keys, keys.KeyChecks = helpers.test_keys()
@@ -115,5 +117,65 @@ test "a correction that leaves an earlier trip short stands, and stops the next 
 
     expect outcome(helpers.weigh_in(first, 9000)) == "200"
     expect outcome(send(loan.permit_id, loan.lab, ["SK 1"], "2027-03-01")) == "still_away"
+  })
+}
+
+fn Loan.send_again(self, sent_on: Str = "2027-03-01") -> Text {
+  outcome(send(@permit_id, @lab, ["SK 1"], sent_on))
+}
+
+test "a loss counts whatever the dispatch's day, and cancelling it leaves that dispatch standing" {
+  with_server(() => {
+    loan = Loan.of_one(5000)
+    skip_to(60)
+    _ = loan.lab.return_piece("SK 1", 4900)
+    skip_to(100)
+    id = loan.report_loss(each("drying", "lost"), 100).int_at("id")
+    expect loan.send_again("2027-04-29") == "still_away"
+
+    _ = helpers.decide_loss(id, "accept")
+    expect loan.send_again("2027-04-28") == "still_away" and loan.send_again("2027-04-29") == "201"
+
+    later = curator().get("/lines/2")
+    expect outcome(helpers.decide_loss(id, "cancel")) == "200"
+    expect later.status() == 200 and curator().get("/lines/2").body == later.body
+  })
+}
+
+test "drying that a corrected receipt has capped leaves a specimen still away" {
+  with_server(() => {
+    loan = Loan.of_one(5000)
+    piece = loan.lab.return_piece("SK 1", 4000).int_at("id")
+    _ = loan.write_off("drying", 1000)
+    for (weight_mg, expected) in [(3959, "still_away"), (3960, "201")] {
+      _ = helpers.weigh_in(piece, weight_mg)
+      expect loan.send_again() == expected
+    }
+  })
+}
+
+test "a specimen that's all lost can't leave again until some is found, or before it left" {
+  with_server(() => {
+    loan = Loan.of_one(5000)
+    _ = helpers.waive(loan.write_off("lost", 5000).int_at("id"))
+    expect loan.send_again() == "nothing_left" and loan.send_again("2027-02-28") == "left_since"
+
+    skip_to(2)
+    _ = loan.lab.return_piece("SK 1", 1)
+    expect loan.send_again() == "nothing_left" and loan.send_again("2027-03-02") == "201"
+  })
+}
+
+test "a specimen that's all sampled can't leave again, whatever came back from an earlier trip" {
+  is_second_trip = each(false, true)
+  with_server(() => {
+    var loan = Loan.of_one(300)
+    if is_second_trip {
+      _ = loan.lab.return_piece("SK 1", 300)
+      loan = lend_one(loan.lab, Terms { number: "SAHRA 2" }.post().int_at("id"), "SK 1", 300)
+    }
+
+    _ = loan.lab.report_sample(loan.get_approval(300), 300)
+    expect loan.send_again() == "nothing_left"
   })
 }

@@ -40,8 +40,15 @@ pub data Line is Row {
   in_transit_mg: Int,    // Sent back, by the lab's own weighing, and not received yet.
 }
 
-// The losses that count toward a line's `lost_mg`. A waiver only frees the permit's allowance.
-pub const is_lost: Sql = "kind = 'lost' and status in ('accepted', 'waived')"
+// The columns that add up some losses. A waiver only frees the permit's allowance, so what's waived
+// is still lost.
+pub const loss_totals: Sql = """
+  count(*) filter (where status = 'reported') as open_losses,
+  coalesce(sum(weight_mg) filter (where kind = 'drying' and status = 'accepted'), 0)::bigint
+    as accepted_drying_mg,
+  coalesce(sum(weight_mg) filter (where kind = 'lost' and status in ('accepted', 'waived')), 0)::bigint
+    as lost_mg
+  """
 
 // A line promises the results that its dispatch listed, and one for each kind of sample taken. An
 // analysis counts as reported only if each of its samples has a report from that day or later.
@@ -77,12 +84,7 @@ pub fn visible_to(member: Member) -> sql.Rows<Line> {
           coalesce(sum(reported_mg) filter (where received_mg is null), 0)::bigint as in_transit_mg,
           max(received_on) as received_on
         from {member.fragments()} where line_id = line.id) returned,
-      lateral (
-        select count(*) filter (where status = 'reported') as open_losses,
-          coalesce(sum(weight_mg) filter (
-            where kind = 'drying' and status = 'accepted'), 0)::bigint as accepted_drying_mg,
-          coalesce(sum(weight_mg) filter (where {is_lost}), 0)::bigint as lost_mg
-        from {member.losses()} where line_id = line.id) written_off
+      lateral (select {loss_totals} from {member.losses()} where line_id = line.id) losses
     """
 }
 

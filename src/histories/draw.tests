@@ -258,7 +258,9 @@ fn play(edit state: Model, action: Action) -> List<Text> {
 fn Kind.results(self) -> List<Text> {
   match self {
     :wait | :delete_extension => []
-    :send => ["400", "permit_not_valid", "not_on_permit", "still_away", "left_since"]
+    :send => [
+      "400", "permit_not_valid", "not_on_permit", "still_away", "left_since", "nothing_left",
+    ]
     :delete_dispatch => ["in_use"]
     :correct_weight => ["not_held", "closes", "reopens"]
     :extend => ["not_sent", "not_later"]

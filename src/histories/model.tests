@@ -218,6 +218,14 @@ fn Model.is_short_on(self, line: Int, day: Int) -> Bool {
 
 pub fn Model.is_short(self, line: Int) -> Bool { @is_short_on(line, @today) }
 
+fn Model.is_used_up(self, specimen: Str, day: Int) -> Bool {
+  trips = @lines_of(specimen)
+  latest = trips.max_by(line => (@trip(line).sent_on, line)) else return false
+  @trip(latest).sent_on <= day
+    and not trips.any(line => @is_short_on(line, day))
+    and not @receipts(latest).any(receipt => receipt.day <= day)
+}
+
 pub fn Model.weight(self, line: Int) -> Text {
   if @missing_mg(line).abs() <= @tolerance_mg(line) { return "balanced" }
   if @missing_mg(line) > 0 { "short" } else { "surplus" }
@@ -286,6 +294,7 @@ pub fn Model.objections(self, action: Action) -> List<Text> {
         ("not_on_permit", specimens.any(specimen => not permit.specimens.has(specimen))),
         ("still_away", short.any(line => @trip(line).sent_on <= day)),
         ("left_since", trips.any(line => @trip(line).sent_on > day)),
+        ("nothing_left", specimens.any(specimen => @is_used_up(specimen, day))),
       ])
     }
     :delete_dispatch(dispatch) => {
