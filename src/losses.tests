@@ -285,3 +285,23 @@ test "an approval that races with lost material doesn't stay approved if they do
     expect "{approved} {other.request_status()}" is "200 suspended" | "over_allowance pending"
   })
 }
+
+test "a piece that's found again isn't credited to a later trip, and leaves its loss alone" {
+  with_server(() => {
+    first = Loan.of_one(5000)
+    _ = first.lab.return_piece("SK 1", 4700)
+    loss = first.write_off("lost", 300).int_at("id")
+    second = lend_one(first.lab, first.permit_id, "SK 1", 4700)
+    as_sent = second.line()
+
+    found = first.lab.send_back([("SK 1", 300)])
+    expect found.json_at("items.0.line_id") == "null"
+    piece = found.int_at("items.0.id")
+    _ = (helpers.assign_to("/fragments/{piece}", first.line_ids[0]), weigh_in(piece, 300))
+    expect first.verdicts() == "open surplus lost" and first.line().int_at("unaccounted_mg") == -300
+
+    _ = decide_loss(loss, "cancel")
+    expect first.verdicts() == "closed balanced in_time" and first.line().int_at("lost_mg") == 0
+    expect first.sampling("remaining_mg") == "500" and second.line().body == as_sent.body
+  })
+}

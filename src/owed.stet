@@ -2,6 +2,7 @@
 import json { Json }
 import time { Date }
 import server/db { Page, Tx }
+import server/row
 import server/verbs { Verbs }
 import ./access { Member }
 import ./calendar
@@ -18,6 +19,8 @@ data Debt {
   owed_mg: Int = 0,
   results_owed: Int = 0,
   open_requests: Int = 0,
+  open_losses: Int = 0,
+  lost_mg: Int,  // On all of its lines, closed ones too.
   overdue_lines: Int = 0,
   surplus_lines: Int = 0,         // More has been counted on these than was sent.
   earliest_due_on: Date? = none,  // Of the material that's owed.
@@ -30,6 +33,7 @@ fn Debt.add(edit self, line: lines.Standing) {
   @owed_mg += line.owed_mg
   @results_owed += line.results_owed.size
   @open_requests += line.open_requests
+  @open_losses += line.open_losses
   if line.time == :overdue { @overdue_lines += 1 }
   match line.weight {
     :short => @earliest_due_on = min(@earliest_due_on else line.due_on, line.due_on)
@@ -43,7 +47,11 @@ fn list_debts(member: Member, edit tx: Tx, paging: Paging) -> Page<Debt> {
   today = calendar.today()
   var debts = List<Debt>()
   for lab in page.items {
-    var debt = Debt { lab_id: lab.id.value, lab: lab.name }
+    lost_mg = row.required(tx.one<Int>("""
+      select lost_mg
+      from (select {lines.loss_totals} from {member.losses()} where lab_id = {lab.id}) losses
+      """))
+    var debt = Debt { lab_id: lab.id.value, lab: lab.name, lost_mg }
     open = member.lines().where("lab_id = {lab.id} and closed_on is null")
     lines.for_each(member, edit tx, open.read_only(), line => debt.add(line.standing(today)))
     debts.push(debt)

@@ -1,6 +1,6 @@
 // Which line a fragment or a report belongs to, among those on which a lab was sent its specimen.
 
-// `is_awaited` says that the line is still short of weight, or still lacks this result.
+// `is_awaited` says that the line is short of weight or has lost some, or still lacks this result.
 pub data Candidate { line_id: Int, is_awaited: Bool }
 
 // Returns none if it would have to guess.
