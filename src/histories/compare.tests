@@ -121,6 +121,14 @@ fn Server.play(self, state: Model, action: Action) -> Reply? {
       body = NewSample { analysis, weight_mg, taken_on: day.map(date) }
       curator().post("/lines/{@ids[line]}/samples", json.encode(body))
     }
+    :report_loss(line, kind, mg) =>
+      @labs[state.trip(line).lab].report_loss(@ids[line], kind.name, mg)
+    :accept_loss(loss) => helpers.decide_loss(@ids[loss], "accept")
+    :waive_loss(loss, reference) => helpers.waive(@ids[loss], reference)
+    :cancel_loss(loss, by_curator) => {
+      client = if by_curator { curator() } else { @holder(state, state.losses[loss].line) }
+      client.post("/losses/{@ids[loss]}/cancel", "")
+    }
   }
 }
 
@@ -133,7 +141,9 @@ fn added_ids(action: Action, reply: Reply) -> List<Int> {
   match action {
     :send(_, _, _, _) => [reply.int_at("id")] + ids_in(reply, "lines")
     :extend(_, _, _) | :send_back(_, _) => ids_in(reply, "items")
-    :report(_, _) | :ask(_, _, _) | :record_unasked(_, _, _, _) => [reply.int_at("id")]
+    :report(_, _) | :ask(_, _, _) | :record_unasked(_, _, _, _) | :report_loss(_, _, _) => [
+      reply.int_at("id"),
+    ]
     else => []
   }
 }
@@ -165,6 +175,9 @@ data ShownLine is Json {
   destroyed_mg: Int,
   reserved_mg: Int,
   open_requests: Int,
+  dried_mg: Int,
+  lost_mg: Int,
+  open_losses: Int,
   promised_results: List<Text>,
   results_owed: List<Text>,
   status: Text,
@@ -194,6 +207,9 @@ fn Server.expected_line(self, state: Model, line: Int) -> ShownLine {
     destroyed_mg: state.destroyed_mg(line),
     reserved_mg: state.reserved_mg(line),
     open_requests: state.requests_on(line).count(request => request.is_open()),
+    dried_mg: state.dried_mg(line),
+    lost_mg: state.lost_mg(line),
+    open_losses: state.open_losses(line),
     promised_results: state.promised(line),
     results_owed: state.results_owed(line),
     status: if sent.closed_on is none { "open" } else { "closed" },
@@ -207,6 +223,8 @@ data ShownDebt is Json {
   owed_mg: Int,
   results_owed: Int,
   open_requests: Int,
+  open_losses: Int,
+  lost_mg: Int,
   overdue_lines: Int,
   surplus_lines: Int,
   earliest_due_on: Text?,
@@ -221,6 +239,8 @@ fn expected_debt(lab_id: Int, all_lines: [ShownLine]) -> ShownDebt {
     owed_mg: lines.sum(line => line.owed_mg),
     results_owed: lines.sum(line => line.results_owed.size),
     open_requests: lines.sum(line => line.open_requests),
+    open_losses: lines.sum(line => line.open_losses),
+    lost_mg: lines.sum(line => line.lost_mg),
     overdue_lines: lines.count(line => line.time == "overdue"),
     surplus_lines: lines.count(line => line.weight == "surplus"),
     earliest_due_on: lines.filter(line => line.owed_mg > 0).map(line => line.due_on).min(),
@@ -276,10 +296,35 @@ fn Server.expected_request(self, key: Int, request: model.Request) -> ShownReque
   }
 }
 
+data ShownLoss is Json {
+  id: Int,
+  line_id: Int,
+  permit_id: Int,
+  kind: Text,
+  weight_mg: Int,
+  reported_on: Text,
+  reference: Text?,
+  status: Text,
+}
+
+fn Server.expected_loss(self, state: Model, key: Int, loss: model.Loss) -> ShownLoss {
+  ShownLoss {
+    id: @ids[key],
+    line_id: @ids[loss.line],
+    permit_id: @permit_ids[state.trip(loss.line).permit],
+    kind: loss.kind.name,
+    weight_mg: loss.mg,
+    reported_on: date(loss.day),
+    reference: loss.reference,
+    status: loss.status.name,
+  }
+}
+
 data ShownTotals is Json {
   destroyed_mg: Int,
   unapproved_mg: Int,
   reserved_mg: Int,
+  lost_mg: Int,
   remaining_mg: Int,
   is_overdrawn: Bool,
 }
@@ -290,6 +335,7 @@ fn expected_totals(state: Model, permit: Int) -> ShownTotals {
     destroyed_mg: requests.sum(request => request.taken_mg),
     unapproved_mg: requests.sum(request => request.unapproved_mg()),
     reserved_mg: requests.sum(request => request.reserved_mg()),
+    lost_mg: state.lost_under(permit),
     remaining_mg: max(state.allowance_left_mg(permit), 0),
     is_overdrawn: state.allowance_left_mg(permit) < 0,
   }
@@ -320,6 +366,10 @@ fn Server.compare(self, state: Model, client: TestClient, labs: [Int]) {
   requests = state.requests.filter((_, request) => lines.has(request.line))
   expect list<ShownRequest>(client, "/requests")
     == requests.map((key, request) => @expected_request(key, request))
+
+  losses = state.losses.filter((_, loss) => lines.has(loss.line))
+  expect list<ShownLoss>(client, "/losses")
+    == losses.map((key, loss) => @expected_loss(state, key, loss))
 
   for permit, id in @permit_ids {
     reply = client.get("/permits/{id}")

@@ -7,7 +7,7 @@ import ./model { Action, Dispatch, Model, Tag, labels, labs, permits }
 const seeds = 24
 pub type Seed = Int where 0 <= it < seeds
 
-const actions_per_history = 400
+const actions_per_history = 500
 
 table Kind         | weight: F64 {
   wait             | 4.0
@@ -20,7 +20,7 @@ table Kind         | weight: F64 {
   weigh_in         | 16.0
   match_fragment   | 4.0
   delete_fragment  | 4.0
-  report           | 7.0
+  report           | 10.0
   match_report     | 3.0
   delete_report    | 2.0
   ask              | 24.0
@@ -30,6 +30,10 @@ table Kind         | weight: F64 {
   report_sample    | 14.0
   record_sample    | 7.0
   record_unasked   | 3.0
+  report_loss      | 9.0
+  accept_loss      | 14.0
+  waive_loss       | 4.0
+  cancel_loss      | 9.0
 }
 
 pub fn history(seed: Seed) -> List<Action> {
@@ -131,6 +135,11 @@ fn request_to_end(state: Model, edit rng: Rng) -> Int? {
   prefer(requests, edit rng, key => state.requests[key].is_open())
 }
 
+// Usually one that has this status.
+fn some_loss(status: model.LossStatus, state: Model, edit rng: Rng) -> Int? {
+  prefer(state.losses.keys(), edit rng, key => state.losses[key].status == status)
+}
+
 // Returns none if there's nothing yet to do this to.
 fn draw(kind: Kind, state: Model, edit rng: Rng) -> Action? {
   (lines, fragments, requests) = (state.lines.keys(), state.fragments.keys(), state.requests.keys())
@@ -150,6 +159,7 @@ fn draw(kind: Kind, state: Model, edit rng: Rng) -> Action? {
     :correct_weight => {
       line = try pick(lines, edit rng)
       mg = state.destroyed_mg(line)
+        + state.lost_mg(line)
         + (try rng.choice([state.reserved_mg(line), state.returned_mg(line), 1000]))
       :correct_weight(line, max(mg - rng.below(2), 1), "typo {rng.below(100)}")
     }
@@ -162,15 +172,20 @@ fn draw(kind: Kind, state: Model, edit rng: Rng) -> Action? {
     }
     :delete_extension => :delete_extension(try pick(state.extensions.keys(), edit rng))
     :send_back => {
-      line = try prefer(lines, edit rng, key => state.is_short(key))
-      (rest, slack) = (state.missing_mg(line) - state.in_transit_mg(line), state.tolerance_mg(line))
+      line = try prefer(lines, edit rng, key => state.is_short(key) or state.lost_mg(key) > 0)
+      (rest, slack) = (state.held_mg(line), state.tolerance_mg(line))
       off_by = try rng.choice([0, 0, 0, slack, -slack, slack + 1, -slack - 1, -rest / 2])
       :send_back(try some_tag(line, state, edit rng), max(rest + off_by, 1))
     }
     :weigh_in => {
-      key = try prefer(fragments, edit rng, at => state.fragments[at].receipt is none)
+      key = try prefer(fragments, edit rng, at => {
+        state.fragments[at].receipt is none
+          or (state.fragments[at].line is some(line) and state.dried_mg(line) > 0)
+      })
+
       fragment = state.fragments[key]
-      mg = max(fragment.reported_mg + (try rng.choice([0, 0, 0, 0, 1, -1, -200])), 1)
+      off_by = try rng.choice([0, 0, 0, 0, 0, 1, -1, -200, -fragment.reported_mg * 9 / 10])
+      mg = max(fragment.reported_mg + off_by, 1)
       :weigh_in(key, mg, some_day(fragment.line, state, edit rng))
     }
     :match_fragment => :match_fragment(try pick(fragments, edit rng), try pick(lines, edit rng))
@@ -184,7 +199,9 @@ fn draw(kind: Kind, state: Model, edit rng: Rng) -> Action? {
     :report => {
       analysis = some_analysis(edit rng)
       line = try prefer(lines, edit rng, key => {
-        state.results_owed(key).has(analysis) or state.requests_on(key).any(r => r.is_open())
+        state.results_owed(key).has(analysis)
+          or state.requests_on(key)
+            .any(request => request.is_open() and request.analysis == analysis)
       })
 
       :report(try some_tag(line, state, edit rng), analysis)
@@ -225,14 +242,38 @@ fn draw(kind: Kind, state: Model, edit rng: Rng) -> Action? {
     }
     :record_unasked => {
       analysis = some_analysis(edit rng)
-      line = try prefer(lines, edit rng, key => not state.reports_of(key, analysis).is_empty())
+      line = try prefer(lines, edit rng, key => {
+        not state.reports_of(key, analysis).is_empty() or state.reserved_mg(key) > 0
+      })
+
       mg = try some_weight(limits_on(line, state), edit rng)
       :record_unasked(line, analysis, mg, some_sample_day(line, analysis, state, edit rng))
     }
+    :report_loss => {
+      is_drying = rng.chance(0.5)
+      line = try prefer(lines, edit rng, key => {
+        state.held_mg(key) > 0 and (not is_drying or state.returned_mg(key) > 0)
+      })
+
+      limits: List<Int> = if is_drying {
+        [state.held_mg(line), state.drying_left_mg(line)]
+      } else {
+        limits_on(line, state)
+      }
+
+      :report_loss(line, if is_drying { :drying } else { :lost }, try some_weight(limits, edit rng))
+    }
+    :accept_loss => :accept_loss(try some_loss(:reported, state, edit rng))
+    :waive_loss => :waive_loss(try some_loss(:accepted, state, edit rng), "letter {rng.below(100)}")
+    :cancel_loss => :cancel_loss(try some_loss(:reported, state, edit rng), rng.chance(0.6))
   }
 }
 
 // ## What the histories reach
+
+fn count_suspended(state: Model) -> Int {
+  state.requests.count((_, request) => request.status == :suspended)
+}
 
 // Plays an action on the model, and says what came of it. A refusal only counts if there's no other
 // reason for it, which would hide a missing check.
@@ -242,9 +283,10 @@ fn play(edit state: Model, action: Action) -> List<Text> {
     return if objections.size == 1 { objections } else { [] }
   }
 
-  before = copy state.lines
+  (before, suspended_before) = (copy state.lines, count_suspended(state))
   state.apply(action)
   var results: List<Text> = ["accepted"]
+  if count_suspended(state) > suspended_before { results.push("suspends") }
   for key, was in before {
     if state.lines.get(key) is some(line) and line.closed_on != was.closed_on {
       results.push(if was.closed_on is none { "closes" } else { "reopens" })
@@ -278,6 +320,10 @@ fn Kind.results(self) -> List<Text> {
       "400", "past_due", "not_held", "not_approved", "beyond_approval", "before_approval", "closes",
     ]
     :record_sample | :record_unasked => ["400", "not_held", "closes", "reopens"]
+    :report_loss => ["reopens"]
+    :accept_loss => ["wrong_status", "not_held", "beyond_drying", "closes", "suspends"]
+    :waive_loss => ["wrong_status"]
+    :cancel_loss => ["wrong_status", "403", "closes", "reopens"]
   }
 }
 
@@ -286,6 +332,7 @@ type Situation =
   | second_trip_on_one_day
   | overdue
   | late
+  | lost
   | surplus
   | in_transit
   | unmatched_fragment
@@ -295,6 +342,9 @@ type Situation =
   | taken_too_early
   | taken_too_late
   | partly_covered
+  | drying_capped
+  | found_again
+  | left_after_a_loss
 
 fn Situation.holds(self, state: Model) -> Bool {
   lines = state.lines.keys()
@@ -303,7 +353,7 @@ fn Situation.holds(self, state: Model) -> Bool {
       state.lines_of(state.lines[line].specimen)
         .any(other => other != line and state.trip(other) == state.trip(line))
     })
-    :overdue | :late => lines.any(line => state.time(line) == @name)
+    :overdue | :late | :lost => lines.any(line => state.time(line) == @name)
     :surplus => lines.any(line => state.weight(line) == @name)
     :in_transit => lines.any(line => state.in_transit_mg(line) > 0)
     :unmatched_fragment => state.fragments.any((_, fragment) => fragment.line is none)
@@ -323,6 +373,12 @@ fn Situation.holds(self, state: Model) -> Bool {
     })
     :partly_covered => state.requests.any((_, request) => {
       0 < request.covered_mg < min(request.approved_mg, request.taken_mg)
+    })
+    :drying_capped => lines.any(line => state.drying_left_mg(line) < 0 and state.dried_mg(line) > 0)
+    :found_again => lines.any(line => state.lost_mg(line) > 0 and state.weight(line) == "surplus")
+    :left_after_a_loss => lines.any(line => {
+      state.lost_mg(line) + state.dried_mg(line) > state.tolerance_mg(line)
+        and state.lines_of(state.lines[line].specimen).any(other => other > line)
     })
   }
 }

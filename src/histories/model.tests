@@ -82,6 +82,18 @@ pub data Request {
   taken_on: Int? = none,
 }
 
+pub type LossKind = drying | lost
+pub type LossStatus = reported | accepted | waived | cancelled
+
+pub data Loss {
+  line: Int,
+  kind: LossKind,
+  mg: Int,
+  day: Int,
+  status: LossStatus = :reported,
+  reference: Text? = none,
+}
+
 pub data Model {
   today: Int = 0,
   rows_added: Int = 0,
@@ -91,6 +103,7 @@ pub data Model {
   fragments: Map<Int, Fragment> = Map(),
   reports: Map<Int, Report> = Map(),
   requests: Map<Int, Request> = Map(),
+  losses: Map<Int, Loss> = Map(),
 }
 
 // How a lab says what something is from.
@@ -117,6 +130,10 @@ pub type Action =
   | report_sample(request: Int, mg: Int, day: Int?)
   | record_sample(request: Int, mg: Int, day: Int?)
   | record_unasked(line: Int, analysis: Text, mg: Int, day: Int?)
+  | report_loss(line: Int, kind: LossKind, mg: Int)
+  | accept_loss(loss: Int)
+  | waive_loss(loss: Int, reference: Text)
+  | cancel_loss(loss: Int, by_curator: Bool)
 
 // ## What follows from it
 
@@ -177,9 +194,39 @@ pub fn Model.requests_under(self, permit: Int) -> List<Request> {
   @requests.values().filter(request => @trip(request.line).permit == permit)
 }
 
+fn Model.losses_mg(self, line: Int, kind: LossKind, status: LossStatus) -> Int {
+  @losses.values()
+    .filter(loss => loss.line == line and loss.kind == kind and loss.status == status)
+    .sum(loss => loss.mg)
+}
+
+pub fn Model.open_losses(self, line: Int) -> Int {
+  @losses.count((_, loss) => loss.line == line and loss.status == :reported)
+}
+
+pub fn Model.lost_mg(self, line: Int) -> Int {
+  @losses_mg(line, :lost, :accepted) + @losses_mg(line, :lost, :waived)
+}
+
+pub fn Model.dried_mg(self, line: Int) -> Int {
+  min(@losses_mg(line, :drying, :accepted), @returned_mg(line) / 4)
+}
+
+// It's negative if more has been accepted than now counts.
+pub fn Model.drying_left_mg(self, line: Int) -> Int {
+  @returned_mg(line) / 4 - @losses_mg(line, :drying, :accepted)
+}
+
+pub fn Model.lost_under(self, permit: Int) -> Int {
+  @lines.keys()
+    .filter(line => @trip(line).permit == permit)
+    .sum(line => @losses_mg(line, :lost, :accepted))
+}
+
 // It's negative if the permit is overdrawn.
 pub fn Model.allowance_left_mg(self, permit: Int) -> Int {
   permits[permit].allowance_mg
+    - @lost_under(permit)
     - @requests_under(permit).sum(request => request.taken_mg + request.reserved_mg())
 }
 
@@ -209,7 +256,10 @@ fn Model.accounted(self, line: Int) -> List<Part> {
 pub fn Model.missing_mg(self, line: Int) -> Int { @missing_mg_on(line, @today) }
 
 fn Model.missing_mg_on(self, line: Int, day: Int) -> Int {
-  @lines[line].sent_mg - @accounted(line).filter(part => part.day <= day).sum(part => part.mg)
+  @lines[line].sent_mg
+    - @dried_mg(line)
+    - @lost_mg(line)
+    - @accounted(line).filter(part => part.day <= day).sum(part => part.mg)
 }
 
 fn Model.is_short_on(self, line: Int, day: Int) -> Bool {
@@ -236,7 +286,8 @@ pub fn Model.time(self, line: Int) -> Text {
     return if @today <= @due_on(line) { "away" } else { "overdue" }
   }
 
-  if @accounted(line).all(part => part.day <= @due_on(line)) { "in_time" } else { "late" }
+  if @accounted(line).any(part => part.day > @due_on(line)) { return "late" }
+  if @lost_mg(line) > 0 { "lost" } else { "in_time" }
 }
 
 pub fn Model.promised(self, line: Int) -> List<Text> {
@@ -262,6 +313,7 @@ fn Model.is_settled(self, line: Int) -> Bool {
   @weight(line) == "balanced"
     and @results_owed(line).is_empty()
     and not @requests_on(line).any(request => request.is_open())
+    and @open_losses(line) == 0
 }
 
 fn Model.match_tag(self, tag: Tag, is_waiting: fn(Int) -> Bool) -> Int? {
@@ -301,10 +353,12 @@ pub fn Model.objections(self, action: Action) -> List<Text> {
       used = @fragments.filter_map((_, fragment) => fragment.line)
         + @reports.filter_map((_, report) => report.line)
         + @requests.map((_, request) => request.line)
+        + @losses.map((_, loss) => loss.line)
       those_that_hold([("in_use", used.any(line => @lines[line].dispatch == dispatch))])
     }
-    :correct_weight(line, mg, _) =>
-      those_that_hold([("not_held", mg < @destroyed_mg(line) + @reserved_mg(line))])
+    :correct_weight(line, mg, _) => those_that_hold([
+      ("not_held", mg < @destroyed_mg(line) + @reserved_mg(line) + @lost_mg(line)),
+    ])
     :extend(permit, specimens, until) => {
       latest = specimens.filter_map(specimen => @latest_line(permit, specimen))
       those_that_hold([
@@ -358,7 +412,22 @@ pub fn Model.objections(self, action: Action) -> List<Text> {
       @objections_to_sample(request.line, mg - request.taken_mg, @sample_day(key, day))
     }
     :record_unasked(line, _, mg, day) => @objections_to_sample(line, mg, day else @today)
-    :wait(_) | :delete_extension(_) | :delete_report(_) => []
+    :accept_loss(key) => {
+      loss = @losses[key]
+      if loss.status != :reported { return ["wrong_status"] }
+      if loss.mg > @held_mg(loss.line) { return ["not_held"] }
+      those_that_hold([
+        ("beyond_drying", loss.kind == :drying and loss.mg > @drying_left_mg(loss.line)),
+      ])
+    }
+    :waive_loss(key, _) => those_that_hold([
+      ("wrong_status", @losses[key].status != :accepted or @losses[key].kind != :lost),
+    ])
+    :cancel_loss(key, by_curator) => those_that_hold([
+      ("wrong_status", @losses[key].status == :cancelled),
+      ("403", @losses[key].status is :accepted | :waived and not by_curator),
+    ])
+    :wait(_) | :delete_extension(_) | :delete_report(_) | :report_loss(_, _, _) => []
   }
 }
 
@@ -427,7 +496,7 @@ pub fn Model.apply(edit self, action: Action) {
     }
     :delete_extension(extension) => @extensions.retain((key, _) => key != extension)
     :send_back(tag, reported_mg) => {
-      line = @match_tag(tag, candidate => @is_short(candidate))
+      line = @match_tag(tag, candidate => @is_short(candidate) or @lost_mg(candidate) > 0)
       @fragments.put(@new_key(), Fragment { lab: tag.lab, line, reported_mg })
     }
     :weigh_in(fragment, mg, day) => {
@@ -455,6 +524,17 @@ pub fn Model.apply(edit self, action: Action) {
       @requests.put(request, Request { line, analysis, asked_mg: mg })
       @sample(request, mg, day)
     }
+    :report_loss(line, kind, mg) => @losses.put(@new_key(), Loss { line, kind, mg, day: @today })
+    :accept_loss(key) => {
+      @losses[key].status = :accepted
+      @suspend_unless_they_fit(@trip(@losses[key].line).permit)
+    }
+    :waive_loss(key, reference) => @losses[key] = Loss {
+      ..@losses[key],
+      status: :waived,
+      reference,
+    }
+    :cancel_loss(key, _) => @losses[key].status = :cancelled
   }
 
   for line in @lines.keys() {
@@ -479,7 +559,10 @@ fn Model.sample(edit self, key: Int, mg: Int, given: Int?) {
   is_uncovered = was.is_early(day) or day > @due_on(was.line)
   @requests[key].covered_mg = if is_uncovered { 0 } else { min(cover_mg, mg) }
   @requests[key].taken_mg = mg
+  @suspend_unless_they_fit(permit)
+}
 
+fn Model.suspend_unless_they_fit(edit self, permit: Int) {
   if @allowance_left_mg(permit) >= 0 { return }
   for other, request in copy @requests {
     if request.status == :approved and @trip(request.line).permit == permit {
