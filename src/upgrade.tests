@@ -98,3 +98,39 @@ test "a stored line's first weight is the one on its dispatch" {
     expect helpers.correct_weight(2, 2990).int_at("first_sent_mg") == 3000
   })
 }
+
+// The last migration before losses was weight_correction_shows.
+const steps_before_losses = 33
+
+// It came back on its 60th day, 2% lighter.
+const dried_line: Sql = """
+  insert into lab (name) values ('Wits');
+  insert into permit
+    (number, number_key, valid_from, expires_on, max_days_away, allowance_mg, tolerance_percent)
+  values ('SAHRA 1', 'sahra1', '2026-01-01', '2027-12-31', 90, 500, 1);
+  insert into specimen (permit_id, key, label) values (1, 'sk1', 'SK 1');
+  insert into dispatch (permit_id, lab_id, sent_on, due_on) values (1, 1, '2026-11-01', '2027-01-30');
+  insert into line (dispatch_id, permit_id, lab_id, specimen_key, specimen, sent_mg, first_sent_mg,
+    tolerance_mg, promised_results)
+  values (1, 1, 1, 'sk1', 'SK 1', 5000, 5000, 50, array[]::text[]);
+  insert into fragment (lab_id, line_id, label, reported_on, reported_mg, received_on, received_mg)
+  values (1, 1, 'SK 1', '2026-12-30', 4900, '2026-12-30', 4900)
+  """
+
+test "a line that was stored as overdue has no losses, and closes once its drying is accepted" {
+  test_db.run(
+    main.main,
+    database.Migrations.steps[..steps_before_losses],
+    inserts: [dried_line],
+    () => {
+      line = curator().get("/lines/1")
+      expect line.text_at("time") == "overdue" and line.int_at("owed_mg") == 100
+      for figure in ["open_losses", "lost_mg", "dried_mg"] { expect line.int_at(figure) == 0 }
+      expect curator().get("/permits/1").int_at("sampling.remaining_mg") == 500
+
+      loss = curator().post("/lines/1/losses", `{"kind":"drying","weight_mg":100,"reason":"dried"}`)
+      _ = helpers.decide_loss(loss.int_at("id"), "accept")
+      expect curator().get("/lines/1").text_at("status") == "closed"
+    },
+  )
+}
