@@ -1,6 +1,6 @@
 #!/usr/bin/env python3
-"""Runs two copies of the built server on one database. Races approvals between them, and sends
-the largest requests that the limits allow."""
+"""Runs two copies of the built server on one database. Races approvals and losses between them,
+and sends the largest requests that the limits allow."""
 import concurrent.futures
 import contextlib
 import json
@@ -85,6 +85,34 @@ def race_approvals():
     assert ok("GET", f"/permits/{dispatch['permit_id']}")["sampling"]["remaining_mg"] == 100
 
 
+def race_losses():
+    """Whatever the order, the losses leave no room for any approval."""
+    token, dispatch = lend("Uppsala", [f"StW {n}" for n in range(8)], 10_000)
+    paths = []
+    for line in dispatch["lines"]:
+        request = ok("POST", "/requests", {"line_id": line["id"], "analysis": "dna", "weight_mg": 201}, token)
+        loss = ok("POST", f"/lines/{line['id']}/losses", {"kind": "lost", "weight_mg": 100, "reason": "x"}, token)
+        paths += [f"/requests/{request['id']}/approve", f"/losses/{loss['id']}/accept"]
+    with concurrent.futures.ThreadPoolExecutor(len(paths)) as pool:
+        statuses = list(pool.map(lambda at: call("POST", paths[at], copy=at // 2 % 2)[0], range(len(paths))))
+    assert set(statuses[::2]) <= {200, 409} and statuses[1::2] == [200] * 8, statuses
+    totals = ok("GET", f"/permits/{dispatch['permit_id']}")["sampling"]
+    assert (totals["lost_mg"], totals["reserved_mg"], totals["remaining_mg"]) == (800, 0, 200), totals
+
+
+def lose_heaviest():
+    token, dispatch = lend("Perth", ["Block 1", "Block 2"], HEAVIEST)
+    words = "\U00020000" * 500
+    for line in dispatch["lines"]:
+        body = {"kind": "lost", "weight_mg": HEAVIEST, "reason": words}
+        loss = ok("POST", f"/lines/{line['id']}/losses", body, token)["id"]
+        assert ok("POST", f"/losses/{loss}/accept")["reason"] == words
+    assert ok("GET", f"/permits/{dispatch['permit_id']}")["sampling"]["lost_mg"] == 2 * HEAVIEST
+    assert ok("POST", f"/losses/{loss}/waive", {"reference": words})["reference"] == words
+    assert ok("GET", "/owed", token=token)["items"][0]["lost_mg"] == 2 * HEAVIEST
+    assert ok("POST", f"/losses/{loss}/cancel")["status"] == "cancelled"
+
+
 def send_largest():
     specimens = [f"U.W. {n:093}" for n in range(MOST_ITEMS)]
     promised = [f"analysis-{n:04}" for n in range(50)]  # This fills most of the 2 MiB of a body.
@@ -153,6 +181,8 @@ def two_servers():
 if __name__ == "__main__":
     with two_servers():
         race_approvals()
+        race_losses()
+        lose_heaviest()
         send_largest()
         send_most_slashes()
         send_most_accents()
