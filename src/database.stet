@@ -336,7 +336,7 @@ pub Migrations is db.Schema {
           check (status <> 'waived' or (kind = 'lost' and reference is not null)),
           foreign key (permit_id, lab_id, line_id) references line (permit_id, lab_id, id));
         create index loss_by_permit on loss (permit_id, id);
-        create index loss_by_lab on loss (lab_id, id);
+        create index loss_by_lab on loss (lab_id, line_id);
         create index loss_by_line on loss (line_id, status)
         """,
     ).block_rollback(),
@@ -415,5 +415,12 @@ pub Migrations is db.Schema {
         """,
     ),
     db_rules.drop("specimen_leaves_when_back"),
+
+    // Otherwise, once one line has thousands of losses, Postgres expects that of every line, and
+    // reads the whole table for each.
+    db.step(
+      "expect_few_losses_per_line",
+      "alter table loss alter column line_id set (n_distinct = -1)",
+    ),
   ]
 }
