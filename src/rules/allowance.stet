@@ -479,6 +479,8 @@ pub fn Ledger.record_unasked(
     taken_on,
   })
 
+  // Without this step, the last claim takes the prover's longer search.
+  prove room(self) == room(old self) - taken_mg
   @suspend_if_overdrawn()
 }
 
