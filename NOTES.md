@@ -1,7 +1,10 @@
 # Notes
 
 ## Open questions
-None.
+- What if the authority lowers an allowance below what has already been destroyed with approval? The ticket
+  lets an amendment be lower, but that would break rule 1, and rule 14 forbids marking those samples as
+  unapproved. For now it gets 409 `already_sampled`. The curator can amend to exactly what was destroyed
+  with approval, which leaves nothing to approve, but the permit then doesn't show the letter's figure.
 
 ## Rules that must always hold
 1. Approved sampling never exceeds a permit's allowance, counting approved requests that haven't
@@ -25,6 +28,8 @@ None.
 11. No weight is written off unless a curator accepted it, and none shows as returned or destroyed.
 12. No request stays approved while its permit's samples, approvals and unwaived lost material together
     exceed the allowance.
+13. A permit's `first_allowance_mg` never changes.
+14. An amendment changes no recorded sample, no loss and no other permit.
 
 ## Other rules
 - Days are South African days, and a due date is itself in time.
@@ -79,7 +84,7 @@ None.
 - When the curator records a sample whose approval has been reported or suspended, it keeps the cover
   that it had, and gets more, up to the weight that was approved, only from what the permit has left. A
   correction also leaves room for the suspended approvals. So recording a sample again lowers what's
-  unapproved only if something else has changed, such as a withdrawal.
+  unapproved only if something else has changed, such as a withdrawal or a higher allowance.
 - A line's samples can't weigh more than was sent. Correcting one to 0 mg cancels it and its promise.
 - When the curator corrects a sample or a receipt and gives no day, it keeps the one that it had.
 - An extension applies to each named specimen's latest trip under that permit, has to move its due
@@ -103,6 +108,12 @@ None.
   isn't cancelled. A waived loss that's cancelled goes on showing its `reference`.
 - A line with `lost_mg` is waiting for fragments, even once it's closed. Weighing in a found piece, or
   recording a sample, leaves the loss alone, so the line may show `surplus` until that's cancelled.
+- The curator can amend a permit's allowance at any time, even once it has expired, and the new figure
+  applies at once. It can't go below the approved part of the permit's samples, by rule 1. Unapproved
+  samples and lost material don't stop it, so it may overdraw the permit.
+- If the open approvals no longer fit an amended allowance, all of them are suspended. A pending request
+  stays pending. A higher allowance approves nothing, neither a suspended request nor an unapproved sample.
+- Of a permit's amendments, only the latest figure and reference are kept.
 - Otherwise permits and dispatches can't be edited. A permit can be deleted until it has a dispatch, and a
   dispatch until one of its lines has a request, a fragment, a report or a loss, even a cancelled one.
 - Revoking a curator doesn't end the tokens that they handed out, and who issued a token isn't kept. So
@@ -115,4 +126,4 @@ None.
   have at most 20,000 bytes, a weight is at most 1,000 tonnes, and `max_days_away` at most 36,500. A lab
   may have 2,000 requests under a permit, counting those that have ended, 20,000 fragments in transit
   and 100,000 reports. Nothing limits how many losses it reports, or how fast it calls. A loss's reason
-  or reference isn't blank, and has at most 500 characters.
+  or reference, or an amendment's reference, isn't blank, and has at most 500 characters.
