@@ -121,7 +121,11 @@ pub fn Member.labs(self) -> sql.Rows<Labs> {
 }
 
 pub type Permits {}
-Permits is tables.Shared { name = "permit" }
+
+Permits is tables.Shared {
+  name = "permit"
+  fixed = ["first_allowance_mg"]
+}
 
 pub Permits is row_ids.Table {
   Key = Int

@@ -422,5 +422,24 @@ pub Migrations is db.Schema {
       "expect_few_losses_per_line",
       "alter table loss alter column line_id set (n_distinct = -1)",
     ),
+
+    // An older build would enter permits without their first allowance.
+    db.step(
+      "add_first_allowance_to_permit",
+      "alter table permit add column first_allowance_mg bigint, add column allowance_reference text",
+    ).block_rollback(),
+    db.step("fill_first_allowance", "update permit set first_allowance_mg = allowance_mg"),
+    db.step(
+      "require_first_allowance",
+      "alter table permit alter column first_allowance_mg set not null",
+    ),
+    db_rules.on_update(
+      "amendment_shows",
+      "permit",
+      """
+        new.first_allowance_mg = old.first_allowance_mg
+          and (new.allowance_mg = new.first_allowance_mg or new.allowance_reference is not null)
+        """,
+    ),
   ]
 }

@@ -104,9 +104,9 @@ test "the database refuses a permit whose number's key is taken or missing" {
     cases: List<(Text?, Bool)> = [("sahra1", false), (none, false), ("sahra2", true)]
     for (key, expected) in cases {
       expect expected == is_saved("""
-        insert into permit
-          (number, number_key, valid_from, expires_on, max_days_away, allowance_mg, tolerance_percent)
-        values ('another', {key}, '2027-01-01', '2027-12-31', 30, 1000, 1)
+        insert into permit (number, number_key, valid_from, expires_on, max_days_away, allowance_mg,
+          first_allowance_mg, tolerance_percent)
+        values ('another', {key}, '2027-01-01', '2027-12-31', 30, 1000, 1000, 1)
         """)
     }
   })
@@ -174,5 +174,14 @@ test "the database refuses a line whose specimen had nothing come back from its 
     for (key, expected) in [("sk1", false), ("sk2", true)] {
       expect is_line_saved(dispatch_id, key) == expected
     }
+  })
+}
+
+test "the database refuses to change a permit's first allowance, or its allowance with no letter" {
+  with_server(() => {
+    _ = helpers.Terms {}.post()
+    expect not is_saved("update permit set allowance_mg = 900")
+    expect not is_saved("update permit set first_allowance_mg = 900, allowance_reference = 'x'")
+    expect is_saved("update permit set allowance_mg = 900, allowance_reference = 'x'")
   })
 }

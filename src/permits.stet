@@ -23,15 +23,19 @@ pub fn add_routes(edit router: access.Router) {
   router.change("DELETE /permits/:id", delete_permit)
 }
 
-pub data Permit is Json, Row {
+pub data Permit is Row {
   id: Id<Permits>,
   number: Text,
   valid_from: Date,
   expires_on: Date,
   max_days_away: Days,
   allowance_mg: Milligrams,
+  first_allowance_mg: Milligrams,  // As it was entered, before any amendment.
+  allowance_reference: Text?,      // Of the letter behind the latest amendment.
   tolerance_percent: Tolerance,
 }
+
+pub Permit is Json { writes_null = true }
 
 data NewPermit is Json {
   number: Name,
@@ -56,9 +60,10 @@ fn add_permit(curator: Curator, edit tx: Tx, new: NewPermit) -> Created<Permit> 
 
   permit = tx.execute_one<Permit>("""
     insert into {access.all_permits(curator)}
-      (number, number_key, valid_from, expires_on, max_days_away, allowance_mg, tolerance_percent)
+      (number, number_key, valid_from, expires_on, max_days_away, allowance_mg, first_allowance_mg,
+        tolerance_percent)
     values ({new.number}, {number_key}, {new.valid_from}, {new.expires_on}, {new.max_days_away},
-      {new.allowance_mg}, {new.tolerance_percent})
+      {new.allowance_mg}, {new.allowance_mg}, {new.tolerance_percent})
     on conflict (number) do nothing returning *
     """)
     else fail number_taken()

@@ -19,6 +19,19 @@ test "a permit keeps its terms and the specimens that it names" {
   })
 }
 
+test "a new permit shows its first allowance, and no amendment, wherever it's shown" {
+  with_server(() => {
+    for (reply, at) in [
+      (Terms { allowance_mg: 500 }.post(), ""),
+      (curator().get("/permits/1"), ""),
+      (curator().get("/permits"), "items.0."),
+    ] {
+      expect reply.int_at("{at}first_allowance_mg") == 500
+      expect reply.json_at("{at}allowance_reference") == "null"
+    }
+  })
+}
+
 test "a permit that makes no sense is refused" {
   with_server(() => {
     for terms in [

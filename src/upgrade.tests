@@ -134,3 +134,40 @@ test "a line that was stored as overdue has no losses, and closes once its dryin
     },
   )
 }
+
+// The last migration before amendments was expect_few_losses_per_line.
+const steps_before_amendments = 41
+
+// Permit 1 has 100 mg approved, and permit 2 has another allowance.
+const permits_in_use: Sql = """
+  insert into lab (name) values ('Wits');
+  insert into permit
+    (number, number_key, valid_from, expires_on, max_days_away, allowance_mg, tolerance_percent)
+  values ('SAHRA 1', 'sahra1', '2027-01-01', '2027-12-31', 90, 500, 1),
+    ('SAHRA 2', 'sahra2', '2027-01-01', '2027-12-31', 90, 70, 1);
+  insert into specimen (permit_id, key, label) values (1, 'sk1', 'SK 1');
+  insert into dispatch (permit_id, lab_id, sent_on, due_on) values (1, 1, '2027-02-01', '2027-05-02');
+  insert into line (dispatch_id, permit_id, lab_id, specimen_key, specimen, sent_mg, first_sent_mg,
+    tolerance_mg, promised_results)
+  values (1, 1, 1, 'sk1', 'SK 1', 5000, 5000, 50, array[]::text[]);
+  insert into request
+    (permit_id, lab_id, line_id, analysis, weight_mg, status, was_approved, approved_on)
+  values (1, 1, 1, 'dna', 100, 'approved', true, '2027-02-02')
+  """
+
+test "a stored permit's first allowance is the one that it has" {
+  test_db.run(
+    main.main,
+    database.Migrations.steps[..steps_before_amendments],
+    inserts: [permits_in_use],
+    () => {
+      expect curator().get("/permits/1").body
+        == `{"id":1,"number":"SAHRA 1","valid_from":"2027-01-01","expires_on":"2027-12-31",`
+          + `"max_days_away":90,"allowance_mg":500,"first_allowance_mg":500,`
+          + `"allowance_reference":null,"tolerance_percent":1.00,"specimens":["SK 1"],`
+          + `"sampling":{"destroyed_mg":0,"unapproved_mg":0,"reserved_mg":100,"lost_mg":0,`
+          + `"remaining_mg":400,"is_overdrawn":false}}`
+      expect curator().get("/permits/2").int_at("first_allowance_mg") == 70
+    },
+  )
+}
