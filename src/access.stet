@@ -124,7 +124,7 @@ pub type Permits {}
 
 Permits is tables.Shared {
   name = "permit"
-  fixed = ["first_allowance_mg"]
+  fixed = ["allowance_mg", "first_allowance_mg"]  // ledgers.stet amends the allowance.
 }
 
 pub Permits is row_ids.Table {

@@ -5,8 +5,8 @@ import server/scenarios { Reply, anonymous }
 import server/test_db
 import server/two_worlds
 import ./helpers {
-  Lab, Loan, Terms, assign_to, correct_sample, correct_weight, curator, decide, decide_loss, lend,
-  send, waive, with_server,
+  Lab, Loan, Terms, amend, assign_to, correct_sample, correct_weight, curator, decide, decide_loss,
+  lend, send, waive, with_server,
 }
 
 with scenarios
@@ -27,10 +27,10 @@ fn set_up_lab(name: Str) -> Customer {
   (lab, specimens) = (Lab(name), List.filled_by(2, at => "{name} {at}"))
   loan = lend(lab, Terms { number: "{name} permit", specimens }.post().int_at("id"), specimens)
 
-  _ = add_deputy()
+  _ = (add_deputy(), amend(loan.permit_id, 1200))
   _ = (loan.extend(specimens, "2027-05-01"), loan.extend([specimens[0]], "2027-06-01"))
   _ = lab.report_sample(loan.get_approval(200), 200)
-  _ = (loan.get_approval(300), loan.ask(400))
+  _ = (loan.get_approval(300), loan.ask(400), loan.ask(50))
   _ = correct_weight(loan.line_ids[0], 9000)
   _ = lab.send_back([(specimens[0], 100), ("{name} bag", 100)])
   _ = (lab.return_piece(specimens[1], 10_000), lab.report(specimens[1], "micro-ct"))
@@ -44,7 +44,7 @@ fn set_up_lab(name: Str) -> Customer {
     staff_only: [
       "/accounts/*",
       "POST /labs",
-      "POST DELETE /permits/*",
+      "POST PUT DELETE /permits/*",
       "POST DELETE /dispatches/*",
       "POST DELETE /extensions/*",
       "POST /requests/:id/approve",
@@ -139,7 +139,7 @@ fn set_up_search(name: Str) -> Customer {
   _ = curator().post("/lines/{loan.line_ids[0]}/samples", `{"analysis":"dna","weight_mg":50}`)
   for decision in ["refuse", "withdraw"] { _ = decide(loan.ask(100).int_at("id"), decision) }
   _ = (loan.get_approval(300), loan.ask(400))
-  _ = correct_weight(loan.line_ids[0], 9000)
+  _ = (correct_weight(loan.line_ids[0], 9000), amend(permit_id, 1200))
   _ = decide_loss(loan.report_loss("drying", 10).int_at("id"), "cancel")
   _ = waive(loan.write_off("lost", 40).int_at("id"))
   _ = (loan.write_off("lost", 30), loan.report_loss("lost", 20))

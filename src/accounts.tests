@@ -47,6 +47,7 @@ const curators_writes: List<Text> = [
   "POST /accounts/2/token",
   "DELETE /accounts/2/token",
   "POST /permits",
+  "PUT /permits/1/allowance",
   "DELETE /permits/1",
   "POST /dispatches",
   "DELETE /dispatches/1",

@@ -64,6 +64,11 @@ pub data Terms is Json {
 
 pub fn Terms.post(self) -> Reply { curator().post("/permits", json.encode(self)) }
 
+pub fn amend(permit_id: Int, allowance_mg: Int, reference: Str = "letter 17") -> Reply {
+  body = json.object().put("allowance_mg", allowance_mg).put("reference", reference).finish()
+  curator().put("/permits/{permit_id}/allowance", body)
+}
+
 data SentLine {
   specimen: Text,
   weight_mg: Int = 10_000,

@@ -1,5 +1,5 @@
 // Loads and saves a permit's ledger of sampling requests. Nothing else may write those rows, or
-// the permit's total of lost material.
+// change the permit's allowance or its total of lost material.
 import error
 import json { Json }
 import sql { Row }
@@ -42,6 +42,10 @@ fn to_error(refusal: Refusal) -> error.Error {
     :before_approval => error.conflict(
       "That's before it was approved, so the curator has to record it.",
       code: "before_approval",
+    )
+    :already_sampled(approved_mg) => error.conflict(
+      "{approved_mg} mg has already been destroyed with approval, so the allowance can't be less.",
+      code: "already_sampled",
     )
   }
 }

@@ -10,7 +10,7 @@ import server/http { Created }
 import server/row_ids { Id }
 import server/verbs { Verbs }
 import ./access { Curator, Member, Permits }
-import ./fields { Day, Labels, Name, Paging }
+import ./fields { Day, Labels, Name, Paging, Remark }
 import ./ledgers
 import ./rules/deadlines { Days }
 import ./rules/labels
@@ -20,6 +20,7 @@ pub fn add_routes(edit router: access.Router) {
   router.change("POST /permits", add_permit)
   router.query("GET /permits", list_permits)
   router.query("GET /permits/:id", show_permit)
+  router.change("PUT /permits/:id/allowance", amend_allowance)
   router.change("DELETE /permits/:id", delete_permit)
 }
 
@@ -91,6 +92,17 @@ fn show_permit(member: Member, edit tx: Tx, id: Int) -> PermitInFull {
   specimens =
     tx.all<Text>("select label from {member.specimens()} where permit_id = {id} order by key")
   PermitInFull { terms: Flat(permit), specimens, sampling: ledgers.totals(member, edit tx, id) }
+}
+
+data Amendment is Json { allowance_mg: Milligrams, reference: Remark }
+
+fn amend_allowance(curator: Curator, edit tx: Tx, id: Int, new: Amendment) -> PermitInFull {
+  // The reference goes first, since the database refuses an amended allowance that has none.
+  tx.must_change(
+    "update {access.all_permits(curator)} set allowance_reference = {new.reference} where id = {id}"
+  )
+  _ = ledgers.update(edit tx, id, ledger => ledger.amend(new.allowance_mg))
+  show_permit(access.as_member(curator), edit tx, id)
 }
 
 // The specimens that a permit names, as it spells them.

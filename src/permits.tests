@@ -1,8 +1,9 @@
+import json
 import keys
 import random
 import tasks
-import server/scenarios
-import ./helpers { Lab, Terms, curator, outcome, with_server }
+import server/scenarios { Reply }
+import ./helpers { Lab, Loan, Terms, amend, curator, decide, outcome, with_server }
 import ./rules/labels
 
 with scenarios
@@ -115,5 +116,167 @@ test "of several spellings that are entered at once, just one gets the number" {
     numbers: List<Text> = ["SAHRA 1", "SAHRA 1", "sahra 1", "SAHRA-1"]
     outcomes = tasks.map(numbers, number => outcome(Terms { number }.post()))
     expect outcomes.sorted() == ["201", "number_taken", "number_taken", "number_taken"]
+  })
+}
+
+// ## Amending the allowance
+
+fn Loan.permit(self) -> Reply { curator().get("/permits/{@permit_id}") }
+
+fn Loan.statuses(self) -> List<Text> {
+  page = curator().get("/requests?permit_id={@permit_id}")
+  List.filled_by(page.int_at("items.size"), at => page.text_at("items.{at}.status"))
+}
+
+fn Loan.record_unasked(self, weight_mg: Int) -> Reply {
+  sample = json.object().put("analysis", "dna").put("weight_mg", weight_mg).finish()
+  curator().post("/lines/{@line_ids[0]}/samples", sample)
+}
+
+test "a higher allowance applies at once, and the lab sees it" {
+  with_server(() => {
+    loan = Loan.of_one(5000)
+    _ = loan.get_approval(400)
+    expect outcome(loan.ask(300)) == "over_allowance"
+
+    permit = amend(loan.permit_id, 800, "SAHRA letter 17")
+    expect permit.status() == 200 and permit.text_at("allowance_reference") == "SAHRA letter 17"
+    expect permit.int_at("allowance_mg") == 800 and permit.int_at("first_allowance_mg") == 500
+    expect permit.int_at("sampling.reserved_mg") == 400
+    expect permit.int_at("sampling.remaining_mg") == 400
+    expect loan.lab.researcher.get("/permits/{loan.permit_id}").body == permit.body
+
+    asked = loan.ask(300)
+    expect outcome(asked) == "201" and outcome(decide(asked.int_at("id"), "approve")) == "200"
+    expect loan.permit().int_at("sampling.remaining_mg") == 100
+  })
+}
+
+test "a lower allowance limits new requests" {
+  with_server(() => {
+    loan = Loan.of_one(5000)
+    _ = loan.lab.report_sample(loan.get_approval(100), 100)
+    permit = amend(loan.permit_id, 300)
+    expect permit.int_at("sampling.destroyed_mg") == 100
+    expect permit.int_at("sampling.unapproved_mg") == 0
+    expect permit.int_at("sampling.remaining_mg") == 200
+    expect outcome(loan.ask(201)) == "over_allowance" and outcome(loan.ask(200)) == "201"
+  })
+}
+
+test "a pending request stays so, and is checked against the latest amendment" {
+  with_server(() => {
+    loan = Loan.of_one(5000)
+    id = loan.ask(400).int_at("id")
+    expect outcome(amend(loan.permit_id, 250)) == "200" and loan.statuses() == ["pending"]
+    expect outcome(decide(id, "approve")) == "over_allowance"
+
+    _ = amend(loan.permit_id, 400, "Letter 2")
+    expect outcome(decide(id, "approve")) == "200"
+    permit = loan.permit()
+    expect permit.int_at("sampling.remaining_mg") == 0
+    expect permit.json_at("sampling.is_overdrawn") == "false"
+    expect permit.int_at("first_allowance_mg") == 500
+    expect permit.text_at("allowance_reference") == "Letter 2"
+  })
+}
+
+test "a higher allowance approves neither a suspended request nor an unapproved sample" {
+  with_server(() => {
+    loan = Loan.of_one(5000)
+    id = loan.get_approval(300)
+    _ = loan.record_unasked(400)
+    permit = amend(loan.permit_id, 700)
+    expect loan.statuses() == ["suspended", "taken"]
+    expect permit.int_at("sampling.unapproved_mg") == 400
+    expect permit.int_at("sampling.reserved_mg") == 0
+    expect permit.int_at("sampling.remaining_mg") == 300
+
+    expect outcome(decide(id, "approve")) == "200"
+    expect loan.permit().int_at("sampling.remaining_mg") == 0
+  })
+}
+
+test "an amendment can end an overdraft, and changes no loss, line or other permit" {
+  with_server(() => {
+    loan = Loan.of_one(5000)
+    other_id = Terms { number: "SAHRA 2", allowance_mg: 500 }.post().int_at("id")
+    _ = helpers.lend_one(loan.lab, other_id, "SK 2", 5000).get_approval(100)
+    _ = (loan.lab.return_piece("SK 1", 4400), loan.write_off("lost", 600))
+    expect loan.permit().json_at("sampling.is_overdrawn") == "true"
+    paths: List<Text> = ["/permits/{other_id}", "/losses", "/lines", "/requests"]
+    before = paths.map(path => curator().get(path).body)
+
+    permit = amend(loan.permit_id, 1000)
+    expect permit.json_at("sampling.is_overdrawn") == "false"
+    expect permit.int_at("sampling.lost_mg") == 600
+      and permit.int_at("sampling.remaining_mg") == 400
+    expect paths.map(path => curator().get(path).body) == before
+    expect curator().get("/losses").text_at("items.0.status") == "accepted"
+    expect loan.line().text_at("status") == "closed" and loan.line().text_at("time") == "lost"
+  })
+}
+
+test "an expired permit with no dispatch can be amended twice to one figure, and still deleted" {
+  with_server(() => {
+    id = Terms { expires_on: "2027-02-28", allowance_mg: 500 }.post().int_at("id")
+    expect outcome(amend(id, 0, "A")) == "200" and outcome(amend(id, 0, "B")) == "200"
+    expect curator().get("/permits").json_at("items.0")
+      == `{"id":1,"number":"SAHRA 1","valid_from":"2027-01-01","expires_on":"2027-02-28",`
+        + `"max_days_away":30,"allowance_mg":0,"first_allowance_mg":500,`
+        + `"allowance_reference":"B","tolerance_percent":1.00}`
+    expect outcome(curator().delete("/permits/{id}")) == "204"
+  })
+}
+
+test "an amendment needs a curator, a permit, a figure in range and a reference" {
+  with_server(() => {
+    loan = Loan.of_one(5000)
+    (id, path) = (loan.permit_id, "/permits/{loan.permit_id}/allowance")
+    for reply in [
+      amend(id, -1),
+      amend(id, 1_000_000_000_001),
+      curator().put(path, `{"allowance_mg":800}`),
+      curator().put(path, `{"reference":"A"}`),
+      amend(id, 800, " "),
+      amend(id, 800, "é".repeat(501)),
+    ] {
+      expect outcome(reply) == "400"
+    }
+
+    expect outcome(loan.lab.researcher.put(path, `{"allowance_mg":800,"reference":"A"}`)) == "403"
+    expect outcome(amend(id + 1, 800)) == "404"
+    expect loan.permit().int_at("allowance_mg") == 500
+    expect loan.permit().json_at("allowance_reference") == "null"
+    expect outcome(amend(id, 1_000_000_000_000, "é".repeat(500))) == "200"
+  })
+}
+
+test "a lower allowance suspends every lab's approvals once they no longer fit" {
+  with_server(() => {
+    loan = Loan.of_one(5000)
+    other = helpers.lend_one(Lab("Oxford"), loan.permit_id, "SK 2", 5000)
+    (id, _) = (loan.get_approval(300), other.get_approval(100))
+    _ = (loan.ask(10), loan.write_off("lost", 50))
+    expect amend(loan.permit_id, 450).int_at("sampling.remaining_mg") == 0
+    expect loan.statuses() == ["approved", "approved", "pending"]
+
+    expect amend(loan.permit_id, 449).int_at("sampling.remaining_mg") == 399
+    expect loan.statuses() == ["suspended", "suspended", "pending"]
+    expect outcome(loan.lab.report_sample(id, 300)) == "not_approved"
+  })
+}
+
+test "an allowance can go below unapproved samples and losses, but not below approved samples" {
+  with_server(() => {
+    loan = Loan.of_one(5000)
+    _ = (loan.lab.report_sample(loan.get_approval(200), 200), loan.get_approval(100))
+    _ = (loan.record_unasked(50), loan.write_off("lost", 50))
+    before = loan.permit().body
+    expect outcome(amend(loan.permit_id, 199)) == "already_sampled" and loan.permit().body == before
+
+    expect amend(loan.permit_id, 200).json_at("sampling")
+      == `{"destroyed_mg":250,"unapproved_mg":50,"reserved_mg":0,"lost_mg":50,"remaining_mg":0,`
+        + `"is_overdrawn":true}`
   })
 }

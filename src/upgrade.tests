@@ -155,7 +155,7 @@ const permits_in_use: Sql = """
   values (1, 1, 1, 'dna', 100, 'approved', true, '2027-02-02')
   """
 
-test "a stored permit's first allowance is the one that it has" {
+test "a stored permit's first allowance is the one that it has, and it can be amended" {
   test_db.run(
     main.main,
     database.Migrations.steps[..steps_before_amendments],
@@ -168,6 +168,7 @@ test "a stored permit's first allowance is the one that it has" {
           + `"sampling":{"destroyed_mg":0,"unapproved_mg":0,"reserved_mg":100,"lost_mg":0,`
           + `"remaining_mg":400,"is_overdrawn":false}}`
       expect curator().get("/permits/2").int_at("first_allowance_mg") == 70
+      expect helpers.amend(1, 600).int_at("sampling.remaining_mg") == 500
     },
   )
 }

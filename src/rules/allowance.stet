@@ -6,7 +6,8 @@ import sql { Row }
 import time { Date }
 import ./weights { Milligrams, Total, Weight }
 
-// A suspended request was approved, until an unapproved sample or a loss used up its share.
+// A suspended request was approved, until an unapproved sample, a loss or an amendment took its
+// share.
 pub type Status = pending | approved | suspended | refused | withdrawn | taken
 pub Status is Json
 pub Status is Row
@@ -48,6 +49,7 @@ pub type Refusal =
   | not_approved
   | beyond_approval
   | before_approval
+  | already_sampled(approved_mg: Int)
 
 // ## The rule
 
@@ -77,8 +79,8 @@ spec fn room(ledger: Ledger) -> Int {
   ledger.budget.allowance_mg - ledger.budget.lost_mg - destroyed(ledger) - still_to_take(ledger)
 }
 
-// Only an unapproved sample or a loss can take a permit past its allowance, and then no approval
-// stays open.
+// A permit can only be past its allowance by its unapproved samples and losses, and then no
+// approval stays open.
 spec fn is_within_allowance(ledger: Ledger) -> Bool {
   approved_total(ledger) <= ledger.budget.allowance_mg
     and (room(ledger) >= 0 or still_to_take(ledger) == 0)
@@ -121,8 +123,9 @@ pub fn keep_rules<E>(edit ledger: Ledger, change: pure fn(edit Ledger) fails E) 
     covers_nothing_early(ledger)
   }
 
-  claim if succeeds {
-    ledger.budget.allowance_mg == (old ledger).budget.allowance_mg
+  // A change to the allowance changes nothing that's lost.
+  claim if succeeds and ledger.budget.allowance_mg != (old ledger).budget.allowance_mg {
+    ledger.budget.lost_mg == (old ledger).budget.lost_mg
   }
 
   // No lab is left with an approval that the permit can't afford.
@@ -133,9 +136,9 @@ pub fn keep_rules<E>(edit ledger: Ledger, change: pure fn(edit Ledger) fails E) 
     }
   }
 
-  // A change to what's lost approves nothing, and changes no sample.
+  // A change to the allowance or to what's lost approves nothing, and changes no sample.
   claim every id: Int {
-    if succeeds and ledger.budget.lost_mg != (old ledger).budget.lost_mg {
+    if succeeds and ledger.budget != (old ledger).budget {
       ledger.requests.get(id) == (old ledger).requests.get(id)
         or ledger.requests.get(id) == suspended((old ledger).requests.get(id))
     }
@@ -507,6 +510,28 @@ pub fn Ledger.refund_loss(edit self, weight_mg: Weight) {
   claim room(self) == room(old self) + weight_mg and @requests == old @requests
 
   @budget.lost_mg -= weight_mg
+}
+
+// Open approvals can be taken back to fit a lower allowance, but approved samples can't.
+pub fn Ledger.amend(edit self, allowance_mg: Milligrams) {
+  claim succeeds == (allowance_mg >= destroyed(old self) - destroyed_unapproved(old self))
+  claim if succeeds { @budget == Budget { ..old @budget, allowance_mg } }
+  claim if succeeds { is_within_allowance(self) }
+
+  spec needed = destroyed(old self) + still_to_take(old self) + (old @budget).lost_mg
+  claim every id: Int {
+    @requests.get(id)
+      == if succeeds and needed > allowance_mg {
+        suspended((old @requests).get(id))
+      } else {
+        (old @requests).get(id)
+      }
+  }
+
+  approved_mg = @destroyed_mg() - @unapproved_mg()
+  if allowance_mg < approved_mg { fail Refusal.already_sampled(Int(approved_mg)) }
+  @budget.allowance_mg = allowance_mg
+  @suspend_if_overdrawn()
 }
 
 // It's for the curator to choose which approvals to give again, so this takes back all of them.
