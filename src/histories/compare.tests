@@ -60,6 +60,7 @@ fn Server.play(self, state: Model, action: Action) -> Reply? {
       move_clock(scenarios.day * days)
       none
     }
+    :amend(permit, mg, reference) => helpers.amend(@permit_ids[permit], mg, reference)
     :send(dispatch, specimens, weight_mg, promised_results) => {
       body = json.object()
         .put("permit_id", @permit_ids[dispatch.permit])
@@ -320,6 +321,20 @@ fn Server.expected_loss(self, state: Model, key: Int, loss: model.Loss) -> Shown
   }
 }
 
+data ShownAllowance is Json {
+  allowance_mg: Int,
+  first_allowance_mg: Int,
+  allowance_reference: Text?,
+}
+
+fn expected_allowance(state: Model, permit: Int) -> ShownAllowance {
+  ShownAllowance {
+    allowance_mg: state.allowance_mg(permit),
+    first_allowance_mg: model.permits[permit].allowance_mg,
+    allowance_reference: state.amendments.get(permit)?.reference,
+  }
+}
+
 data ShownTotals is Json {
   destroyed_mg: Int,
   unapproved_mg: Int,
@@ -374,6 +389,7 @@ fn Server.compare(self, state: Model, client: TestClient, labs: [Int]) {
   for permit, id in @permit_ids {
     reply = client.get("/permits/{id}")
     if labs.size == @labs.size or lines.any(line => state.trip(line).permit == permit) {
+      expect json.decode<ShownAllowance>(reply.body) == expected_allowance(state, permit)
       expect json.decode<ShownTotals>(reply.json_at("sampling")) == expected_totals(state, permit)
     } else {
       expect reply.status() == 404

@@ -11,6 +11,7 @@ const actions_per_history = 500
 
 table Kind         | weight: F64 {
   wait             | 4.0
+  amend            | 3.0
   send             | 30.0
   delete_dispatch  | 2.0
   correct_weight   | 3.0
@@ -140,11 +141,33 @@ fn some_loss(status: model.LossStatus, state: Model, edit rng: Rng) -> Int? {
   prefer(state.losses.keys(), edit rng, key => state.losses[key].status == status)
 }
 
+// Usually a reported loss, and sometimes an accepted one whose line has closed.
+fn loss_to_cancel(state: Model, edit rng: Rng) -> Int? {
+  settled = state.losses.keys().filter(key => {
+    state.losses[key].status == :accepted
+      and state.lines[state.losses[key].line].closed_on is not none
+  })
+
+  if rng.chance(0.2) and pick(settled, edit rng) is some(key) { return key }
+  some_loss(:reported, state, edit rng)
+}
+
 // Returns none if there's nothing yet to do this to.
 fn draw(kind: Kind, state: Model, edit rng: Rng) -> Action? {
   (lines, fragments, requests) = (state.lines.keys(), state.fragments.keys(), state.requests.keys())
   match kind {
     :wait => :wait(try rng.choice([1, 1, 2, 5, 11]))
+    :amend => {
+      permit = rng.below(permits.size)
+      used_mg = state.allowance_mg(permit) - state.allowance_left_mg(permit)
+      mg = try rng.choice([
+        state.approved_samples_mg(permit),
+        used_mg,
+        used_mg + 300,
+        used_mg + 3000,
+      ])
+      :amend(permit, max(mg - rng.below(2), 0), "letter {rng.below(100)}")
+    }
     :send => {
       permit = rng.below(permits.size)
       sent_on = state.today + (try rng.choice([0, 0, 0, 0, 0, 1, -1, -2, -6, -12]))
@@ -265,7 +288,7 @@ fn draw(kind: Kind, state: Model, edit rng: Rng) -> Action? {
     }
     :accept_loss => :accept_loss(try some_loss(:reported, state, edit rng))
     :waive_loss => :waive_loss(try some_loss(:accepted, state, edit rng), "letter {rng.below(100)}")
-    :cancel_loss => :cancel_loss(try some_loss(:reported, state, edit rng), rng.chance(0.6))
+    :cancel_loss => :cancel_loss(try loss_to_cancel(state, edit rng), rng.chance(0.6))
   }
 }
 
@@ -300,6 +323,7 @@ fn play(edit state: Model, action: Action) -> List<Text> {
 fn Kind.results(self) -> List<Text> {
   match self {
     :wait | :delete_extension => []
+    :amend => ["already_sampled", "suspends"]
     :send => [
       "400", "permit_not_valid", "not_on_permit", "still_away", "left_since", "nothing_left",
     ]

@@ -94,6 +94,8 @@ pub data Loss {
   reference: Text? = none,
 }
 
+pub data Amendment { mg: Int, reference: Text }
+
 pub data Model {
   today: Int = 0,
   rows_added: Int = 0,
@@ -104,6 +106,7 @@ pub data Model {
   reports: Map<Int, Report> = Map(),
   requests: Map<Int, Request> = Map(),
   losses: Map<Int, Loss> = Map(),
+  amendments: Map<Int, Amendment> = Map(),  // Each permit's latest.
 }
 
 // How a lab says what something is from.
@@ -111,6 +114,7 @@ pub data Tag { lab: Int, label: Text, dispatch: Int? }
 
 pub type Action =
   | wait(days: Int)
+  | amend(permit: Int, mg: Int, reference: Text)
   | send(dispatch: Dispatch, specimens: List<Text>, each_mg: Int, promised: List<Text>)
   | delete_dispatch(dispatch: Int)
   | correct_weight(line: Int, mg: Int, reason: Text)
@@ -223,9 +227,17 @@ pub fn Model.lost_under(self, permit: Int) -> Int {
     .sum(line => @losses_mg(line, :lost, :accepted))
 }
 
+pub fn Model.allowance_mg(self, permit: Int) -> Int {
+  @amendments.get(permit)?.mg else permits[permit].allowance_mg
+}
+
+pub fn Model.approved_samples_mg(self, permit: Int) -> Int {
+  @requests_under(permit).sum(request => min(request.taken_mg, request.covered_mg))
+}
+
 // It's negative if the permit is overdrawn.
 pub fn Model.allowance_left_mg(self, permit: Int) -> Int {
-  permits[permit].allowance_mg
+  @allowance_mg(permit)
     - @lost_under(permit)
     - @requests_under(permit).sum(request => request.taken_mg + request.reserved_mg())
 }
@@ -336,6 +348,8 @@ fn those_that_hold(reasons: [(Str, Bool)]) -> List<Text> {
 // of them, and has to accept an action that has none.
 pub fn Model.objections(self, action: Action) -> List<Text> {
   match action {
+    :amend(permit, mg, _) =>
+      those_that_hold([("already_sampled", mg < @approved_samples_mg(permit))])
     :send(dispatch, specimens, _, _) => {
       (permit, day) = (permits[dispatch.permit], dispatch.sent_on)
       trips = specimens.flat_map(specimen => @lines_of(specimen))
@@ -468,6 +482,10 @@ fn Model.new_key(edit self) -> Int {
 pub fn Model.apply(edit self, action: Action) {
   match action {
     :wait(days) => @today += days
+    :amend(permit, mg, reference) => {
+      @amendments.put(permit, Amendment { mg, reference })
+      @suspend_unless_they_fit(permit)
+    }
     :send(sent, specimens, sent_mg, promised) => {
       dispatch = @new_key()
       @dispatches.put(dispatch, sent)
