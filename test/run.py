@@ -1,6 +1,6 @@
 #!/usr/bin/env python3
-"""Runs two copies of the built server on one database. Races approvals and losses between them,
-and sends the largest requests that the limits allow."""
+"""Runs two copies of the built server on one database. Races approvals, losses and amendments
+between them, and sends the largest requests that the limits allow."""
 import concurrent.futures
 import contextlib
 import json
@@ -100,6 +100,27 @@ def race_losses():
     assert (totals["lost_mg"], totals["reserved_mg"], totals["remaining_mg"]) == (800, 0, 200), totals
 
 
+def race_amendment():
+    """A cut to 250 mg either comes in time to stop the third sample, or is refused."""
+    for turn in range(8):
+        token, dispatch = lend(f"Tartu {turn}", [f"DNH {turn}/{n}" for n in range(8)], 10_000)
+        permit = f"/permits/{dispatch['permit_id']}"
+        calls = []
+        for line in dispatch["lines"]:
+            id = ok("POST", "/requests", {"line_id": line["id"], "analysis": "dna", "weight_mg": 100}, token)["id"]
+            ok("POST", f"/requests/{id}/approve")
+            calls.append(("POST", f"/requests/{id}/sample", {"weight_mg": 100}, token))
+        calls.insert(turn, ("PUT", f"{permit}/allowance", {"allowance_mg": 250, "reference": "cut"}))
+        with concurrent.futures.ThreadPoolExecutor(len(calls)) as pool:
+            statuses = list(pool.map(lambda at: call(*calls[at], copy=at % 2)[0], range(len(calls))))
+        amended, taken = statuses.pop(turn), statuses.count(200)
+        assert taken + statuses.count(409) == 8, statuses
+        shown = ok("GET", permit)
+        assert (shown["sampling"]["destroyed_mg"], shown["sampling"]["reserved_mg"]) == (100 * taken, 0), shown
+        expected = (200, 250, "cut") if taken <= 2 else (409, 1000, None)
+        assert (amended, shown["allowance_mg"], shown["allowance_reference"]) == expected, (amended, shown)
+
+
 def lose_heaviest():
     token, dispatch = lend("Perth", ["Block 1", "Block 2"], HEAVIEST)
     words = "\U00020000" * 500
@@ -145,6 +166,10 @@ def send_largest():
         line = ok("PUT", f"/lines/{fragments[0]['line_id']}/weight", {"weight_mg": weight_mg, "reason": reason})
         assert (line["status"], line["weight_reason"]) == (status, reason)
 
+    amended = ok("PUT", f"/permits/{permit}/allowance", {"allowance_mg": HEAVIEST, "reference": reason})
+    assert (amended["sampling"]["remaining_mg"], amended["allowance_reference"]) == (HEAVIEST, reason)
+    assert amended == ok("GET", f"/permits/{permit}", token=token)
+
 
 def send_most_slashes():
     """Each slash gives a label another reading to look up, and these letters take four bytes."""
@@ -182,6 +207,7 @@ if __name__ == "__main__":
     with two_servers():
         race_approvals()
         race_losses()
+        race_amendment()
         lose_heaviest()
         send_largest()
         send_most_slashes()
