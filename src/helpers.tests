@@ -158,6 +158,11 @@ pub fn Lab.report_sample_on(self, day: Str, request_id: Int, weight_mg: Int) -> 
 
 pub fn Loan.line(self, at: Int = 0) -> Reply { curator().get("/lines/{@line_ids[at]}") }
 
+// One of its permit's totals.
+pub fn Loan.sampling(self, name: Str) -> Text {
+  curator().get("/permits/{@permit_id}").json_at("sampling.{name}")
+}
+
 pub fn correct_weight(line_id: Int, weight_mg: Int, reason: Str = "mistyped") -> Reply {
   body = json.object().put("weight_mg", weight_mg).put("reason", reason).finish()
   curator().put("/lines/{line_id}/weight", body)

@@ -100,10 +100,6 @@ fn Loan.verdicts(self) -> Text {
   "{line.text_at("status")} {line.text_at("weight")} {line.text_at("time")}"
 }
 
-fn Loan.sampling(self, name: Str) -> Text {
-  curator().get("/permits/{@permit_id}").json_at("sampling.{name}")
-}
-
 fn Loan.request_status(self) -> Text {
   curator().get("/requests?line_id={@line_ids[0]}").text_at("items.0.status")
 }

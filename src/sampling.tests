@@ -216,3 +216,58 @@ test "an earlier day doesn't let a request be approved once its line is past due
     expect outcome(approve_on("2027-03-10", id)) == "past_due"
   })
 }
+
+// Returns the id of a sample that's approved on day 2, and taken on day 5.
+fn Loan.take_approved(self, weight_mg: Int) -> Int {
+  skip_to(2)
+  id = @get_approval(weight_mg)
+  skip_to(5)
+  expect outcome(@lab.report_sample(id, weight_mg)) == "200"
+  id
+}
+
+test "undoing a correction gives a sample its cover back, even on an overdrawn permit" {
+  with_server(() => {
+    loan = Loan.of_one(5000)
+    id = loan.take_approved(400)
+    _ = loan.write_off("lost", 600)
+    for (taken_on, weight_mg, unapproved_mg) in [
+      ("2027-03-05", 40, 0),
+      ("2027-03-05", 400, 0),
+      ("2027-03-01", 400, 400),
+      ("2027-03-05", 400, 0),
+      ("2027-03-05", 0, 0),
+      ("2027-03-05", 450, 50),
+    ] {
+      expect correct_sample_to(taken_on, id, weight_mg).int_at("unapproved_mg") == unapproved_mg
+      expect loan.sampling("is_overdrawn") == "true"
+    }
+  })
+}
+
+test "a sample doesn't get back the cover that another has used since" {
+  with_server(() => {
+    loan = Loan.of_one(5000)
+    id = loan.take_approved(400)
+    _ = correct_sample(id, 40)
+    _ = (loan.lab.report_sample(loan.get_approval(300), 300), loan.write_off("lost", 600))
+    for _ in 0..2 {
+      expect correct_sample(id, 400).int_at("unapproved_mg") == 200
+    }
+
+    expect curator().get("/requests").int_at("items.1.unapproved_mg") == 0
+  })
+}
+
+test "a sample that gets its cover back suspends the approvals that no longer fit" {
+  with_server(() => {
+    loan = Loan.of_one(5000)
+    id = loan.take_approved(400)
+    _ = (correct_sample(id, 40), loan.get_approval(100), loan.write_off("lost", 300))
+    expect curator().get("/requests").text_at("items.1.status") == "approved"
+
+    expect correct_sample(id, 400).int_at("unapproved_mg") == 0
+    expect curator().get("/requests").text_at("items.1.status") == "suspended"
+    expect loan.sampling("is_overdrawn") == "true" and loan.sampling("reserved_mg") == "0"
+  })
+}
