@@ -29,7 +29,7 @@ table Kind         | weight: F64 {
   refuse           | 3.0
   withdraw         | 3.0
   report_sample    | 14.0
-  record_sample    | 7.0
+  record_sample    | 10.0
   record_unasked   | 3.0
   report_loss      | 9.0
   accept_loss      | 14.0
@@ -40,10 +40,11 @@ table Kind         | weight: F64 {
 pub fn history(seed: Seed) -> List<Action> {
   var rng = random.new(seed), state = Model {}, actions = List<Action>()
   var refusals = Map<(Int, List<Text>), Int>()
+  var missing = Kind.all.map(kind => kind.results())
   weights = Kind.all.map(kind => kind.weight)
   while actions.size < actions_per_history {
     at = rng.weighted(weights) else panic("the kinds have weights")
-    action = draw(Kind.all[at], state, edit rng) else continue
+    action = draw_for(edit missing[at], Kind.all[at], state, edit rng) else continue
     objections = state.objections(action)
     if objections.is_empty() {
       state.apply(action)
@@ -57,6 +58,21 @@ pub fn history(seed: Seed) -> List<Action> {
   }
 
   actions
+}
+
+// Some results are rare, so this tries a few times for one that's still missing from the history.
+fn draw_for(edit missing: List<Text>, kind: Kind, state: Model, edit rng: Rng) -> Action? {
+  for _ in 0..3 * missing.size {
+    action = draw(kind, state, edit rng) else continue
+    var trial = copy state
+    results = play(edit trial, action)
+    if results.any(result => missing.has(result)) {
+      missing.retain(result => not results.has(result))
+      return action
+    }
+  }
+
+  draw(kind, state, edit rng)
 }
 
 // Usually one of the latest, so that several actions meet on one row.
@@ -195,7 +211,12 @@ fn draw(kind: Kind, state: Model, edit rng: Rng) -> Action? {
     }
     :delete_extension => :delete_extension(try pick(state.extensions.keys(), edit rng))
     :send_back => {
-      line = try prefer(lines, edit rng, key => state.is_short(key) or state.lost_mg(key) > 0)
+      is_sampling = rng.chance(0.4)
+      line = try prefer(lines, edit rng, key => {
+        if is_sampling { return state.reserved_mg(key) > 0 and state.held_mg(key) > 0 }
+        state.is_short(key) or state.lost_mg(key) > 0
+      })
+
       (rest, slack) = (state.held_mg(line), state.tolerance_mg(line))
       off_by = try rng.choice([0, 0, 0, slack, -slack, slack + 1, -slack - 1, -rest / 2])
       :send_back(try some_tag(line, state, edit rng), max(rest + off_by, 1))
@@ -251,12 +272,27 @@ fn draw(kind: Kind, state: Model, edit rng: Rng) -> Action? {
     :refuse => :refuse(try request_to_end(state, edit rng))
     :withdraw => :withdraw(try request_to_end(state, edit rng))
     :report_sample => {
-      key = try prefer(requests, edit rng, at => state.requests[at].status == :approved)
+      // A sample often waits until the rest of its specimen is back.
+      is_last = rng.chance(0.6)
+      key = try prefer(requests, edit rng, at => {
+        request = state.requests[at]
+        request.status == :approved and (not is_last or state.returned_mg(request.line) > 0)
+      })
+
       (line, asked_mg) = (state.requests[key].line, state.requests[key].asked_mg)
       mg = try rng.choice([asked_mg, asked_mg, asked_mg + 1, asked_mg.ceil_div(2)])
       :report_sample(key, mg, some_sample_day(line, state.requests[key].analysis, state, edit rng))
     }
     :record_sample => {
+      // It often undoes a correction that took some cover away.
+      cut = requests.filter(
+        at => state.requests[at].covered_mg < state.requests[at].most_covered_mg
+      )
+      if rng.chance(0.3) and pick(cut, edit rng) is some(at) {
+        sample = state.requests[at]
+        return :record_sample(at, sample.most_covered_mg, sample.approved_on)
+      }
+
       key = try prefer(requests, edit rng, at => state.requests[at].approved_mg > 0)
       request = state.requests[key]
       limits = limits_on(request.line, state) + [request.asked_mg]
@@ -306,11 +342,18 @@ fn play(edit state: Model, action: Action) -> List<Text> {
     return if objections.size == 1 { objections } else { [] }
   }
 
-  (before, suspended_before) = (copy state.lines, count_suspended(state))
+  before = copy state
   state.apply(action)
   var results: List<Text> = ["accepted"]
-  if count_suspended(state) > suspended_before { results.push("suspends") }
-  for key, was in before {
+  if count_suspended(state) > count_suspended(before) { results.push("suspends") }
+  if action is :record_sample(key, _, _)
+      and before.requests[key].status == :taken
+      and state.requests[key].covered_mg > before.requests[key].covered_mg
+      and state.allowance_left_mg(state.trip(state.requests[key].line).permit) < 0 {
+    results.push("regains_cover")
+  }
+
+  for key, was in before.lines {
     if state.lines.get(key) is some(line) and line.closed_on != was.closed_on {
       results.push(if was.closed_on is none { "closes" } else { "reopens" })
     }
@@ -343,7 +386,8 @@ fn Kind.results(self) -> List<Text> {
     :report_sample => [
       "400", "past_due", "not_held", "not_approved", "beyond_approval", "before_approval", "closes",
     ]
-    :record_sample | :record_unasked => ["400", "not_held", "closes", "reopens"]
+    :record_sample => ["400", "not_held", "closes", "reopens", "regains_cover"]
+    :record_unasked => ["400", "not_held", "closes", "reopens"]
     :report_loss => ["reopens"]
     :accept_loss => ["wrong_status", "not_held", "beyond_drying", "closes", "suspends"]
     :waive_loss => ["wrong_status"]

@@ -76,8 +76,9 @@ pub data Request {
   asked_mg: Int,
   status: Status = :pending,
   approved_on: Int? = none,
-  approved_mg: Int = 0,  // The most that its approval could ever cover.
-  covered_mg: Int = 0,   // What its approval covers now, whether that's been taken or not.
+  approved_mg: Int = 0,      // The most that its approval could ever cover.
+  covered_mg: Int = 0,       // What its approval covers now, whether that's been taken or not.
+  most_covered_mg: Int = 0,  // The most of its sample that was ever covered.
   taken_mg: Int = 0,
   taken_on: Int? = none,
 }
@@ -574,8 +575,15 @@ fn Model.sample(edit self, key: Int, mg: Int, given: Int?) {
   suspended = @requests_under(permit).filter(request => request.status == :suspended)
   kept_mg = if was.status == :taken { suspended.sum(request => request.asked_mg) } else { 0 }
   cover_mg = (@allowance_left_mg(permit) - kept_mg).clamp(was.covered_mg, was.approved_mg)
+  promised_mg = @requests_under(permit)
+    .filter(request => request.status is :approved | :suspended)
+    .sum(request => request.asked_mg)
+  room_mg = @allowance_mg(permit) - @approved_samples_mg(permit) - promised_mg
+  regained_mg = min(was.most_covered_mg, room_mg)
   is_uncovered = was.is_early(day) or day > @due_on(was.line)
-  @requests[key].covered_mg = if is_uncovered { 0 } else { min(cover_mg, mg) }
+  covered_mg = if is_uncovered { 0 } else { min(max(cover_mg, regained_mg), mg) }
+  @requests[key].covered_mg = covered_mg
+  @requests[key].most_covered_mg = max(was.most_covered_mg, covered_mg)
   @requests[key].taken_mg = mg
   @suspend_unless_they_fit(permit)
 }

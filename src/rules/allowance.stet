@@ -425,6 +425,32 @@ pub fn is_repeatable(
   ledger.requests[id].unapproved_mg == first_mg
 }
 
+// Whatever a sample is corrected to, putting it back leaves no more of it unapproved than before,
+// if the allowance is enough for all that has been approved. This too is only here to be proved.
+pub fn is_undoable(
+  take ledger: Ledger,
+  id: Int,
+  typo_mg: Milligrams,
+  typo_on: Date,
+  due_on: Date,
+) -> Bool {
+  require ledger.requests.has(id)
+
+  spec was = (old ledger).requests[id]
+  claim if was.status == :taken
+      and is_within_approval(was)
+      and (was.taken_on is some(day) and not is_before_approval(was, day) and day <= due_on)
+      and approved_total(old ledger) + on_hold(old ledger) <= (old ledger).budget.allowance_mg {
+    result
+  }
+
+  sample = ledger.requests[id]
+  taken_on = sample.taken_on else return false
+  ledger.record(id, typo_mg, typo_on, due_on)
+  ledger.record(id, sample.taken_mg, taken_on, due_on)
+  ledger.requests[id].unapproved_mg <= sample.unapproved_mg
+}
+
 // How much a request's approval can still cover. That may be less than its weight, since what a
 // report or a suspension gave back may have been approved for another request.
 fn Ledger.cover_for(self, id: Int) -> Milligrams {
