@@ -30,6 +30,8 @@
     exceed the allowance.
 13. A permit's `first_allowance_mg` never changes.
 14. An amendment changes no recorded sample, no loss and no other permit.
+15. Correcting a sample never takes approved sampling past the allowance, and recording it twice running
+    changes nothing more.
 
 ## Other rules
 - Days are South African days, and a due date is itself in time.
@@ -85,6 +87,12 @@
   that it had, and gets more, up to the weight that was approved, only from what the permit has left. A
   correction also leaves room for the suspended approvals. So recording a sample again lowers what's
   unapproved only if something else has changed, such as a withdrawal or a higher allowance.
+- A correction also gets back the most cover that the sample ever had, as far as the allowance has room
+  beside the approved parts of the permit's other samples and its open and suspended approvals. Lost
+  material and unapproved samples don't count against that, so it can overdraw the permit and suspend the
+  open approvals even though the sample is wholly approved. A sample that's dated before its approval or
+  after its due date gets nothing back until its day is corrected. One that an earlier build stored starts
+  from the cover that it was stored with.
 - A line's samples can't weigh more than was sent. Correcting one to 0 mg cancels it and its promise.
 - When the curator corrects a sample or a receipt and gives no day, it keeps the one that it had.
 - An extension applies to each named specimen's latest trip under that permit, has to move its due

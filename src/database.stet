@@ -441,5 +441,11 @@ pub Migrations is db.Schema {
           and (new.allowance_mg = new.first_allowance_mg or new.allowance_reference is not null)
         """,
     ),
+
+    // An older build would correct a sample without keeping the cover that it had.
+    db.step(
+      "add_best_cover_to_request",
+      "alter table request add column best_cover_mg bigint not null default 0",
+    ).block_rollback(),
   ]
 }

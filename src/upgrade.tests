@@ -172,3 +172,49 @@ test "a stored permit's first allowance is the one that it has, and it can be am
     },
   )
 }
+
+// The last migration before a sample's best cover was kept was amendment_shows.
+const steps_before_best_cover = 45
+
+// 400 mg was approved and taken on line 1, and then 600 mg was accepted as lost. Request 2 was
+// corrected to 40 mg of its 100.
+const overdrawn_permit: Sql = """
+  insert into lab (name) values ('Wits');
+  insert into permit (number, number_key, valid_from, expires_on, max_days_away, allowance_mg,
+    first_allowance_mg, tolerance_percent)
+  values ('SAHRA 1', 'sahra1', '2027-01-01', '2027-12-31', 90, 500, 500, 1);
+  insert into specimen (permit_id, key, label) values (1, 'sk1', 'SK 1');
+  insert into dispatch (permit_id, lab_id, sent_on, due_on) values (1, 1, '2027-02-01', '2027-05-02');
+  insert into line (dispatch_id, permit_id, lab_id, specimen_key, specimen, sent_mg, first_sent_mg,
+    tolerance_mg, promised_results)
+  values (1, 1, 1, 'sk1', 'SK 1', 5000, 5000, 50, array[]::text[]);
+  insert into request (permit_id, lab_id, line_id, analysis, weight_mg, status, was_approved,
+    approved_on, taken_mg, taken_on)
+  values (1, 1, 1, 'dna', 400, 'taken', true, '2027-02-02', 400, '2027-02-05'),
+    (1, 1, 1, 'dna', 100, 'taken', true, '2027-02-02', 40, '2027-02-05');
+  with charged as (update permit set lost_mg = 600)
+  insert into loss (permit_id, lab_id, line_id, kind, weight_mg, reason, reported_on, status)
+  values (1, 1, 1, 'lost', 600, 'dropped', '2027-02-06', 'accepted')
+  """
+
+test "a stored sample can get back the cover that it was stored with, and no more" {
+  test_db.run(
+    main.main,
+    database.Migrations.steps[..steps_before_best_cover],
+    inserts: [overdrawn_permit],
+    () => {
+      for (id, taken_on, weight_mg, unapproved_mg) in [
+        (1, "2027-02-05", 40, 0),
+        (1, "2027-02-05", 400, 0),
+        (1, "2027-02-01", 400, 400),
+        (1, "2027-02-05", 400, 0),
+        (1, "2027-02-05", 0, 0),
+        (1, "2027-02-05", 450, 50),
+        (2, "2027-02-05", 100, 60),
+      ] {
+        corrected = helpers.correct_sample_to(taken_on, id, weight_mg)
+        expect corrected.int_at("unapproved_mg") == unapproved_mg
+      }
+    },
+  )
+}

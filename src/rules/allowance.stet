@@ -24,6 +24,8 @@ pub data Request is Row {
   taken_mg: Milligrams = 0,
   unapproved_mg: Milligrams = 0,  // The part of taken_mg that no approval covered.
   taken_on: Date? = none,
+  // The most that was ever covered, as of the curator's last record.
+  best_cover_mg: Milligrams = 0,
 } where unapproved_mg <= taken_mg
 
 fn Request.awaits_decision(self) -> Bool { @status is :pending | :suspended }
@@ -35,6 +37,9 @@ fn Request.was_approved_after(self, day: Date) -> Bool {
 fn Request.reserved_mg(self) -> Milligrams {
   if @status == :approved { @weight_mg } else { 0 }
 }
+
+// The most of its sample that has ever counted as approved.
+fn Request.once_covered_mg(self) -> Milligrams { max(@best_cover_mg, @taken_mg - @unapproved_mg) }
 
 // `lost_mg` is the lost material that's accepted and not waived. It's kept as a total because
 // nothing limits how many losses there are.
@@ -79,6 +84,15 @@ spec fn room(ledger: Ledger) -> Int {
   ledger.budget.allowance_mg - ledger.budget.lost_mg - destroyed(ledger) - still_to_take(ledger)
 }
 
+// What the allowance has for one sample, beside all else that's approved or suspended.
+spec fn room_to_regain(ledger: Ledger, sample: Request) -> Int {
+  ledger.budget.allowance_mg - approved_total(ledger) - on_hold(ledger) + covered(sample)
+}
+
+spec fn covered(request: Request) -> Int { request.taken_mg - request.unapproved_mg }
+
+spec fn once_covered(request: Request) -> Int { max(request.best_cover_mg, covered(request)) }
+
 // A permit can only be past its allowance by its unapproved samples and losses, and then no
 // approval stays open.
 spec fn is_within_allowance(ledger: Ledger) -> Bool {
@@ -90,11 +104,14 @@ spec fn is_within_allowance(ledger: Ledger) -> Bool {
 // refused.
 spec fn is_within_approval(request: Request) -> Bool {
   match request.status {
-    :pending | :refused | :withdrawn => not request.was_approved and request.taken_mg == 0
-    :approved | :suspended => request.was_approved and request.taken_mg == 0
-    :taken => request.taken_mg - request.unapproved_mg
-      <= if request.was_approved { request.weight_mg } else { 0 }
+    :pending | :refused | :withdrawn => not request.was_approved and is_unsampled(request)
+    :approved | :suspended => request.was_approved and is_unsampled(request)
+    :taken => once_covered(request) <= if request.was_approved { request.weight_mg } else { 0 }
   }
+}
+
+spec fn is_unsampled(request: Request) -> Bool {
+  request.taken_mg == 0 and request.best_cover_mg == 0
 }
 
 spec fn is_within_approvals(ledger: Ledger) -> Bool {
@@ -160,6 +177,17 @@ pub fn keep_rules<E>(edit ledger: Ledger, change: pure fn(edit Ledger) fails E) 
     }
   }
 
+  // The cover that a sample can get back is the most that it has had: it's never forgotten, and
+  // never made up.
+  claim every id: Int {
+    if succeeds
+        and (old ledger).requests.get(id) is some(was)
+        and is_within_approval(was)
+        and ledger.requests.get(id) is some(now) {
+      once_covered(now) == max(once_covered(was), covered(now))
+    }
+  }
+
   // A request only comes to count as approved by being an open approval, which holds allowance.
   claim every id: Int {
     if succeeds and ledger.requests.get(id) is some(now) and now.was_approved {
@@ -200,6 +228,8 @@ fn Ledger.suspended_mg(self) -> i128 {
 
   maps.sum(@requests, request => if request.status == :suspended { request.weight_mg } else { 0 })
 }
+
+fn Ledger.approved_samples_mg(self) -> i128 { @destroyed_mg() - @unapproved_mg() }
 
 fn Ledger.used_mg(self) -> i128 { @destroyed_mg() + @reserved_mg() + @budget.lost_mg }
 
@@ -351,17 +381,26 @@ pub fn Ledger.record(edit self, id: Int, taken_mg: Milligrams, taken_on: Date, d
   }
 
   // A correction keeps the cover that the sample had, and gets more only while the permit has room
-  // for that and for the suspended approvals.
+  // for that and for the suspended approvals. To get back cover that it once had, it needs no room
+  // for lost material or unapproved samples.
+  spec regained = min(once_covered(asked), room_to_regain(old self, asked))
   claim if has_approval and asked.status == :taken {
     @requests[id].unapproved_mg == max(
       beyond_request,
-      min(overdraft + on_hold(old self), taken_mg - (asked.taken_mg - asked.unapproved_mg)),
+      min(overdraft + on_hold(old self), taken_mg - max(covered(asked), regained)),
     )
   }
+
+  claim @requests[id].best_cover_mg == max(once_covered(asked), covered(@requests[id]))
 
   // A suspended approval holds nothing, so it covers only what the permit still has room for.
   claim if has_approval and asked.status == :suspended and is_within_approval(asked) {
     @requests[id].unapproved_mg == max(beyond_request, taken_mg - max(room(old self), 0))
+  }
+
+  // Its own cover makes no difference to the room that it has to get cover back.
+  claim if asked.status == :taken {
+    room_to_regain(self, @requests[id]) == room_to_regain(old self, asked)
   }
 
   // What it frees by suspending approvals stays on hold for them.
@@ -374,10 +413,12 @@ pub fn Ledger.record(edit self, id: Int, taken_mg: Milligrams, taken_on: Date, d
     leaves_others(old self, self, id)
   }
 
-  // No lab loses its approval to a sample that's shown as wholly approved.
+  // No lab loses its approval to a sample that's shown as wholly approved, unless that got back
+  // cover that it once had.
+  spec regains = covered(asked) < taken_mg <= once_covered(asked)
   claim every other, was in old @requests {
-    if is_within_allowance(old self) and @requests[id].unapproved_mg == 0 and other != id {
-      @requests.get(other) == was
+    if is_within_allowance(old self) and @requests[id].unapproved_mg == 0 and not regains {
+      other == id or @requests.get(other) == was
     }
   }
 
@@ -386,15 +427,25 @@ pub fn Ledger.record(edit self, id: Int, taken_mg: Milligrams, taken_on: Date, d
   is_in_time = not request.was_approved_after(taken_on) and taken_on <= due_on
   covered_mg = if is_in_time { @cover_for(id) } else { 0 }
   unapproved_mg = max(taken_mg - covered_mg, 0)
-  @requests[id] = Request { ..request, status: :taken, taken_mg, unapproved_mg, taken_on }
+  best_cover_mg = max(request.once_covered_mg(), taken_mg - unapproved_mg)
+  @requests[id] = Request {
+    ..request,
+    status: :taken,
+    taken_mg,
+    unapproved_mg,
+    taken_on,
+    best_cover_mg,
+  }
+
   prove room(self) == -overdraft
   prove on_hold(self)
     == on_hold(old self) - if asked.status == :suspended { asked.weight_mg } else { 0 }
   prove approved_total(self)
     == approved_total(old self) - (held - asked.unapproved_mg) + (taken_mg - unapproved_mg)
   prove destroyed_unapproved(self) >= unapproved_mg
+  prove if is_within_allowance(old self) { approved_total(self) <= @budget.allowance_mg }
   prove 0 <= still_to_take(self) <= still_to_take(old self)
-  prove if is_within_allowance(old self) and unapproved_mg == 0 and overdraft > 0 {
+  prove if is_within_allowance(old self) and unapproved_mg == 0 and overdraft > 0 and not regains {
     still_to_take(old self) == 0
   }
 
@@ -402,8 +453,8 @@ pub fn Ledger.record(edit self, id: Int, taken_mg: Milligrams, taken_on: Date, d
   @suspend_if_overdrawn()
 }
 
-// Recording the same sample a second time never changes how much of it is unapproved. Nothing calls
-// this. It's here to be proved.
+// Recording the same sample a second time changes nothing more. Nothing calls this. It's here to be
+// proved.
 pub fn is_repeatable(
   take ledger: Ledger,
   id: Int,
@@ -420,9 +471,13 @@ pub fn is_repeatable(
   }
 
   ledger.record(id, mg, day, due_on)
-  first_mg = ledger.requests[id].unapproved_mg
+  first = ledger
   ledger.record(id, mg, day, due_on)
-  ledger.requests[id].unapproved_mg == first_mg
+  prove if is_within_approval((old ledger).requests[id]) {
+    ledger.requests[id] == first.requests[id]
+  }
+
+  ledger == first
 }
 
 // Whatever a sample is corrected to, putting it back leaves no more of it unapproved than before,
@@ -456,15 +511,25 @@ pub fn is_undoable(
 fn Ledger.cover_for(self, id: Int) -> Milligrams {
   require @requests.has(id)
 
+  // Any more cover than the request holds already has to fit the allowance.
+  spec held = covered(@requests[id]) + @requests[id].reserved_mg()
+  claim result <= held or approved_total(self) - held + result <= @budget.allowance_mg
+
   request = @requests[id]
   if not request.was_approved { return 0 }
+  prove destroyed_unapproved(self) >= request.unapproved_mg
 
   own_mg = request.reserved_mg() + request.taken_mg
   var left_by_others_mg = @budget.allowance_mg - (@used_mg() - own_mg)
 
   // A sample that's already recorded may be what suspended the others, and mustn't gain by that.
   if request.status == :taken { left_by_others_mg -= @suspended_mg() }
-  Int(min(request.weight_mg, max(own_mg - request.unapproved_mg, left_by_others_mg)))
+  held_mg = own_mg - request.unapproved_mg
+
+  // Only what's approved or suspended can keep a sample from the cover that it once had.
+  promised_mg = @approved_samples_mg() + @reserved_mg() + @suspended_mg() - held_mg
+  regained_mg = min(i128(request.once_covered_mg()), @budget.allowance_mg - promised_mg)
+  Int(min(request.weight_mg, max(max(held_mg, regained_mg), left_by_others_mg)))
 }
 
 // The curator records a sample that the lab never asked for.
@@ -554,7 +619,7 @@ pub fn Ledger.amend(edit self, allowance_mg: Milligrams) {
       }
   }
 
-  approved_mg = @destroyed_mg() - @unapproved_mg()
+  approved_mg = @approved_samples_mg()
   if allowance_mg < approved_mg { fail Refusal.already_sampled(Int(approved_mg)) }
   @budget.allowance_mg = allowance_mg
   @suspend_if_overdrawn()
