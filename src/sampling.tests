@@ -271,3 +271,52 @@ test "a sample that gets its cover back suspends the approvals that no longer fi
     expect loan.sampling("is_overdrawn") == "true" and loan.sampling("reserved_mg") == "0"
   })
 }
+
+test "a lab can't report a sample from after the day that all of its specimen was back" {
+  with_server(() => {
+    loan = Loan.of_one(800_000)
+    skip_to(2)
+    id = loan.get_approval(400)
+    skip_to(10)
+    _ = loan.lab.return_piece("SK 1", 800_000)
+    skip_to(15)
+    _ = helpers.lend_one(Lab("Oxford"), loan.permit_id, "SK 1", 800_000)
+
+    skip_to(20)
+    for taken_on in ["2027-03-20", "2027-03-11"] {
+      expect outcome(loan.lab.report_sample_on(taken_on, id, 400)) == "not_held"
+      expect curator().get("/requests").text_at("items.0.status") == "approved"
+    }
+
+    expect outcome(loan.lab.report_sample_on("2027-03-10", id, 400)) == "200"
+  })
+}
+
+test "a lab can report only as much as it had left, but the curator can record more" {
+  with_server(() => {
+    loan = Loan.of_one(5000)
+    skip_to(2)
+    id = loan.get_approval(400)
+    skip_to(10)
+    _ = loan.lab.return_piece("SK 1", 4700)
+
+    skip_to(12)
+    expect outcome(loan.lab.report_sample(id, 401)) == "beyond_approval"
+    expect outcome(loan.lab.report_sample(id, 301)) == "not_held"
+    expect outcome(loan.lab.report_sample(id, 300)) == "200"
+    expect outcome(loan.lab.report_sample(id, 301)) == "not_approved"
+    expect correct_sample(id, 400).int_at("unapproved_mg") == 0
+    expect loan.line().text_at("weight") == "surplus"
+  })
+}
+
+test "samples that are reported at once can't together weigh more than the lab had" {
+  with_server(() => {
+    loan = Loan.of_one(5000)
+    ids = List.filled_by(4, _ => loan.get_approval(100))
+    _ = loan.lab.return_piece("SK 1", 4701)
+    skip_to(2)
+    outcomes = tasks.map_index(ids.size, at => outcome(loan.lab.report_sample(ids[at], 100)))
+    expect outcomes.sorted() == ["200", "200", "not_held", "not_held"]
+  })
+}
