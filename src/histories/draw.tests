@@ -185,6 +185,12 @@ fn draw(kind: Kind, state: Model, edit rng: Rng) -> Action? {
       :amend(permit, max(mg - rng.below(2), 0), "letter {rng.below(100)}")
     }
     :send => {
+      // Now and then, a specimen that's back is sent on the very same trip again.
+      if rng.chance(0.1)
+          and pick(lines.filter(key => not state.is_short(key)), edit rng) is some(line) {
+        return :send(state.trip(line), [state.lines[line].specimen], 1000, [])
+      }
+
       permit = rng.below(permits.size)
       sent_on = state.today + (try rng.choice([0, 0, 0, 0, 0, 1, -1, -2, -6, -12]))
       :send(
@@ -280,7 +286,15 @@ fn draw(kind: Kind, state: Model, edit rng: Rng) -> Action? {
       })
 
       (line, asked_mg) = (state.requests[key].line, state.requests[key].asked_mg)
-      mg = try rng.choice([asked_mg, asked_mg, asked_mg + 1, asked_mg.ceil_div(2)])
+      had_mg = state.had_mg_on(line, state.today).clamp(1, asked_mg)
+      mg = try rng.choice([
+        asked_mg,
+        asked_mg,
+        asked_mg + 1,
+        asked_mg.ceil_div(2),
+        had_mg,
+        had_mg + 1,
+      ])
       :report_sample(key, mg, some_sample_day(line, state.requests[key].analysis, state, edit rng))
     }
     :record_sample => {
@@ -339,6 +353,11 @@ fn count_suspended(state: Model) -> Int {
 fn play(edit state: Model, action: Action) -> List<Text> {
   objections = state.objections(action)
   if not objections.is_empty() {
+    if action is :report_sample(key, mg, _) and objections == ["not_held"] {
+      line = state.requests[key].line
+      if state.destroyed_mg(line) + mg <= state.lines[line].sent_mg { return ["already_back"] }
+    }
+
     return if objections.size == 1 { objections } else { [] }
   }
 
@@ -384,7 +403,8 @@ fn Kind.results(self) -> List<Text> {
     :approve => ["400", "already_decided", "past_due", "not_held", "over_allowance"]
     :refuse | :withdraw => ["already_decided", "closes"]
     :report_sample => [
-      "400", "past_due", "not_held", "not_approved", "beyond_approval", "before_approval", "closes",
+      "400", "past_due", "not_held", "not_approved", "beyond_approval", "before_approval",
+      "already_back", "closes",
     ]
     :record_sample => ["400", "not_held", "closes", "reopens", "regains_cover"]
     :record_unasked => ["400", "not_held", "closes", "reopens"]

@@ -256,6 +256,12 @@ pub fn Model.held_mg(self, line: Int) -> Int {
   @missing_mg(line) - @in_transit_mg(line) - @reserved_mg(line)
 }
 
+// What the lab had to sample on that day.
+pub fn Model.had_mg_on(self, line: Int, day: Int) -> Int {
+  earlier = @receipts(line).filter(receipt => receipt.day < day)
+  @lines[line].sent_mg - @destroyed_mg(line) - earlier.sum(receipt => receipt.mg)
+}
+
 fn Model.samples(self, line: Int) -> List<Request> {
   @requests_on(line).filter(request => request.taken_mg > 0)
 }
@@ -415,12 +421,15 @@ pub fn Model.objections(self, action: Action) -> List<Text> {
     :withdraw(request) => those_that_hold([("already_decided", not @requests[request].is_open())])
     :report_sample(key, mg, given) => {
       (request, day) = (@requests[key], given else @today)
-      @objections_to_sample(request.line, mg - request.taken_mg, day) + those_that_hold([
+      first = @objections_to_sample(request.line, mg - request.taken_mg, day) + those_that_hold([
         ("past_due", day > @due_on(request.line)),
         ("not_approved", request.status != :approved),
         ("beyond_approval", mg > request.asked_mg),
         ("before_approval", request.is_early(day)),
       ])
+
+      if not first.is_empty() { return first }
+      those_that_hold([("not_held", mg > @had_mg_on(request.line, day))])
     }
     :record_sample(key, mg, day) => {
       request = @requests[key]
