@@ -32,6 +32,7 @@
 14. An amendment changes no recorded sample, no loss and no other permit.
 15. Correcting a sample never takes approved sampling past the allowance, and recording it twice running
     changes nothing more.
+16. A lab can't report a sample of more than it had that day.
 
 ## Other rules
 - Days are South African days, and a due date is itself in time.
@@ -83,6 +84,10 @@
 - A lab can't report that it destroyed more than was approved. The curator records that, and the excess
   is shown as unapproved and counts against the permit. If the approvals that are still open then no
   longer fit, all of them are suspended.
+- What a lab had on a day is `sent_mg`, less the line's other samples, whatever their days, and what was
+  weighed in before that day. What's in transit or written off isn't taken off. A report of more gets
+  `not_held` if nothing else refuses it, even if a curator sends it for the lab. The curator can still record
+  that sample, with the usual cover. A receipt that's entered later changes no sample or approval.
 - When the curator records a sample whose approval has been reported or suspended, it keeps the cover
   that it had, and gets more, up to the weight that was approved, only from what the permit has left. A
   correction also leaves room for the suspended approvals. So recording a sample again lowers what's

@@ -151,7 +151,25 @@ fn report_sample(member: Member, edit tx: Tx, id: Int, sample: Sample) -> Reques
 
   reported = update(member, edit tx, id, ledger => ledger.report(id, sample.weight_mg, taken_on))
   check_destroyed(member, edit tx, line.id.value)
+
+  // This comes last so that any other refusal is given first. A failure rolls the report back.
+  if sample.weight_mg > held_mg_on(member, edit tx, line, taken_on) {
+    fail error.conflict(
+      "The lab didn't have that much of it on that day, so the curator has to record the sample.",
+      code: "not_held",
+    )
+  }
+
   reported
+}
+
+// What the lab had left to sample. It may have sampled a piece on the day that that was weighed in.
+fn held_mg_on(member: Member, edit tx: Tx, line: Line, day: Date) -> Int {
+  back_mg = row.required(tx.one<Int>("""
+    select coalesce(sum(received_mg), 0)::bigint from {member.fragments()}
+    where line_id = {line.id} and received_on < {day}
+    """))
+  line.account.sent_mg - line.account.destroyed_mg - back_mg
 }
 
 // Call this after saving a sample. A failure rolls that back.
