@@ -447,5 +447,50 @@ pub Migrations is db.Schema {
       "add_best_cover_to_request",
       "alter table request add column best_cover_mg bigint not null default 0",
     ).block_rollback(),
+
+    // Every table of a line's rows needs this, as losses do above. It takes effect at `analyze`.
+    db.step(
+      "expect_few_rows_per_line",
+      """
+        alter table extension alter column line_id set (n_distinct = -1);
+        alter table fragment alter column line_id set (n_distinct = -1);
+        alter table report alter column line_id set (n_distinct = -1);
+        alter table request alter column line_id set (n_distinct = -1);
+        analyze extension, fragment, report, request
+        """,
+    ),
+
+    // Like the rule that it replaces, this holds in both directions. It doesn't join samples to
+    // reports, since Postgres could then read all of a line's reports for each of its samples.
+    db_rules.always(
+      "line_closes_when_all_is_in",
+      "line",
+      """
+        (closed_on is not null) = (
+          abs(sent_mg
+            - (select coalesce(sum(received_mg), 0) from fragment where line_id = line.id)
+            - (select coalesce(sum(taken_mg), 0) from request where line_id = line.id)
+            - (select coalesce(sum(weight_mg), 0) from loss
+                where line_id = line.id and kind = 'lost' and status in ('accepted', 'waived'))
+            - least(
+              (select coalesce(sum(weight_mg), 0) from loss
+                where line_id = line.id and kind = 'drying' and status = 'accepted'),
+              (select div(coalesce(sum(received_mg), 0), 4) from fragment where line_id = line.id))
+          ) <= tolerance_mg
+          and not exists (select from loss where line_id = line.id and status = 'reported')
+          and not exists (
+            select from request
+            where line_id = line.id and status in ('pending', 'approved', 'suspended'))
+          and promised_results <@ array(select analysis from report where line_id = line.id)
+          and not exists (
+            select from (
+              select analysis, taken_on, null::date as reported_on from request
+              where line_id = line.id and taken_mg > 0
+              union all select analysis, null, reported_on from report where line_id = line.id) days
+            group by days.analysis
+            having max(days.taken_on) > coalesce(max(days.reported_on), '-infinity')))
+        """,
+    ),
+    db_rules.drop("line_closes_when_accounted_for"),
   ]
 }

@@ -52,6 +52,8 @@ pub const loss_totals: Sql = """
 
 // A line promises the results that its dispatch listed, and one for each kind of sample taken. An
 // analysis counts as reported only if each of its samples has a report from that day or later.
+// That's looked up by `max`, since Postgres would make a join of `not exists`, and could then read
+// all of a line's reports for each of its samples.
 pub fn visible_to(member: Member) -> sql.Rows<Line> {
   """
     select line.id, dispatch_id, line.permit_id, line.lab_id, specimen, specimen_key, sent_on,
@@ -62,12 +64,13 @@ pub fn visible_to(member: Member) -> sql.Rows<Line> {
         union select analysis from {member.requests()} where line_id = line.id and taken_mg > 0
         order by 1) as promised_results,
       array(
-        select analysis from {member.reports()} where line_id = line.id
+        select analysis from {member.reports()}
+        where line_id = line.id and analysis = any(line.promised_results)
+        union select analysis from {member.requests()} where line_id = line.id and taken_mg > 0
         except select analysis from {member.requests()}
-        where line_id = line.id and taken_mg > 0 and not exists (
-          select from {member.reports()}
-          where line_id = line.id and analysis = request.analysis
-            and reported_on >= request.taken_on)
+        where line_id = line.id and taken_mg > 0 and (taken_on <= (
+          select max(reported_on) from {member.reports()}
+          where line_id = line.id and analysis = request.analysis)) is not true
       ) as reported_results,
       due_on as first_due_on,
       array(select until from {member.extensions()} where line_id = line.id) as extended_until,

@@ -14,7 +14,7 @@ pub data Account is Row {
   open_losses: Size,  // Reported, and not decided yet.
   open_requests: Size,  // Sampling requests that haven't been carried out, refused or withdrawn.
   promised_results: List<Text>,
-  reported_results: List<Text>,  // Those that have a report, and no sample dated after the last.
+  reported_results: List<Text>,  // Promised ones with a report, and no sample after the last.
 } where tolerance_mg < sent_mg
 
 // ## Weight
