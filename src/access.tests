@@ -52,6 +52,7 @@ fn set_up_lab(name: Str) -> Customer {
       "PUT /requests/:id/sample",
       "POST /lines/:id/samples",
       "PUT /lines/:id/weight",
+      "DELETE /lines/:id",
       "PUT /fragments/*",
       "PUT DELETE /reports/*",
       "POST /losses/:id/accept",
@@ -128,6 +129,7 @@ fn set_up_search(name: Str) -> Customer {
   // A dispatch or an extension only works a second time if the first has been deleted, and only a
   // dispatch that the lab hasn't acted on can be deleted.
   _ = curator().delete("/dispatches/{send(permit_id, lab, [specimens[3]]).int_at("id")}")
+  _ = curator().delete("/lines/{send(permit_id, lab, [specimens[3]]).int_at("lines.0.id")}")
   _ = send(permit_id, lab, [specimens[2]])
   loan = lend(lab, permit_id, specimens[..2])
   granted = loan.extend([specimens[0]], "2027-09-01")

@@ -51,6 +51,7 @@ const curators_writes: List<Text> = [
   "DELETE /permits/1",
   "POST /dispatches",
   "DELETE /dispatches/1",
+  "DELETE /lines/1",
   "POST /extensions",
   "DELETE /extensions/1",
   "POST /requests/1/approve",

@@ -70,6 +70,7 @@ fn Server.play(self, state: Model, action: Action) -> Reply? {
       curator().post("/dispatches", body.finish())
     }
     :delete_dispatch(dispatch) => curator().delete("/dispatches/{@ids[dispatch]}")
+    :delete_line(line) => curator().delete("/lines/{@ids[line]}")
     :correct_weight(line, mg, reason) => helpers.correct_weight(@ids[line], mg, reason)
     :extend(permit, specimens, until) => {
       body = json.object()
@@ -248,6 +249,7 @@ fn expected_debt(lab_id: Int, all_lines: [ShownLine]) -> ShownDebt {
   }
 }
 
+data ShownDispatch is Json { id: Int }
 data ShownExtension is Json { id: Int, line_id: Int, until: Text }
 data ShownReport is Json { id: Int, line_id: Int?, analysis: Text }
 
@@ -363,6 +365,10 @@ fn Server.compare(self, state: Model, client: TestClient, labs: [Int]) {
   expect list<ShownLine>(client, "/lines") == standings
   expect list<ShownDebt>(client, "/owed")
     == labs.map(lab => expected_debt(@labs[lab].id, standings))
+
+  dispatches = state.dispatches.filter((_, dispatch) => labs.has(dispatch.lab))
+  expect list<ShownDispatch>(client, "/dispatches")
+    == dispatches.map((key, _) => ShownDispatch { id: @ids[key] })
 
   extensions = state.extensions.filter((_, extension) => lines.has(extension.line))
   expect list<ShownExtension>(client, "/extensions") == extensions.map((key, extension) => {

@@ -14,6 +14,7 @@ table Kind         | weight: F64 {
   amend            | 3.0
   send             | 30.0
   delete_dispatch  | 2.0
+  delete_line      | 2.0
   correct_weight   | 3.0
   extend           | 5.0
   delete_extension | 2.0
@@ -201,6 +202,7 @@ fn draw(kind: Kind, state: Model, edit rng: Rng) -> Action? {
       )
     }
     :delete_dispatch => :delete_dispatch(try pick(state.dispatches.keys(), edit rng))
+    :delete_line => :delete_line(try pick(lines, edit rng))
     :correct_weight => {
       line = try pick(lines, edit rng)
       mg = state.destroyed_mg(line)
@@ -372,6 +374,11 @@ fn play(edit state: Model, action: Action) -> List<Text> {
     results.push("regains_cover")
   }
 
+  if action is :delete_line(_) {
+    is_kept = state.dispatches.size == before.dispatches.size
+    results.push(if is_kept { "keeps_dispatch" } else { "ends_dispatch" })
+  }
+
   for key, was in before.lines {
     if state.lines.get(key) is some(line) and line.closed_on != was.closed_on {
       results.push(if was.closed_on is none { "closes" } else { "reopens" })
@@ -390,6 +397,7 @@ fn Kind.results(self) -> List<Text> {
       "400", "permit_not_valid", "not_on_permit", "still_away", "left_since", "nothing_left",
     ]
     :delete_dispatch => ["in_use"]
+    :delete_line => ["in_use", "ends_dispatch", "keeps_dispatch"]
     :correct_weight => ["not_held", "closes", "reopens"]
     :extend => ["not_sent", "not_later"]
     :send_back => ["404"]

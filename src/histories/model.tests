@@ -118,6 +118,7 @@ pub type Action =
   | amend(permit: Int, mg: Int, reference: Text)
   | send(dispatch: Dispatch, specimens: List<Text>, each_mg: Int, promised: List<Text>)
   | delete_dispatch(dispatch: Int)
+  | delete_line(line: Int)
   | correct_weight(line: Int, mg: Int, reason: Text)
   | extend(permit: Int, specimens: List<Text>, until: Int)
   | delete_extension(extension: Int)
@@ -370,13 +371,9 @@ pub fn Model.objections(self, action: Action) -> List<Text> {
         ("nothing_left", specimens.any(specimen => @is_used_up(specimen, day))),
       ])
     }
-    :delete_dispatch(dispatch) => {
-      used = @fragments.filter_map((_, fragment) => fragment.line)
-        + @reports.filter_map((_, report) => report.line)
-        + @requests.map((_, request) => request.line)
-        + @losses.map((_, loss) => loss.line)
-      those_that_hold([("in_use", used.any(line => @lines[line].dispatch == dispatch))])
-    }
+    :delete_dispatch(dispatch) =>
+      those_that_hold([("in_use", @used_lines().any(line => @lines[line].dispatch == dispatch))])
+    :delete_line(line) => those_that_hold([("in_use", @used_lines().has(line))])
     :correct_weight(line, mg, _) => those_that_hold([
       ("not_held", mg < @destroyed_mg(line) + @reserved_mg(line) + @lost_mg(line)),
     ])
@@ -455,6 +452,13 @@ pub fn Model.objections(self, action: Action) -> List<Text> {
   }
 }
 
+fn Model.used_lines(self) -> List<Int> {
+  @fragments.filter_map((_, fragment) => fragment.line)
+    + @reports.filter_map((_, report) => report.line)
+    + @requests.map((_, request) => request.line)
+    + @losses.map((_, loss) => loss.line)
+}
+
 fn Model.objections_to_request(self, line: Int, mg: Int) -> List<Text> {
   those_that_hold([
     ("line_closed", @is_settled(line)),
@@ -513,6 +517,11 @@ pub fn Model.apply(edit self, action: Action) {
       @dispatches.retain((key, _) => key != dispatch)
       @lines.retain((_, line) => line.dispatch != dispatch)
       @extensions.retain((_, extension) => @lines.has(extension.line))
+    }
+    :delete_line(line) => {
+      @lines.retain((key, _) => key != line)
+      @extensions.retain((_, extension) => extension.line != line)
+      @dispatches.retain((key, _) => @lines.any((_, other) => other.dispatch == key))
     }
     :correct_weight(line, sent_mg, reason) => {
       @lines[line] = Line { ..@lines[line], sent_mg, weight_reason: reason }
