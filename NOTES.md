@@ -33,6 +33,7 @@
 15. Correcting a sample never takes approved sampling past the allowance, and recording it twice running
     changes nothing more.
 16. A lab can't report a sample of more than it had that day.
+17. Deleting a line never removes a request, fragment, report or loss.
 
 ## Other rules
 - Days are South African days, and a due date is itself in time.
@@ -127,8 +128,9 @@
 - If the open approvals no longer fit an amended allowance, all of them are suspended. A pending request
   stays pending. A higher allowance approves nothing, neither a suspended request nor an unapproved sample.
 - Of a permit's amendments, only the latest figure and reference are kept.
-- Otherwise permits and dispatches can't be edited. A permit can be deleted until it has a dispatch, and a
-  dispatch until one of its lines has a request, a fragment, a report or a loss, even a cancelled one.
+- Otherwise permits and dispatches can't be edited. A permit can be deleted until it has a dispatch. A line
+  can until it has a request, a fragment, a report or a loss, even one that has ended, and a dispatch until
+  one of its lines has. A line's extensions go with it, and a dispatch goes with its last line.
 - Revoking a curator doesn't end the tokens that they handed out, and who issued a token isn't kept. So
   after a theft, look for new accounts and replace every token.
 - A researcher sees the terms, the specimens and the sampling totals of each permit under which

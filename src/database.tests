@@ -185,3 +185,19 @@ test "the database refuses to change a permit's first allowance, or its allowanc
     expect is_saved("update permit set allowance_mg = 900, allowance_reference = 'x'")
   })
 }
+
+test "the database refuses to delete a line that has a request, a fragment, a report or a loss" {
+  with_server(() => {
+    (lab, specimens) = (helpers.Lab("Wits"), List.filled_by(5, at => "SK {at + 1}"))
+    _ = send(helpers.Terms { specimens }.post().int_at("id"), lab, specimens)
+    _ = (lab.ask(1, 100), lab.send_back([("SK 2", 100)]))
+    _ = (lab.report("SK 3", "dna"), lab.report_loss(4, "lost", 100))
+
+    // That's Postgres's code for a foreign key.
+    for id in 1..=4 {
+      expect is_saved("delete from line where id = {id}") fails error.Error { code: "23503", .. }
+    }
+
+    expect is_saved("delete from line where id = 5")
+  })
+}

@@ -8,7 +8,7 @@ import server/db { Page, Tx }
 import server/http { Created }
 import server/row
 import server/verbs { Verbs }
-import ./access { Curator, Member }
+import ./access { Curator, Lines, Member }
 import ./calendar
 import ./fields { Analysis, Day, Label, Paging }
 import ./labs
@@ -22,6 +22,7 @@ pub fn add_routes(edit router: access.Router) {
   router.change("POST /dispatches", add_dispatch)
   router.query("GET /dispatches", list_dispatches)
   router.change("DELETE /dispatches/:id", delete_dispatch)
+  router.change("DELETE /lines/:id", delete_line)
 }
 
 type Promises = List<Analysis> where it.size <= 50
@@ -154,18 +155,34 @@ fn list_dispatches(member: Member, edit tx: Tx, paging: Paging) -> Page<Dispatch
 // For a dispatch that was entered by mistake.
 fn delete_dispatch(curator: Curator, edit tx: Tx, id: Int) {
   member = access.as_member(curator)
+  check_unused(member, edit tx, member.lines().where("dispatch_id = {id}").read_only())
+  tx.must_change("delete from {access.all_dispatches(curator)} where id = {id}")
+}
+
+// For a specimen that was listed by mistake. A dispatch goes with its last line.
+fn delete_line(curator: Curator, edit tx: Tx, id: Int) {
+  member = access.as_member(curator)
+  check_unused(member, edit tx, member.lines().where("id = {id}").read_only())
+  dispatch_id = error.found(
+    tx.execute_one<Int>("delete from {member.lines()} where id = {id} returning dispatch_id")
+  )
+  if tx.one<Int>("select id from {member.lines()} where dispatch_id = {dispatch_id} limit 1")
+      is none {
+    tx.must_change("delete from {access.all_dispatches(curator)} where id = {dispatch_id}")
+  }
+}
+
+// Deleting a line deletes its extensions. The database refuses if anything else belongs to it.
+fn check_unused(member: Member, edit tx: Tx, doomed: sql.Rows<Lines>) {
   used = tx.one<Int>("""
-    select id from {member.lines()}
-    where dispatch_id = {id}
-      and (exists (select from {member.requests()} where line_id = line.id)
-        or exists (select from {member.fragments()} where line_id = line.id)
-        or exists (select from {member.reports()} where line_id = line.id)
-        or exists (select from {member.losses()} where line_id = line.id))
+    select id from {doomed}
+    where exists (select from {member.requests()} where line_id = line.id)
+      or exists (select from {member.fragments()} where line_id = line.id)
+      or exists (select from {member.reports()} where line_id = line.id)
+      or exists (select from {member.losses()} where line_id = line.id)
     limit 1
     """)
   if used is not none {
     fail error.conflict("The lab has acted on it.", code: "in_use")
   }
-
-  tx.must_change("delete from {access.all_dispatches(curator)} where id = {id}")
 }

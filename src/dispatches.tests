@@ -180,7 +180,7 @@ test "a specimen that's all sampled can't leave again, whatever came back from a
   })
 }
 
-fn delete_line(id: Int) -> Text { outcome(curator().delete("/lines/{id}")) }
+fn remove_line(id: Int) -> Text { outcome(curator().delete("/lines/{id}")) }
 
 test "a line that was listed by mistake can be deleted, though another on its dispatch is in use" {
   with_server(() => {
@@ -191,14 +191,14 @@ test "a line that was listed by mistake can be deleted, though another on its di
     (kept, mistaken) = (loan.line(), loan.line_ids[1])
 
     expect outcome(lab.researcher.delete("/lines/{mistaken}")) == "403"
-    expect delete_line(mistaken) == "204" and delete_line(mistaken) == "404"
-    expect delete_line(loan.line_ids[0]) == "in_use" and loan.line().body == kept.body
+    expect remove_line(mistaken) == "204" and remove_line(mistaken) == "404"
+    expect remove_line(loan.line_ids[0]) == "in_use" and loan.line().body == kept.body
     owed = lab.researcher.get("/owed")
     expect owed.int_at("items.0.open_lines") == 1 and owed.int_at("items.0.owed_mg") == 5000
 
     again = helpers.lend_one(Lab("Oxford"), loan.permit_id, "SK 7", 5000)
     expect outcome(again.extend(["SK 7"], "2027-06-01")) == "201"
-    expect delete_line(again.line_ids[0]) == "204"
+    expect remove_line(again.line_ids[0]) == "204"
     expect curator().get("/extensions").int_at("items.size") == 0
     dispatches = curator().get("/dispatches")
     expect dispatches.int_at("items.size") == 1
@@ -209,7 +209,7 @@ test "a line that was listed by mistake can be deleted, though another on its di
 test "a dispatch goes with its last line, even if its lines are deleted at once" {
   with_server(() => {
     loan = Loan()
-    expect tasks.map(loan.line_ids, id => delete_line(id)) == ["204", "204"]
+    expect tasks.map(loan.line_ids, id => remove_line(id)) == ["204", "204"]
     expect curator().get("/dispatches").int_at("items.size") == 0
   })
 }
@@ -221,12 +221,12 @@ test "a line isn't deleted from under a request, a fragment, a report or a loss"
     id = loan.line_ids[0]
 
     // Either the row comes in time to keep the line, or it never reaches it.
-    (deleted, _) = tasks.all(() => delete_line(id), () => loan.add_to(list))
+    (deleted, _) = tasks.all(() => remove_line(id), () => loan.add_to(list))
     rows = curator().get("{list}?line_id={id}").int_at("items.size")
     expect "{deleted} {rows} {loan.line().status()}" is "204 0 404" | "in_use 1 200"
 
     other = Loan { ..loan, line_ids: [loan.line_ids[1]] }
-    expect outcome(other.add_to(list)) == "201" and delete_line(other.line_ids[0]) == "in_use"
+    expect outcome(other.add_to(list)) == "201" and remove_line(other.line_ids[0]) == "in_use"
   })
 }
 

@@ -104,6 +104,7 @@ class Excavation:
         ok("POST", "/extensions", {**extension, "specimens": specimens})
         ok("POST", "/returns", {"items": [{"label": s, "weight_mg": 1} for s in specimens]}, self.b_token)
         psql(f"delete from fragment where lab_id = {self.b}")
+        ok("DELETE", f"/lines/{sent['lines'][0]['id']}")
         ok("DELETE", f"/dispatches/{sent['id']}")
 
     def jobs(self):
