@@ -301,3 +301,62 @@ test "a piece that's found again isn't credited to a later trip, and leaves its 
     expect first.sampling("remaining_mg") == "500" and second.line().body == as_sent.body
   })
 }
+
+// All of it is weighed in on day 10, and it's now day 20.
+fn closed_loan(back_mg: Int = 5000) -> Loan {
+  loan = Loan.of_one(5000)
+  skip_to(10)
+  _ = loan.lab.return_piece("SK 1", back_mg)
+  skip_to(20)
+  loan
+}
+
+fn Loan.closed_on(self) -> Text { @line().json_at("closed_on") }
+
+test "a line gets its closing day back once the losses that reopened it are all cancelled" {
+  with_server(() => {
+    loan = closed_loan()
+    ids = List.filled_by(2, _ => loan.report_loss("lost", 1).int_at("id"))
+    expect loan.verdicts() == "open balanced in_time" and loan.closed_on() == "null"
+    _ = loan.lab.researcher.post("/losses/{ids[0]}/cancel", "")
+    expect loan.verdicts() == "open balanced in_time" and loan.closed_on() == "null"
+
+    skip_to(21)
+    _ = loan.lab.researcher.post("/losses/{ids[1]}/cancel", "")
+    expect loan.verdicts() == "closed balanced in_time" and loan.closed_on() == `"2027-03-10"`
+
+    skip_to(22)
+    id = loan.report_loss("lost", 1).int_at("id")
+    _ = (weigh_in(1, 4000), weigh_in(1, 5000), decide_loss(id, "cancel"))
+    expect loan.verdicts() == "closed balanced in_time" and loan.closed_on() == `"2027-03-22"`
+  })
+}
+
+type Meanwhile = harmless_correction | request | accepted_loss | accepted_and_cancelled_loss
+
+test "a line closes anew if a loss was accepted, or anything else kept it open in between" {
+  meanwhile = each(Meanwhile.all)
+  with_server(() => {
+    loan = closed_loan(back_mg: 4990)
+    id = loan.report_loss("lost", 1).int_at("id")
+    reply = match meanwhile {
+      :harmless_correction => weigh_in(1, 4980)
+      :request => decide(loan.ask(5).int_at("id"), "withdraw")
+      :accepted_loss => loan.write_off("drying", 5)
+      :accepted_and_cancelled_loss => decide_loss(loan.write_off("lost", 5).int_at("id"), "cancel")
+    }
+
+    expect outcome(reply) == "200" and outcome(decide_loss(id, "cancel")) == "200"
+    expect loan.closed_on()
+      == if meanwhile == :harmless_correction { `"2027-03-10"` } else { `"2027-03-20"` }
+  })
+}
+
+test "losses that are reported and cancelled at once leave a line's closing day alone" {
+  with_server(() => {
+    loan = closed_loan()
+    outcomes =
+      tasks.map_index(3, _ => move_loss(loan.report_loss("lost", 1).int_at("id"), "cancel"))
+    expect outcomes == ["200", "200", "200"] and loan.closed_on() == `"2027-03-10"`
+  })
+}

@@ -218,3 +218,11 @@ test "a stored sample can get back the cover that it was stored with, and no mor
     },
   )
 }
+
+test "a line that was stored as closed keeps its day through a loss that's cancelled" {
+  after_upgrade(() => {
+    loss = curator().post("/lines/2/losses", `{"kind":"lost","weight_mg":1,"reason":"a chip"}`)
+    expect outcome(helpers.decide_loss(loss.int_at("id"), "cancel")) == "200"
+    expect curator().get("/lines/2").text_at("closed_on") == "2027-02-10"
+  })
+}
