@@ -326,7 +326,12 @@ fn draw(kind: Kind, state: Model, edit rng: Rng) -> Action? {
     }
     :report_loss => {
       is_drying = rng.chance(0.5)
+      is_reopening = rng.chance(0.3)
       line = try prefer(lines, edit rng, key => {
+        if is_reopening {
+          return state.lines[key].closed_on is some(day) and day < state.today
+        }
+
         state.held_mg(key) > 0 and (not is_drying or state.returned_mg(key) > 0)
       })
 
@@ -383,6 +388,15 @@ fn play(edit state: Model, action: Action) -> List<Text> {
     if state.lines.get(key) is some(line) and line.closed_on != was.closed_on {
       results.push(if was.closed_on is none { "closes" } else { "reopens" })
     }
+
+    if state.lines.get(key) is some(line)
+        and line.reopened is none
+        and was.reopened is some(reopened)
+        and reopened.closed_on < state.today {
+      results.push(
+        if line.closed_on == reopened.closed_on { "restores_day" } else { "forfeits_day" }
+      )
+    }
   }
 
   results
@@ -401,13 +415,13 @@ fn Kind.results(self) -> List<Text> {
     :correct_weight => ["not_held", "closes", "reopens"]
     :extend => ["not_sent", "not_later"]
     :send_back => ["404"]
-    :weigh_in => ["400", "before_dispatch", "closes", "reopens"]
+    :weigh_in => ["400", "before_dispatch", "closes", "reopens", "forfeits_day"]
     :match_fragment => ["other_lab", "before_dispatch", "closes", "reopens"]
     :delete_fragment => ["403", "closes", "reopens"]
     :report => ["404", "closes"]
     :match_report => ["other_lab", "closes", "reopens"]
     :delete_report => ["reopens"]
-    :ask => ["line_closed", "past_due", "not_held", "over_allowance"]
+    :ask => ["line_closed", "past_due", "not_held", "over_allowance", "forfeits_day"]
     :approve => ["400", "already_decided", "past_due", "not_held", "over_allowance"]
     :refuse | :withdraw => ["already_decided", "closes"]
     :report_sample => [
@@ -417,9 +431,11 @@ fn Kind.results(self) -> List<Text> {
     :record_sample => ["400", "not_held", "closes", "reopens", "regains_cover"]
     :record_unasked => ["400", "not_held", "closes", "reopens"]
     :report_loss => ["reopens"]
-    :accept_loss => ["wrong_status", "not_held", "beyond_drying", "closes", "suspends"]
+    :accept_loss => [
+      "wrong_status", "not_held", "beyond_drying", "closes", "suspends", "forfeits_day",
+    ]
     :waive_loss => ["wrong_status"]
-    :cancel_loss => ["wrong_status", "403", "closes", "reopens"]
+    :cancel_loss => ["wrong_status", "403", "closes", "reopens", "restores_day"]
   }
 }
 

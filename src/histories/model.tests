@@ -61,7 +61,11 @@ pub data Line {
   weight_reason: Text? = none,
   promised: List<Text>,
   closed_on: Int? = none,
+  reopened: Reopening? = none,  // While it can still get its old closing day back.
 }
+
+// Reported losses reopened a line. They're those from `first_loss` on.
+pub data Reopening { closed_on: Int, first_loss: Int }
 
 pub data Extension { line: Int, until: Int }
 pub data Part { mg: Int, day: Int }
@@ -330,10 +334,13 @@ pub fn Model.results_owed(self, line: Int) -> List<Text> {
 }
 
 fn Model.is_settled(self, line: Int) -> Bool {
+  @is_settled_but_for_losses(line) and @open_losses(line) == 0
+}
+
+fn Model.is_settled_but_for_losses(self, line: Int) -> Bool {
   @weight(line) == "balanced"
     and @results_owed(line).is_empty()
     and not @requests_on(line).any(request => request.is_open())
-    and @open_losses(line) == 0
 }
 
 fn Model.match_tag(self, tag: Tag, is_waiting: fn(Int) -> Bool) -> Int? {
@@ -561,7 +568,13 @@ pub fn Model.apply(edit self, action: Action) {
       @requests.put(request, Request { line, analysis, asked_mg: mg })
       @sample(request, mg, day)
     }
-    :report_loss(line, kind, mg) => @losses.put(@new_key(), Loss { line, kind, mg, day: @today })
+    :report_loss(line, kind, mg) => {
+      key = @new_key()
+      @losses.put(key, Loss { line, kind, mg, day: @today })
+      if @lines[line].closed_on is some(closed_on) {
+        @lines[line].reopened = Reopening { closed_on, first_loss: key }
+      }
+    }
     :accept_loss(key) => {
       @losses[key].status = :accepted
       @suspend_unless_they_fit(@trip(@losses[key].line).permit)
@@ -575,9 +588,18 @@ pub fn Model.apply(edit self, action: Action) {
   }
 
   for line in @lines.keys() {
-    closed_on = @lines[line].closed_on else @today
+    if not @may_get_day_back(line) { @lines[line].reopened = none }
+    closed_on = @lines[line].closed_on else @lines[line].reopened?.closed_on else @today
     @lines[line].closed_on = if @is_settled(line) { closed_on } else { none }
+    if @is_settled(line) { @lines[line].reopened = none }
   }
+}
+
+fn Model.may_get_day_back(self, line: Int) -> Bool {
+  reopened = @lines[line].reopened else return false
+  @is_settled_but_for_losses(line) and not @losses.any((key, loss) => {
+    loss.line == line and key >= reopened.first_loss and loss.status == :accepted
+  })
 }
 
 fn Model.decide(edit self, key: Int, status: Status, approved_mg: Int) {
