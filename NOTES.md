@@ -70,6 +70,9 @@
 - A pending, approved or suspended request keeps its line open, and so does a reported loss.
 - A line closes by itself, and reopens if a correction, a loss or a later fragment unsettles it. Its
   `closed_on` is the day that it last closed. A closed line takes no new requests.
+- A line that reported losses reopened gets its old `closed_on` back if they're all cancelled without being
+  accepted, and nothing else would have kept it open at any time in between, as even a request that's then
+  withdrawn would. A line that an earlier build reopened has no old day to get back.
 - Sampling can't be asked for or approved after a line's due date, or for more than the lab still
   has. A sample taken after that date is unapproved, and the curator has to record it.
 - A request's `approved_on` is the day of its first approval, and nothing later changes it. A lab that

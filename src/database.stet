@@ -460,13 +460,19 @@ pub Migrations is db.Schema {
         """,
     ),
 
-    // Like the rule that it replaces, this holds in both directions. It doesn't join samples to
-    // reports, since Postgres could then read all of a line's reports for each of its samples.
+    db.step(
+      "add_was_closed_on_to_line",
+      "alter table line add column was_closed_on date check (was_closed_on is null or closed_on is null)",
+    ),
+
+    // Like the rule that it replaces, this holds in both directions, and a line that's open for
+    // anything but reported losses can't keep its old day. It doesn't join samples to reports,
+    // since Postgres could then read all of a line's reports for each of its samples.
     db_rules.always(
       "line_closes_when_all_is_in",
       "line",
       """
-        (closed_on is not null) = (
+        case when
           abs(sent_mg
             - (select coalesce(sum(received_mg), 0) from fragment where line_id = line.id)
             - (select coalesce(sum(taken_mg), 0) from request where line_id = line.id)
@@ -477,7 +483,6 @@ pub Migrations is db.Schema {
                 where line_id = line.id and kind = 'drying' and status = 'accepted'),
               (select div(coalesce(sum(received_mg), 0), 4) from fragment where line_id = line.id))
           ) <= tolerance_mg
-          and not exists (select from loss where line_id = line.id and status = 'reported')
           and not exists (
             select from request
             where line_id = line.id and status in ('pending', 'approved', 'suspended'))
@@ -488,7 +493,9 @@ pub Migrations is db.Schema {
               where line_id = line.id and taken_mg > 0
               union all select analysis, null, reported_on from report where line_id = line.id) days
             group by days.analysis
-            having max(days.taken_on) > coalesce(max(days.reported_on), '-infinity')))
+            having max(days.taken_on) > coalesce(max(days.reported_on), '-infinity'))
+        then (closed_on is null) = exists (select from loss where line_id = line.id and status = 'reported')
+        else closed_on is null and was_closed_on is null end
         """,
     ),
     db_rules.drop("line_closes_when_accounted_for"),

@@ -201,3 +201,15 @@ test "the database refuses to delete a line that has a request, a fragment, a re
     expect is_saved("delete from line where id = 5")
   })
 }
+
+test "the database keeps a line's old closing day only while reported losses alone keep it open" {
+  with_server(() => {
+    loan = Loan.of_one(5000)
+    _ = loan.lab.return_piece("SK 1", 5000)
+    _ = loan.report_loss("lost", 1)
+    expect not is_saved("update fragment set received_mg = 4000")
+    expect is_saved(
+      "with forgotten as (update line set was_closed_on = null) update fragment set received_mg = 4000"
+    )
+  })
+}

@@ -33,6 +33,8 @@ pub data Line is Row {
   deadline: Deadline,
   last_on: Date,  // The day of its latest receipt or sample, or else the day that it left.
   closed_on: Date?,
+  // Its old `closed_on`, while only the losses that reopened it keep it open.
+  was_closed_on: Date?,
   account: Account,
   first_sent_mg: Int,    // As its dispatch gave it, before any correction.
   weight_reason: Text?,  // For the latest correction.
@@ -57,8 +59,9 @@ pub const loss_totals: Sql = """
 pub fn visible_to(member: Member) -> sql.Rows<Line> {
   """
     select line.id, dispatch_id, line.permit_id, line.lab_id, specimen, specimen_key, sent_on,
-      closed_on, sent_mg, tolerance_mg, returned_mg, in_transit_mg, destroyed_mg, reserved_mg,
-      open_requests, first_sent_mg, weight_reason, accepted_drying_mg, lost_mg, open_losses,
+      closed_on, was_closed_on, sent_mg, tolerance_mg, returned_mg, in_transit_mg, destroyed_mg,
+      reserved_mg, open_requests, first_sent_mg, weight_reason, accepted_drying_mg, lost_mg,
+      open_losses,
       array(
         select unnest(line.promised_results)
         union select analysis from {member.requests()} where line_id = line.id and taken_mg > 0
@@ -200,13 +203,18 @@ pub fn for_each(member: Member, edit tx: Tx, wanted: sql.Rows<Lines>, visit: fn(
 pub fn settle(member: Member, edit tx: Tx, line_id: Int?) {
   id = line_id else return
   line = find(member, edit tx, id)
-  closed_on: Date? = if line.account.can_close() {
-    line.closed_on else calendar.today()
-  } else {
-    none
-  }
+  old_day = line.closed_on else line.was_closed_on
+  closed_on: Date? = if line.account.can_close() { old_day else calendar.today() } else { none }
+  was_closed_on = if line.account.awaits_only_losses() { old_day } else { none }
+  tx.must_change("""
+    update {member.lines()} set closed_on = {closed_on}, was_closed_on = {was_closed_on}
+    where id = {id}
+    """)
+}
 
-  tx.must_change("update {member.lines()} set closed_on = {closed_on} where id = {id}")
+// If reported losses reopened this line, it won't now get its old `closed_on` back.
+pub fn forget_closing(member: Member, edit tx: Tx, id: Int) {
+  tx.must_change("update {member.lines()} set was_closed_on = null where id = {id}")
 }
 
 // The line that a curator chooses for something that a lab has sent.

@@ -102,6 +102,7 @@ fn accept(curator: Curator, edit tx: Tx, id: Int) -> Loss {
     )
   }
 
+  lines.forget_closing(member, edit tx, loss.line_id)
   save(member, edit tx, loss, Loss { ..loss, status: :accepted })
 }
 

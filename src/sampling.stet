@@ -95,6 +95,7 @@ fn ask(member: Member, edit tx: Tx, new: NewRequest) -> Created<Request> {
     ledger.ask(new.line_id, line.lab_id, new.analysis, new.weight_mg)
   })
 
+  lines.settle(member, edit tx, new.line_id)
   Created(find(member, edit tx, maps.last_key(saved.requests)))
 }
 

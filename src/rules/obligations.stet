@@ -118,3 +118,8 @@ pub fn Account.can_close(self) -> Bool {
     and @open_requests == 0
     and @open_losses == 0
 }
+
+// It would close if its reported losses were cancelled.
+pub fn Account.awaits_only_losses(self) -> Bool {
+  @open_losses > 0 and Account { ..self, open_losses: 0 }.can_close()
+}
