@@ -1,10 +1,7 @@
 # Notes
 
 ## Open questions
-- What if the authority lowers an allowance below what has already been destroyed with approval? The ticket
-  lets an amendment be lower, but that would break rule 1, and rule 14 forbids marking those samples as
-  unapproved. For now it gets 409 `already_sampled`. The curator can amend to exactly what was destroyed
-  with approval, which leaves nothing to approve, but the permit then doesn't show the letter's figure.
+None.
 
 ## Rules that must always hold
 1. Approved sampling never exceeds a permit's allowance, counting approved requests that haven't
@@ -126,8 +123,9 @@
 - A line with `lost_mg` is waiting for fragments, even once it's closed. Weighing in a found piece, or
   recording a sample, leaves the loss alone, so the line may show `surplus` until that's cancelled.
 - The curator can amend a permit's allowance at any time, even once it has expired, and the new figure
-  applies at once. It can't go below the approved part of the permit's samples, by rule 1. Unapproved
-  samples and lost material don't stop it, so it may overdraw the permit.
+  applies at once. A figure below the approved part of the permit's samples gets `already_sampled` and
+  changes nothing, by rules 1 and 14. Unapproved samples and lost material don't stop it, so it may overdraw
+  the permit.
 - If the open approvals no longer fit an amended allowance, all of them are suspended. A pending request
   stays pending. A higher allowance approves nothing, neither a suspended request nor an unapproved sample.
 - Of a permit's amendments, only the latest figure and reference are kept.
