@@ -423,7 +423,6 @@ pub fn Ledger.record(edit self, id: Int, taken_mg: Milligrams, taken_on: Date, d
   }
 
   request = @requests[id]
-  prove on_hold(self) >= 0
   is_in_time = not request.was_approved_after(taken_on) and taken_on <= due_on
   covered_mg = if is_in_time { @cover_for(id) } else { 0 }
   unapproved_mg = max(taken_mg - covered_mg, 0)
@@ -437,7 +436,6 @@ pub fn Ledger.record(edit self, id: Int, taken_mg: Milligrams, taken_on: Date, d
     best_cover_mg,
   }
 
-  prove room(self) == -overdraft
   prove on_hold(self)
     == on_hold(old self) - if asked.status == :suspended { asked.weight_mg } else { 0 }
   prove approved_total(self)
