@@ -1,10 +1,43 @@
 import keys
 import tasks
 import server/scenarios { Reply, TestClient, wait }
-import ./helpers { curator, outcome, with_server, with_token }
+import ./helpers { Lab, curator, outcome, with_server, with_token }
 
 with scenarios
 with Keys, keys.KeyChecks = helpers.test_keys()
+
+test "a researcher belongs to one lab, and sees only that" {
+  with_server(() => {
+    (wits, _) = (Lab("Wits"), Lab("Oxford"))
+    expect wits.researcher.get("/labs").json_at("items") == `[{"id":1,"name":"Wits"}]`
+    expect curator().get("/labs").int_at("items.size") == 2
+
+    for (account, expected) in [
+      (`{"name":"ann","role":"researcher"}`, "400"),
+      (`{"name":"ann","role":"curator","lab_id":1}`, "400"),
+      (`{"name":"ann","role":"researcher","lab_id":9}`, "404"),
+      (`{"name":"ann","role":"curator"}`, "201"),
+    ] {
+      expect outcome(curator().post("/accounts", account)) == expected
+    }
+
+    expect curator().get("/accounts").int_at("items.size") == 4
+  })
+}
+
+test "only a curator hands out tokens, and replacing or revoking one ends it" {
+  with_server(() => {
+    wits = Lab("Wits")
+    path = "/accounts/{wits.account_id}/token"
+    expect outcome(wits.researcher.post(path, "")) == "403"
+
+    renewed = with_token("renewed", curator().post(path, "").text_at("token"))
+    expect outcome(wits.researcher.get("/labs")) == "401" and outcome(renewed.get("/labs")) == "200"
+    expect outcome(curator().delete(path)) == "204"
+    expect outcome(renewed.get("/labs")) == "401"
+    expect outcome(curator().delete("/accounts/1/token")) == "404"
+  })
+}
 
 fn add_deputy() -> Int {
   curator().post("/accounts", `{"name":"deputy","role":"curator"}`).int_at("id")
@@ -72,7 +105,7 @@ test "no write goes ahead once its token has been revoked or replaced" {
   (is_curator, ending) = (each(true, false), each("DELETE", "POST"))
   writes = if is_curator { members_writes + curators_writes } else { members_writes }
   with_server(() => {
-    lab = helpers.Lab("Wits")
+    lab = Lab("Wits")
     id = if is_curator { add_deputy() } else { lab.account_id }
     client = slow_client(id)
     (outcomes, ended) = tasks.all(

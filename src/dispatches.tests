@@ -196,7 +196,7 @@ test "a line that was listed by mistake can be deleted, though another on its di
     owed = lab.researcher.get("/owed")
     expect owed.int_at("items.0.open_lines") == 1 and owed.int_at("items.0.owed_mg") == 5000
 
-    again = helpers.lend_one(Lab("Oxford"), loan.permit_id, "SK 7", 5000)
+    again = lend_one(Lab("Oxford"), loan.permit_id, "SK 7", 5000)
     expect outcome(again.extend(["SK 7"], "2027-06-01")) == "201"
     expect remove_line(again.line_ids[0]) == "204"
     expect curator().get("/extensions").int_at("items.size") == 0

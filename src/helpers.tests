@@ -20,7 +20,8 @@ pub fn test_keys() -> FakeKeys {
 
 pub fn with_server(scene: fn()) { test_db.run(main.main, database.Migrations.steps, scene) }
 
-// Moves the clock on to this day, counting 1 March as day 1.
+// Moves the clock on to this day, counting 1 March as day 1. The server goes on running. A restart
+// would make no difference, as a test in main.tests shows.
 pub fn skip_to(day: Int) {
   today = calendar.today().day_number() - Date { year: 2027, month: 2, day: 28 }.day_number()
   scenarios.move_clock(scenarios.day * (day - today))

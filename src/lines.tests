@@ -2,10 +2,10 @@ import error
 import keys
 import tasks
 import server/db { Db }
-import server/scenarios { day, kill, start, wait }
+import server/scenarios
 import server/test_db
 import ./helpers {
-  Loan, assign_to, correct_sample, curator, decide, outcome, weigh_in, with_server,
+  Loan, assign_to, correct_sample, curator, decide, outcome, skip_to, weigh_in, with_server,
 }
 
 with scenarios
@@ -53,9 +53,7 @@ test "a correction reopens a line, and more news doesn't move the day that it cl
     _ = loan.lab.report_sample(sample, 500)
     _ = (loan.lab.report("SK 1", "micro-ct"), loan.lab.report("SK 1", "dna"))
     piece = loan.lab.return_piece("SK 1", 9500).int_at("id")
-    kill()
-    wait(day)
-    start([])
+    skip_to(2)
     _ = loan.lab.report("SK 1", "isotopes")
     expect loan.line().text_at("closed_on") == "2027-03-01"
 

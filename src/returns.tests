@@ -1,6 +1,8 @@
 import keys
-import server/scenarios { day, kill, start, wait }
-import ./helpers { Lab, Loan, Terms, assign_to, curator, outcome, send, weigh_in, with_server }
+import server/scenarios
+import ./helpers {
+  Lab, Loan, Terms, assign_to, curator, outcome, send, skip_to, weigh_in, with_server,
+}
 
 with scenarios
 with Keys, keys.KeyChecks = helpers.test_keys()
@@ -66,9 +68,7 @@ test "material is overdue after its due date, and is in time if it was received 
     loan = Loan()
     path = "/fragments/{loan.lab.send_back([("SK 1", 10_000)]).int_at("items.0.id")}/receipt"
     expect loan.line().text_at("time") == "away"
-    kill()
-    wait(day * 22)
-    start([])
+    skip_to(23)
     expect loan.line().text_at("time") == "overdue"
 
     _ = curator().put(path, `{"weight_mg":10000}`)

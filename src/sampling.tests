@@ -1,9 +1,9 @@
 import json
 import keys
 import tasks
-import server/scenarios { day, kill, start, wait }
+import server/scenarios
 import ./helpers {
-  Lab, Loan, Terms, approve_on, curator, decide, outcome, correct_sample, correct_sample_to, send,
+  Lab, Loan, Terms, approve_on, correct_sample, correct_sample_to, curator, decide, outcome, send,
   skip_to, with_server,
 }
 
@@ -73,14 +73,10 @@ test "sampling ends with the time away, and an extension renews it for the named
   with_server(() => {
     loan = Loan()
     id = loan.ask(100).int_at("id")
-    kill()
-    wait(day * 21)
-    start([])
+    skip_to(22)
     expect outcome(loan.ask(100)) == "201"  // It's the due date.
 
-    kill()
-    wait(day)
-    start([])
+    skip_to(23)
     expect outcome(decide(id, "approve")) == "past_due"
     _ = loan.extend(["SK 1"], "2027-04-01")
     expect outcome(decide(id, "approve")) == "200"
@@ -116,9 +112,7 @@ test "a sample may be reported late, if it was taken in time" {
   with_server(() => {
     loan = Loan()
     path = "/requests/{loan.get_approval(600)}/sample"
-    kill()
-    wait(day * 30)
-    start([])
+    skip_to(31)
     for (taken_on, expected) in [
       ("2027-02-19", "400"),
       ("2027-04-01", "400"),
