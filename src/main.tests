@@ -1,5 +1,8 @@
 import keys
+import sql
+import server/db { Schema }
 import server/scenarios { Reply, day, kill, start, wait }
+import server/test_db
 import ./helpers { Lab, Loan, decide, outcome, with_server }
 
 with scenarios
@@ -55,11 +58,35 @@ test "a retry doesn't count a return or a sample twice, whatever fails" {
 }
 
 // The faults of a run that `stet test --for` once found. They restarted the server, and then reset
-// its connection to the database during `access.refresh_keys`.
+// its connection to the database during `access.refresh_keys`. An edit can move where they land, so
+// the test after this one brings that about directly.
 const reset_at_startup = "random_fault(step, 1), random_fault(step, 3), random_fault(step, 11), "
   + "random_fault(step, 12), random_fault(step, 15), random_fault(step, 16), "
   + "random_fault(step, 18), order(4182865472), dice(240410)"
 
 test "the server starts even if it loses its connection while it refreshes keys" {
   retry_after((lab, id) => simulate(replay: reset_at_startup, () => lab.sample_and_return(id)))
+}
+
+// The server has to give this permit a key as it starts. The first time that it commits one,
+// Postgres ends its connection.
+const dropped_connection: Sql = """
+  insert into permit (number, number_key, valid_from, expires_on, max_days_away, allowance_mg,
+    first_allowance_mg, tolerance_percent)
+  values ('SÄHRA 1', 'an earlier key', '2027-01-01', '2027-12-31', 30, 1000, 1000, 1);
+  set constraints all immediate;
+  create sequence tries;
+  create function drop_first_try() returns trigger language plpgsql as $$ begin
+    if nextval('tries') = 1 then perform pg_terminate_backend(pg_backend_pid()); end if;
+    return null;
+  end $$;
+  create constraint trigger drop_first_try after update on permit initially deferred
+    for each row execute function drop_first_try()
+  """
+
+test "the server refreshes keys again if its connection ends as it commits them" {
+  test_db.run(main, database.Migrations.steps, inserts: [dropped_connection], () => {
+    expect test_db.rows("select last_value from tries") == [["2"]]
+    expect outcome(helpers.Terms { number: "Sähra 1" }.post()) == "number_taken"
+  })
 }
