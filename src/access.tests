@@ -6,7 +6,7 @@ import server/test_db
 import server/two_worlds
 import ./helpers {
   Lab, Loan, Terms, amend, assign_to, correct_sample, correct_weight, curator, decide, decide_loss,
-  lend, send, waive, with_server,
+  lend, record_unasked, send, waive, with_server,
 }
 
 with scenarios
@@ -138,7 +138,7 @@ fn set_up_search(name: Str) -> Customer {
 
   sample = loan.get_approval(200)
   _ = (lab.report_sample(sample, 200), correct_sample(sample, 250))
-  _ = curator().post("/lines/{loan.line_ids[0]}/samples", `{"analysis":"dna","weight_mg":50}`)
+  _ = record_unasked(loan.line_ids[0], 50)
   for decision in ["refuse", "withdraw"] { _ = decide(loan.ask(100).int_at("id"), decision) }
   _ = (loan.get_approval(300), loan.ask(400))
   _ = (correct_weight(loan.line_ids[0], 9000), amend(permit_id, 1200))

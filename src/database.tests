@@ -5,7 +5,7 @@ import sql
 import server/db { Db }
 import server/scenarios
 import server/test_db
-import ./helpers { Loan, send, weigh_in_on, with_server }
+import ./helpers { Loan, send, weigh_in, with_server }
 
 with scenarios
 with Keys, keys.KeyChecks = helpers.test_keys()
@@ -50,7 +50,7 @@ test "the database refuses a line whose specimen wasn't back on the day" {
   with_server(() => {
     loan = Loan()
     _ = loan.lab.send_back([("SK 1", 9900), ("SK 2", 9900)])
-    _ = (weigh_in_on("2027-02-25", 1, 9900), weigh_in_on("2027-02-26", 2, 9900))
+    _ = (weigh_in(1, 9900, on: "2027-02-25"), weigh_in(2, 9900, on: "2027-02-26"))
     dispatch_id = send(loan.permit_id, loan.lab, ["SK 3"], "2027-02-25").int_at("id")
     for (key, expected) in [("sk1", true), ("sk2", false)] {
       expect is_line_saved(dispatch_id, key) == expected
@@ -62,7 +62,7 @@ test "the database refuses an extension of an earlier trip, or one that adds no 
   with_server(() => {
     loan = Loan()
     _ = loan.lab.send_back([("SK 1", 10_000)])
-    _ = weigh_in_on("2027-02-20", 1, 10_000)
+    _ = weigh_in(1, 10_000, on: "2027-02-20")
     latest = send(loan.permit_id, loan.lab, ["SK 1"], "2027-02-20").int_at("lines.0.id")
     for (line_id, until, expected) in [
       (loan.line_ids[0], "2027-06-01", false),

@@ -2,7 +2,8 @@ import keys
 import tasks
 import server/scenarios
 import ./helpers {
-  Lab, Loan, Terms, curator, lend_one, outcome, send, skip_to, weigh_in_on, with_server,
+  Lab, Loan, Terms, curator, lend_one, outcome, record_unasked, send, skip_to, weigh_in,
+  with_server,
 }
 
 with scenarios
@@ -80,7 +81,7 @@ test "a dispatch can't be dated before its specimen came back" {
     (wits, oxford) = (Lab("Wits"), Lab("Oxford"))
     _ = send(Terms {}.post().int_at("id"), wits, ["SK 1"], "2027-01-10")
     _ = wits.send_back([("SK 1", 10_000)])
-    _ = weigh_in_on("2027-02-19", 1, 10_000)
+    _ = weigh_in(1, 10_000, on: "2027-02-19")
 
     permit_id = Terms { number: "SAHRA 2" }.post().int_at("id")
     for (sent_on, expected) in [
@@ -99,9 +100,8 @@ test "a specimen is back from the day that its samples and receipts came within 
   with_server(() => {
     loan = Loan()
     _ = loan.lab.send_back([("SK 1", 9899), ("SK 1/crumb", 100)])
-    _ = (weigh_in_on("2027-02-22", 1, 9899), weigh_in_on("2027-02-28", 2, 100))
-    sample = `{"analysis":"dna","weight_mg":1,"taken_on":"2027-02-24"}`
-    _ = curator().post("/lines/{loan.line_ids[0]}/samples", sample)
+    _ = (weigh_in(1, 9899, on: "2027-02-22"), weigh_in(2, 100, on: "2027-02-28"))
+    _ = record_unasked(loan.line_ids[0], 1, on: "2027-02-24")
 
     expect outcome(send(loan.permit_id, loan.lab, ["SK 1"], "2027-02-23")) == "still_away"
     expect outcome(send(loan.permit_id, loan.lab, ["SK 1"], "2027-02-24")) == "201"
@@ -115,7 +115,7 @@ test "a correction that leaves an earlier trip short stands, and stops the next 
     _ = send(loan.permit_id, loan.lab, ["SK 1"], "2027-03-01")
     _ = loan.lab.return_piece("SK 1", 10_000)
 
-    expect outcome(helpers.weigh_in(first, 9000)) == "200"
+    expect outcome(weigh_in(first, 9000)) == "200"
     expect outcome(send(loan.permit_id, loan.lab, ["SK 1"], "2027-03-01")) == "still_away"
   })
 }
@@ -148,7 +148,7 @@ test "drying that a corrected receipt has capped leaves a specimen still away" {
     piece = loan.lab.return_piece("SK 1", 4000).int_at("id")
     _ = loan.write_off("drying", 1000)
     for (weight_mg, expected) in [(3959, "still_away"), (3960, "201")] {
-      _ = helpers.weigh_in(piece, weight_mg)
+      _ = weigh_in(piece, weight_mg)
       expect loan.send_again() == expected
     }
   })

@@ -65,7 +65,7 @@ test "of two trips on one day, an extension covers the one that was entered last
   with_server(() => {
     loan = Loan()
     _ = loan.lab.send_back([("SK 1", 10_000)])
-    _ = helpers.weigh_in_on("2027-02-20", 1, 10_000)
+    _ = helpers.weigh_in(1, 10_000, on: "2027-02-20")
     _ = send(loan.permit_id, loan.lab, ["SK 1"], "2027-02-20")
     _ = loan.extend(["SK 1"], "2027-10-01")
     expect due_dates() == ["2027-03-22", "2027-03-22", "2027-10-01"]

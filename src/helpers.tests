@@ -145,16 +145,26 @@ pub fn Loan.get_approval(self, weight_mg: Int, analysis: Str = "dna") -> Int {
   id
 }
 
-pub fn Lab.report_sample(self, request_id: Int, weight_mg: Int) -> Reply {
-  @researcher.post(
-    "/requests/{request_id}/sample",
-    json.object().put("weight_mg", weight_mg).finish(),
-  )
+// Here and in a Receipt, a day that's none is left out of the body.
+data Sample is Json { analysis: Text? = none, weight_mg: Int, taken_on: Text? }
+
+pub fn Lab.report_sample(self, request_id: Int, weight_mg: Int, on: Str? = none) -> Reply {
+  sample = Sample { weight_mg, taken_on: on }
+  @researcher.post("/requests/{request_id}/sample", json.encode(sample))
 }
 
-pub fn Lab.report_sample_on(self, day: Str, request_id: Int, weight_mg: Int) -> Reply {
-  sample = json.object().put("weight_mg", weight_mg).put("taken_on", day).finish()
-  @researcher.post("/requests/{request_id}/sample", sample)
+pub fn correct_sample(request_id: Int, weight_mg: Int, on: Str? = none) -> Reply {
+  curator().put("/requests/{request_id}/sample", json.encode(Sample { weight_mg, taken_on: on }))
+}
+
+pub fn record_unasked(
+  line_id: Int,
+  weight_mg: Int,
+  on: Str? = none,
+  analysis: Str = "dna",
+) -> Reply {
+  sample = Sample { analysis, weight_mg, taken_on: on }
+  curator().post("/lines/{line_id}/samples", json.encode(sample))
 }
 
 pub fn Loan.line(self, at: Int = 0) -> Reply { curator().get("/lines/{@line_ids[at]}") }
@@ -169,15 +179,6 @@ pub fn correct_weight(line_id: Int, weight_mg: Int, reason: Str = "mistyped") ->
   curator().put("/lines/{line_id}/weight", body)
 }
 
-pub fn correct_sample(request_id: Int, weight_mg: Int) -> Reply {
-  curator().put("/requests/{request_id}/sample", json.object().put("weight_mg", weight_mg).finish())
-}
-
-pub fn correct_sample_to(day: Str, request_id: Int, weight_mg: Int) -> Reply {
-  sample = json.object().put("weight_mg", weight_mg).put("taken_on", day).finish()
-  curator().put("/requests/{request_id}/sample", sample)
-}
-
 data SentBack { label: Text, weight_mg: Int }
 data Parcel is Json { items: List<SentBack> }
 
@@ -186,14 +187,11 @@ pub fn Lab.send_back(self, items: [(Text, Int)]) -> Reply {
   @researcher.post("/returns", json.encode(parcel))
 }
 
-pub fn weigh_in(fragment_id: Int, weight_mg: Int) -> Reply {
-  receipt = json.object().put("weight_mg", weight_mg).finish()
-  curator().put("/fragments/{fragment_id}/receipt", receipt)
-}
+data Receipt is Json { weight_mg: Int, received_on: Text? }
 
-pub fn weigh_in_on(day: Str, fragment_id: Int, weight_mg: Int) -> Reply {
-  receipt = json.object().put("weight_mg", weight_mg).put("received_on", day).finish()
-  curator().put("/fragments/{fragment_id}/receipt", receipt)
+pub fn weigh_in(fragment_id: Int, weight_mg: Int, on: Str? = none) -> Reply {
+  receipt = Receipt { weight_mg, received_on: on }
+  curator().put("/fragments/{fragment_id}/receipt", json.encode(receipt))
 }
 
 // `path` is a fragment's or a report's.

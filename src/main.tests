@@ -23,7 +23,7 @@ test "a server that's restarted weeks later has all that it had, and goes by the
     expect paths.map(path => loan.lab.researcher.get(path).body) == before
     expect loan.line().text_at("time") == "overdue"
     expect outcome(decide(pending, "approve")) == "past_due"
-    expect outcome(loan.lab.report_sample_on("2027-03-22", approved, 500)) == "200"
+    expect outcome(loan.lab.report_sample(approved, 500, on: "2027-03-22")) == "200"
     _ = loan.lab.report("SK 2", "isotopes")
     expect loan.line(1).text_at("closed_on") == "2027-03-01"
   })

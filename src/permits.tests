@@ -1,9 +1,8 @@
-import json
 import keys
 import random
 import tasks
 import server/scenarios { Reply }
-import ./helpers { Lab, Loan, Terms, amend, curator, decide, outcome, with_server }
+import ./helpers { Lab, Loan, Terms, amend, curator, decide, outcome, record_unasked, with_server }
 import ./rules/labels
 
 with scenarios
@@ -128,11 +127,6 @@ fn Loan.statuses(self) -> List<Text> {
   List.filled_by(page.int_at("items.size"), at => page.text_at("items.{at}.status"))
 }
 
-fn Loan.record_unasked(self, weight_mg: Int) -> Reply {
-  sample = json.object().put("analysis", "dna").put("weight_mg", weight_mg).finish()
-  curator().post("/lines/{@line_ids[0]}/samples", sample)
-}
-
 test "a higher allowance applies at once, and the lab sees it" {
   with_server(() => {
     loan = Loan.of_one(5000)
@@ -185,7 +179,7 @@ test "a higher allowance approves neither a suspended request nor an unapproved 
   with_server(() => {
     loan = Loan.of_one(5000)
     id = loan.get_approval(300)
-    _ = loan.record_unasked(400)
+    _ = record_unasked(loan.line_ids[0], 400)
     permit = amend(loan.permit_id, 700)
     expect loan.statuses() == ["suspended", "taken"]
     expect permit.int_at("sampling.unapproved_mg") == 400
@@ -271,7 +265,7 @@ test "an allowance can go below unapproved samples and losses, but not below app
   with_server(() => {
     loan = Loan.of_one(5000)
     _ = (loan.lab.report_sample(loan.get_approval(200), 200), loan.get_approval(100))
-    _ = (loan.record_unasked(50), loan.write_off("lost", 50))
+    _ = (record_unasked(loan.line_ids[0], 50), loan.write_off("lost", 50))
     before = loan.permit().body
     expect outcome(amend(loan.permit_id, 199)) == "already_sampled" and loan.permit().body == before
 

@@ -1,7 +1,7 @@
 import keys
 import server/scenarios
 import ./helpers {
-  Lab, Loan, assign_to, correct_sample_to, curator, outcome, send, skip_to, with_server,
+  Lab, Loan, assign_to, correct_sample, curator, outcome, send, skip_to, with_server,
 }
 
 with scenarios
@@ -28,7 +28,7 @@ test "taking a sample promises its result" {
     expect loan.line().json_at("results_owed") == `["micro-ct"]`
     _ = loan.lab.report_sample(id, 100)
     expect loan.line().json_at("results_owed") == `["dna","micro-ct"]`
-    _ = helpers.correct_sample(id, 0)
+    _ = correct_sample(id, 0)
     expect loan.line().json_at("results_owed") == `["micro-ct"]`
   })
 }
@@ -102,7 +102,7 @@ test "a sample's promise is judged afresh when its day is corrected" {
       ("2027-03-06", 50, `["dna"]`),
       ("2027-03-06", 0, "[]"),
     ] {
-      expect outcome(correct_sample_to(day, second, weight_mg)) == "200"
+      expect outcome(correct_sample(second, weight_mg, on: day)) == "200"
       expect loan.line().json_at("results_owed") == owed
     }
   })

@@ -66,17 +66,16 @@ test "only the curator's weight counts, and partial returns add up" {
 test "material is overdue after its due date, and is in time if it was received by then" {
   with_server(() => {
     loan = Loan()
-    path = "/fragments/{loan.lab.send_back([("SK 1", 10_000)]).int_at("items.0.id")}/receipt"
+    id = loan.lab.send_back([("SK 1", 10_000)]).int_at("items.0.id")
     expect loan.line().text_at("time") == "away"
     skip_to(23)
     expect loan.line().text_at("time") == "overdue"
 
-    _ = curator().put(path, `{"weight_mg":10000}`)
+    _ = weigh_in(id, 10_000)
     expect loan.line().text_at("time") == "late"
-    _ = curator().put(path, `{"weight_mg":10000,"received_on":"2027-03-22"}`)
+    _ = weigh_in(id, 10_000, on: "2027-03-22")
     expect loan.line().text_at("time") == "in_time"
-    expect outcome(curator().put(path, `{"weight_mg":1,"received_on":"2027-02-19"}`))
-      == "before_dispatch"
+    expect outcome(weigh_in(id, 1, on: "2027-02-19")) == "before_dispatch"
   })
 }
 

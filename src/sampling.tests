@@ -1,9 +1,8 @@
-import json
 import keys
 import tasks
 import server/scenarios
 import ./helpers {
-  Lab, Loan, Terms, approve_on, correct_sample, correct_sample_to, curator, decide, outcome, send,
+  Lab, Loan, Terms, approve_on, correct_sample, curator, decide, outcome, record_unasked, send,
   skip_to, with_server,
 }
 
@@ -111,7 +110,7 @@ test "a sample uses the allowance that it weighed, and frees the rest of its app
 test "a sample may be reported late, if it was taken in time" {
   with_server(() => {
     loan = Loan()
-    path = "/requests/{loan.get_approval(600)}/sample"
+    id = loan.get_approval(600)
     skip_to(31)
     for (taken_on, expected) in [
       ("2027-02-19", "400"),
@@ -119,8 +118,7 @@ test "a sample may be reported late, if it was taken in time" {
       ("2027-03-23", "past_due"),
       ("2027-03-22", "200"),
     ] {
-      sample = json.object().put("weight_mg", 600).put("taken_on", taken_on).finish()
-      expect outcome(loan.lab.researcher.post(path, sample)) == expected
+      expect outcome(loan.lab.report_sample(id, 600, on: taken_on)) == expected
     }
   })
 }
@@ -148,7 +146,7 @@ test "only the curator records a sample that was never asked for, even past the 
     loan = Loan()
     (path, sample) = ("/lines/{loan.line_ids[0]}/samples", `{"analysis":"dna","weight_mg":1500}`)
     expect outcome(loan.lab.researcher.post(path, sample)) == "403"
-    expect curator().post(path, sample).int_at("unapproved_mg") == 1500
+    expect record_unasked(loan.line_ids[0], 1500).int_at("unapproved_mg") == 1500
     expect curator().get("/permits/{loan.permit_id}").json_at("sampling")
       == `{"destroyed_mg":1500,"unapproved_mg":1500,"reserved_mg":0,"lost_mg":0,"remaining_mg":0,"is_overdrawn":true}`
     expect outcome(loan.ask(1)) == "over_allowance"
@@ -172,10 +170,10 @@ test "an approval doesn't cover a sample from the day before" {
     loan = Loan.of_one(5000)
     skip_to(30)
     id = loan.get_approval(400)
-    expect outcome(loan.lab.report_sample_on("2027-03-29", id, 400)) == "before_approval"
+    expect outcome(loan.lab.report_sample(id, 400, on: "2027-03-29")) == "before_approval"
     expect curator().get("/requests?status=approved").text_at("items.0.approved_on") == "2027-03-30"
 
-    expect correct_sample_to("2027-03-29", id, 400).int_at("unapproved_mg") == 400
+    expect correct_sample(id, 400, on: "2027-03-29").int_at("unapproved_mg") == 400
     expect curator().get("/permits/{loan.permit_id}").int_at("sampling.unapproved_mg") == 400
     expect loan.remaining_mg() == 100
   })
@@ -190,7 +188,7 @@ test "an approval may be dated from the day that its line left until today" {
     expect curator().get("/requests?status=pending").json_at("items.0.approved_on") == "null"
 
     expect approve_on("2027-03-10", id).text_at("approved_on") == "2027-03-10"
-    expect loan.lab.report_sample_on("2027-03-10", id, 400).int_at("unapproved_mg") == 0
+    expect loan.lab.report_sample(id, 400, on: "2027-03-10").int_at("unapproved_mg") == 0
   })
 }
 
@@ -233,7 +231,7 @@ test "undoing a correction gives a sample its cover back, even on an overdrawn p
       ("2027-03-05", 0, 0),
       ("2027-03-05", 450, 50),
     ] {
-      expect correct_sample_to(taken_on, id, weight_mg).int_at("unapproved_mg") == unapproved_mg
+      expect correct_sample(id, weight_mg, on: taken_on).int_at("unapproved_mg") == unapproved_mg
       expect loan.sampling("is_overdrawn") == "true"
     }
   })
@@ -278,11 +276,11 @@ test "a lab can't report a sample from after the day that all of its specimen wa
 
     skip_to(20)
     for taken_on in ["2027-03-20", "2027-03-11"] {
-      expect outcome(loan.lab.report_sample_on(taken_on, id, 400)) == "not_held"
+      expect outcome(loan.lab.report_sample(id, 400, on: taken_on)) == "not_held"
       expect curator().get("/requests").text_at("items.0.status") == "approved"
     }
 
-    expect outcome(loan.lab.report_sample_on("2027-03-10", id, 400)) == "200"
+    expect outcome(loan.lab.report_sample(id, 400, on: "2027-03-10")) == "200"
   })
 }
 

@@ -212,7 +212,7 @@ test "a stored sample can get back the cover that it was stored with, and no mor
         (1, "2027-02-05", 450, 50),
         (2, "2027-02-05", 100, 60),
       ] {
-        corrected = helpers.correct_sample_to(taken_on, id, weight_mg)
+        corrected = correct_sample(id, weight_mg, on: taken_on)
         expect corrected.int_at("unapproved_mg") == unapproved_mg
       }
     },

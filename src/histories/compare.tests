@@ -3,7 +3,10 @@ import json { Json }
 import keys
 import time { Date }
 import server/scenarios { Reply, TestClient, move_clock }
-import ../helpers { Lab, Terms, assign_to, curator, decide, outcome, with_server }
+import ../helpers {
+  Lab, Terms, assign_to, correct_sample, curator, decide, outcome, record_unasked, weigh_in,
+  with_server,
+}
 import ../rules/weights { Percent }
 import ./draw { Seed }
 import ./model { Action, Model, Tag }
@@ -39,19 +42,14 @@ fn Server.new() -> Server {
 
 fn Server.id_of(self, key: Int?) -> Int? { @ids[try key] }
 
-fn Server.holder(self, state: Model, line: Int) -> TestClient {
-  @labs[state.trip(line).lab].researcher
-}
+fn Server.holder(self, state: Model, line: Int) -> Lab { @labs[state.trip(line).lab] }
 
 // ## Writing
 
 data NewLine is Json { specimen: Text, weight_mg: Int, promised_results: List<Text> }
 data Item is Json { label: Text, weight_mg: Int }
 data NewReturn is Json { dispatch_id: Int?, items: List<Item> }
-data NewReceipt is Json { weight_mg: Int, received_on: Text? }
 data NewReport is Json { dispatch_id: Int?, label: Text, analysis: Text, findings: Text = "None." }
-data NewRequest is Json { line_id: Int, analysis: Text, weight_mg: Int }
-data NewSample is Json { analysis: Text? = none, weight_mg: Int, taken_on: Text? }
 
 // Returns none for an action that isn't a request.
 fn Server.play(self, state: Model, action: Action) -> Reply? {
@@ -86,10 +84,7 @@ fn Server.play(self, state: Model, action: Action) -> Reply? {
       body = NewReturn { dispatch_id: @id_of(tag.dispatch), items }
       @labs[tag.lab].researcher.post("/returns", json.encode(body))
     }
-    :weigh_in(fragment, weight_mg, day) => {
-      body = NewReceipt { weight_mg, received_on: day.map(date) }
-      curator().put("/fragments/{@ids[fragment]}/receipt", json.encode(body))
-    }
+    :weigh_in(fragment, mg, day) => weigh_in(@ids[fragment], mg, day.map(date))
     :match_fragment(fragment, line) => assign_to("/fragments/{@ids[fragment]}", @ids[line])
     :delete_fragment(fragment, by_curator) => {
       client = if by_curator { curator() } else { @labs[state.fragments[fragment].lab].researcher }
@@ -101,34 +96,25 @@ fn Server.play(self, state: Model, action: Action) -> Reply? {
     }
     :match_report(report, line) => assign_to("/reports/{@ids[report]}", @ids[line])
     :delete_report(report) => curator().delete("/reports/{@ids[report]}")
-    :ask(line, analysis, weight_mg) => {
-      body = NewRequest { line_id: @ids[line], analysis, weight_mg }
-      @holder(state, line).post("/requests", json.encode(body))
-    }
+    :ask(line, analysis, mg) => @holder(state, line).ask(@ids[line], mg, analysis)
     :approve(request, none) => decide(@ids[request], "approve")
     :approve(request, some(day)) => helpers.approve_on(date(day), @ids[request])
     :refuse(request) => decide(@ids[request], "refuse")
     :withdraw(request) => {
-      @holder(state, state.requests[request].line).post("/requests/{@ids[request]}/withdraw", "")
+      lab = @holder(state, state.requests[request].line)
+      lab.researcher.post("/requests/{@ids[request]}/withdraw", "")
     }
-    :report_sample(request, weight_mg, day) => {
-      body = json.encode(NewSample { weight_mg, taken_on: day.map(date) })
-      @holder(state, state.requests[request].line).post("/requests/{@ids[request]}/sample", body)
-    }
-    :record_sample(request, weight_mg, day) => {
-      body = NewSample { weight_mg, taken_on: day.map(date) }
-      curator().put("/requests/{@ids[request]}/sample", json.encode(body))
-    }
-    :record_unasked(line, analysis, weight_mg, day) => {
-      body = NewSample { analysis, weight_mg, taken_on: day.map(date) }
-      curator().post("/lines/{@ids[line]}/samples", json.encode(body))
-    }
-    :report_loss(line, kind, mg) =>
-      @labs[state.trip(line).lab].report_loss(@ids[line], kind.name, mg)
+    :report_sample(request, mg, day) =>
+      @holder(state, state.requests[request].line).report_sample(@ids[request], mg, day.map(date))
+    :record_sample(request, mg, day) => correct_sample(@ids[request], mg, day.map(date))
+    :record_unasked(line, analysis, mg, day) =>
+      record_unasked(@ids[line], mg, day.map(date), analysis)
+    :report_loss(line, kind, mg) => @holder(state, line).report_loss(@ids[line], kind.name, mg)
     :accept_loss(loss) => helpers.decide_loss(@ids[loss], "accept")
     :waive_loss(loss, reference) => helpers.waive(@ids[loss], reference)
     :cancel_loss(loss, by_curator) => {
-      client = if by_curator { curator() } else { @holder(state, state.losses[loss].line) }
+      lab = @holder(state, state.losses[loss].line)
+      client = if by_curator { curator() } else { lab.researcher }
       client.post("/losses/{@ids[loss]}/cancel", "")
     }
   }
