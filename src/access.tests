@@ -5,16 +5,12 @@ import server/scenarios { Reply, anonymous }
 import server/test_db
 import server/two_worlds
 import ./helpers {
-  Lab, Loan, Terms, amend, assign_to, correct_sample, correct_weight, curator, decide, decide_loss,
-  lend, record_unasked, send, waive, with_server,
+  Lab, Loan, Terms, add_deputy, amend, assign_to, correct_sample, correct_weight, curator, decide,
+  decide_loss, record_unasked, send, waive, with_server,
 }
 
 with scenarios
 with Keys, keys.KeyChecks = helpers.test_keys()
-
-fn add_deputy() -> Reply {
-  curator().post("/accounts", `{"name":"deputy","role":"curator"}`)
-}
 
 fn read_second_pages(lab: Lab) {
   for list in ["/lines", "/requests", "/fragments", "/losses"] {
@@ -24,8 +20,9 @@ fn read_second_pages(lab: Lab) {
 
 // A lab with a permit of its own, and one of each kind of row.
 fn set_up_lab(name: Str) -> Customer {
-  (lab, specimens) = (Lab(name), List.filled_by(2, at => "{name} {at}"))
-  loan = lend(lab, Terms { number: "{name} permit", specimens }.post().int_at("id"), specimens)
+  specimens = List.filled_by(2, at => "{name} {at}")
+  loan = Loan(Terms { number: "{name} permit", specimens }, lab_name: name)
+  lab = loan.lab
 
   _ = (add_deputy(), amend(loan.permit_id, 1200))
   _ = (loan.extend(specimens, "2027-05-01"), loan.extend([specimens[0]], "2027-06-01"))
@@ -78,13 +75,12 @@ test "each route keeps labs apart" {
 // allowance, since other labs may learn those from the gaps in their ids and the permit's totals.
 fn study(lab: Lab, permit_id: Int, specimen: Str, month: Str, mg: Int) -> Reply {
   sent = send(permit_id, lab, [specimen])
-  line_ids: List<Int> = [sent.int_at("lines.0.id")]
-  loan = Loan { lab, permit_id, dispatch_id: sent.int_at("id"), line_ids }
+  loan = Loan.from_reply(lab, sent)
   replies = [
     loan.extend([specimen], "{month}-01"),
     lab.report_sample(loan.get_approval(mg), 100),
     loan.ask(mg),
-    correct_weight(line_ids[0], 10_000 + mg, "off by {mg}"),
+    correct_weight(loan.line_ids[0], 10_000 + mg, "off by {mg}"),
     lab.send_back([("{specimen}a", mg), ("bag {mg}", mg)]),
     lab.return_piece(specimen, mg),
     lab.report(specimen, "test-{mg}"),
@@ -131,7 +127,7 @@ fn set_up_search(name: Str) -> Customer {
   _ = curator().delete("/dispatches/{send(permit_id, lab, [specimens[3]]).int_at("id")}")
   _ = curator().delete("/lines/{send(permit_id, lab, [specimens[3]]).int_at("lines.0.id")}")
   _ = send(permit_id, lab, [specimens[2]])
-  loan = lend(lab, permit_id, specimens[..2])
+  loan = Loan.from_reply(lab, send(permit_id, lab, specimens[..2]))
   granted = loan.extend([specimens[0]], "2027-09-01")
   _ = curator().delete("/extensions/{granted.int_at("items.0.id")}")
   _ = loan.extend(specimens[..2], "2027-06-01")
@@ -158,7 +154,7 @@ fn set_up_search(name: Str) -> Customer {
 
   spare = Terms { number: "{name} spare", specimens }.post()
   _ = curator().delete("/permits/{spare.int_at("id")}")
-  _ = curator().delete("/accounts/{add_deputy().int_at("id")}/token")
+  _ = curator().delete("/accounts/{add_deputy()}/token")
   read_second_pages(lab)
 
   // Only `people` send the search's requests.

@@ -1,7 +1,7 @@
 import keys
 import tasks
 import server/scenarios { Reply, TestClient, wait }
-import ./helpers { Lab, curator, outcome, with_server, with_token }
+import ./helpers { Lab, add_deputy, curator, outcome, with_server, with_token }
 
 with scenarios
 with Keys, keys.KeyChecks = helpers.test_keys()
@@ -37,10 +37,6 @@ test "only a curator hands out tokens, and replacing or revoking one ends it" {
     expect outcome(renewed.get("/labs")) == "401"
     expect outcome(curator().delete("/accounts/1/token")) == "404"
   })
-}
-
-fn add_deputy() -> Int {
-  curator().post("/accounts", `{"name":"deputy","role":"curator"}`).int_at("id")
 }
 
 // Its requests are signed in at once, and their bodies take a second to arrive.

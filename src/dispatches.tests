@@ -2,8 +2,7 @@ import keys
 import tasks
 import server/scenarios
 import ./helpers {
-  Lab, Loan, Terms, curator, lend_one, outcome, record_unasked, send, skip_to, weigh_in,
-  with_server,
+  Lab, Loan, Terms, curator, outcome, record_unasked, send, skip_to, weigh_in, with_server,
 }
 
 with scenarios
@@ -172,7 +171,8 @@ test "a specimen that's all sampled can't leave again, whatever came back from a
     var loan = Loan.of_one(300)
     if is_second_trip {
       _ = loan.lab.return_piece("SK 1", 300)
-      loan = lend_one(loan.lab, Terms { number: "SAHRA 2" }.post().int_at("id"), "SK 1", 300)
+      permit_id = Terms { number: "SAHRA 2" }.post().int_at("id")
+      loan = Loan.of_one(300, "SK 1", to: loan.lab, under: permit_id)
     }
 
     _ = loan.lab.report_sample(loan.get_approval(300), 300)
@@ -184,8 +184,8 @@ fn remove_line(id: Int) -> Text { outcome(curator().delete("/lines/{id}")) }
 
 test "a line that was listed by mistake can be deleted, though another on its dispatch is in use" {
   with_server(() => {
-    (lab, specimens) = (Lab("Wits"), ["SK 6", "SK 7"].map(label => Text(label)))
-    loan = helpers.lend(lab, Terms { specimens }.post().int_at("id"), specimens)
+    loan = Loan(Terms { specimens: ["SK 6", "SK 7"] })
+    lab = loan.lab
     for id in loan.line_ids { _ = helpers.correct_weight(id, 5000) }
     _ = helpers.decide(loan.ask(100).int_at("id"), "withdraw")
     (kept, mistaken) = (loan.line(), loan.line_ids[1])
@@ -196,7 +196,7 @@ test "a line that was listed by mistake can be deleted, though another on its di
     owed = lab.researcher.get("/owed")
     expect owed.int_at("items.0.open_lines") == 1 and owed.int_at("items.0.owed_mg") == 5000
 
-    again = lend_one(Lab("Oxford"), loan.permit_id, "SK 7", 5000)
+    again = Loan.of_one(5000, "SK 7", to: Lab("Oxford"), under: loan.permit_id)
     expect outcome(again.extend(["SK 7"], "2027-06-01")) == "201"
     expect remove_line(again.line_ids[0]) == "204"
     expect curator().get("/extensions").int_at("items.size") == 0

@@ -1,14 +1,11 @@
 import keys
 import server/scenarios
-import ./helpers { Loan, Terms, curator, outcome, send, with_server }
+import ./helpers { Loan, Terms, curator, listed, outcome, send, with_server }
 
 with scenarios
 with Keys, keys.KeyChecks = helpers.test_keys()
 
-fn due_dates() -> List<Text> {
-  listed = curator().get("/lines")
-  List.filled_by(listed.int_at("items.size"), at => listed.text_at("items.{at}.due_on"))
-}
+fn due_dates() -> List<Text> { listed<Text>(curator().get("/lines"), "due_on") }
 
 test "an extension covers only the specimens that it names, even past the permit's end" {
   with_server(() => {

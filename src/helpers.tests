@@ -32,11 +32,26 @@ pub fn outcome(reply: Reply) -> Text {
   if reply.status() == 409 { reply.text_at("code") } else { "{reply.status()}" }
 }
 
+// One field of each item in a reply's list.
+pub fn listed<T: Json + Owned>(reply: Reply, field: Str, list: Str = "items") -> List<T> {
+  List.filled_by(reply.int_at("{list}.size"), at => {
+    json.try_decode<T>(reply.json_at("{list}.{at}.{field}"))
+      else panic("the field has another type")
+  })
+}
+
+// ## People
+
 pub fn with_token(name: Str, token: Str) -> TestClient {
   as_user(name).with_header("authorization", "Bearer {token}")
 }
 
 pub fn curator() -> TestClient { with_token("curator", admin_token) }
+
+// Returns the id of a second curator's account.
+pub fn add_deputy() -> Int {
+  curator().post("/accounts", `{"name":"deputy","role":"curator"}`).int_at("id")
+}
 
 pub fn add_lab(name: Str) -> Reply {
   curator().post("/labs", json.object().put("name", name).finish())
@@ -52,6 +67,8 @@ pub fn Lab.new(name: Str) -> Lab {
   token = curator().post("/accounts/{account_id}/token", "").text_at("token")
   Lab { id, researcher: with_token(name, token), account_id }
 }
+
+// ## Permits
 
 pub data Terms is Json {
   number: Text = "SAHRA 1",
@@ -70,51 +87,75 @@ pub fn amend(permit_id: Int, allowance_mg: Int, reference: Str = "letter 17") ->
   curator().put("/permits/{permit_id}/allowance", body)
 }
 
-data SentLine {
-  specimen: Text,
-  weight_mg: Int = 10_000,
-  promised_results: List<Text> = ["micro-ct"],
-}
+// ## Dispatches
 
+data SentLine { specimen: Text, weight_mg: Int, promised_results: List<Text> }
 data Sending is Json { permit_id: Int, lab_id: Int, sent_on: Text, lines: List<SentLine> }
 
-// Each specimen weighs 10 g, and the lab promises a micro-CT scan of it.
-pub fn send(permit_id: Int, lab: Lab, specimens: [Text], sent_on: Str = "2027-02-20") -> Reply {
-  lines = specimens.map(specimen => SentLine { specimen })
+pub fn send(
+  permit_id: Int,
+  lab: Lab,
+  specimens: [Text],
+  sent_on: Str = "2027-02-20",
+  weight_mg: Int = 10_000,
+  promised: [Text] = ["micro-ct"],
+) -> Reply {
+  lines = specimens.map(specimen => SentLine { specimen, weight_mg, promised_results: promised })
   curator().post("/dispatches", json.encode(Sending { permit_id, lab_id: lab.id, sent_on, lines }))
 }
 
-// SK 1 and SK 2 are at a lab, and are due back on 2027-03-22. SK 3 is still at home.
+// A dispatch that has gone ahead. A method that doesn't name a line acts on the first.
 pub data Loan { lab: Lab, permit_id: Int, dispatch_id: Int, line_ids: List<Int> }
 
-pub fn Loan.new(terms: Terms = Terms {}) -> Loan {
-  lend(Lab("Wits"), terms.post().int_at("id"), ["SK 1", "SK 2"])
+pub fn Loan.from_reply(lab: Lab, sent: Reply) -> Loan {
+  line_ids = listed<Int>(sent, "id", list: "lines")
+  Loan { lab, permit_id: sent.int_at("permit_id"), dispatch_id: sent.int_at("id"), line_ids }
 }
 
-// Just SK 1, which leaves today under a permit for 90 days and 500 mg.
-pub fn Loan.of_one(weight_mg: Int, promised: [Text] = []) -> Loan {
-  lab = Lab("Wits")
-  permit_id = Terms { max_days_away: 90, allowance_mg: 500 }.post().int_at("id")
-  lend_one(lab, permit_id, "SK 1", weight_mg, promised)
+// A new permit's first two specimens are at a new lab. On the usual terms, SK 1 and SK 2 are due
+// back on 2027-03-22, and SK 3 is still at home.
+pub fn Loan.new(terms: Terms = Terms {}, lab_name: Str = "Wits") -> Loan {
+  lab = Lab(lab_name)
+  Loan.from_reply(lab, send(terms.post().int_at("id"), lab, terms.specimens[..2]))
 }
 
-pub fn lend_one(
-  lab: Lab,
-  permit_id: Int,
-  specimen: Str,
+// One specimen, which leaves today. Unless they're given, it has a new lab, and a new permit for 90
+// days and 500 mg.
+pub fn Loan.of_one(
   weight_mg: Int,
+  specimen: Str = "SK 1",
+  to: Lab? = none,
+  under: Int? = none,
   promised: [Text] = [],
 ) -> Loan {
-  lines: List<SentLine> = [SentLine { specimen, weight_mg, promised_results: promised }]
-  sending = Sending { permit_id, lab_id: lab.id, sent_on: "{calendar.today()}", lines }
-  sent = curator().post("/dispatches", json.encode(sending))
-  Loan { lab, permit_id, dispatch_id: sent.int_at("id"), line_ids: [sent.int_at("lines.0.id")] }
+  lab = to else Lab("Wits")
+  permit_id = under else Terms { max_days_away: 90, allowance_mg: 500 }.post().int_at("id")
+  Loan.from_reply(lab, send(permit_id, lab, [specimen], "{calendar.today()}", weight_mg, promised))
 }
 
-pub fn lend(lab: Lab, permit_id: Int, two_specimens: [Text]) -> Loan {
-  sent = send(permit_id, lab, two_specimens)
-  line_ids: List<Int> = [sent.int_at("lines.0.id"), sent.int_at("lines.1.id")]
-  Loan { lab, permit_id, dispatch_id: sent.int_at("id"), line_ids }
+pub fn Loan.line(self, at: Int = 0) -> Reply { curator().get("/lines/{@line_ids[at]}") }
+
+// The curator and the lab have to be shown the same.
+pub fn Loan.permit(self) -> Reply {
+  shown = curator().get("/permits/{@permit_id}")
+  expect @lab.researcher.get("/permits/{@permit_id}").body == shown.body
+  shown
+}
+
+pub data ShownTotals is Json {
+  destroyed_mg: Int,
+  unapproved_mg: Int,
+  reserved_mg: Int,
+  lost_mg: Int,
+  remaining_mg: Int,
+  is_overdrawn: Bool,
+}
+
+pub fn Loan.totals(self) -> ShownTotals { json.decode<ShownTotals>(@permit().json_at("sampling")) }
+
+pub fn correct_weight(line_id: Int, weight_mg: Int, reason: Str = "mistyped") -> Reply {
+  body = json.object().put("weight_mg", weight_mg).put("reason", reason).finish()
+  curator().put("/lines/{line_id}/weight", body)
 }
 
 pub fn Loan.extend(self, specimens: [Text], until: Str) -> Reply {
@@ -122,12 +163,13 @@ pub fn Loan.extend(self, specimens: [Text], until: Str) -> Reply {
   curator().post("/extensions", body.put("specimens", specimens).finish())
 }
 
+// ## Sampling
+
 pub fn Lab.ask(self, line_id: Int, weight_mg: Int, analysis: Str = "dna") -> Reply {
   body = json.object().put("line_id", line_id).put("analysis", analysis)
   @researcher.post("/requests", body.put("weight_mg", weight_mg).finish())
 }
 
-// Asks to sample SK 1.
 pub fn Loan.ask(self, weight_mg: Int) -> Reply { @lab.ask(@line_ids[0], weight_mg) }
 
 pub fn decide(request_id: Int, decision: Str) -> Reply {
@@ -138,7 +180,7 @@ pub fn approve_on(day: Str, request_id: Int) -> Reply {
   curator().post("/requests/{request_id}/approve", json.object().put("approved_on", day).finish())
 }
 
-// Returns the id of an approved request to sample SK 1.
+// Returns the id of an approved request.
 pub fn Loan.get_approval(self, weight_mg: Int, analysis: Str = "dna") -> Int {
   id = @lab.ask(@line_ids[0], weight_mg, analysis).int_at("id")
   expect outcome(decide(id, "approve")) == "200"
@@ -167,17 +209,7 @@ pub fn record_unasked(
   curator().post("/lines/{line_id}/samples", json.encode(sample))
 }
 
-pub fn Loan.line(self, at: Int = 0) -> Reply { curator().get("/lines/{@line_ids[at]}") }
-
-// One of its permit's totals.
-pub fn Loan.sampling(self, name: Str) -> Text {
-  curator().get("/permits/{@permit_id}").json_at("sampling.{name}")
-}
-
-pub fn correct_weight(line_id: Int, weight_mg: Int, reason: Str = "mistyped") -> Reply {
-  body = json.object().put("weight_mg", weight_mg).put("reason", reason).finish()
-  curator().put("/lines/{line_id}/weight", body)
-}
+// ## Returns and reports
 
 data SentBack { label: Text, weight_mg: Int }
 data Parcel is Json { items: List<SentBack> }
@@ -209,6 +241,8 @@ pub fn Lab.report(self, label: Str, analysis: Str) -> Reply {
   @researcher.post("/reports", body.put("findings", "Found by {@researcher.name}.").finish())
 }
 
+// ## Losses
+
 pub fn Lab.report_loss(
   self,
   line_id: Int,
@@ -220,7 +254,6 @@ pub fn Lab.report_loss(
   @researcher.post("/lines/{line_id}/losses", body.finish())
 }
 
-// Reports a loss of SK 1.
 pub fn Loan.report_loss(self, kind: Str, weight_mg: Int) -> Reply {
   @lab.report_loss(@line_ids[0], kind, weight_mg)
 }
@@ -229,7 +262,7 @@ pub fn decide_loss(loss_id: Int, decision: Str) -> Reply {
   curator().post("/losses/{loss_id}/{decision}", "")
 }
 
-// Reports a loss of SK 1, and returns the reply to accepting it.
+// Reports a loss, and returns the reply to accepting it.
 pub fn Loan.write_off(self, kind: Str, weight_mg: Int) -> Reply {
   decide_loss(@report_loss(kind, weight_mg).int_at("id"), "accept")
 }

@@ -2,7 +2,7 @@ import keys
 import tasks
 import server/scenarios { Reply }
 import ./helpers {
-  Lab, Loan, Terms, curator, decide, decide_loss, lend_one, outcome, send, skip_to, weigh_in,
+  Lab, Loan, Terms, curator, decide, decide_loss, listed, outcome, send, skip_to, weigh_in,
   with_server,
 }
 
@@ -49,11 +49,6 @@ test "a lab reaches only its own losses, and may cancel a reported one once" {
   })
 }
 
-fn listed_ids(query: Str) -> List<Int> {
-  page = curator().get("/losses?{query}")
-  List.filled_by(page.int_at("items.size"), at => page.int_at("items.{at}.id"))
-}
-
 test "losses are listed by pages, and by status, kind, line and permit" {
   with_server(() => {
     loan = Loan()
@@ -63,10 +58,18 @@ test "losses are listed by pages, and by status, kind, line and permit" {
     }
 
     _ = decide_loss(2, "cancel")
-    expect listed_ids("status=reported") == [1, 3, 4] and listed_ids("kind=lost") == [1, 3]
-    expect listed_ids("line_id=1") == [1, 4] and listed_ids("permit_id=1") == [1, 2, 4]
-    expect listed_ids("kind=drying&status=cancelled") == [2]
-    expect listed_ids("after={curator().get("/losses?limit=3").text_at("next")}") == [4]
+    cases: List<(Text, List<Int>)> = [
+      ("status=reported", [1, 3, 4]),
+      ("kind=lost", [1, 3]),
+      ("line_id=1", [1, 4]),
+      ("permit_id=1", [1, 2, 4]),
+      ("kind=drying&status=cancelled", [2]),
+      ("after={curator().get("/losses?limit=3").text_at("next")}", [4]),
+    ]
+
+    for (query, ids) in cases {
+      expect listed<Int>(curator().get("/losses?{query}"), "id") == ids
+    }
   })
 }
 
@@ -116,7 +119,7 @@ test "accepted drying closes a line in time, however late it's reported, and cos
 
     accepted = decide_loss(id, "accept")
     expect accepted.status() == 200 and accepted.text_at("status") == "accepted"
-    expect loan.verdicts() == "closed balanced in_time" and loan.sampling("remaining_mg") == "500"
+    expect loan.verdicts() == "closed balanced in_time" and loan.totals().remaining_mg == 500
     expect figures(loan.line(), ["dried_mg", "returned_mg", "unaccounted_mg"]) == [100, 4900, 0]
   })
 }
@@ -144,10 +147,10 @@ test "drying counts for at most a quarter of the receipts, as they're corrected 
 test "lost material suspends another lab's approval, and a waiver only frees the allowance" {
   with_server(() => {
     loan = Loan.of_one(5000)
-    other = lend_one(Lab("Oxford"), loan.permit_id, "SK 2", 5000)
+    other = Loan.of_one(5000, "SK 2", to: Lab("Oxford"), under: loan.permit_id)
     request = other.get_approval(300)
     _ = (loan.lab.return_piece("SK 1", 4700), loan.write_off("lost", 200))
-    expect other.request_status() == "approved" and loan.sampling("remaining_mg") == "0"
+    expect other.request_status() == "approved" and loan.totals().remaining_mg == 0
 
     id = loan.write_off("lost", 100).int_at("id")
     expect loan.verdicts() == "closed balanced lost" and other.request_status() == "suspended"
@@ -158,7 +161,7 @@ test "lost material suspends another lab's approval, and a waiver only frees the
 
     waived = helpers.waive(id)
     expect waived.text_at("status") == "waived" and waived.text_at("reference") == "letter 9"
-    expect loan.sampling("lost_mg") == "200" and loan.sampling("remaining_mg") == "300"
+    expect loan.totals().lost_mg == 200 and loan.totals().remaining_mg == 300
     expect loan.line().int_at("lost_mg") == 300
     expect other.request_status() == "suspended" and outcome(decide(request, "approve")) == "200"
   })
@@ -166,17 +169,17 @@ test "lost material suspends another lab's approval, and a waiver only frees the
 
 test "a specimen that's all lost overdraws its permit, and its results stay owed" {
   with_server(() => {
-    loan = Loan.of_one(5000, ["ct"])
+    loan = Loan.of_one(5000, promised: ["ct"])
     request = loan.get_approval(100)
     expect outcome(loan.write_off("lost", 5000)) == "not_held"
     _ = decide(request, "withdraw")
     expect outcome(decide_loss(1, "accept")) == "200"
     expect loan.verdicts() == "open balanced lost"
     expect loan.line().json_at("results_owed") == `["ct"]`
-    expect loan.sampling("is_overdrawn") == "true" and loan.sampling("remaining_mg") == "0"
+    expect loan.totals().is_overdrawn and loan.totals().remaining_mg == 0
 
     _ = helpers.waive(1)
-    expect loan.sampling("remaining_mg") == "500" and outcome(loan.ask(1)) == "not_held"
+    expect loan.totals().remaining_mg == 500 and outcome(loan.ask(1)) == "not_held"
   })
 }
 
@@ -199,7 +202,7 @@ test "a loss within the tolerance costs allowance, and the line can't be correct
 
     _ = decide_loss(1, "accept")
     expect loan.verdicts() == "closed balanced lost" and loan.line().int_at("unaccounted_mg") == 0
-    expect loan.sampling("lost_mg") == "8000" and loan.sampling("is_overdrawn") == "true"
+    expect loan.totals().lost_mg == 8000 and loan.totals().is_overdrawn
     expect outcome(helpers.correct_weight(1, 7999)) == "not_held"
     expect outcome(helpers.correct_weight(1, 8000)) == "200"
   })
@@ -217,7 +220,7 @@ test "only the curator accepts or waives a loss, or cancels one that's accepted 
     expect outcome(lab.post("/losses/{id}/cancel", "")) == "403"
 
     expect outcome(decide_loss(id, "cancel")) == "200"
-    expect loan.line().int_at("lost_mg") == 150 and loan.sampling("lost_mg") == "150"
+    expect loan.line().int_at("lost_mg") == 150 and loan.totals().lost_mg == 150
   })
 }
 
@@ -272,12 +275,12 @@ test "losses that are accepted at once count once each, and only as many as fit"
 test "an approval that races with lost material doesn't stay approved if they don't both fit" {
   with_server(() => {
     loan = Loan.of_one(5000)
-    other = lend_one(Lab("Oxford"), loan.permit_id, "SK 2", 5000)
+    other = Loan.of_one(5000, "SK 2", to: Lab("Oxford"), under: loan.permit_id)
     (request, loss) = (other.ask(300).int_at("id"), loan.report_loss("lost", 201).int_at("id"))
     (approved, accepted) =
       tasks.all(() => outcome(decide(request, "approve")), () => move_loss(loss, "accept"))
 
-    expect accepted == "200" and loan.sampling("remaining_mg") == "299"
+    expect accepted == "200" and loan.totals().remaining_mg == 299
     expect "{approved} {other.request_status()}" is "200 suspended" | "over_allowance pending"
   })
 }
@@ -287,7 +290,7 @@ test "a piece that's found again isn't credited to a later trip, and leaves its 
     first = Loan.of_one(5000)
     _ = first.lab.return_piece("SK 1", 4700)
     loss = first.write_off("lost", 300).int_at("id")
-    second = lend_one(first.lab, first.permit_id, "SK 1", 4700)
+    second = Loan.of_one(4700, "SK 1", to: first.lab, under: first.permit_id)
     as_sent = second.line()
 
     found = first.lab.send_back([("SK 1", 300)])
@@ -298,7 +301,7 @@ test "a piece that's found again isn't credited to a later trip, and leaves its 
 
     _ = decide_loss(loss, "cancel")
     expect first.verdicts() == "closed balanced in_time" and first.line().int_at("lost_mg") == 0
-    expect first.sampling("remaining_mg") == "500" and second.line().body == as_sent.body
+    expect first.totals().remaining_mg == 500 and second.line().body == as_sent.body
   })
 }
 

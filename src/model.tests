@@ -128,8 +128,7 @@ fn compare(actions: [Action]) {
     var model = Model {}
     for action in actions {
       model.act(loan, action)
-      permit = curator().get("/permits/{loan.permit_id}")
-      expect permit.int_at("sampling.remaining_mg") == max(1000 - model.used(), 0)
+      expect loan.totals().remaining_mg == max(1000 - model.used(), 0)
 
       listed = curator().get("/lines")
       for at, of in Specimen.all {

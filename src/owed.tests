@@ -37,7 +37,7 @@ test "a lab shows its undecided losses, and what it has lost, even if that's wai
     (loan, _) = (Loan.of_one(5000), helpers.Lab("Oxford"))
     _ = (loan.lab.return_piece("SK 1", 4600), loan.write_off("drying", 100))
     _ = (loan.write_off("lost", 200), helpers.waive(loan.write_off("lost", 100).int_at("id")))
-    _ = helpers.lend_one(loan.lab, loan.permit_id, "SK 2", 5000).report_loss("lost", 50)
+    _ = Loan.of_one(5000, "SK 2", to: loan.lab, under: loan.permit_id).report_loss("lost", 50)
 
     owed = curator().get("/owed")
     expect owed.int_at("items.0.open_lines") == 1 and owed.int_at("items.0.owed_mg") == 5000

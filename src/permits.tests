@@ -1,8 +1,10 @@
 import keys
 import random
 import tasks
-import server/scenarios { Reply }
-import ./helpers { Lab, Loan, Terms, amend, curator, decide, outcome, record_unasked, with_server }
+import server/scenarios
+import ./helpers {
+  Lab, Loan, Terms, amend, curator, decide, listed, outcome, record_unasked, with_server,
+}
 import ./rules/labels
 
 with scenarios
@@ -120,11 +122,8 @@ test "of several spellings that are entered at once, just one gets the number" {
 
 // ## Amending the allowance
 
-fn Loan.permit(self) -> Reply { curator().get("/permits/{@permit_id}") }
-
 fn Loan.statuses(self) -> List<Text> {
-  page = curator().get("/requests?permit_id={@permit_id}")
-  List.filled_by(page.int_at("items.size"), at => page.text_at("items.{at}.status"))
+  listed<Text>(curator().get("/requests?permit_id={@permit_id}"), "status")
 }
 
 test "a higher allowance applies at once, and the lab sees it" {
@@ -142,7 +141,7 @@ test "a higher allowance applies at once, and the lab sees it" {
 
     asked = loan.ask(300)
     expect outcome(asked) == "201" and outcome(decide(asked.int_at("id"), "approve")) == "200"
-    expect loan.permit().int_at("sampling.remaining_mg") == 100
+    expect loan.totals().remaining_mg == 100
   })
 }
 
@@ -187,7 +186,7 @@ test "a higher allowance approves neither a suspended request nor an unapproved 
     expect permit.int_at("sampling.remaining_mg") == 300
 
     expect outcome(decide(id, "approve")) == "200"
-    expect loan.permit().int_at("sampling.remaining_mg") == 0
+    expect loan.totals().remaining_mg == 0
   })
 }
 
@@ -195,9 +194,9 @@ test "an amendment can end an overdraft, and changes no loss, line or other perm
   with_server(() => {
     loan = Loan.of_one(5000)
     other_id = Terms { number: "SAHRA 2", allowance_mg: 500 }.post().int_at("id")
-    _ = helpers.lend_one(loan.lab, other_id, "SK 2", 5000).get_approval(100)
+    _ = Loan.of_one(5000, "SK 2", to: loan.lab, under: other_id).get_approval(100)
     _ = (loan.lab.return_piece("SK 1", 4400), loan.write_off("lost", 600))
-    expect loan.permit().json_at("sampling.is_overdrawn") == "true"
+    expect loan.totals().is_overdrawn
     paths: List<Text> = ["/permits/{other_id}", "/losses", "/lines", "/requests"]
     before = paths.map(path => curator().get(path).body)
 
@@ -249,7 +248,7 @@ test "an amendment needs a curator, a permit, a figure in range and a reference"
 test "a lower allowance suspends every lab's approvals once they no longer fit" {
   with_server(() => {
     loan = Loan.of_one(5000)
-    other = helpers.lend_one(Lab("Oxford"), loan.permit_id, "SK 2", 5000)
+    other = Loan.of_one(5000, "SK 2", to: Lab("Oxford"), under: loan.permit_id)
     (id, _) = (loan.get_approval(300), other.get_approval(100))
     _ = (loan.ask(10), loan.write_off("lost", 50))
     expect amend(loan.permit_id, 450).int_at("sampling.remaining_mg") == 0

@@ -9,22 +9,18 @@ import ./helpers {
 with scenarios
 with Keys, keys.KeyChecks = helpers.test_keys()
 
-fn Loan.remaining_mg(self) -> Int {
-  @lab.researcher.get("/permits/{@permit_id}").int_at("sampling.remaining_mg")
-}
-
 test "a request is checked against what remains when it's made, and again when it's approved" {
   with_server(() => {
     loan = Loan()
     (first, second) = (loan.ask(600).int_at("id"), loan.ask(401).int_at("id"))
-    expect loan.remaining_mg() == 1000
+    expect loan.totals().remaining_mg == 1000
     expect decide(first, "approve").text_at("status") == "approved"
-    expect loan.remaining_mg() == 400
+    expect loan.totals().remaining_mg == 400
     expect outcome(decide(second, "approve")) == "over_allowance"
     expect loan.ask(401).text_at("error") == "Only 400 mg of the permit's allowance remains."
 
     expect outcome(loan.lab.researcher.post("/requests/{first}/withdraw", "")) == "200"
-    expect outcome(decide(second, "approve")) == "200" and loan.remaining_mg() == 599
+    expect outcome(decide(second, "approve")) == "200" and loan.totals().remaining_mg == 599
     expect outcome(decide(second, "refuse")) == "already_decided"
     expect curator().get("/requests?status=withdrawn").int_at("items.0.id") == first
   })
@@ -54,7 +50,7 @@ test "approvals that are made at once never overdraw the permit" {
     outcomes = tasks.map_index(ids.size, at => outcome(decide(ids[at], "approve")))
     expect outcomes.count(it => it == "200") == 3
       and outcomes.count(it => it == "over_allowance") == 3
-    expect loan.remaining_mg() == 100
+    expect loan.totals().remaining_mg == 100
   })
 }
 
@@ -64,7 +60,7 @@ test "a lab can't be promised more of a specimen than it has" {
     expect outcome(loan.ask(10_001)) == "not_held"
     (first, second) = (loan.ask(6000).int_at("id"), loan.ask(4001).int_at("id"))
     expect outcome(decide(first, "approve")) == "200"
-    expect outcome(decide(second, "approve")) == "not_held" and loan.remaining_mg() == 44_000
+    expect outcome(decide(second, "approve")) == "not_held" and loan.totals().remaining_mg == 44_000
   })
 }
 
@@ -99,7 +95,7 @@ test "a sample uses the allowance that it weighed, and frees the rest of its app
     id = loan.get_approval(600)
     expect outcome(loan.lab.report_sample(id, 601)) == "beyond_approval"
     expect loan.lab.report_sample(id, 450).text_at("taken_on") == "2027-03-01"
-    expect loan.remaining_mg() == 550
+    expect loan.totals().remaining_mg == 550
     expect loan.line().int_at("destroyed_mg") == 450 and loan.line().int_at("reserved_mg") == 0
 
     expect outcome(loan.lab.report_sample(id, 1)) == "not_approved"
@@ -128,7 +124,7 @@ test "an overrun is recorded as unapproved, and suspends approvals that no longe
     loan = Loan()
     (overrun, other) = (loan.get_approval(500), loan.get_approval(300))
     expect correct_sample(overrun, 700).int_at("unapproved_mg") == 200
-    expect loan.line().int_at("reserved_mg") == 300 and loan.remaining_mg() == 0
+    expect loan.line().int_at("reserved_mg") == 300 and loan.totals().remaining_mg == 0
 
     expect correct_sample(overrun, 701).int_at("unapproved_mg") == 201
     expect curator().get("/requests?status=suspended").int_at("items.0.id") == other
@@ -137,7 +133,7 @@ test "an overrun is recorded as unapproved, and suspends approvals that no longe
 
     expect outcome(correct_sample(overrun, 10_001)) == "not_held"
     expect correct_sample(overrun, 70).int_at("unapproved_mg") == 0
-    expect outcome(decide(other, "approve")) == "200" and loan.remaining_mg() == 630
+    expect outcome(decide(other, "approve")) == "200" and loan.totals().remaining_mg == 630
   })
 }
 
@@ -147,7 +143,7 @@ test "only the curator records a sample that was never asked for, even past the 
     (path, sample) = ("/lines/{loan.line_ids[0]}/samples", `{"analysis":"dna","weight_mg":1500}`)
     expect outcome(loan.lab.researcher.post(path, sample)) == "403"
     expect record_unasked(loan.line_ids[0], 1500).int_at("unapproved_mg") == 1500
-    expect curator().get("/permits/{loan.permit_id}").json_at("sampling")
+    expect loan.permit().json_at("sampling")
       == `{"destroyed_mg":1500,"unapproved_mg":1500,"reserved_mg":0,"lost_mg":0,"remaining_mg":0,"is_overdrawn":true}`
     expect outcome(loan.ask(1)) == "over_allowance"
   })
@@ -174,8 +170,8 @@ test "an approval doesn't cover a sample from the day before" {
     expect curator().get("/requests?status=approved").text_at("items.0.approved_on") == "2027-03-30"
 
     expect correct_sample(id, 400, on: "2027-03-29").int_at("unapproved_mg") == 400
-    expect curator().get("/permits/{loan.permit_id}").int_at("sampling.unapproved_mg") == 400
-    expect loan.remaining_mg() == 100
+    expect loan.totals().unapproved_mg == 400
+    expect loan.totals().remaining_mg == 100
   })
 }
 
@@ -232,7 +228,7 @@ test "undoing a correction gives a sample its cover back, even on an overdrawn p
       ("2027-03-05", 450, 50),
     ] {
       expect correct_sample(id, weight_mg, on: taken_on).int_at("unapproved_mg") == unapproved_mg
-      expect loan.sampling("is_overdrawn") == "true"
+      expect loan.totals().is_overdrawn
     }
   })
 }
@@ -260,7 +256,7 @@ test "a sample that gets its cover back suspends the approvals that no longer fi
 
     expect correct_sample(id, 400).int_at("unapproved_mg") == 0
     expect curator().get("/requests").text_at("items.1.status") == "suspended"
-    expect loan.sampling("is_overdrawn") == "true" and loan.sampling("reserved_mg") == "0"
+    expect loan.totals().is_overdrawn and loan.totals().reserved_mg == 0
   })
 }
 
@@ -272,7 +268,7 @@ test "a lab can't report a sample from after the day that all of its specimen wa
     skip_to(10)
     _ = loan.lab.return_piece("SK 1", 800_000)
     skip_to(15)
-    _ = helpers.lend_one(Lab("Oxford"), loan.permit_id, "SK 1", 800_000)
+    _ = Loan.of_one(800_000, "SK 1", to: Lab("Oxford"), under: loan.permit_id)
 
     skip_to(20)
     for taken_on in ["2027-03-20", "2027-03-11"] {

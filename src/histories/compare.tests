@@ -4,8 +4,8 @@ import keys
 import time { Date }
 import server/scenarios { Reply, TestClient, move_clock }
 import ../helpers {
-  Lab, Terms, assign_to, correct_sample, curator, decide, outcome, record_unasked, weigh_in,
-  with_server,
+  Lab, ShownTotals, Terms, assign_to, correct_sample, curator, decide, listed, outcome,
+  record_unasked, send, weigh_in, with_server,
 }
 import ../rules/weights { Percent }
 import ./draw { Seed }
@@ -46,7 +46,6 @@ fn Server.holder(self, state: Model, line: Int) -> Lab { @labs[state.trip(line).
 
 // ## Writing
 
-data NewLine is Json { specimen: Text, weight_mg: Int, promised_results: List<Text> }
 data Item is Json { label: Text, weight_mg: Int }
 data NewReturn is Json { dispatch_id: Int?, items: List<Item> }
 data NewReport is Json { dispatch_id: Int?, label: Text, analysis: Text, findings: Text = "None." }
@@ -59,14 +58,8 @@ fn Server.play(self, state: Model, action: Action) -> Reply? {
       none
     }
     :amend(permit, mg, reference) => helpers.amend(@permit_ids[permit], mg, reference)
-    :send(dispatch, specimens, weight_mg, promised_results) => {
-      body = json.object()
-        .put("permit_id", @permit_ids[dispatch.permit])
-        .put("lab_id", @labs[dispatch.lab].id)
-        .put("sent_on", date(dispatch.sent_on))
-        .put("lines", specimens.map(specimen => NewLine { specimen, weight_mg, promised_results }))
-      curator().post("/dispatches", body.finish())
-    }
+    :send(trip, specimens, mg, promised) =>
+      send(@permit_ids[trip.permit], @labs[trip.lab], specimens, date(trip.sent_on), mg, promised)
     :delete_dispatch(dispatch) => curator().delete("/dispatches/{@ids[dispatch]}")
     :delete_line(line) => curator().delete("/lines/{@ids[line]}")
     :correct_weight(line, mg, reason) => helpers.correct_weight(@ids[line], mg, reason)
@@ -120,15 +113,11 @@ fn Server.play(self, state: Model, action: Action) -> Reply? {
   }
 }
 
-fn ids_in(reply: Reply, list: Str) -> List<Int> {
-  List.filled_by(reply.int_at("{list}.size"), at => reply.int_at("{list}.{at}.id"))
-}
-
 // The ids of the rows that an action added, in the order in which the model adds them.
 fn added_ids(action: Action, reply: Reply) -> List<Int> {
   match action {
-    :send(_, _, _, _) => [reply.int_at("id")] + ids_in(reply, "lines")
-    :extend(_, _, _) | :send_back(_, _) => ids_in(reply, "items")
+    :send(_, _, _, _) => [reply.int_at("id")] + listed<Int>(reply, "id", list: "lines")
+    :extend(_, _, _) | :send_back(_, _) => listed<Int>(reply, "id")
     :report(_, _) | :ask(_, _, _) | :record_unasked(_, _, _, _) | :report_loss(_, _, _) => [
       reply.int_at("id"),
     ]
@@ -321,15 +310,6 @@ fn expected_allowance(state: Model, permit: Int) -> ShownAllowance {
     first_allowance_mg: model.permits[permit].allowance_mg,
     allowance_reference: state.amendments.get(permit)?.reference,
   }
-}
-
-data ShownTotals is Json {
-  destroyed_mg: Int,
-  unapproved_mg: Int,
-  reserved_mg: Int,
-  lost_mg: Int,
-  remaining_mg: Int,
-  is_overdrawn: Bool,
 }
 
 fn expected_totals(state: Model, permit: Int) -> ShownTotals {
