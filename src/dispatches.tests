@@ -38,6 +38,16 @@ test "a specimen leaves only under a valid permit that names it" {
   })
 }
 
+test "a line promises at most 50 results" {
+  with_server(() => {
+    (lab, permit_id) = (Lab("Wits"), Terms {}.post().int_at("id"))
+    for (count, expected) in [(51, "400"), (50, "201")] {
+      promised = List.filled_by(count, at => "test-{at}")
+      expect outcome(send(permit_id, lab, ["SK 1"], promised: promised)) == expected
+    }
+  })
+}
+
 test "a lab sees only its own lines, and the permits that they left under" {
   with_server(() => {
     (loan, other) = (Loan(), Lab("Oxford").researcher)

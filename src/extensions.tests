@@ -1,6 +1,8 @@
 import keys
 import server/scenarios
-import ./helpers { Loan, Terms, curator, listed, outcome, send, with_server }
+import ./helpers {
+  Loan, Terms, correct_sample, curator, listed, outcome, send, skip_to, weigh_in, with_server,
+}
 
 with scenarios
 with Keys, keys.KeyChecks = helpers.test_keys()
@@ -62,7 +64,7 @@ test "of two trips on one day, an extension covers the one that was entered last
   with_server(() => {
     loan = Loan()
     _ = loan.lab.send_back([("SK 1", 10_000)])
-    _ = helpers.weigh_in(1, 10_000, on: "2027-02-20")
+    _ = weigh_in(1, 10_000, on: "2027-02-20")
     _ = send(loan.permit_id, loan.lab, ["SK 1"], "2027-02-20")
     _ = loan.extend(["SK 1"], "2027-10-01")
     expect due_dates() == ["2027-03-22", "2027-03-22", "2027-10-01"]
@@ -75,5 +77,34 @@ test "a lab can't give itself an extension" {
     expect outcome(Loan().lab.researcher.post("/extensions", extension)) == "403"
     expect due_dates() == ["2027-03-22", "2027-03-22"]
     expect outcome(curator().post("/extensions", extension)) == "201"
+  })
+}
+
+test "an extension changes a line's time at once, and a sample only when it's recorded again" {
+  with_server(() => {
+    (loan, day_95) = (Loan.of_one(5000), "2027-06-03")
+    id = loan.get_approval(400)
+    skip_to(100)
+    piece = loan.lab.send_back([("SK 1", 4600)]).int_at("items.0.id")
+    _ = (correct_sample(id, 400, on: day_95), weigh_in(piece, 4600, on: day_95))
+    expect loan.line().text_at("time") == "late" and unapproved_mg() == [400]
+
+    extension = loan.extend(["SK 1"], day_95).int_at("items.0.id")
+    expect loan.line().text_at("time") == "in_time" and unapproved_mg() == [400]
+    expect correct_sample(id, 400).int_at("unapproved_mg") == 0
+
+    _ = curator().delete("/extensions/{extension}")
+    expect loan.line().text_at("time") == "late" and unapproved_mg() == [0]
+    expect correct_sample(id, 400).int_at("unapproved_mg") == 400
+  })
+}
+
+fn unapproved_mg() -> List<Int> { listed<Int>(curator().get("/requests"), "unapproved_mg") }
+
+test "an extension's reference has at most 200 characters" {
+  with_server(() => {
+    loan = Loan.of_one(5000)
+    expect outcome(loan.extend(["SK 1"], "2027-07-01", "é".repeat(201))) == "400"
+    expect outcome(loan.extend(["SK 1"], "2027-07-01", "é".repeat(200))) == "201"
   })
 }

@@ -14,8 +14,8 @@ import ./rules/weights { Percent }
 const admin_token: Str = "the admin's token for tests"
 
 // The test database accepts any client, so its password is empty.
-pub fn test_keys() -> FakeKeys {
-  FakeKeys.with_keys([("DATABASE_URL", "".bytes), ("ADMIN_TOKEN", admin_token.bytes)])
+pub fn test_keys(token: Str = admin_token) -> FakeKeys {
+  FakeKeys.with_keys([("DATABASE_URL", "".bytes), ("ADMIN_TOKEN", token.bytes)])
 }
 
 pub fn with_server(scene: fn()) { test_db.run(main.main, database.Migrations.steps, scene) }
@@ -158,8 +158,8 @@ pub fn correct_weight(line_id: Int, weight_mg: Int, reason: Str = "mistyped") ->
   curator().put("/lines/{line_id}/weight", body)
 }
 
-pub fn Loan.extend(self, specimens: [Text], until: Str) -> Reply {
-  body = json.object().put("permit_id", @permit_id).put("reference", "letter 7").put("until", until)
+pub fn Loan.extend(self, specimens: [Text], until: Str, reference: Str = "letter 7") -> Reply {
+  body = json.object().put("permit_id", @permit_id).put("reference", reference).put("until", until)
   curator().post("/extensions", body.put("specimens", specimens).finish())
 }
 

@@ -5,7 +5,8 @@ import server/db { Db }
 import server/scenarios
 import server/test_db
 import ./helpers {
-  Loan, assign_to, correct_sample, curator, decide, outcome, skip_to, weigh_in, with_server,
+  Lab, Loan, Terms, assign_to, correct_sample, curator, decide, listed, outcome, skip_to, weigh_in,
+  with_server,
 }
 
 with scenarios
@@ -156,5 +157,27 @@ test "of a correction and an approval that don't both fit, just one goes ahead" 
     )
 
     expect [corrected, approved].sorted() == ["200", "not_held"]
+  })
+}
+
+fn ids_at(path: Str) -> List<Int> { listed<Int>(curator().get(path), "id") }
+
+test "lines, fragments and extensions are listed by their filters" {
+  with_server(() => {
+    first = Loan.of_one(5000)
+    second = Loan.of_one(5000, "SK 2", to: Lab("Oxford"), under: first.permit_id)
+    other_permit = Terms { number: "SAHRA 2", max_days_away: 90 }.post().int_at("id")
+    third = Loan.of_one(5000, "SK 3", to: first.lab, under: other_permit)
+    expect ids_at("/lines?permit_id={first.permit_id}") == [1, 2]
+    expect ids_at("/lines?lab_id={first.lab.id}") == [1, 3]
+    expect ids_at("/lines?permit_id={first.permit_id}&lab_id={first.lab.id}") == [1]
+    expect ids_at("/lines?dispatch_id={second.dispatch_id}") == [2]
+    expect first.lab.researcher.get("/lines?lab_id={second.lab.id}").int_at("items.size") == 0
+
+    _ = (first.lab.send_back([("SK 1a", 100), ("SK 1b", 100)]), weigh_in(1, 100))
+    expect ids_at("/fragments?received=true") == [1] and ids_at("/fragments?received=false") == [2]
+
+    _ = (first.extend(["SK 1"], "2027-07-01"), third.extend(["SK 3"], "2027-07-01"))
+    expect ids_at("/extensions") == [1, 2] and ids_at("/extensions?line_id=3") == [2]
   })
 }

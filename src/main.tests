@@ -8,6 +8,29 @@ import ./helpers { Lab, Loan, decide, outcome, with_server }
 with scenarios
 with Keys, keys.KeyChecks = helpers.test_keys()
 
+fn keys_with(admin_token: Str?) -> keys.FakeKeys {
+  token = admin_token else return keys.FakeKeys.with_keys([("DATABASE_URL", "".bytes)])
+  helpers.test_keys(token)
+}
+
+test "without an ADMIN_TOKEN of 16 bytes, the server says so and creates no table" {
+  with Keys, keys.KeyChecks = keys_with(each(none, some("123456789012345"))) {
+    test_db.run(main, [], autostart: false, () => {
+      ended = scenarios.run_command("")
+      expect ended.exit_code == 2 and ended.stderr.contains("ADMIN_TOKEN")
+      expect test_db.rows("select tablename from pg_tables where schemaname = 'public'") == []
+    })
+  }
+}
+
+test "the server starts on an empty database, and /healthz needs no token" {
+  with Keys, keys.KeyChecks = keys_with("1234567890123456") {
+    test_db.run(main, [], () => {
+      expect outcome(scenarios.anonymous().get("/healthz")) == "200"
+    })
+  }
+}
+
 test "a server that's restarted weeks later has all that it had, and goes by the new day" {
   with_server(() => {
     loan = Loan()

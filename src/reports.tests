@@ -119,3 +119,26 @@ test "a trip is waiting for a report again once another sample has been taken" {
     expect loan.lab.report("SK 1", "dna").int_at("line_id") == loan.line_ids[0]
   })
 }
+
+test "findings have at most 20,000 bytes" {
+  with_server(() => {
+    lab = Loan.of_one(5000).lab
+    for (more, expected) in [("x", "400"), ("", "201")] {
+      body = json.object().put("label", "SK 1").put("analysis", "dna")
+      report = body.put("findings", "é".repeat(10_000) + more).finish()
+      expect outcome(lab.researcher.post("/reports", report)) == expected
+    }
+  })
+}
+
+test "a report from the curator has to name its lab" {
+  with_server(() => {
+    _ = Loan.of_one(5000)
+    for (report, expected) in [
+      (`{"label":"SK 1","analysis":"dna","findings":"None."}`, "400"),
+      (`{"label":"SK 1","analysis":"dna","findings":"None.","lab_id":1}`, "201"),
+    ] {
+      expect outcome(curator().post("/reports", report)) == expected
+    }
+  })
+}

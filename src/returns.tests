@@ -157,3 +157,10 @@ test "a raised number or an accent tells one specimen from another" {
     }
   })
 }
+
+test "a return has at most 2,000 items" {
+  with_server(() => {
+    items = List.filled_by(2001, at => ("SK 1/{at}", 1))
+    expect outcome(Loan.of_one(5000).lab.send_back(items)) == "400"
+  })
+}

@@ -308,3 +308,52 @@ test "samples that are reported at once can't together weigh more than the lab h
     expect outcomes.sorted() == ["200", "200", "not_held", "not_held"]
   })
 }
+
+test "of several refusals that apply, the same one comes first" {
+  with_server(() => {
+    loan = Loan.of_one(5000)
+    (first, second) = (loan.ask(400).int_at("id"), loan.ask(400).int_at("id"))
+    skip_to(2)
+    expect outcome(decide(first, "approve")) == "200"
+    expect outcome(loan.ask(5000)) == "not_held"
+    expect outcome(loan.lab.report_sample(first, 401, on: "2027-03-01")) == "beyond_approval"
+
+    skip_to(92)
+    expect outcome(loan.ask(5000)) == "past_due"
+    expect outcome(decide(first, "approve")) == "already_decided"
+    expect outcome(decide(second, "approve")) == "over_allowance"
+    expect outcome(loan.lab.report_sample(second, 400)) == "past_due"
+  })
+}
+
+test "what a lab had is less its later samples, but not what's in transit, whoever reports" {
+  with_server(() => {
+    loan = Loan.of_one(5000)
+    skip_to(2)
+    (first, second) = (loan.get_approval(200), loan.get_approval(200))
+    skip_to(5)
+    _ = (loan.lab.return_piece("SK 1", 4700), loan.lab.send_back([("SK 1", 300)]))
+    skip_to(12)
+    expect outcome(loan.lab.report_sample(first, 200)) == "200"
+
+    by_curator = Lab { ..loan.lab, researcher: curator() }
+    for sender in [loan.lab, by_curator] {
+      expect outcome(sender.report_sample(second, 101, on: "2027-03-08")) == "not_held"
+    }
+
+    expect outcome(by_curator.report_sample(second, 100, on: "2027-03-08")) == "200"
+  })
+}
+
+test "a lab isn't sent to the curator with a sample that the curator couldn't record either" {
+  with_server(() => {
+    loan = Loan.of_one(300)
+    id = loan.get_approval(200)
+    _ = record_unasked(loan.line_ids[0], 101)
+    for refused in [loan.lab.report_sample(id, 200), correct_sample(id, 200)] {
+      expect refused.text_at("error") == "The samples would weigh more than was sent."
+    }
+
+    expect outcome(loan.lab.report_sample(id, 199)) == "200"
+  })
+}
