@@ -5,7 +5,7 @@ import sys
 
 sys.dont_write_bytecode = True
 sys.path.insert(0, str(pathlib.Path(__file__).resolve().parent.parent / "test"))
-from run import CURATOR, MOST_ITEMS, add_lab, ok, send, two_servers
+from harness import CURATOR, MOST_ITEMS, add_lab, ok, send, two_servers
 
 
 def owe_most():

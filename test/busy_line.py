@@ -9,7 +9,7 @@ import sys
 import time
 
 sys.dont_write_bytecode = True
-from run import CURATOR, MOST_ITEMS, add_lab, ok, send, two_servers
+from harness import CURATOR, MOST_ITEMS, add_lab, ok, send, two_servers
 
 
 def psql(statement):
