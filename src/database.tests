@@ -1,24 +1,11 @@
 // No route should be able to break the database's rules, so these send statements of their own.
 import error
 import keys
-import sql
-import server/db { Db }
 import server/scenarios
-import server/test_db
-import ./helpers { Loan, send, weigh_in, with_server }
+import ./helpers { Loan, is_saved, send, weigh_in, with_server }
 
 with scenarios
 with Keys, keys.KeyChecks = helpers.test_keys()
-
-fn is_saved(statement: sql.Statement) -> Bool {
-  with db.Pool = db.new_pool(), Db = test_db.of_scene() {
-    db.transaction(tx => tx.execute(statement)) catch error.Error { status: 500, .. } {
-      return false
-    }
-  }
-
-  true
-}
 
 test "the database refuses a dispatch that's outside its permit's limits" {
   with_server(() => {
@@ -73,6 +60,18 @@ test "the database refuses an extension of an earlier trip, or one that adds no 
       expect expected == is_saved(
         "insert into extension (line_id, reference, until) values ({line_id}, 'x', {until}::date)"
       )
+    }
+  })
+}
+
+test "the database refuses to close a line that's owed, whoever asks" {
+  with_server(() => {
+    loan = Loan()
+    _ = loan.lab.report("SK 1", "micro-ct")
+    _ = loan.lab.return_piece("SK 2", 10_000)
+    for at, id in loan.line_ids {
+      expect not is_saved("update line set closed_on = '2027-03-01' where id = {id}")
+      expect loan.line(at).text_at("status") == "open"
     }
   })
 }

@@ -1,9 +1,11 @@
 // What the scenes share. Each runs the real server beside an empty database, on a simulated network
 // and clock, starting on 2027-03-01.
+import error
 import json { Json }
 import keys { FakeKeys }
+import sql
 import time { Date }
-import server/db { Schema }
+import server/db { Db, Schema }
 import server/scenarios { Reply, TestClient, as_user }
 import server/test_db
 import ./calendar
@@ -38,6 +40,17 @@ pub fn listed<T: Json + Owned>(reply: Reply, field: Str, list: Str = "items") ->
     json.try_decode<T>(reply.json_at("{list}.{at}.{field}"))
       else panic("the field has another type")
   })
+}
+
+// Sends a statement straight to the database. Returns false if it breaks one of the rules there.
+pub fn is_saved(statement: sql.Statement) -> Bool {
+  with db.Pool = db.new_pool(), Db = test_db.of_scene() {
+    db.transaction(tx => tx.execute(statement)) catch error.Error { status: 500, .. } {
+      return false
+    }
+  }
+
+  true
 }
 
 // ## People

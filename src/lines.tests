@@ -1,9 +1,6 @@
-import error
 import keys
 import tasks
-import server/db { Db }
 import server/scenarios
-import server/test_db
 import ./helpers {
   Lab, Loan, Terms, assign_to, correct_sample, curator, decide, listed, outcome, skip_to, weigh_in,
   with_server,
@@ -84,23 +81,6 @@ test "a line closes even if its last fragments and its report arrive at once" {
     })
 
     expect statuses == [201, 200, 200] and loan.is_closed()
-  })
-}
-
-test "the database refuses to close a line that's owed, whoever asks" {
-  with_server(() => {
-    loan = Loan()
-    _ = loan.lab.report("SK 1", "micro-ct")
-    _ = loan.lab.return_piece("SK 2", 10_000)
-    with db.Pool = db.new_pool(), Db = test_db.of_scene() {
-      for id in loan.line_ids {
-        expect db.transaction(
-          tx => tx.execute("update line set closed_on = '2027-03-01' where id = {id}")
-        ) fails error.Error { status: 500, .. }
-      }
-    }
-
-    expect not loan.is_closed(0) and not loan.is_closed(1)
   })
 }
 

@@ -2,8 +2,8 @@ import keys
 import tasks
 import server/scenarios
 import ./helpers {
-  Lab, Loan, Terms, approve_on, correct_sample, curator, decide, outcome, record_unasked, send,
-  skip_to, with_server,
+  Lab, Loan, Terms, approve_on, correct_sample, curator, decide, is_saved, outcome, record_unasked,
+  send, skip_to, with_server,
 }
 
 with scenarios
@@ -326,6 +326,9 @@ test "of several refusals that apply, the same one comes first" {
   })
 }
 
+// The curator sends what the lab would.
+fn Lab.by_curator(self) -> Lab { Lab { ..self, researcher: curator() } }
+
 test "what a lab had is less its later samples, but not what's in transit, whoever reports" {
   with_server(() => {
     loan = Loan.of_one(5000)
@@ -336,7 +339,7 @@ test "what a lab had is less its later samples, but not what's in transit, whoev
     skip_to(12)
     expect outcome(loan.lab.report_sample(first, 200)) == "200"
 
-    by_curator = Lab { ..loan.lab, researcher: curator() }
+    by_curator = loan.lab.by_curator()
     for sender in [loan.lab, by_curator] {
       expect outcome(sender.report_sample(second, 101, on: "2027-03-08")) == "not_held"
     }
@@ -355,5 +358,25 @@ test "a lab isn't sent to the curator with a sample that the curator couldn't re
     }
 
     expect outcome(loan.lab.report_sample(id, 199)) == "200"
+  })
+}
+
+test "a lab has at most 2,000 requests under a permit, counting those that have ended" {
+  with_server(() => {
+    loan = Loan.of_one(5000)
+    other = Loan.of_one(5000, "SK 2", to: Lab("Oxford"), under: loan.permit_id)
+
+    // Sending these would take minutes.
+    expect is_saved("""
+      insert into request (permit_id, lab_id, line_id, analysis, weight_mg, status)
+      select 1, 1, 1, 'dna', 1, 'pending' from generate_series(1, 1999)
+      """)
+    expect outcome(decide(loan.ask(1).int_at("id"), "withdraw")) == "200"
+
+    for sender in [loan.lab, loan.lab.by_curator()] {
+      expect outcome(sender.ask(loan.line_ids[0], 1)) == "too_many"
+    }
+
+    expect outcome(other.ask(1)) == "201" and outcome(record_unasked(loan.line_ids[0], 1)) == "201"
   })
 }
