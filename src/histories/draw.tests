@@ -1,47 +1,19 @@
 // Draws long histories. Each action is chosen by looking at the model, so that it's about rows that
 // exist, and so that its days and weights often fall on a limit or just past one.
 import random { Rng }
+import ./goals { Kind }
 import ./model { Action, Dispatch, Model, Tag, labels, labs, permits }
 
 // On the server, each history takes several seconds.
-const seeds = 24
+pub const seeds = 24
 pub type Seed = Int where 0 <= it < seeds
 
 const actions_per_history = 500
 
-table Kind         | weight: F64 {
-  wait             | 4.0
-  amend            | 3.0
-  send             | 30.0
-  delete_dispatch  | 2.0
-  delete_line      | 2.0
-  correct_weight   | 3.0
-  extend           | 5.0
-  delete_extension | 2.0
-  send_back        | 12.0
-  weigh_in         | 16.0
-  match_fragment   | 4.0
-  delete_fragment  | 4.0
-  report           | 10.0
-  match_report     | 3.0
-  delete_report    | 2.0
-  ask              | 24.0
-  approve          | 24.0
-  refuse           | 3.0
-  withdraw         | 3.0
-  report_sample    | 14.0
-  record_sample    | 10.0
-  record_unasked   | 3.0
-  report_loss      | 9.0
-  accept_loss      | 14.0
-  waive_loss       | 4.0
-  cancel_loss      | 9.0
-}
-
 pub fn history(seed: Seed) -> List<Action> {
   var rng = random.new(seed), state = Model {}, actions = List<Action>()
   var refusals = Map<(Int, List<Text>), Int>()
-  var missing = Kind.all.map(kind => kind.results())
+  var missing = Kind.all.map(kind => kind.goals())
   weights = Kind.all.map(kind => kind.weight)
   while actions.size < actions_per_history {
     at = rng.weighted(weights) else panic("the kinds have weights")
@@ -66,7 +38,7 @@ fn draw_for(edit missing: List<Text>, kind: Kind, state: Model, edit rng: Rng) -
   for _ in 0..3 * missing.size {
     action = draw(kind, state, edit rng) else continue
     var trial = copy state
-    results = play(edit trial, action)
+    results = goals.play(edit trial, action)
     if results.any(result => missing.has(result)) {
       missing.retain(result => not results.has(result))
       return action
@@ -347,170 +319,4 @@ fn draw(kind: Kind, state: Model, edit rng: Rng) -> Action? {
     :waive_loss => :waive_loss(try some_loss(:accepted, state, edit rng), "letter {rng.below(100)}")
     :cancel_loss => :cancel_loss(try loss_to_cancel(state, edit rng), rng.chance(0.6))
   }
-}
-
-// ## What the histories reach
-
-fn count_suspended(state: Model) -> Int {
-  state.requests.count((_, request) => request.status == :suspended)
-}
-
-// Plays an action on the model, and says what came of it. A refusal only counts if there's no other
-// reason for it, which would hide a missing check.
-fn play(edit state: Model, action: Action) -> List<Text> {
-  objections = state.objections(action)
-  if not objections.is_empty() {
-    if action is :report_sample(key, mg, _) and objections == ["not_held"] {
-      line = state.requests[key].line
-      if state.destroyed_mg(line) + mg <= state.lines[line].sent_mg { return ["already_back"] }
-    }
-
-    return if objections.size == 1 { objections } else { [] }
-  }
-
-  before = copy state
-  state.apply(action)
-  var results: List<Text> = ["accepted"]
-  if count_suspended(state) > count_suspended(before) { results.push("suspends") }
-  if action is :record_sample(key, _, _)
-      and before.requests[key].status == :taken
-      and state.requests[key].covered_mg > before.requests[key].covered_mg
-      and state.allowance_left_mg(state.trip(state.requests[key].line).permit) < 0 {
-    results.push("regains_cover")
-  }
-
-  if action is :delete_line(_) {
-    is_kept = state.dispatches.size == before.dispatches.size
-    results.push(if is_kept { "keeps_dispatch" } else { "ends_dispatch" })
-  }
-
-  for key, was in before.lines {
-    if state.lines.get(key) is some(line) and line.closed_on != was.closed_on {
-      results.push(if was.closed_on is none { "closes" } else { "reopens" })
-    }
-
-    if state.lines.get(key) is some(line)
-        and line.reopened is none
-        and was.reopened is some(reopened)
-        and reopened.closed_on < state.today {
-      results.push(
-        if line.closed_on == reopened.closed_on { "restores_day" } else { "forfeits_day" }
-      )
-    }
-  }
-
-  results
-}
-
-// What should come of each kind of action at some time, besides its being accepted.
-fn Kind.results(self) -> List<Text> {
-  match self {
-    :wait | :delete_extension => []
-    :amend => ["already_sampled", "suspends"]
-    :send => [
-      "400", "permit_not_valid", "not_on_permit", "still_away", "left_since", "nothing_left",
-    ]
-    :delete_dispatch => ["in_use"]
-    :delete_line => ["in_use", "ends_dispatch", "keeps_dispatch"]
-    :correct_weight => ["not_held", "closes", "reopens"]
-    :extend => ["not_sent", "not_later"]
-    :send_back => ["404"]
-    :weigh_in => ["400", "before_dispatch", "closes", "reopens", "forfeits_day"]
-    :match_fragment => ["other_lab", "before_dispatch", "closes", "reopens"]
-    :delete_fragment => ["403", "closes", "reopens"]
-    :report => ["404", "closes"]
-    :match_report => ["other_lab", "closes", "reopens"]
-    :delete_report => ["reopens"]
-    :ask => ["line_closed", "past_due", "not_held", "over_allowance", "forfeits_day"]
-    :approve => ["400", "already_decided", "past_due", "not_held", "over_allowance"]
-    :refuse | :withdraw => ["already_decided", "closes"]
-    :report_sample => [
-      "400", "past_due", "not_held", "not_approved", "beyond_approval", "before_approval",
-      "already_back", "closes",
-    ]
-    :record_sample => ["400", "not_held", "closes", "reopens", "regains_cover"]
-    :record_unasked => ["400", "not_held", "closes", "reopens"]
-    :report_loss => ["reopens"]
-    :accept_loss => [
-      "wrong_status", "not_held", "beyond_drying", "closes", "suspends", "forfeits_day",
-    ]
-    :waive_loss => ["wrong_status"]
-    :cancel_loss => ["wrong_status", "403", "closes", "reopens", "restores_day"]
-  }
-}
-
-// These take several actions to bring about.
-type Situation =
-  | second_trip_on_one_day
-  | overdue
-  | late
-  | lost
-  | surplus
-  | in_transit
-  | unmatched_fragment
-  | unmatched_report
-  | open_for_a_later_report
-  | suspended
-  | taken_too_early
-  | taken_too_late
-  | partly_covered
-  | drying_capped
-  | found_again
-  | left_after_a_loss
-
-fn Situation.holds(self, state: Model) -> Bool {
-  lines = state.lines.keys()
-  match self {
-    :second_trip_on_one_day => lines.any(line => {
-      state.lines_of(state.lines[line].specimen)
-        .any(other => other != line and state.trip(other) == state.trip(line))
-    })
-    :overdue | :late | :lost => lines.any(line => state.time(line) == @name)
-    :surplus => lines.any(line => state.weight(line) == @name)
-    :in_transit => lines.any(line => state.in_transit_mg(line) > 0)
-    :unmatched_fragment => state.fragments.any((_, fragment) => fragment.line is none)
-    :unmatched_report => state.reports.any((_, report) => report.line is none)
-    :open_for_a_later_report => lines.any(line => {
-      state.weight(line) == "balanced"
-        and not state.requests_on(line).any(request => request.is_open())
-        and state.results_owed(line) is [analysis]
-        and not state.reports_of(line, analysis).is_empty()
-    })
-    :suspended => state.requests.any((_, request) => request.status == :suspended)
-    :taken_too_early => state.requests.any((_, request) => {
-      request.approved_mg > 0 and request.taken_on is some(day) and request.is_early(day)
-    })
-    :taken_too_late => state.requests.any((_, request) => {
-      request.approved_mg > 0 and request.taken_on is some(day) and day > state.due_on(request.line)
-    })
-    :partly_covered => state.requests.any((_, request) => {
-      0 < request.covered_mg < min(request.approved_mg, request.taken_mg)
-    })
-    :drying_capped => lines.any(line => state.drying_left_mg(line) < 0 and state.dried_mg(line) > 0)
-    :found_again => lines.any(line => state.lost_mg(line) > 0 and state.weight(line) == "surplus")
-    :left_after_a_loss => lines.any(line => {
-      state.lost_mg(line) + state.dried_mg(line) > state.tolerance_mg(line)
-        and state.lines_of(state.lines[line].specimen).any(other => other > line)
-    })
-  }
-}
-
-test "the histories reach every result of every action, and every situation" {
-  var reached = Set<Text>(), missed = copy Situation.all[..]
-  for seed in 0..seeds {
-    var state = Model {}
-    for action in history(seed) {
-      shown = "{action}"
-      (name, _) = shown.trim_prefix(":").cut('(')
-      for result in play(edit state, action) { reached.add("{name}: {result}") }
-      missed.retain(situation => not situation.holds(state))
-    }
-  }
-
-  wanted = Kind.all.flat_map(kind => {
-    (kind.results() + ["accepted"]).map(result => "{kind.name}: {result}")
-  })
-
-  expect wanted.filter(result => not reached.has(result)) == []
-  expect missed == []
 }
