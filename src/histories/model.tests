@@ -257,7 +257,7 @@ pub fn Model.reserved_mg(self, line: Int) -> Int {
 }
 
 // What the lab has, and isn't already to sample.
-pub fn Model.held_mg(self, line: Int) -> Int {
+pub fn Model.free_mg(self, line: Int) -> Int {
   @missing_mg(line) - @in_transit_mg(line) - @reserved_mg(line)
 }
 
@@ -443,7 +443,7 @@ pub fn Model.objections(self, action: Action) -> List<Text> {
     :accept_loss(key) => {
       loss = @losses[key]
       if loss.status != :reported { return ["wrong_status"] }
-      if loss.mg > @held_mg(loss.line) { return ["not_held"] }
+      if loss.mg > @free_mg(loss.line) { return ["not_held"] }
       those_that_hold([
         ("beyond_drying", loss.kind == :drying and loss.mg > @drying_left_mg(loss.line)),
       ])
@@ -470,7 +470,7 @@ fn Model.objections_to_request(self, line: Int, mg: Int) -> List<Text> {
   those_that_hold([
     ("line_closed", @is_settled(line)),
     ("past_due", @today > @due_on(line)),
-    ("not_held", mg > @held_mg(line)),
+    ("not_held", mg > @free_mg(line)),
     ("over_allowance", mg > @allowance_left_mg(@trip(line).permit)),
   ])
 }
@@ -612,20 +612,36 @@ fn Model.sample(edit self, key: Int, mg: Int, given: Int?) {
 
   // Take the request out of the count, to see what the permit has left for it.
   @requests[key] = Request { ..was, status: :taken, taken_mg: 0, taken_on: day }
-  suspended = @requests_under(permit).filter(request => request.status == :suspended)
-  kept_mg = if was.status == :taken { suspended.sum(request => request.asked_mg) } else { 0 }
-  cover_mg = (@allowance_left_mg(permit) - kept_mg).clamp(was.covered_mg, was.approved_mg)
-  promised_mg = @requests_under(permit)
-    .filter(request => request.status is :approved | :suspended)
-    .sum(request => request.asked_mg)
-  room_mg = @allowance_mg(permit) - @approved_samples_mg(permit) - promised_mg
-  regained_mg = min(was.most_covered_mg, room_mg)
-  is_uncovered = was.is_early(day) or day > @due_on(was.line)
-  covered_mg = if is_uncovered { 0 } else { min(max(cover_mg, regained_mg), mg) }
+  is_in_time = not was.is_early(day) and day <= @due_on(was.line)
+  covered_mg = if is_in_time { min(@cover_mg(permit, was), mg) } else { 0 }
   @requests[key].covered_mg = covered_mg
   @requests[key].most_covered_mg = max(was.most_covered_mg, covered_mg)
   @requests[key].taken_mg = mg
   @suspend_unless_they_fit(permit)
+}
+
+// The most that could be covered of a request that's been taken out of the count.
+fn Model.cover_mg(self, permit: Int, was: Request) -> Int {
+  max(was.covered_mg, max(@regained_cover_mg(permit, was), @new_cover_mg(permit, was)))
+}
+
+// A sample gets back the cover that it once had, if that fits beside all else that was approved.
+fn Model.regained_cover_mg(self, permit: Int, was: Request) -> Int {
+  others_mg =
+    @approved_samples_mg(permit) + @asked_mg(permit, :approved) + @asked_mg(permit, :suspended)
+  min(was.most_covered_mg, @allowance_mg(permit) - others_mg)
+}
+
+// Any more comes from what the permit has left. A correction leaves room for suspended approvals.
+fn Model.new_cover_mg(self, permit: Int, was: Request) -> Int {
+  set_aside_mg = if was.status == :taken { @asked_mg(permit, :suspended) } else { 0 }
+  min(was.approved_mg, @allowance_left_mg(permit) - set_aside_mg)
+}
+
+fn Model.asked_mg(self, permit: Int, status: Status) -> Int {
+  @requests_under(permit)
+    .filter(request => request.status == status)
+    .sum(request => request.asked_mg)
 }
 
 fn Model.suspend_unless_they_fit(edit self, permit: Int) {
