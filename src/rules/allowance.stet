@@ -16,7 +16,7 @@ pub Status is Json
 pub Status is Row
 
 // A lab's request to destroy part of a specimen.
-pub data Request is Row {
+pub data Request {
   line_id: Int,
   lab_id: Int,
   analysis: Text,
@@ -27,9 +27,11 @@ pub data Request is Row {
   taken_mg: Milligrams = 0,
   unapproved_mg: Milligrams = 0,  // The part of taken_mg that no approval covered.
   taken_on: Date? = none,
-  // The most that was ever covered, as of the curator's last record.
-  best_cover_mg: Milligrams = 0,
+  // What `best_cover_mg` was when the curator last recorded it, or 0 if they never have.
+  best_cover_when_recorded_mg: Milligrams = 0,
 } where unapproved_mg <= taken_mg
+
+pub Request is Row { best_cover_when_recorded_mg as "best_cover_mg" }
 
 fn Request.awaits_decision(self) -> Bool { @status is :pending | :suspended }
 
@@ -41,8 +43,10 @@ fn Request.reserved_mg(self) -> Milligrams {
   if @status == :approved { @weight_mg } else { 0 }
 }
 
+fn Request.covered_mg(self) -> Milligrams { @taken_mg - @unapproved_mg }
+
 // The most of its sample that has ever counted as approved.
-fn Request.once_covered_mg(self) -> Milligrams { max(@best_cover_mg, @taken_mg - @unapproved_mg) }
+fn Request.best_cover_mg(self) -> Milligrams { max(@best_cover_when_recorded_mg, @covered_mg()) }
 
 // `lost_mg` is the lost material that's accepted and not waived. It's kept as a total because
 // nothing limits how many losses there are.
@@ -68,7 +72,7 @@ pub fn Ledger.unapproved_mg(self) -> i128 { maps.sum(@requests, request => reque
 pub fn Ledger.reserved_mg(self) -> i128 { maps.sum(@requests, request => request.reserved_mg()) }
 
 fn Ledger.suspended_mg(self) -> i128 {
-  claim result == on_hold(self) and result >= 0
+  claim result == suspended_total(self) and result >= 0
 
   maps.sum(@requests, request => if request.status == :suspended { request.weight_mg } else { 0 })
 }
@@ -283,7 +287,8 @@ fn Ledger.suspend_if_overdrawn(edit self) {
   claim @budget == old @budget
   claim destroyed(self) == destroyed(old self)
   claim destroyed_unapproved(self) == destroyed_unapproved(old self)
-  claim on_hold(self) + still_to_take(self) == on_hold(old self) + still_to_take(old self)
+  claim suspended_total(self) + still_to_take(self)
+    == suspended_total(old self) + still_to_take(old self)
   claim still_to_take(self) == if room(old self) < 0 { 0 } else { still_to_take(old self) }
   claim every id: Int {
     @requests.get(id)

@@ -1,4 +1,4 @@
-// Rules about recording a sample twice. Nothing calls these functions. They're here to be proved.
+// Rules about recording a sample again. Nothing calls these functions. They're here to be proved.
 part of allowance
 
 // Recording the same sample a second time changes nothing more.
@@ -14,7 +14,7 @@ pub fn is_repeatable(
   claim if is_within_approval((old ledger).requests[id]) { result }
 
   prove if ledger.requests[id].status == :suspended {
-    on_hold(ledger) >= ledger.requests[id].weight_mg
+    suspended_total(ledger) >= ledger.requests[id].weight_mg
   }
 
   ledger.record(id, mg, day, due_on)
@@ -42,7 +42,8 @@ pub fn is_undoable(
   claim if was.status == :taken
       and is_within_approval(was)
       and (was.taken_on is some(day) and not is_before_approval(was, day) and day <= due_on)
-      and approved_total(old ledger) + on_hold(old ledger) <= (old ledger).budget.allowance_mg {
+      and approved_total(old ledger) + suspended_total(old ledger)
+        <= (old ledger).budget.allowance_mg {
     result
   }
 

@@ -17,7 +17,7 @@ spec fn still_to_take(ledger: Ledger) -> Int {
     .sum(request => if request.status == :approved { request.weight_mg } else { 0 })
 }
 
-spec fn on_hold(ledger: Ledger) -> Int {
+spec fn suspended_total(ledger: Ledger) -> Int {
   ledger.requests.values()
     .sum(request => if request.status == :suspended { request.weight_mg } else { 0 })
 }
@@ -32,12 +32,25 @@ spec fn room(ledger: Ledger) -> Int {
 
 // What the allowance has for one sample, beside all else that's approved or suspended.
 spec fn room_to_regain(ledger: Ledger, sample: Request) -> Int {
-  ledger.budget.allowance_mg - approved_total(ledger) - on_hold(ledger) + covered(sample)
+  ledger.budget.allowance_mg - approved_total(ledger) - suspended_total(ledger) + covered(sample)
+}
+
+// What one request adds to the totals above.
+spec fn used_by(request: Request) -> Int {
+  request.taken_mg + if request.status == :approved { request.weight_mg } else { 0 }
+}
+
+spec fn approved_part(request: Request) -> Int { used_by(request) - request.unapproved_mg }
+
+spec fn suspended_weight(request: Request) -> Int {
+  if request.status == :suspended { request.weight_mg } else { 0 }
 }
 
 spec fn covered(request: Request) -> Int { request.taken_mg - request.unapproved_mg }
 
-spec fn once_covered(request: Request) -> Int { max(request.best_cover_mg, covered(request)) }
+spec fn best_cover(request: Request) -> Int {
+  max(request.best_cover_when_recorded_mg, covered(request))
+}
 
 spec fn leaves_others(before: Ledger, after: Ledger, id: Int) -> Bool {
   every other: Int {
@@ -75,12 +88,12 @@ spec fn is_within_approval(request: Request) -> Bool {
   match request.status {
     :pending | :refused | :withdrawn => not request.was_approved and is_unsampled(request)
     :approved | :suspended => request.was_approved and is_unsampled(request)
-    :taken => once_covered(request) <= if request.was_approved { request.weight_mg } else { 0 }
+    :taken => best_cover(request) <= if request.was_approved { request.weight_mg } else { 0 }
   }
 }
 
 spec fn is_unsampled(request: Request) -> Bool {
-  request.taken_mg == 0 and request.best_cover_mg == 0
+  request.taken_mg == 0 and request.best_cover_when_recorded_mg == 0
 }
 
 spec fn is_within_approvals(ledger: Ledger) -> Bool {
@@ -153,7 +166,7 @@ pub fn keep_rules<E>(edit ledger: Ledger, change: pure fn(edit Ledger) fails E) 
         and (old ledger).requests.get(id) is some(was)
         and is_within_approval(was)
         and ledger.requests.get(id) is some(now) {
-      once_covered(now) == max(once_covered(was), covered(now))
+      best_cover(now) == max(best_cover(was), covered(now))
     }
   }
 
