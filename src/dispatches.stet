@@ -8,21 +8,21 @@ import server/db { Page, Tx }
 import server/http { Created }
 import server/row
 import server/verbs { Verbs }
-import ./access { Curator, Lines, Member }
+import ./access { Curator, Member }
 import ./calendar
 import ./fields { Analysis, Day, Label, Paging }
 import ./labs
-import ./lines { Line, Standing }
+import ./lines { Line }
 import ./permits { Permit }
 import ./rules/deadlines
 import ./rules/labels
 import ./rules/weights { Weight }
+import ./standings { Standing }
 
 pub fn add_routes(edit router: access.Router) {
   router.change("POST /dispatches", add_dispatch)
   router.query("GET /dispatches", list_dispatches)
   router.change("DELETE /dispatches/:id", delete_dispatch)
-  router.change("DELETE /lines/:id", delete_line)
 }
 
 type Promises = List<Analysis> where it.size <= 50
@@ -90,7 +90,7 @@ fn add_dispatch(curator: Curator, edit tx: Tx, new: NewDispatch) -> Created<Disp
   today = calendar.today()
   Created(DispatchInFull {
     dispatch: Flat(dispatch),
-    lines: tx.all<Line>("select * from {sent} order by id").map(line => line.standing(today)),
+    lines: tx.all<Line>("select * from {sent} order by id").map(line => Standing(line, today)),
   })
 }
 
@@ -155,34 +155,6 @@ fn list_dispatches(member: Member, edit tx: Tx, paging: Paging) -> Page<Dispatch
 // For a dispatch that was entered by mistake.
 fn delete_dispatch(curator: Curator, edit tx: Tx, id: Int) {
   member = access.as_member(curator)
-  check_unused(member, edit tx, member.lines().where("dispatch_id = {id}").read_only())
+  lines.check_unused(member, edit tx, member.lines().where("dispatch_id = {id}").read_only())
   tx.must_change("delete from {access.all_dispatches(curator)} where id = {id}")
-}
-
-// For a specimen that was listed by mistake. A dispatch goes with its last line.
-fn delete_line(curator: Curator, edit tx: Tx, id: Int) {
-  member = access.as_member(curator)
-  check_unused(member, edit tx, member.lines().where("id = {id}").read_only())
-  dispatch_id = error.found(
-    tx.execute_one<Int>("delete from {member.lines()} where id = {id} returning dispatch_id")
-  )
-  if tx.one<Int>("select id from {member.lines()} where dispatch_id = {dispatch_id} limit 1")
-      is none {
-    tx.must_change("delete from {access.all_dispatches(curator)} where id = {dispatch_id}")
-  }
-}
-
-// Deleting a line deletes its extensions. The database refuses if anything else belongs to it.
-fn check_unused(member: Member, edit tx: Tx, doomed: sql.Rows<Lines>) {
-  used = tx.one<Int>("""
-    select id from {doomed}
-    where exists (select from {member.requests()} where line_id = line.id)
-      or exists (select from {member.fragments()} where line_id = line.id)
-      or exists (select from {member.reports()} where line_id = line.id)
-      or exists (select from {member.losses()} where line_id = line.id)
-    limit 1
-    """)
-  if used is not none {
-    fail error.conflict("The lab has acted on it.", code: "in_use")
-  }
 }

@@ -189,64 +189,3 @@ test "a specimen that's all sampled can't leave again, whatever came back from a
     expect loan.send_again() == "nothing_left"
   })
 }
-
-fn remove_line(id: Int) -> Text { outcome(curator().delete("/lines/{id}")) }
-
-test "a line that was listed by mistake can be deleted, though another on its dispatch is in use" {
-  with_server(() => {
-    loan = Loan(Terms { specimens: ["SK 6", "SK 7"] })
-    lab = loan.lab
-    for id in loan.line_ids { _ = helpers.correct_weight(id, 5000) }
-    _ = helpers.decide(loan.ask(100).int_at("id"), "withdraw")
-    (kept, mistaken) = (loan.line(), loan.line_ids[1])
-
-    expect outcome(lab.researcher.delete("/lines/{mistaken}")) == "403"
-    expect remove_line(mistaken) == "204" and remove_line(mistaken) == "404"
-    expect remove_line(loan.line_ids[0]) == "in_use" and loan.line().body == kept.body
-    owed = lab.researcher.get("/owed")
-    expect owed.int_at("items.0.open_lines") == 1 and owed.int_at("items.0.owed_mg") == 5000
-
-    again = Loan.of_one(5000, "SK 7", to: Lab("Oxford"), under: loan.permit_id)
-    expect outcome(again.extend(["SK 7"], "2027-06-01")) == "201"
-    expect remove_line(again.line_ids[0]) == "204"
-    expect curator().get("/extensions").int_at("items.size") == 0
-    dispatches = curator().get("/dispatches")
-    expect dispatches.int_at("items.size") == 1
-      and dispatches.int_at("items.0.id") == loan.dispatch_id
-  })
-}
-
-test "a dispatch goes with its last line, even if its lines are deleted at once" {
-  with_server(() => {
-    loan = Loan()
-    expect tasks.map(loan.line_ids, id => remove_line(id)) == ["204", "204"]
-    expect curator().get("/dispatches").int_at("items.size") == 0
-  })
-}
-
-test "a line isn't deleted from under a request, a fragment, a report or a loss" {
-  list = each("/requests", "/fragments", "/reports", "/losses")
-  with_server(() => {
-    loan = Loan()
-    id = loan.line_ids[0]
-
-    // Either the row comes in time to keep the line, or it never reaches it.
-    (deleted, _) = tasks.all(() => remove_line(id), () => loan.add_to(list))
-    rows = curator().get("{list}?line_id={id}").int_at("items.size")
-    expect "{deleted} {rows} {loan.line().status()}" is "204 0 404" | "in_use 1 200"
-
-    other = Loan { ..loan, line_ids: [loan.line_ids[1]] }
-    expect outcome(other.add_to(list)) == "201" and remove_line(other.line_ids[0]) == "in_use"
-  })
-}
-
-// Adds a row of this list to the loan's first line.
-fn Loan.add_to(self, list: Str) -> scenarios.Reply {
-  label = "SK {@line_ids[0]}"
-  match list {
-    "/requests" => @ask(100)
-    "/fragments" => @lab.send_back([(label, 100)])
-    "/reports" => @lab.report(label, "dna")
-    else => @report_loss("lost", 100)
-  }
-}

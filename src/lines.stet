@@ -1,26 +1,15 @@
 // A line is one specimen on one dispatch. Everything that a lab reports is counted against a line.
+// This module reads lines. standings.stet shows them, closing.stet closes them, and their routes
+// are in line_routes.stet.
 import error
 import json { Json }
 import sql { Row }
 import time { Date }
-import server/db { Page, Tx }
-import server/http
-import server/row
+import server/db { Tx }
 import server/row_ids { Id }
-import server/verbs { Verbs }
-import ./access { Curator, Lines, Member }
-import ./calendar
-import ./fields { Paging, Remark }
-import ./permits { Permit }
+import ./access { Lines, Member }
 import ./rules/deadlines { Deadline }
-import ./rules/obligations { Account, Balance, Timing }
-import ./rules/weights { Weight }
-
-pub fn add_routes(edit router: access.Router) {
-  router.query("GET /lines", list_lines)
-  router.query("GET /lines/:id", show_line)
-  router.change("PUT /lines/:id/weight", correct_weight)
-}
+import ./rules/obligations { Account }
 
 pub data Line is Row {
   id: Id<Lines>,
@@ -97,88 +86,6 @@ pub fn visible_to(member: Member) -> sql.Rows<Line> {
 // What the lab still has, and isn't already to sample.
 pub fn Line.free_mg(self) -> Int { @account.unaccounted_mg() - @in_transit_mg - @reserved_mg }
 
-pub type Status = open | closed
-pub Status is Json
-
-// A line as callers see it, with the verdict on each obligation.
-pub data Standing {
-  id: Id<Lines>,
-  dispatch_id: Int,
-  permit_id: Int,
-  lab_id: Int,
-  specimen: Text,
-  status: Status,
-  sent_on: Date,
-  due_on: Date,
-  closed_on: Date?,
-  sent_mg: Int,
-  first_sent_mg: Int,
-  weight_reason: Text?,
-  tolerance_mg: Int,
-  returned_mg: Int,
-  in_transit_mg: Int,
-  destroyed_mg: Int,
-  dried_mg: Int,
-  lost_mg: Int,
-  reserved_mg: Int,
-  unaccounted_mg: Int,
-  owed_mg: Int,
-  weight: Balance,
-  time: Timing,
-  open_requests: Int,
-  open_losses: Int,
-  promised_results: List<Text>,
-  results_owed: List<Text>,
-}
-
-pub Standing is Json { writes_null = true }
-
-pub fn Line.standing(self, today: Date) -> Standing {
-  claim result.due_on == @deadline.due_on()
-  claim (result.time == :overdue) == (result.weight == :short and today > result.due_on)
-  claim result.time == @account.timing(result.due_on, @last_on, today)
-  claim (result.status == :closed) == (@closed_on is not none)
-  claim result.weight == @account.balance() and result.owed_mg == @account.owed_mg()
-  claim result.results_owed == @account.results_owed()
-
-  // What's written off shows apart from what's returned or destroyed, and the figures add up.
-  claim result.returned_mg == @account.returned_mg and result.destroyed_mg == @account.destroyed_mg
-  claim result.lost_mg == @account.lost_mg and 4 * result.dried_mg <= result.returned_mg
-  claim result.sent_mg - result.unaccounted_mg
-    == result.returned_mg + result.destroyed_mg + result.dried_mg + result.lost_mg
-
-  due_on = @deadline.due_on()
-  Standing {
-    id: @id,
-    dispatch_id: @dispatch_id,
-    permit_id: @permit_id,
-    lab_id: @lab_id,
-    specimen: @specimen,
-    status: if @closed_on is none { :open } else { :closed },
-    sent_on: @sent_on,
-    due_on,
-    closed_on: @closed_on,
-    sent_mg: @account.sent_mg,
-    first_sent_mg: @first_sent_mg,
-    weight_reason: @weight_reason,
-    tolerance_mg: @account.tolerance_mg,
-    returned_mg: @account.returned_mg,
-    in_transit_mg: @in_transit_mg,
-    destroyed_mg: @account.destroyed_mg,
-    dried_mg: @account.dried_mg(),
-    lost_mg: @account.lost_mg,
-    reserved_mg: @reserved_mg,
-    unaccounted_mg: @account.unaccounted_mg(),
-    owed_mg: @account.owed_mg(),
-    weight: @account.balance(),
-    time: @account.timing(due_on, @last_on, today),
-    open_requests: @account.open_requests,
-    open_losses: @account.open_losses,
-    promised_results: @account.promised_results,
-    results_owed: @account.results_owed(),
-  }
-}
-
 // Another lab's line gets 404, as if it didn't exist.
 pub fn find(member: Member, edit tx: Tx, id: Int) -> Line {
   error.found(tx.find<Line>(visible_to(member), id))
@@ -198,25 +105,6 @@ pub fn for_each(member: Member, edit tx: Tx, wanted: sql.Rows<Lines>, visit: fn(
   }
 }
 
-// Closes or reopens a line. Call it after changing anything that counts toward one. What isn't
-// matched has no line.
-pub fn settle(member: Member, edit tx: Tx, line_id: Int?) {
-  id = line_id else return
-  line = find(member, edit tx, id)
-  old_day = line.closed_on else line.was_closed_on
-  closed_on: Date? = if line.account.can_close() { old_day else calendar.today() } else { none }
-  was_closed_on = if line.account.awaits_only_losses() { old_day } else { none }
-  tx.must_change("""
-    update {member.lines()} set closed_on = {closed_on}, was_closed_on = {was_closed_on}
-    where id = {id}
-    """)
-}
-
-// If reported losses reopened this line, it won't now get its old `closed_on` back.
-pub fn forget_closing(member: Member, edit tx: Tx, id: Int) {
-  tx.must_change("update {member.lines()} set was_closed_on = null where id = {id}")
-}
-
 // The line that a curator chooses for something that a lab has sent.
 pub data Choice is Json { line_id: Int }
 
@@ -226,44 +114,17 @@ pub fn Line.check_lab(self, lab_id: Int) {
   }
 }
 
-fn show_line(member: Member, edit tx: Tx, id: Int) -> Standing {
-  find(member, edit tx, id).standing(calendar.today())
-}
-
-data Correction is Json { weight_mg: Weight, reason: Remark }
-
-// For a weight that was mistyped on a dispatch.
-fn correct_weight(curator: Curator, edit tx: Tx, id: Int, new: Correction) -> Standing {
-  member = access.as_member(curator)
-  line = find(member, edit tx, id)
-  if new.weight_mg < line.account.destroyed_mg + line.reserved_mg + line.account.lost_mg {
-    fail error.conflict(
-      "Its samples, approved requests and lost material weigh more than that.",
-      code: "not_held",
-    )
-  }
-
-  permit = row.required(tx.find<Permit>(member.permits(), line.permit_id))
-  tolerance_mg = weights.tolerance_of(new.weight_mg, permit.tolerance_percent)
-  tx.must_change("""
-    update {member.lines()}
-    set sent_mg = {new.weight_mg}, tolerance_mg = {tolerance_mg}, weight_reason = {new.reason}
-    where id = {id}
+// Deleting a line deletes its extensions. The database refuses if anything else belongs to it.
+pub fn check_unused(member: Member, edit tx: Tx, doomed: sql.Rows<Lines>) {
+  used = tx.one<Int>("""
+    select id from {doomed}
+    where exists (select from {member.requests()} where line_id = line.id)
+      or exists (select from {member.fragments()} where line_id = line.id)
+      or exists (select from {member.reports()} where line_id = line.id)
+      or exists (select from {member.losses()} where line_id = line.id)
+    limit 1
     """)
-  settle(member, edit tx, id)
-  show_line(member, edit tx, id)
-}
-
-data Filter is http.Query { lab_id: Int?, permit_id: Int?, dispatch_id: Int?, status: Status? }
-
-fn list_lines(member: Member, edit tx: Tx, filter: Filter, paging: Paging) -> Page<Standing> {
-  var rows = visible_to(member)
-  if filter.lab_id is some(id) { rows = rows.where("lab_id = {id}") }
-  if filter.permit_id is some(id) { rows = rows.where("permit_id = {id}") }
-  if filter.dispatch_id is some(id) { rows = rows.where("dispatch_id = {id}") }
-  if filter.status is some(status) { rows = rows.where("(closed_on is null) = {status == :open}") }
-
-  page = tx.page<Line>(rows, "id", paging.page())
-  today = calendar.today()
-  Page { items: page.items.map(line => line.standing(today)), next: page.next }
+  if used is not none {
+    fail error.conflict("The lab has acted on it.", code: "in_use")
+  }
 }

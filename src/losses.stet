@@ -10,6 +10,7 @@ import server/row_ids { Id }
 import server/verbs { Verbs }
 import ./access { Curator, Losses, Member }
 import ./calendar
+import ./closing
 import ./fields { Paging, Remark }
 import ./ledgers
 import ./lines
@@ -58,7 +59,7 @@ fn report_loss(member: Member, edit tx: Tx, id: Int, new: NewLoss) -> Created<Lo
       {calendar.today()}, 'reported')
     returning *
     """))
-  lines.settle(member, edit tx, id)
+  closing.settle(member, edit tx, id)
   Created(loss)
 }
 
@@ -79,7 +80,7 @@ fn save(member: Member, edit tx: Tx, before: Loss, take after: Loss) -> Loss {
     })
   }
 
-  lines.settle(member, edit tx, after.line_id)
+  closing.settle(member, edit tx, after.line_id)
   after
 }
 
@@ -102,7 +103,7 @@ fn accept(curator: Curator, edit tx: Tx, id: Int) -> Loss {
     )
   }
 
-  lines.forget_closing(member, edit tx, loss.line_id)
+  closing.forget_closing(member, edit tx, loss.line_id)
   save(member, edit tx, loss, Loss { ..loss, status: :accepted })
 }
 

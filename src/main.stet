@@ -16,7 +16,7 @@ import ./database
 import ./dispatches
 import ./extensions
 import ./labs
-import ./lines
+import ./line_routes
 import ./losses
 import ./owed
 import ./permits
@@ -35,7 +35,7 @@ fn add_routes(edit router: access.Router) {
     extensions.add_routes(edit group)
   })
 
-  lines.add_routes(edit router)
+  line_routes.add_routes(edit router)
   sampling.add_routes(edit router)
   returns.add_routes(edit router)
   reports.add_routes(edit router)

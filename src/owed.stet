@@ -8,7 +8,8 @@ import ./access { Member }
 import ./calendar
 import ./fields { Paging }
 import ./labs { Lab }
-import ./lines { Line }
+import ./lines
+import ./standings { Standing }
 
 pub fn add_routes(edit router: access.Router) { router.query("GET /owed", list_debts) }
 
@@ -28,7 +29,7 @@ data Debt {
 
 Debt is Json { writes_null = true }
 
-fn Debt.add(edit self, line: lines.Standing) {
+fn Debt.add(edit self, line: Standing) {
   @open_lines += 1
   @owed_mg += line.owed_mg
   @results_owed += line.results_owed.size
@@ -53,7 +54,7 @@ fn list_debts(member: Member, edit tx: Tx, paging: Paging) -> Page<Debt> {
       """))
     var debt = Debt { lab_id: lab.id.value, lab: lab.name, lost_mg }
     open = member.lines().where("lab_id = {lab.id} and closed_on is null")
-    lines.for_each(member, edit tx, open.read_only(), line => debt.add(line.standing(today)))
+    lines.for_each(member, edit tx, open.read_only(), line => debt.add(Standing(line, today)))
     debts.push(debt)
   }
 

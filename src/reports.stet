@@ -10,6 +10,7 @@ import server/row_ids { Id }
 import server/verbs { Verbs }
 import ./access { Curator, Member, Reports }
 import ./calendar
+import ./closing
 import ./fields { Analysis, Label, Paging }
 import ./labs
 import ./lines
@@ -63,7 +64,7 @@ fn add_report(member: Member, edit tx: Tx, new: NewReport) -> Created<Report> {
     values ({lab_id}, {line_ids[0]}, {new.label}, {new.analysis}, {new.findings}, {calendar.today()})
     returning *
     """))
-  lines.settle(member, edit tx, report.line_id)
+  closing.settle(member, edit tx, report.line_id)
   Created(report)
 }
 
@@ -74,8 +75,8 @@ fn assign(curator: Curator, edit tx: Tx, id: Int, choice: lines.Choice) -> Repor
   lines.find(member, edit tx, choice.line_id).check_lab(report.lab_id)
   assigned = Report { ..report, line_id: choice.line_id }
   tx.save(member.reports(), report, assigned)
-  lines.settle(member, edit tx, report.line_id)
-  lines.settle(member, edit tx, assigned.line_id)
+  closing.settle(member, edit tx, report.line_id)
+  closing.settle(member, edit tx, assigned.line_id)
   assigned
 }
 
@@ -84,7 +85,7 @@ fn reject(curator: Curator, edit tx: Tx, id: Int) {
   member = access.as_member(curator)
   report = error.found(tx.find<Report>(member.reports(), id))
   tx.delete(member.reports(), report)
-  lines.settle(member, edit tx, report.line_id)
+  closing.settle(member, edit tx, report.line_id)
 }
 
 data Filter is http.Query { line_id: Int?, matched: Bool? }

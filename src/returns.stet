@@ -11,6 +11,7 @@ import server/row_ids { Id }
 import server/verbs { Verbs }
 import ./access { Curator, Fragments, Member }
 import ./calendar
+import ./closing
 import ./fields { Day, Label, Paging }
 import ./labs
 import ./lines
@@ -90,8 +91,8 @@ fn save(member: Member, edit tx: Tx, before: Fragment, after: Fragment) -> Fragm
   }
 
   tx.save(member.fragments(), before, after)
-  lines.settle(member, edit tx, after.line_id)
-  if before.line_id != after.line_id { lines.settle(member, edit tx, before.line_id) }
+  closing.settle(member, edit tx, after.line_id)
+  if before.line_id != after.line_id { closing.settle(member, edit tx, before.line_id) }
   find(member, edit tx, before.id.value)
 }
 
@@ -124,7 +125,7 @@ fn delete_fragment(member: Member, edit tx: Tx, id: Int) {
   }
 
   tx.delete(member.fragments(), fragment)
-  lines.settle(member, edit tx, fragment.line_id)
+  closing.settle(member, edit tx, fragment.line_id)
 }
 
 data Filter is http.Query { line_id: Int?, matched: Bool?, received: Bool? }

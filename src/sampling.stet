@@ -11,6 +11,7 @@ import server/row_ids { Id }
 import server/verbs { Verbs }
 import ./access { Curator, Member, Requests }
 import ./calendar
+import ./closing
 import ./fields { Analysis, Day, Paging }
 import ./ledgers
 import ./lines { Line }
@@ -56,7 +57,7 @@ fn update(
 ) -> Request {
   request = find(member, edit tx, id)
   _ = ledgers.update(edit tx, request.permit_id, change)
-  lines.settle(member, edit tx, request.line_id)
+  closing.settle(member, edit tx, request.line_id)
   find(member, edit tx, id)
 }
 
@@ -95,7 +96,7 @@ fn ask(member: Member, edit tx: Tx, new: NewRequest) -> Created<Request> {
     ledger.ask(new.line_id, line.lab_id, new.analysis, new.weight_mg)
   })
 
-  lines.settle(member, edit tx, new.line_id)
+  closing.settle(member, edit tx, new.line_id)
   Created(find(member, edit tx, maps.last_key(saved.requests)))
 }
 
@@ -214,7 +215,7 @@ fn record_unasked_sample(
   })
 
   check_destroyed(member, edit tx, id)
-  lines.settle(member, edit tx, id)
+  closing.settle(member, edit tx, id)
   Created(find(member, edit tx, maps.last_key(saved.requests)))
 }
 

@@ -1,88 +1,10 @@
 import keys
 import tasks
 import server/scenarios
-import ./helpers {
-  Lab, Loan, Terms, assign_to, correct_sample, curator, decide, listed, outcome, skip_to, weigh_in,
-  with_server,
-}
+import ./helpers { Lab, Loan, Terms, curator, decide, listed, outcome, weigh_in, with_server }
 
 with scenarios
 with Keys, keys.KeyChecks = helpers.test_keys()
-
-fn Loan.is_closed(self, at: Int = 0) -> Bool { @line(at).text_at("status") == "closed" }
-
-test "a line closes when the last of its weight and results is in, and not before" {
-  with_server(() => {
-    loan = Loan()
-    _ = loan.lab.report_sample(loan.get_approval(500), 500)
-    _ = loan.lab.report("SK 1", "micro-ct")
-    _ = loan.lab.return_piece("SK 1a", 9400)
-    expect not loan.is_closed() and loan.line().json_at("closed_on") == "null"
-    _ = loan.lab.report("SK 1", "dna")
-    expect loan.is_closed() and loan.line().text_at("closed_on") == "2027-03-01"
-    expect outcome(loan.ask(1)) == "line_closed"
-
-    _ = loan.lab.report("SK 2", "micro-ct")
-    id = loan.lab.send_back([("SK 2", 10_000)]).int_at("items.0.id")
-    expect not loan.is_closed(1)
-    expect curator().get("/lines?status=open").int_at("items.0.id") == loan.line_ids[1]
-    _ = weigh_in(id, 10_000)
-    expect loan.is_closed(1) and curator().get("/lines?status=closed").int_at("items.size") == 2
-  })
-}
-
-test "an open request keeps a line open, even if it's within the tolerance" {
-  with_server(() => {
-    loan = Loan()
-    (approved, pending) = (loan.get_approval(50), loan.ask(20).int_at("id"))
-    _ = loan.lab.report("SK 1", "micro-ct")
-    _ = loan.lab.return_piece("SK 1", 9950)
-    _ = decide(approved, "withdraw")
-    expect not loan.is_closed()
-    _ = decide(pending, "refuse")
-    expect loan.is_closed()
-  })
-}
-
-test "a correction reopens a line, and more news doesn't move the day that it closed" {
-  with_server(() => {
-    loan = Loan()
-    sample = loan.get_approval(500)
-    _ = loan.lab.report_sample(sample, 500)
-    _ = (loan.lab.report("SK 1", "micro-ct"), loan.lab.report("SK 1", "dna"))
-    piece = loan.lab.return_piece("SK 1", 9500).int_at("id")
-    skip_to(2)
-    _ = loan.lab.report("SK 1", "isotopes")
-    expect loan.line().text_at("closed_on") == "2027-03-01"
-
-    _ = correct_sample(sample, 50)
-    expect not loan.is_closed()
-    _ = correct_sample(sample, 500)
-    expect loan.line().text_at("closed_on") == "2027-03-02"
-    _ = assign_to("/fragments/{piece}", loan.line_ids[1])
-    expect not loan.is_closed()
-    _ = assign_to("/fragments/{piece}", loan.line_ids[0])
-    expect loan.is_closed()
-    _ = curator().delete("/reports/1")
-    expect not loan.is_closed()
-  })
-}
-
-test "a line closes even if its last fragments and its report arrive at once" {
-  with_server(() => {
-    loan = Loan()
-    _ = loan.lab.send_back([("SK 1a", 5000), ("SK 1b", 5000)])
-    statuses = tasks.map_index(3, at => {
-      if at == 0 {
-        loan.lab.report("SK 1", "micro-ct").status()
-      } else {
-        weigh_in(at, 5000).status()
-      }
-    })
-
-    expect statuses == [201, 200, 200] and loan.is_closed()
-  })
-}
 
 test "correcting a line's weight closes or reopens it, and it goes on showing its first weight" {
   with_server(() => {
@@ -160,4 +82,65 @@ test "lines, fragments and extensions are listed by their filters" {
     _ = (first.extend(["SK 1"], "2027-07-01"), third.extend(["SK 3"], "2027-07-01"))
     expect ids_at("/extensions") == [1, 2] and ids_at("/extensions?line_id=3") == [2]
   })
+}
+
+fn remove_line(id: Int) -> Text { outcome(curator().delete("/lines/{id}")) }
+
+test "a line that was listed by mistake can be deleted, though another on its dispatch is in use" {
+  with_server(() => {
+    loan = Loan(Terms { specimens: ["SK 6", "SK 7"] })
+    lab = loan.lab
+    for id in loan.line_ids { _ = helpers.correct_weight(id, 5000) }
+    _ = decide(loan.ask(100).int_at("id"), "withdraw")
+    (kept, mistaken) = (loan.line(), loan.line_ids[1])
+
+    expect outcome(lab.researcher.delete("/lines/{mistaken}")) == "403"
+    expect remove_line(mistaken) == "204" and remove_line(mistaken) == "404"
+    expect remove_line(loan.line_ids[0]) == "in_use" and loan.line().body == kept.body
+    owed = lab.researcher.get("/owed")
+    expect owed.int_at("items.0.open_lines") == 1 and owed.int_at("items.0.owed_mg") == 5000
+
+    again = Loan.of_one(5000, "SK 7", to: Lab("Oxford"), under: loan.permit_id)
+    expect outcome(again.extend(["SK 7"], "2027-06-01")) == "201"
+    expect remove_line(again.line_ids[0]) == "204"
+    expect curator().get("/extensions").int_at("items.size") == 0
+    dispatches = curator().get("/dispatches")
+    expect dispatches.int_at("items.size") == 1
+      and dispatches.int_at("items.0.id") == loan.dispatch_id
+  })
+}
+
+test "a dispatch goes with its last line, even if its lines are deleted at once" {
+  with_server(() => {
+    loan = Loan()
+    expect tasks.map(loan.line_ids, id => remove_line(id)) == ["204", "204"]
+    expect curator().get("/dispatches").int_at("items.size") == 0
+  })
+}
+
+test "a line isn't deleted from under a request, a fragment, a report or a loss" {
+  list = each("/requests", "/fragments", "/reports", "/losses")
+  with_server(() => {
+    loan = Loan()
+    id = loan.line_ids[0]
+
+    // Either the row comes in time to keep the line, or it never reaches it.
+    (deleted, _) = tasks.all(() => remove_line(id), () => loan.add_to(list))
+    rows = curator().get("{list}?line_id={id}").int_at("items.size")
+    expect "{deleted} {rows} {loan.line().status()}" is "204 0 404" | "in_use 1 200"
+
+    other = Loan { ..loan, line_ids: [loan.line_ids[1]] }
+    expect outcome(other.add_to(list)) == "201" and remove_line(other.line_ids[0]) == "in_use"
+  })
+}
+
+// Adds a row of this list to the loan's first line.
+fn Loan.add_to(self, list: Str) -> scenarios.Reply {
+  label = "SK {@line_ids[0]}"
+  match list {
+    "/requests" => @ask(100)
+    "/fragments" => @lab.send_back([(label, 100)])
+    "/reports" => @lab.report(label, "dna")
+    else => @report_loss("lost", 100)
+  }
 }
