@@ -4,6 +4,7 @@ import server/db { Tx }
 import ./access { Member }
 import ./calendar
 import ./lines
+import ./rules/obligations
 
 // Closes or reopens a line. Call it after changing anything that counts toward one. What isn't
 // matched has no line.
@@ -11,8 +12,18 @@ pub fn settle(member: Member, edit tx: Tx, line_id: Int?) {
   id = line_id else return
   line = lines.find(member, edit tx, id)
   old_day = line.closed_on else line.was_closed_on
-  closed_on: Date? = if line.account.can_close() { old_day else calendar.today() } else { none }
-  was_closed_on = if line.account.awaits_only_losses() { old_day } else { none }
+  closed_on: Date? = if obligations.can_close(line.tally, line.paperwork) {
+    old_day else calendar.today()
+  } else {
+    none
+  }
+
+  was_closed_on = if obligations.awaits_only_losses(line.tally, line.paperwork) {
+    old_day
+  } else {
+    none
+  }
+
   tx.must_change("""
     update {member.lines()} set closed_on = {closed_on}, was_closed_on = {was_closed_on}
     where id = {id}

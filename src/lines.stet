@@ -9,7 +9,8 @@ import server/db { Tx }
 import server/row_ids { Id }
 import ./access { Lines, Member }
 import ./rules/deadlines { Deadline }
-import ./rules/obligations { Account }
+import ./rules/obligations { Paperwork }
+import ./rules/tallies { Tally }
 
 pub data Line is Row {
   id: Id<Lines>,
@@ -24,11 +25,10 @@ pub data Line is Row {
   closed_on: Date?,
   // Its old `closed_on`, while only the losses that reopened it keep it open.
   was_closed_on: Date?,
-  account: Account,
+  tally: Tally,
+  paperwork: Paperwork,
   first_sent_mg: Int,    // As its dispatch gave it, before any correction.
   weight_reason: Text?,  // For the latest correction.
-  reserved_mg: Int,      // Approved for sampling, and not taken yet.
-  in_transit_mg: Int,    // Sent back, by the lab's own weighing, and not received yet.
 }
 
 // The columns that add up some losses. A waiver only frees the permit's allowance, so what's waived
@@ -84,7 +84,9 @@ pub fn visible_to(member: Member) -> sql.Rows<Line> {
 }
 
 // What the lab still has, and isn't already to sample.
-pub fn Line.free_mg(self) -> Int { @account.unaccounted_mg() - @in_transit_mg - @reserved_mg }
+pub fn Line.free_mg(self) -> Int {
+  @tally.unaccounted_mg() - @tally.in_transit_mg - @tally.reserved_mg
+}
 
 // Another lab's line gets 404, as if it didn't exist.
 pub fn find(member: Member, edit tx: Tx, id: Int) -> Line {

@@ -96,7 +96,7 @@ fn accept(curator: Curator, edit tx: Tx, id: Int) -> Loss {
     fail error.conflict("The lab doesn't have that much of it to lose.", code: "not_held")
   }
 
-  if loss.kind == :drying and not line.account.allows_drying(loss.weight_mg) {
+  if loss.kind == :drying and not line.tally.allows_drying(loss.weight_mg) {
     fail error.conflict(
       "Drying can't come to more than a quarter of what has been weighed in.",
       code: "beyond_drying",

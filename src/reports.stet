@@ -56,7 +56,7 @@ fn add_report(member: Member, edit tx: Tx, new: NewReport) -> Created<Report> {
   }
 
   line_ids = search.match_labels(member, edit tx, lab_id, new.dispatch_id, [new.label], line => {
-    line.account.results_owed().has(new.analysis)
+    line.paperwork.results_owed().has(new.analysis)
   })
 
   report = row.required(tx.execute_one<Report>("""

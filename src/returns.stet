@@ -62,7 +62,7 @@ fn report_return(member: Member, edit tx: Tx, new: NewReturn) -> Created<Returne
   written = new.items.map(item => Text(item.label))
   weights_mg = new.items.map(item => Int(item.weight_mg))
   line_ids = search.match_labels(member, edit tx, lab_id, new.dispatch_id, written, line => {
-    line.account.balance() == :short or line.account.lost_mg > 0
+    line.tally.balance() == :short or line.tally.lost_mg > 0
   })
 
   added = tx.execute_all<Fragment>("""

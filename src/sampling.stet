@@ -171,13 +171,13 @@ fn held_mg_on(member: Member, edit tx: Tx, line: Line, day: Date) -> Int {
     select coalesce(sum(received_mg), 0)::bigint from {member.fragments()}
     where line_id = {line.id} and received_on < {day}
     """))
-  line.account.sent_mg - line.account.destroyed_mg - back_mg
+  line.tally.sent_mg - line.tally.destroyed_mg - back_mg
 }
 
 // Call this after saving a sample. A failure rolls that back.
 fn check_destroyed(member: Member, edit tx: Tx, line_id: Int) {
   line = lines.find(member, edit tx, line_id)
-  if line.account.destroyed_mg > line.account.sent_mg {
+  if line.tally.destroyed_mg > line.tally.sent_mg {
     fail error.conflict("The samples would weigh more than was sent.", code: "not_held")
   }
 }

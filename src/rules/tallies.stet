@@ -1,0 +1,63 @@
+// What has become of the weight that was sent on one line.
+import json { Json }
+import sql { Row }
+import ./weights { Milligrams, Total, Weight }
+
+pub data Tally is Row {
+  sent_mg: Weight,
+  tolerance_mg: Milligrams,
+  returned_mg: Total,  // As the curator weighed it.
+  in_transit_mg: Int,  // Sent back, by the lab's own weighing, and not received yet.
+  destroyed_mg: Total,
+  reserved_mg: Int,           // Approved for sampling, and not taken yet.
+  accepted_drying_mg: Total,  // Only `dried_mg` of this counts.
+  lost_mg: Total,             // Accepted or waived.
+} where tolerance_mg < sent_mg
+
+// ## What's accounted for
+
+pub type Balance = short | balanced | surplus
+pub Balance is Json
+
+pub spec fn Tally.accounted(self) -> Int {
+  @returned_mg + @destroyed_mg + @lost_mg + min(@accepted_drying_mg, @returned_mg / 4)
+}
+
+fn Tally.most_drying_mg(self) -> Total { @returned_mg / 4 }
+
+// Less than was accepted counts if a receipt has since been corrected, moved or deleted.
+pub fn Tally.dried_mg(self) -> Total {
+  claim 4 * result <= @returned_mg and result <= @accepted_drying_mg
+  claim result == @accepted_drying_mg or 4 * (result + 1) > @returned_mg
+
+  min(@accepted_drying_mg, @most_drying_mg())
+}
+
+pub fn Tally.allows_drying(self, more_mg: Weight) -> Bool {
+  claim result == (4 * (@accepted_drying_mg + more_mg) <= @returned_mg)
+
+  @accepted_drying_mg + more_mg <= @most_drying_mg()
+}
+
+// It's negative if more has been counted than was sent.
+pub fn Tally.unaccounted_mg(self) -> Int {
+  claim result == @sent_mg - @accounted()
+
+  @sent_mg - @returned_mg - @destroyed_mg - @dried_mg() - @lost_mg
+}
+
+pub fn Tally.balance(self) -> Balance {
+  claim (result == :short) == (@accounted() < @sent_mg - @tolerance_mg)
+  claim (result == :surplus) == (@accounted() > @sent_mg + @tolerance_mg)
+
+  if @unaccounted_mg() > @tolerance_mg { return :short }
+  if @unaccounted_mg() < -@tolerance_mg { :surplus } else { :balanced }
+}
+
+// What's missing within the tolerance isn't owed.
+pub fn Tally.owed_mg(self) -> Int {
+  claim (result == 0) == (@accounted() >= @sent_mg - @tolerance_mg)
+  claim result == 0 or @accounted() + result == @sent_mg
+
+  if @balance() == :short { @unaccounted_mg() } else { 0 }
+}
