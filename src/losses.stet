@@ -80,7 +80,7 @@ fn save(member: Member, edit tx: Tx, before: Loss, take after: Loss) -> Loss {
     })
   }
 
-  closing.settle(member, edit tx, after.line_id)
+  closing.settle(member, edit tx, after.line_id, is_write_off: after.status == :accepted)
   after
 }
 
@@ -103,7 +103,6 @@ fn accept(curator: Curator, edit tx: Tx, id: Int) -> Loss {
     )
   }
 
-  closing.forget_closing(member, edit tx, loss.line_id)
   save(member, edit tx, loss, Loss { ..loss, status: :accepted })
 }
 

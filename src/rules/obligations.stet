@@ -72,8 +72,3 @@ pub fn can_close(tally: Tally, paperwork: Paperwork) -> Bool {
     and paperwork.open_requests == 0
     and paperwork.open_losses == 0
 }
-
-// It would close if its reported losses were cancelled.
-pub fn awaits_only_losses(tally: Tally, paperwork: Paperwork) -> Bool {
-  paperwork.open_losses > 0 and can_close(tally, Paperwork { ..paperwork, open_losses: 0 })
-}
