@@ -14,11 +14,16 @@ fn tables(edit ledger: Ledger, edit group: db_group.Tables) {
 }
 
 // Returns the ledger as it's now stored. Changes to one permit's take turns. This reaches every
-// lab's requests, so find the line, request or loss as the caller first.
-pub fn update(edit tx: Tx, permit_id: Int, change: pure fn(edit Ledger) fails Refusal) -> Ledger {
+// lab's requests, so find the line, request or loss as the caller first. If `change` fails, even
+// after it has edited the ledger, nothing is saved.
+pub fn update(
+  edit tx: Tx,
+  permit_id: Int,
+  change: pure fn(edit Ledger) fails Refusal | error.Error,
+) -> Ledger {
   key = db_group.key(["{permit_id}"])
   (_, saved) = db_group.update(edit tx, key, Ledger {}, tables, Ledger.is_sound, ledger => {
-    allowance.keep_rules(edit ledger, change) catch refusal { fail to_error(refusal) }
+    allowance.keep_rules(edit ledger, change) catch Refusal(refusal) { fail to_error(refusal) }
   })
 
   saved

@@ -31,7 +31,7 @@ data Correction is Json { weight_mg: Weight, reason: Remark }
 fn correct_weight(curator: Curator, edit tx: Tx, id: Int, new: Correction) -> Standing {
   member = access.as_member(curator)
   line = lines.find(member, edit tx, id)
-  if new.weight_mg < line.tally.destroyed_mg + line.tally.reserved_mg + line.tally.lost_mg {
+  if new.weight_mg < line.tally.least_sent_mg() {
     fail error.conflict(
       "Its samples, approved requests and lost material weigh more than that.",
       code: "not_held",

@@ -6,6 +6,7 @@ import json { Json }
 import sql { Row }
 import time { Date }
 import server/db { Tx }
+import server/row
 import server/row_ids { Id }
 import ./access { Lines, Member }
 import ./rules/deadlines { Deadline }
@@ -83,11 +84,6 @@ pub fn visible_to(member: Member) -> sql.Rows<Line> {
     """
 }
 
-// What the lab still has, and isn't already to sample.
-pub fn Line.free_mg(self) -> Int {
-  @tally.unaccounted_mg() - @tally.in_transit_mg - @tally.reserved_mg
-}
-
 // Another lab's line gets 404, as if it didn't exist.
 pub fn find(member: Member, edit tx: Tx, id: Int) -> Line {
   error.found(tx.find<Line>(visible_to(member), id))
@@ -105,6 +101,14 @@ pub fn for_each(member: Member, edit tx: Tx, wanted: sql.Rows<Lines>, visit: fn(
       visit(line)
     }
   }
+}
+
+// What had been weighed in on a line by the day before this one.
+pub fn returned_before_mg(member: Member, edit tx: Tx, id: Int, day: Date) -> Int {
+  row.required(tx.one<Int>("""
+    select coalesce(sum(received_mg), 0)::bigint from {member.fragments()}
+    where line_id = {id} and received_on < {day}
+    """))
 }
 
 // The line that a curator chooses for something that a lab has sent.

@@ -92,7 +92,7 @@ fn accept(curator: Curator, edit tx: Tx, id: Int) -> Loss {
   if loss.status != :reported { fail wrong_status("That loss has been decided.") }
 
   line = lines.find(member, edit tx, loss.line_id)
-  if loss.weight_mg > line.free_mg() {
+  if loss.weight_mg > line.tally.free_mg() {
     fail error.conflict("The lab doesn't have that much of it to lose.", code: "not_held")
   }
 

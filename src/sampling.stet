@@ -48,30 +48,29 @@ fn find(member: Member, edit tx: Tx, id: Int) -> Request {
   error.found(tx.find<Request>(member.requests(), id))
 }
 
-// Changes one of the caller's requests, and returns it as it then is.
+// Changes a request that the caller has found, and returns it as it then is.
 fn update(
   member: Member,
   edit tx: Tx,
-  id: Int,
-  change: pure fn(edit Ledger) fails Refusal,
+  request: Request,
+  change: pure fn(edit Ledger) fails Refusal | error.Error,
 ) -> Request {
-  request = find(member, edit tx, id)
   _ = ledgers.update(edit tx, request.permit_id, change)
   closing.settle(member, edit tx, request.line_id)
-  find(member, edit tx, id)
+  find(member, edit tx, request.id.value)
 }
 
 // What's checked of the line, both when a request is made and when it's approved.
-fn check_line(line: Line, weight_mg: Weight) {
+fn check_line(line: Line, weight_mg: Weight, today: Date) {
   if line.closed_on is not none {
     fail error.conflict("That line is closed.", code: "line_closed")
   }
 
-  if calendar.today() > line.deadline.due_on() {
+  if today > line.deadline.due_on() {
     fail error.conflict("The specimen's time away is over.", code: "past_due")
   }
 
-  if weight_mg > line.free_mg() {
+  if weight_mg > line.tally.free_mg() {
     fail error.conflict("The lab doesn't have that much of it to sample.", code: "not_held")
   }
 }
@@ -83,7 +82,7 @@ data NewRequest is Json { line_id: Int, analysis: Analysis, weight_mg: Weight }
 
 fn ask(member: Member, edit tx: Tx, new: NewRequest) -> Created<Request> {
   line = lines.find(member, edit tx, new.line_id)
-  check_line(line, new.weight_mg)
+  check_line(line, new.weight_mg, calendar.today())
   made = row.required(tx.one<Int>("""
     select count(*) from {member.requests()}
     where permit_id = {line.permit_id} and lab_id = {line.lab_id}
@@ -124,25 +123,37 @@ fn approve(
   request = find(member, edit tx, id)
   line = lines.find(member, edit tx, request.line_id)
   approved_on = day_since_sent(line, "approved_on", given)
-  approved = update(member, edit tx, id, ledger => ledger.approve(id, approved_on))
-
-  // This comes second so that approving twice says so. A failure rolls the approval back.
-  check_line(line, request.weight_mg)
-  approved
+  today = calendar.today()
+  update(member, edit tx, request, ledger => {
+    // The ledger's refusals come first, so that approving twice says so.
+    ledger.approve(id, approved_on)
+    check_line(line, request.weight_mg, today)
+  })
 }
 
 fn refuse(curator: Curator, edit tx: Tx, id: Int) -> Request {
-  update(access.as_member(curator), edit tx, id, ledger => ledger.refuse(id))
+  member = access.as_member(curator)
+  request = find(member, edit tx, id)
+  update(member, edit tx, request, ledger => ledger.refuse(id))
 }
 
 fn withdraw(member: Member, edit tx: Tx, id: Int) -> Request {
-  update(member, edit tx, id, ledger => ledger.withdraw(id))
+  request = find(member, edit tx, id)
+  update(member, edit tx, request, ledger => ledger.withdraw(id))
+}
+
+// Whoever sends them, a line's samples can't weigh more than was sent.
+fn check_within_sent(line: Line, added_mg: Int) {
+  if added_mg > line.tally.unsampled_mg() {
+    fail error.conflict("The samples would weigh more than was sent.", code: "not_held")
+  }
 }
 
 data Sample is Json { weight_mg: Weight, taken_on: Day? }
 
 fn report_sample(member: Member, edit tx: Tx, id: Int, sample: Sample) -> Request {
-  line = lines.find(member, edit tx, find(member, edit tx, id).line_id)
+  request = find(member, edit tx, id)
+  line = lines.find(member, edit tx, request.line_id)
   taken_on = day_since_sent(line, "taken_on", sample.taken_on)
   if taken_on > line.deadline.due_on() {
     fail error.conflict(
@@ -151,35 +162,19 @@ fn report_sample(member: Member, edit tx: Tx, id: Int, sample: Sample) -> Reques
     )
   }
 
-  reported = update(member, edit tx, id, ledger => ledger.report(id, sample.weight_mg, taken_on))
-  check_destroyed(member, edit tx, line.id.value)
-
-  // This comes last so that any other refusal is given first. A failure rolls the report back.
-  if sample.weight_mg > held_mg_on(member, edit tx, line, taken_on) {
-    fail error.conflict(
-      "The lab didn't have that much of it on that day, so the curator has to record the sample.",
-      code: "not_held",
-    )
-  }
-
-  reported
-}
-
-// What the lab had left to sample. It may have sampled a piece on the day that that was weighed in.
-fn held_mg_on(member: Member, edit tx: Tx, line: Line, day: Date) -> Int {
-  back_mg = row.required(tx.one<Int>("""
-    select coalesce(sum(received_mg), 0)::bigint from {member.fragments()}
-    where line_id = {line.id} and received_on < {day}
-    """))
-  line.tally.sent_mg - line.tally.destroyed_mg - back_mg
-}
-
-// Call this after saving a sample. A failure rolls that back.
-fn check_destroyed(member: Member, edit tx: Tx, line_id: Int) {
-  line = lines.find(member, edit tx, line_id)
-  if line.tally.destroyed_mg > line.tally.sent_mg {
-    fail error.conflict("The samples would weigh more than was sent.", code: "not_held")
-  }
+  // The lab may have sampled a piece on the day that that was weighed in.
+  returned_mg = lines.returned_before_mg(member, edit tx, request.line_id, taken_on)
+  update(member, edit tx, request, ledger => {
+    // The ledger's refusals come first here too.
+    ledger.report(id, sample.weight_mg, taken_on)
+    check_within_sent(line, sample.weight_mg)
+    if sample.weight_mg > line.tally.reportable_mg(returned_mg) {
+      fail error.conflict(
+        "The lab didn't have that much of it on that day, so the curator has to record the sample.",
+        code: "not_held",
+      )
+    }
+  })
 }
 
 // A weight of 0 says that a sample which was reported was never taken.
@@ -191,12 +186,10 @@ fn record_sample(curator: Curator, edit tx: Tx, id: Int, sample: Correction) -> 
   request = find(member, edit tx, id)
   line = lines.find(member, edit tx, request.line_id)
   taken_on = day_since_sent(line, "taken_on", sample.taken_on else request.taken_on)
-  due_on = line.deadline.due_on()
-  recorded =
-    update(member, edit tx, id, ledger => { ledger.record(id, sample.weight_mg, taken_on, due_on) })
-
-  check_destroyed(member, edit tx, request.line_id)
-  recorded
+  check_within_sent(line, sample.weight_mg - request.taken_mg)
+  update(member, edit tx, request, ledger => {
+    ledger.record(id, sample.weight_mg, taken_on, line.deadline.due_on())
+  })
 }
 
 data UnaskedSample is Json { analysis: Analysis, weight_mg: Weight, taken_on: Day? }
@@ -210,11 +203,11 @@ fn record_unasked_sample(
   member = access.as_member(curator)
   line = lines.find(member, edit tx, id)
   taken_on = day_since_sent(line, "taken_on", sample.taken_on)
+  check_within_sent(line, sample.weight_mg)
   saved = ledgers.update(edit tx, line.permit_id, ledger => {
     ledger.record_unasked(id, line.lab_id, sample.analysis, sample.weight_mg, taken_on)
   })
 
-  check_destroyed(member, edit tx, id)
   closing.settle(member, edit tx, id)
   Created(find(member, edit tx, maps.last_key(saved.requests)))
 }

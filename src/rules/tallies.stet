@@ -61,3 +61,25 @@ pub fn Tally.owed_mg(self) -> Int {
 
   if @balance() == :short { @unaccounted_mg() } else { 0 }
 }
+
+// ## What the lab has
+// Each of these is behind a `not_held`. They differ since a decision about what's to come has to be
+// safe, while a record of what has happened is only refused if it can't be true.
+
+// The most that can now be asked for, approved or written off. All that has gone or is reserved is
+// taken off, so that no milligram is spoken for twice.
+pub fn Tally.free_mg(self) -> Int { @unaccounted_mg() - @in_transit_mg - @reserved_mg }
+
+// The most that the curator can add to the line's samples. A receipt or a loss may be what's
+// mistaken, so neither is taken off, and the line shows a surplus instead.
+pub fn Tally.unsampled_mg(self) -> Int { @sent_mg - @destroyed_mg }
+
+// The most that a lab can report as sampled on some day, given what was weighed in before that day.
+// What's now in transit or written off isn't taken off, since the lab may still have had it then.
+pub fn Tally.reportable_mg(self, returned_before_mg: Int) -> Int {
+  @unsampled_mg() - returned_before_mg
+}
+
+// The least that `sent_mg` can be corrected to. Receipts, and the drying that hangs on them, may
+// have to be corrected next, so here too they can only cause a surplus.
+pub fn Tally.least_sent_mg(self) -> Int { @destroyed_mg + @reserved_mg + @lost_mg }
