@@ -18,6 +18,7 @@ import ./rules/deadlines
 import ./rules/labels
 import ./rules/weights { Weight }
 import ./standings { Standing }
+import ./whereabouts
 
 pub fn add_routes(edit router: access.Router) {
   router.change("POST /dispatches", add_dispatch)
@@ -63,7 +64,7 @@ fn add_dispatch(curator: Curator, edit tx: Tx, new: NewDispatch) -> Created<Disp
     """))
 
   permitted = permits.labels_by_key(curator, edit tx, new.permit_id)
-  traveled = whereabouts_on(curator, edit tx, keys, sent_on)
+  traveled = whereabouts.on_day(curator, edit tx, keys, sent_on)
   var rows = List<LineRow>()
   for at, line in new.lines {
     specimen = permitted.get(keys[at])
@@ -92,56 +93,6 @@ fn add_dispatch(curator: Curator, edit tx: Tx, new: NewDispatch) -> Created<Disp
     dispatch: Flat(dispatch),
     lines: tx.all<Line>("select * from {sent} order by id").map(line => Standing(line, today)),
   })
-}
-
-// What a specimen's trips, under any permit, say of it on one day.
-data Whereabouts is Row {
-  specimen_key: Text,
-  last_left_on: Date,
-  is_short: Bool,   // On any of its lines.
-  came_back: Bool,  // Something from its latest trip was weighed in.
-}
-
-// Receipts and samples count if they're dated up to `day`, and losses count whatever their day. A
-// specimen that has never left has no entry.
-fn whereabouts_on(
-  curator: Curator,
-  edit tx: Tx,
-  keys: [Text],
-  day: Date,
-) -> Map<Text, Whereabouts> {
-  member = access.as_member(curator)
-  found = tx.all<Whereabouts>("""
-    select distinct on (specimen_key) specimen_key, sent_on as last_left_on,
-      bool_or(sent_mg - tolerance_mg
-        > back_mg + destroyed_mg + lost_mg + least(accepted_drying_mg, div(returned_mg, 4))
-      ) over (partition by specimen_key) is true as is_short,
-      back_mg > 0 as came_back
-    from {member.lines()} join {member.dispatches()} on dispatch.id = line.dispatch_id,
-      lateral (
-        select coalesce(sum(received_mg), 0) as returned_mg,
-          coalesce(sum(received_mg) filter (where received_on <= {day}), 0) as back_mg
-        from {member.fragments()} where line_id = line.id) returned,
-      lateral (
-        select coalesce(sum(taken_mg), 0) as destroyed_mg
-        from {member.requests()} where line_id = line.id and taken_on <= {day}) sampled,
-      lateral (select {lines.loss_totals} from {member.losses()} where line_id = line.id) losses
-    where specimen_key = any({keys})
-    order by specimen_key, sent_on desc, line.id desc
-    """)
-  Map.of(found, specimen => (specimen.specimen_key, specimen))
-}
-
-fn Whereabouts.refusal(self, sent_on: Date) -> error.Error? {
-  if @last_left_on > sent_on {
-    error.conflict("It has left again since that day.", code: "left_since")
-  } else if @is_short {
-    error.conflict("A lab still had it on that day.", code: "still_away")
-  } else if not @came_back {
-    error.conflict("None of it had come back from its latest trip.", code: "nothing_left")
-  } else {
-    none
-  }
 }
 
 fn at_line(at: Int, take refusal: error.Error) -> error.Error {

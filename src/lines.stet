@@ -32,8 +32,18 @@ pub data Line is Row {
   weight_reason: Text?,  // For the latest correction.
 }
 
-// The columns that add up some losses. A waiver only frees the permit's allowance, so what's waived
-// is still lost.
+// These columns add up a line's fragments, requests and losses, for its Tally.
+pub const fragment_totals: Sql = """
+  coalesce(sum(received_mg), 0)::bigint as returned_mg,
+  coalesce(sum(reported_mg) filter (where received_mg is null), 0)::bigint as in_transit_mg
+  """
+
+pub const request_totals: Sql = """
+  coalesce(sum(taken_mg), 0)::bigint as destroyed_mg,
+  coalesce(sum(weight_mg) filter (where status = 'approved'), 0)::bigint as reserved_mg
+  """
+
+// A waiver only frees the permit's allowance, so what's waived is still lost.
 pub const loss_totals: Sql = """
   count(*) filter (where status = 'reported') as open_losses,
   coalesce(sum(weight_mg) filter (where kind = 'drying' and status = 'accepted'), 0)::bigint
@@ -70,15 +80,12 @@ pub fn visible_to(member: Member) -> sql.Rows<Line> {
       greatest(sent_on, sampled_on, received_on) as last_on
     from {member.lines()} join {member.dispatches()} on dispatch.id = line.dispatch_id,
       lateral (
-        select coalesce(sum(taken_mg), 0)::bigint as destroyed_mg,
-          coalesce(sum(weight_mg) filter (where status = 'approved'), 0)::bigint as reserved_mg,
+        select {request_totals},
           count(*) filter (where status in ('pending', 'approved', 'suspended')) as open_requests,
           max(taken_on) filter (where taken_mg > 0) as sampled_on
         from {member.requests()} where line_id = line.id) sampled,
       lateral (
-        select coalesce(sum(received_mg), 0)::bigint as returned_mg,
-          coalesce(sum(reported_mg) filter (where received_mg is null), 0)::bigint as in_transit_mg,
-          max(received_on) as received_on
+        select {fragment_totals}, max(received_on) as received_on
         from {member.fragments()} where line_id = line.id) returned,
       lateral (select {loss_totals} from {member.losses()} where line_id = line.id) losses
     """

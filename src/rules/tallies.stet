@@ -46,11 +46,19 @@ pub fn Tally.unaccounted_mg(self) -> Int {
   @sent_mg - @returned_mg - @destroyed_mg - @dried_mg() - @lost_mg
 }
 
+// Whether the line was short before the last `later_mg` of its receipts and samples. Its losses,
+// and the cap on drying, count as they are now.
+pub fn Tally.is_short_without(self, later_mg: Int) -> Bool {
+  claim result == (@accounted() - later_mg < @sent_mg - @tolerance_mg)
+
+  @unaccounted_mg() + later_mg > @tolerance_mg
+}
+
 pub fn Tally.balance(self) -> Balance {
   claim (result == :short) == (@accounted() < @sent_mg - @tolerance_mg)
   claim (result == :surplus) == (@accounted() > @sent_mg + @tolerance_mg)
 
-  if @unaccounted_mg() > @tolerance_mg { return :short }
+  if @is_short_without(0) { return :short }
   if @unaccounted_mg() < -@tolerance_mg { :surplus } else { :balanced }
 }
 
