@@ -127,6 +127,11 @@ fn Ledger.cover_for(self, id: Int) -> Milligrams {
   spec kept = approved_part(@requests[id])
   claim result <= kept or approved_total(self) - kept + result <= @budget.allowance_mg
 
+  // A suspended approval has no cover to keep or regain.
+  claim if @requests[id].status == :suspended and is_within_approval(@requests[id]) {
+    result == min(@requests[id].weight_mg, max(room(self), 0))
+  }
+
   request = @requests[id]
   if not request.was_approved { return 0 }
   prove destroyed_unapproved(self) >= request.unapproved_mg
