@@ -203,11 +203,12 @@ fn record_unasked_sample(
   member = access.as_member(curator)
   line = lines.find(member, edit tx, id)
   taken_on = day_since_sent(line, "taken_on", sample.taken_on)
-  check_within_sent(line, sample.weight_mg)
   saved = ledgers.update(edit tx, line.permit_id, ledger => {
     ledger.record_unasked(id, line.lab_id, sample.analysis, sample.weight_mg, taken_on)
   })
 
+  // `line` is from before the sample. A refusal rolls that back, but for the id that it used up.
+  check_within_sent(line, sample.weight_mg)
   closing.settle(member, edit tx, id)
   Created(find(member, edit tx, maps.last_key(saved.requests)))
 }
