@@ -26,22 +26,17 @@ pub fn Whereabouts.refusal(self, sent_on: Date) -> error.Error? {
   }
 }
 
-// Nothing limits how many trips a specimen has made, so this doesn't read them all at once.
-const specimens_per_query = 500
-
 // Receipts and samples count if they're dated up to `day`, and losses count whatever their day. A
 // specimen that has never left has no entry.
 pub fn on_day(curator: Curator, edit tx: Tx, keys: [Text], day: Date) -> Map<Text, Whereabouts> {
   var found = Map<Text, Whereabouts>()
-  for batch in keys.chunks(specimens_per_query) {
-    for line in lines_in_order(curator, edit tx, batch, day) {
-      was_short = found.get(line.specimen_key)?.is_short else false
-      later_mg = line.returned_later_mg + line.destroyed_later_mg
-      found[line.specimen_key] = Whereabouts {
-        last_left_on: line.sent_on,
-        is_short: was_short or line.tally.is_short_without(later_mg),
-        came_back: line.tally.returned_mg > line.returned_later_mg,
-      }
+  for line in lines_in_order(curator, edit tx, keys, day) {
+    was_short = found.get(line.specimen_key)?.is_short else false
+    later_mg = line.returned_later_mg + line.destroyed_later_mg
+    found[line.specimen_key] = Whereabouts {
+      last_left_on: line.sent_on,
+      is_short: was_short or line.tally.is_short_without(later_mg),
+      came_back: line.tally.returned_mg > line.returned_later_mg,
     }
   }
 
