@@ -71,9 +71,10 @@ None.
   range, and is then ignored. An approval from before these days were kept has null for good.
 - A lab can report a sample only under an open approval, within its weight, from its day until the due date,
   and of no more than it had that day. That's `sent_mg`, less the line's other samples, whatever their days,
-  and what was weighed in before that day. A curator who reports for a lab is held to the same. The curator
-  can record any other sample, so long as the line's samples weigh no more than was sent. Correcting one to
-  0 mg cancels it and its promise.
+  and what was weighed in before that day. Otherwise it gets the first that applies of `past_due`,
+  `not_approved`, `beyond_approval`, `before_approval` and `not_held`, even if a curator reports for it.
+- The curator can record any sample, so long as the line's samples weigh no more than was sent. Correcting one
+  to 0 mg cancels it and its promise.
 - A sample's cover is the part that counts as approved. The rest is `unapproved_mg`, and counts against the
   permit too. A sample has no cover if its request was never approved, or was withdrawn or refused, or if it's
   dated before its approval or after the due date. Otherwise it has the largest of these, up to the weight

@@ -1,4 +1,4 @@
-// How much of a permit's allowance has been promised, destroyed or lost, and what may still be
+// How much of a permit's allowance has been reserved, destroyed or lost, and what may still be
 // approved. Its parts are in allowance/: the rules that every change keeps, how much of a recorded
 // sample is covered, and what's proved about correcting one.
 import json { Json }
